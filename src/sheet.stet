@@ -1,0 +1,70 @@
+// Reads the sheet, which has a row such as `Ann Lee,2` for each turn.
+import csv
+import unicode
+import ./align { Pupil, Turn }
+
+// The folder for pictures that wait, which is why no pupil can have this name.
+pub const unsorted = "unsorted"
+
+// What the teacher writes in place of a name, for a picture that's no pupil's work.
+pub const nobody = "-"
+
+// Rows with the same name are turns of one pupil, whose name is spelled as in the first.
+pub type Sheet { pub readonly names: List<Text>, pub readonly turns: List<Turn> }
+  where every turn in turns { turn.pupil < names.size }
+
+// A mistake in a file that the teacher typed.
+pub data BadLine { line: Int, message: Text }
+
+// A line that isn't blank, with its first two cells trimmed. Any further cells are for notes.
+pub data Row { line: Int, first: Text, second: Text }
+
+pub fn parse(text: Str) -> Sheet {
+  var pupils = Map<Text, Pupil>(), names = List<Text>(), turns = List<Turn>()
+  for Row { line, first: name, second: count } in rows(text, ["name", "pupil", "student"]) {
+    if name_problem(name) is some(message) { fail BadLine { line, message } }
+    pieces = parse_count(count)
+      else fail BadLine { line, message: "expected a name and a number of pieces, as in Ann,2" }
+
+    pupil = pupils.get_or_insert(unicode.name_key(name), names.size)
+    if pupil == names.size { names.push(name) }
+    turns.push(Turn { pupil, pieces })
+  }
+
+  Sheet { names, turns }
+}
+
+pub fn Sheet.find(self, name: Str) -> Pupil? {
+  key = unicode.name_key(name)
+  @names.find_where(each => unicode.name_key(each) == key)
+}
+
+// Leaves out the first row if it starts with one of the `headings`.
+pub fn rows(text: Str, headings: [Text]) -> List<Row> {
+  var reader = csv.reader(text, csv.guess_separator(text)), found = List<Row>()
+  while reader.next() catch e { fail BadLine { line: e.line, message: "{e.kind.message()}" } } {
+    if reader.row.all(cell => unicode.trim(cell).is_empty()) { continue }
+    first = unicode.trim(reader.row[0])
+    found.push(Row { line: reader.line, first, second: unicode.trim(reader.row.get(1) else "") })
+  }
+
+  if found.first() is some(top) and headings.has(top.first.lower_ascii()) { _ = found.remove(0) }
+  found
+}
+
+fn parse_count(text: Str) -> u32? { u32.of(try text.parse_digits(10)) }
+
+// A name becomes the name of a folder.
+fn name_problem(name: Str) -> Text? {
+  if name.is_empty() { return "the name is missing" }
+  if name.starts_with(".") { return "a name can't start with a dot" }
+  if name.chars.any(c => c is '/' | '\\' or c.is_unsafe_to_print()) {
+    return "a name can't have a slash or a control character in it"
+  }
+
+  if name == nobody or unicode.name_key(name) == unsorted {
+    return "\"{name}\" has a meaning of its own, so it can't be a pupil's name"
+  }
+
+  none
+}

@@ -1,0 +1,36 @@
+fn shown(text: Str) -> Text {
+  sheet = parse(text)
+  sheet.turns.map(turn => "{sheet.names[turn.pupil]}:{turn.pieces}").join(" ")
+}
+
+test "reads names and counts in order" {
+  expect shown("Zoë,2\n Ann Lee , 1 \n\n,\nBen,0,forgot it") == "Zoë:2 Ann Lee:1 Ben:0"
+  expect shown("") == ""
+}
+
+test "reads what a spreadsheet saves" {
+  expect shown("\u{feff}Name,Pieces\r\n\"Lee, Ann\",2\r\n") == "Lee, Ann:2"
+  expect shown("Pupil;Pieces\nLee, Ann;2\nBen;1\n") == "Lee, Ann:2 Ben:1"
+  expect shown("Ann\t2\nBen\t1\n") == "Ann:2 Ben:1"
+}
+
+test "a name that comes back is the same pupil" {
+  sheet = parse("Zoë,1\nBen,1\nZOE\u{308},2")
+  expect sheet.names == ["Zoë", "Ben"]
+  expect sheet.turns.map(turn => turn.pupil) == [0, 1, 0]
+  expect sheet.find(" ben") == 1
+  expect sheet.find("Zoe") is none
+}
+
+test "a bad count is refused, even in the first row" {
+  count = each("", "two", "-1", "1.5", "99999999999")
+  expect parse("Ann,{count}\nBen,1") fails BadLine { line: 1, .. }
+  expect parse("Ann,1\n\nBen") fails BadLine { line: 3, .. }
+}
+
+test "a name that can't be a portfolio's is refused" {
+  name = each("", "..", ".hidden", "a/b", `a\b`, "a\u{1b}b", "Unsorted", "-")
+  expect parse("Ann,1\n{name},1") fails BadLine { line: 2, .. }
+}
+
+test "an unclosed quote is refused" { expect parse("Ann,1\n\"Ben,1") fails BadLine { .. } }
