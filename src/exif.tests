@@ -1,0 +1,25 @@
+import ./samples { Tag, taken, tiff }
+
+fn time_in(tags: [Tag]) -> Moment? { capture_time(tiff(tags, each(true, false))) }
+
+test "reads the time in either byte order" {
+  expect time_in([taken("2027:01:06 09:30:05")]) == time.parse("2027-01-06T09:30:05Z")
+}
+
+test "adds the fraction of a second" {
+  (digits, ms) = each(("5", 500), ("05", 50), ("123456", 123), ("7  ", 700), ("", 0))
+  expect time_in([taken("1970:01:01 00:00:00"), Tag { id: 0x9291, text: digits }])
+    == Moment.from_ms(ms)
+}
+
+test "a clock that wasn't set gives no time" {
+  text = each("0000:00:00 00:00:00", "    :  :     :  :  ", "2027:02:30 09:00:00", "2027:01:06")
+  expect time_in([taken(text)]) is none
+}
+
+test "falls back on the time that it was digitized, but not the time that it was edited" {
+  digitized = Tag { id: 0x9004, text: "1970:01:01 00:00:02" }
+  expect time_in([digitized, taken("1970:01:01 00:00:01")]) == Moment.from_seconds(1)
+  expect time_in([digitized]) == Moment.from_seconds(2)
+  expect time_in([Tag { id: 0x0132, text: "1970:01:01 00:00:03" }]) is none
+}
