@@ -2,6 +2,7 @@
 must only panic explicitly
 
 import ./exif
+import ./heif
 
 const exif_header = "Exif\0\0"
 
@@ -11,6 +12,8 @@ pub fn capture_time(file: [u8]) -> Moment? { exif.capture_time(try exif_block(fi
 
 fn exif_block(file: [u8]) -> [u8]? {
   if file.be16(0) == 0xffd8 { return jpeg_exif(file) }
+  if file.be32(0) == 0x8950_4e47 { return png_exif(file) }
+  if file.slice(4, 8) == "ftyp".bytes { return heif.exif_block(file) }
   file  // Most raw formats are TIFF files.
 }
 
@@ -30,5 +33,15 @@ fn jpeg_exif(file: [u8]) -> [u8]? {
         rest = rest[end..]
       }
     }
+  }
+}
+
+// Each chunk has a size, a type, its data and a checksum.
+fn png_exif(file: [u8]) -> [u8]? {
+  var rest = try file.slice(8, file.size)
+  loop {
+    end = 8 + Int(try rest.be32(0))
+    if rest.slice(4, 8) == "eXIf".bytes { return rest.slice(8, end) }
+    rest = try rest.slice(end + 4, rest.size)
   }
 }

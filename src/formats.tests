@@ -1,10 +1,12 @@
-import ./samples { jpeg, segment, taken, tiff }
+import ./samples { heic, jpeg, png, segment, taken, tiff }
 
 const minute = Moment.from_seconds(60)
 
 fn block() -> List<u8> { tiff([taken("1970:01:01 00:01:00")]) }
 
-fn one_of_each_format() -> List<List<u8>> { [block(), jpeg(block())] }
+fn one_of_each_format() -> List<List<u8>> {
+  [block(), jpeg(block()), png(block()), heic(block(), 0), heic(block(), 1), heic(block(), 2)]
+}
 
 test "reads each format" {
   for file in one_of_each_format() { expect capture_time(file) == minute }

@@ -41,3 +41,61 @@ pub fn jpeg(block: [u8], scan: Str = "", before: [u8] = []) -> List<u8> {
   exif = segment(0xe1, concat(["Exif\0\0", block]))
   concat([[0xff, 0xd8], before, exif, segment(0xda, ""), scan, [0xff, 0xd9]])
 }
+
+pub fn png(block: [u8]) -> List<u8> {
+  concat([
+    [0x89],
+    "PNG\r\n\u{1a}\n",
+    chunk("IHDR", [0; 13]),
+    chunk("eXIf", block),
+    chunk("IEND", ""),
+  ])
+}
+
+fn chunk(kind: Str, body: [u8]) -> List<u8> { concat([big([(4, body.size)]), kind, body, "crc!"]) }
+
+// Item 1 is the picture, and item 2 is the Exif data. Each `version` of the `iloc` box is given
+// another way to point to it: by a base, by an offset as an iPhone does, or inside `idat`.
+pub fn heic(block: [u8], version: Int) -> List<u8> {
+  item = concat([big([(4, 6)]), "Exif\0\0", block])
+  start = heic_header(version, item, 0).size + 8
+  concat([heic_header(version, item, start), iso_box("mdat", item)])
+}
+
+fn heic_header(version: Int, item: [u8], start: Int) -> List<u8> {
+  iloc = match version {
+    0 => concat([
+      big([(4, 0), (2, 0x4440), (2, 2)]),
+      big([(2, 1), (2, 0), (4, 0), (2, 1), (4, 9), (4, 9)]),
+      big([(2, 2), (2, 0), (4, start), (2, 1), (4, 0), (4, item.size)]),
+    ])
+    1 => concat([
+      big([(4, 1 << 24), (2, 0x4400), (2, 2)]),
+      big([(2, 1), (2, 0), (2, 0), (2, 2), (4, 9), (4, 9), (4, 18), (4, 9)]),
+      big([(2, 2), (2, 0), (2, 0), (2, 1), (4, start), (4, item.size)]),
+    ])
+    else => concat([
+      big([(4, 2 << 24), (2, 0x8804), (4, 1)]),
+      big([(4, 2), (2, 1), (2, 0), (2, 1), (4, 0), (8, 0), (8, item.size)]),
+    ])
+  }
+
+  exif_id = if version < 2 { big([(4, 2 << 24), (2, 2)]) } else { big([(4, 3 << 24), (4, 2)]) }
+  iinf = concat([
+    big([(4, 0), (2, 2)]),
+    iso_box("infe", concat([big([(4, 2 << 24), (2, 1)]), "\0\0hvc1\0"])),
+    iso_box("infe", concat([exif_id, "\0\0Exif\0"])),
+  ])
+
+  idat = iso_box("idat", if version < 2 { item[..0] } else { item })
+  meta = concat(["\0\0\0\0", iso_box("iinf", iinf), idat, iso_box("iloc", iloc)])
+  concat([iso_box("ftyp", "heic\0\0\0\0mif1"), iso_box("meta", meta)])
+}
+
+fn iso_box(kind: Str, body: [u8]) -> List<u8> { concat([big([(4, body.size + 8)]), kind, body]) }
+
+fn big(fields: [(Int, Int)]) -> List<u8> {
+  var out = List<u8>()
+  put(edit out, true, fields)
+  out
+}
