@@ -1,0 +1,87 @@
+// Decides where each picture goes.
+import ./align { Pupil, Turn }
+import ./bursts { Shot }
+
+// Whose picture the teacher has said it is.
+pub type Identity = unknown | pupil(Pupil) | nobody
+
+pub data Picture { name: Text, taken: Moment?, identity: Identity = :unknown }
+
+pub type Place = portfolio(Pupil) | doubtful(candidates: List<Pupil>) | undated | left_out
+
+pub data Sorting {
+  places: List<Place>,  // one for each picture
+  bursts: List<List<Shot>>,
+  retakes: Int,
+  missed_pieces: Int,
+}
+
+pub type Impossible = no_pieces | out_of_order(earlier: Shot, later: Shot)
+
+// Pictures with the same capture time are taken to be in the order that they're given.
+pub fn sort(sheet: [Turn], pictures: [Picture], gap: Duration) -> Sorting {
+  // A pupil who brought nothing has nothing to retake, unless the teacher says otherwise.
+  turns = sheet.filter(
+    turn => turn.pieces > 0 or pictures.any(picture => picture.identity == :pupil(turn.pupil))
+  )
+  if turns.is_empty() { fail Impossible.no_pieces }
+
+  shots = shots_in_order(pictures)
+  groups = bursts.group(shots, gap)
+  summaries = groups.map(group => bursts.summary(group))
+  best = align.align(turns, summaries) else fail first_conflict(turns, shots)
+
+  var places = pictures.map(picture => place_without_alignment(picture.identity))
+  for burst, group in groups {
+    place: Place = if best.agreed(burst) is some(pupil) {
+      :portfolio(pupil)
+    } else {
+      :doubtful(best.candidates[burst])
+    }
+
+    for shot in group {
+      if pictures[shot.picture].identity is :unknown { places[shot.picture] = place }
+    }
+  }
+
+  // Every best alignment has the same sum of retakes and missed pieces, and the same difference.
+  surplus = summaries.sum(burst => Int(burst.pieces)) - turns.sum(turn => Int(turn.pieces))
+  retakes = (best.mishaps + surplus) / 2
+  Sorting { places, bursts: groups, retakes, missed_pieces: best.mishaps - retakes }
+}
+
+table place_without_alignment(identity: Identity) -> Place {
+  :unknown      => :undated
+  :pupil(pupil) => :portfolio(pupil)
+  :nobody       => :left_out
+}
+
+fn shots_in_order(pictures: [Picture]) -> List<Shot> {
+  var shots = List<Shot>()
+  for at, picture in pictures {
+    taken = picture.taken else continue
+    match picture.identity {
+      :unknown => shots.push(Shot { picture: at, taken, identified: none })
+      :pupil(pupil) => shots.push(Shot { picture: at, taken, identified: pupil })
+      :nobody => {}
+    }
+  }
+
+  shots.sorted_by(shot => shot.taken)
+}
+
+// Explains why there's no alignment. It gives each identified shot the earliest turn that it can
+// have, until one has none.
+fn first_conflict(turns: [Turn], shots: [Shot]) -> Impossible {
+  var at = 0, previous: Shot? = none
+  for shot in shots {
+    pupil = shot.identified else continue
+    skipped = turns[at..].find_where(turn => turn.pupil == pupil)
+      else return :out_of_order(previous else panic("an identified pupil has a turn"), shot)
+
+    at += skipped
+    previous = shot
+  }
+
+  panic("identified shots that are in the sheet's order have an alignment")
+}
