@@ -99,3 +99,9 @@ fn big(fields: [(Int, Int)]) -> List<u8> {
   put(edit out, true, fields)
   out
 }
+
+// A JPEG that was taken some seconds after 09:00 on 2027-01-06.
+pub fn photo(seconds: Int, scan: Str = "") -> List<u8> {
+  clock = "09:{(seconds / 60).zero_pad(2)}:{(seconds % 60).zero_pad(2)}"
+  jpeg(tiff([taken("2027:01:06 {clock}")]), scan)
+}

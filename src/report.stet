@@ -1,0 +1,107 @@
+// Words the preview.
+import printf
+import time
+import unicode
+import ./align { Pupil }
+import ./roll { Roll }
+import ./sheet { Sheet, unsorted }
+import ./sorting { Picture, Place, Sorting }
+
+// A longer list of candidates is shown by its first and last.
+const max_names_listed = 4
+
+pub fn preview(sheet: Sheet, roll: Roll, sorting: Sorting) -> Text {
+  lines = summary(sheet, roll, sorting).map(line => printf.replace_control_chars(line) + "\n")
+  picture_table(sheet, roll.pictures, sorting) + "\n" + lines.join("")
+}
+
+fn picture_table(sheet: Sheet, pictures: [Picture], sorting: Sorting) -> Text {
+  var rows: List<List<Text>> = [["Burst", "Taken", "Picture", "Goes to"]]
+  for burst, shots in sorting.bursts {
+    for at, shot in shots {
+      number = if at == 0 { "{burst + 1}" } else { "" }
+      rows.push(row(sheet, number, pictures[shot.picture], sorting.places[shot.picture]))
+    }
+  }
+
+  for at, picture in pictures {
+    if picture.taken is none or picture.identity is :nobody {
+      rows.push(row(sheet, "-", picture, sorting.places[at]))
+    }
+  }
+
+  unicode.format_table(rows, [:right])
+}
+
+fn row(sheet: Sheet, burst: Str, picture: Picture, place: Place) -> List<Text> {
+  taken = if picture.taken is some(moment) { clock_text(moment) } else { "unknown" }
+  goes_to = match place {
+    :portfolio(pupil) if picture.identity is :pupil(_) => "{sheet.names[pupil]} (identified)"
+    :portfolio(pupil) => "{sheet.names[pupil]}"
+    :doubtful(candidates) => "{unsorted} ({choices(sheet, candidates)})"
+    :undated => "{unsorted} (no capture time)"
+    :left_out => "nobody (identified)"
+  }
+
+  [burst, taken, picture.name, goes_to]
+}
+
+fn clock_text(moment: Moment) -> Text {
+  clock = time.time_of_day(moment)
+  "{time.date(moment)} {clock.hour.zero_pad(2)}:{clock.minute.zero_pad(2)}:{clock.second.zero_pad(2)}"
+}
+
+fn choices(sheet: Sheet, pupils: [Pupil]) -> Text {
+  names = pupils.map(pupil => sheet.names[pupil])
+  last = names.size - 1
+  if names.size > max_names_listed {
+    return "one of {names.size}, from {names[0]} to {names[last]}"
+  }
+
+  names[..last].join(", ") + " or " + names[last]
+}
+
+fn summary(sheet: Sheet, roll: Roll, sorting: Sorting) -> List<Text> {
+  pieces = sheet.turns.sum(turn => Int(turn.pieces)).with_noun("piece", "pieces")
+  bursts = sorting.bursts.size.with_noun("burst", "bursts")
+  retakes = sorting.retakes.with_noun("retake", "retakes")
+  missed = sorting.missed_pieces.with_noun("missed piece", "missed pieces")
+  filed = sorting.places.count(place => place is :portfolio(_))
+  waiting = sorting.places.count(place => place is :doubtful(_) | :undated)
+  var lines: List<Text> = [
+    "The sheet has {pieces} and the roll has {bursts}, which fit best with {retakes} and {missed}.",
+    "Pictures for portfolios: {filed}. Unsorted: {waiting}.",
+  ]
+
+  add_list(
+    edit lines,
+    "No pictures for",
+    names_where(sheet, pupil => not may_have_pictures(pupil, sorting.places)),
+  )
+  add_list(
+    edit lines,
+    "In several rows, taken as one pupil",
+    names_where(sheet, pupil => sheet.turns.count(turn => turn.pupil == pupil) > 1),
+  )
+  add_list(edit lines, "Skipped, as not picture files", roll.skipped)
+  lines
+}
+
+fn may_have_pictures(pupil: Pupil, places: [Place]) -> Bool {
+  places.any(
+    place => place == :portfolio(pupil) or (place is :doubtful(pupils) and pupils.has(pupil))
+  )
+}
+
+fn names_where(sheet: Sheet, is_wanted: fn(Pupil) -> Bool) -> List<Text> {
+  var names = List<Text>()
+  for pupil, name in sheet.names {
+    if is_wanted(pupil) { names.push(name) }
+  }
+
+  names
+}
+
+fn add_list(edit lines: List<Text>, label: Str, names: [Text]) {
+  if not names.is_empty() { lines.push("{label}: {names.join(", ")}") }
+}
