@@ -2,6 +2,7 @@
 import cli
 import io
 import system
+import ./identify
 import ./report
 import ./roll
 import ./sheet { BadLine, Sheet }
@@ -12,21 +13,26 @@ import ./sorting { Impossible, Picture }
 data Options {
   roll: cli.File,
   sheet: cli.File,
+  identify: List<(Text, Text)>,  // say whose a picture is, with - for nobody's
+  identified: cli.File?,  // read more of those from a CSV file, with rows such as "IMG_7.jpg,Ann"
   gap: Duration = 3s,  // the longest pause within a burst
 }
 
-Options is cli.Cli { roll as "ROLL", sheet as "SHEET" }
+Options is cli.Cli {
+  roll as "ROLL", sheet as "SHEET", identify as "-i --identify PICTURE=PUPIL"
+}
 
 // Each case holds the message for the teacher.
 type Failure = bad_input(Text) | read_failed(Text) | write_failed(Text)
 
 fn run(options: Options) {
   class = read_sheet(options.sheet)
-  camera = roll.read(options.roll.path()) catch e { fail Failure.read_failed("{e}") }
+  var camera = roll.read(options.roll.path()) catch e { fail Failure.read_failed("{e}") }
   if camera.pictures.is_empty() {
     fail Failure.bad_input("there are no pictures directly in {options.roll.text()}")
   }
 
+  identify_pictures(edit camera.pictures, class, options)
   sorted = sorting.sort(class.turns, camera.pictures, options.gap) catch e {
     fail Failure.bad_input(explain(e, class, camera.pictures))
   }
@@ -35,8 +41,23 @@ fn run(options: Options) {
 }
 
 fn read_sheet(file: cli.File) -> Sheet {
-  text = io.read_text(file.path()) catch e { fail Failure.read_failed("{e}") }
+  text = read_text(file)
   sheet.parse(text) catch e { fail bad_line(file, e) }
+}
+
+fn identify_pictures(edit pictures: [Picture], class: Sheet, options: Options) {
+  if options.identified is some(file) {
+    text = read_text(file)
+    identify.each_row(edit pictures, class, text) catch e { fail bad_line(file, e) }
+  }
+
+  for (picture, pupil) in options.identify {
+    identify.one(edit pictures, class, picture, pupil) catch e { fail Failure.bad_input(e.message) }
+  }
+}
+
+fn read_text(file: cli.File) -> Text {
+  io.read_text(file.path()) catch e { fail Failure.read_failed("{e}") }
 }
 
 fn bad_line(file: cli.File, mistake: BadLine) -> Failure {

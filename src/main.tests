@@ -90,3 +90,38 @@ test "refuses input that it can't use" with scenarios {
     expect run_tool() == refusal(1, "the sheet doesn't list any pieces")
   })
 }
+
+test "an identified picture settles its burst and those that depend on it" with scenarios {
+  with_retake(() => {
+    preview = run_tool("--identify roll/4.jpg=ben --identify 5.jpg=Cara").stdout
+    expect preview.contains("3.jpg    Ben\n") and preview.contains("4.jpg    Ben (identified)\n")
+    expect run_tool("-i 4.jpg=Ann").stdout.contains("5.jpg    Ben\n")
+    expect run_tool("-i 1.jpg=-").stdout.contains("1.jpg    nobody (identified)\n")
+  })
+}
+
+test "a file of identified pictures works as the option does" with scenarios {
+  with_retake(() => {
+    write_file("known.csv", "Picture,Pupil\n1.jpg,-\n4.jpg, Ann\n")
+    expect run_tool("--identified known.csv -i 4.jpg=Ann") == run_tool("-i 1.jpg=- -i 4.jpg=Ann")
+    write_file("known.csv", "1.jpg,Ann\n4.jpg,Dev\n")
+    expect run_tool("--identified known.csv")
+      == refusal(1, `known.csv, line 2: the sheet has no pupil named "Dev"`)
+  })
+}
+
+test "refuses identified pictures that it can't honor" with scenarios {
+  with_retake(() => {
+    expect run_tool("-i 9.jpg=Ann") == refusal(1, `the roll has no picture named "9.jpg"`)
+    expect run_tool("-i 1.jpg=Ann -i 1.jpg=-")
+      == refusal(1, "1.jpg is identified twice, with different names")
+    expect run_tool("-i 5.jpg=Cara -i 6.jpg=Ann") == refusal(
+      1,
+      "6.jpg (Ann) was taken after 5.jpg (Cara), which goes against the sheet's order. "
+        + "Check those two, or if Ann came up again, add a row for that turn",
+    )
+
+    write_file("sheet.csv", "Ann,2\nBen,1\nCara,1\nAnn,1\n")
+    expect run_tool("-i 5.jpg=Cara -i 6.jpg=Ann").stdout.contains("Unsorted: 0.")
+  })
+}

@@ -1,0 +1,35 @@
+// Records whose pictures the teacher says they are.
+import ./sheet { BadLine, Sheet }
+import ./sorting { Identity, Picture }
+
+pub data Mistake { message: Text }
+
+// `picture` may have its folder in front, as a shell completes it.
+pub fn one(edit pictures: [Picture], class: Sheet, picture: Str, pupil: Str) {
+  (whole, after_slash) = picture.cut_last('/')
+  name = after_slash else whole
+  at = pictures.find_where(each => each.name == name)
+    else fail Mistake { message: "the roll has no picture named \"{name}\"" }
+
+  identity = identity_of(class, pupil)
+  if pictures[at].identity is not :unknown and pictures[at].identity != identity {
+    fail Mistake { message: "{name} is identified twice, with different names" }
+  }
+
+  pictures[at].identity = identity
+}
+
+// `text` has a row such as `IMG_0007.jpg,Ann` for each picture.
+pub fn each_row(edit pictures: [Picture], class: Sheet, text: Str) {
+  for row in sheet.rows(text, ["picture", "photo", "file"]) {
+    one(edit pictures, class, row.first, row.second) catch Mistake { message } {
+      fail BadLine { line: row.line, message }
+    }
+  }
+}
+
+fn identity_of(class: Sheet, name: Str) -> Identity {
+  if name == sheet.nobody { return :nobody }
+  pupil = class.find(name) else fail Mistake { message: "the sheet has no pupil named \"{name}\"" }
+  :pupil(pupil)
+}
