@@ -12,4 +12,4 @@
 4. Where equally good alignments disagree about a picture, it waits in the unsorted folder. Where they agree, it's filed.
 5. A preview changes nothing.
 6. I never lose a picture: the camera roll isn't touched, and nothing in a portfolio is overwritten.
-7. The picture that I'm asked to identify is one that's in doubt, and my answer leaves less in doubt.
+7. While any picture waits, I'm told which one to identify next, and it's one of those that wait.

@@ -14,9 +14,13 @@ pub data Burst { pieces: u32, identified: Pupil? = none }
 
 // All of the best alignments. There can be far too many to list, so they're kept as a table.
 pub type Alignments {
+  pub readonly turns: List<Turn>,
+  pub readonly bursts: List<Burst>,
   pub readonly mishaps: Int,
   // For each burst, the pupils that some best alignment gives it to.
   pub readonly candidates: List<List<Pupil>>,
+  fewest: Fewest,
+  cuts: List<List<Bool>>,
 }
 
 // `fewest[turn][cut]` is the fewest mishaps with which the turns before `turn` can take the bursts
@@ -38,12 +42,17 @@ pub fn align(turns: [Turn], bursts: [Burst]) -> Alignments? {
     }
   }
 
-  Alignments { mishaps, candidates }
+  Alignments { turns, bursts, mishaps, candidates, fewest, cuts }
 }
 
 // Returns the pupil that all of the best alignments give this burst to, if they agree.
 pub fn Alignments.agreed(self, burst: Size) -> Pupil? {
   if @candidates[burst] is [only] { only } else { none }
+}
+
+// Returns where a turn's run starts, in the best alignments that stop it at `end`.
+pub fn Alignments.starts(self, turn: Size, end: Size) -> List<Size> {
+  if @cuts[turn + 1][end] { best_starts(@fewest[turn], @turns[turn], @bursts, end) } else { [] }
 }
 
 fn fewest_mishaps(turns: [Turn], bursts: [Burst]) -> Fewest {

@@ -36,6 +36,9 @@ test "previews where each picture goes" with scenarios {
         The sheet has 4 pieces and the roll has 5 bursts, which fit best with 1 retake and 0 missed pieces.
         Pictures for portfolios: 3. Unsorted: 3.
 
+        Identify 3.jpg next (Ann or Ben). Look at it, and add this to the command:
+          --identify 3.jpg=NAME
+
         """,
     }
   })
@@ -56,6 +59,7 @@ test "points out what the teacher may not expect" with scenarios {
 
     preview = run_tool().stdout
     expect preview.contains("-  unknown              scan.PNG  unsorted (no capture time)\n")
+    expect preview.contains("Identify scan.PNG next (no capture time).")
     expect preview.contains("No pictures for: Ben\n")
     expect preview.contains("In several rows, taken as one pupil: Ann\n")
     expect preview.contains("Skipped, as not picture files: clip.mov, old.jpg\n")
@@ -95,6 +99,7 @@ test "an identified picture settles its burst and those that depend on it" with 
   with_retake(() => {
     preview = run_tool("--identify roll/4.jpg=ben --identify 5.jpg=Cara").stdout
     expect preview.contains("3.jpg    Ben\n") and preview.contains("4.jpg    Ben (identified)\n")
+    expect preview.contains("Nothing is in doubt.")
     expect run_tool("-i 4.jpg=Ann").stdout.contains("5.jpg    Ben\n")
     expect run_tool("-i 1.jpg=-").stdout.contains("1.jpg    nobody (identified)\n")
   })

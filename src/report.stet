@@ -1,5 +1,6 @@
 // Words the preview.
 import printf
+import shlex
 import time
 import unicode
 import ./align { Pupil }
@@ -11,8 +12,15 @@ import ./sorting { Picture, Place, Sorting }
 const max_names_listed = 4
 
 pub fn preview(sheet: Sheet, roll: Roll, sorting: Sorting) -> Text {
-  lines = summary(sheet, roll, sorting).map(line => printf.replace_control_chars(line) + "\n")
-  picture_table(sheet, roll.pictures, sorting) + "\n" + lines.join("")
+  [
+    picture_table(sheet, roll.pictures, sorting),
+    paragraph(summary(sheet, roll, sorting)),
+    paragraph(advice(sheet, roll.pictures, sorting)),
+  ].join("\n")
+}
+
+fn paragraph(lines: [Text]) -> Text {
+  lines.map(line => printf.replace_control_chars(line) + "\n").join("")
 }
 
 fn picture_table(sheet: Sheet, pictures: [Picture], sorting: Sorting) -> Text {
@@ -85,6 +93,24 @@ fn summary(sheet: Sheet, roll: Roll, sorting: Sorting) -> List<Text> {
   )
   add_list(edit lines, "Skipped, as not picture files", roll.skipped)
   lines
+}
+
+fn advice(sheet: Sheet, pictures: [Picture], sorting: Sorting) -> List<Text> {
+  next = sorting.to_identify else return [
+    "Nothing is in doubt. Still, a retake can hide a missed piece, so glance over the list.",
+  ]
+
+  name = pictures[next].name
+  hint = if sorting.places[next] is :doubtful(pupils) {
+    choices(sheet, pupils)
+  } else {
+    "no capture time"
+  }
+
+  [
+    "Identify {name} next ({hint}). Look at it, and add this to the command:",
+    "  --identify {shlex.quote(name)}=NAME",
+  ]
 }
 
 fn may_have_pictures(pupil: Pupil, places: [Place]) -> Bool {

@@ -1,6 +1,7 @@
 // Decides where each picture goes.
 import ./align { Pupil, Turn }
 import ./bursts { Shot }
+import ./suggest
 
 // Whose picture the teacher has said it is.
 pub type Identity = unknown | pupil(Pupil) | nobody
@@ -14,6 +15,7 @@ pub data Sorting {
   bursts: List<List<Shot>>,
   retakes: Int,
   missed_pieces: Int,
+  to_identify: Size?,  // the picture to ask about next, if any is waiting
 }
 
 pub type Impossible = no_pieces | out_of_order(earlier: Shot, later: Shot)
@@ -44,10 +46,13 @@ pub fn sort(sheet: [Turn], pictures: [Picture], gap: Duration) -> Sorting {
     }
   }
 
+  to_identify =
+    suggest.next_burst(best).map(burst => groups[burst][0].picture) else places.find(:undated)
+
   // Every best alignment has the same sum of retakes and missed pieces, and the same difference.
   surplus = summaries.sum(burst => Int(burst.pieces)) - turns.sum(turn => Int(turn.pieces))
   retakes = (best.mishaps + surplus) / 2
-  Sorting { places, bursts: groups, retakes, missed_pieces: best.mishaps - retakes }
+  Sorting { places, bursts: groups, retakes, missed_pieces: best.mishaps - retakes, to_identify }
 }
 
 table place_without_alignment(identity: Identity) -> Place {

@@ -80,6 +80,12 @@ test "filed pictures follow the sheet, and identified ones are honored" (
 
   filed = sorting.places.filter_map(place => if place is :portfolio(pupil) { pupil } else { none })
   expect follows_sheet(filed, turns)
+  if sorting.to_identify is some(picture) {
+    expect sorting.places[picture] is :doubtful(_)
+  } else {
+    expect not sorting.places.any(place => place is :doubtful(_))
+  }
+
   for index, picture in pictures {
     match picture.identity {
       :unknown => expect sorting.places[index] is :portfolio(_) | :doubtful([_, _, ..])
