@@ -1,31 +1,44 @@
-// portfolios ROLL SHEET
+// portfolios ROLL SHEET OUT [--copy]
 import cli
 import io
 import system
+import ./filing { Destination, Filing }
 import ./identify
 import ./report
 import ./roll
 import ./sheet { BadLine, Sheet }
-import ./sorting { Impossible, Picture }
+import ./sorting { Impossible, Picture, Place }
 
 // Lines up the pictures in the folder ROLL with SHEET, a CSV file that has a row such as "Ann,2"
-// for each pupil in the order that they presented, and shows whose each picture is.
+// for each pupil in the order that they presented, and previews copying them to a folder for each
+// pupil in OUT. Pictures that are in doubt go to OUT/unsorted.
 data Options {
   roll: cli.File,
   sheet: cli.File,
+  out: cli.File,
+  copy_pictures: Bool,  // make the copies, in place of a preview
   identify: List<(Text, Text)>,  // say whose a picture is, with - for nobody's
   identified: cli.File?,  // read more of those from a CSV file, with rows such as "IMG_7.jpg,Ann"
   gap: Duration = 3s,  // the longest pause within a burst
 }
 
 Options is cli.Cli {
-  roll as "ROLL", sheet as "SHEET", identify as "-i --identify PICTURE=PUPIL"
+  roll as "ROLL",
+  sheet as "SHEET",
+  out as "OUT",
+  copy_pictures as "--copy",
+  identify as "-i --identify PICTURE=PUPIL"
 }
 
 // Each case holds the message for the teacher.
 type Failure = bad_input(Text) | read_failed(Text) | write_failed(Text)
 
 fn run(options: Options) {
+  // Without --copy, nothing on the disk changes.
+  claim if not options.copy_pictures { Filing.apply never called }
+  claim never uses files except [files.read, Filing.apply]
+
+  require_apart(options.roll.path(), options.out.path())
   class = read_sheet(options.sheet)
   var camera = roll.read(options.roll.path()) catch e { fail Failure.read_failed("{e}") }
   if camera.pictures.is_empty() {
@@ -37,7 +50,53 @@ fn run(options: Options) {
     fail Failure.bad_input(explain(e, class, camera.pictures))
   }
 
-  print(report.preview(class, camera, sorted))
+  job = Filing {
+    roll: options.roll.path(),
+    out: options.out.path(),
+    destinations: destinations(class, camera.pictures, sorted.places),
+  }
+
+  changes = if options.copy_pictures {
+    job.apply() catch e {
+      fail Failure.write_failed("{e}. Mend that, and run this again to finish")
+    }
+  } else {
+    job.preview() catch e { fail Failure.read_failed("{e}") }
+  }
+
+  print(
+    report.alignment(class, camera, sorted)
+      + "\n"
+      + report.changes(changes, is_done: options.copy_pictures)
+  )
+}
+
+// Otherwise the roll could be taken for a portfolio, and its pictures for copies.
+fn require_apart(roll_path: Path, out: Path) {
+  overlaps = (io.is_within(roll_path, out) or io.is_within(out, roll_path)) catch e {
+    fail Failure.read_failed("{e}")
+  }
+
+  if overlaps {
+    fail Failure.bad_input(
+      "ROLL and OUT have to be separate folders, with neither inside the other"
+    )
+  }
+}
+
+fn destinations(class: Sheet, pictures: [Picture], places: [Place]) -> List<Destination> {
+  List.filled_by(pictures.size, at => Destination {
+    picture: pictures[at].name,
+    folder: folder_for(class, places[at]),
+  })
+}
+
+fn folder_for(class: Sheet, place: Place) -> Text? {
+  match place {
+    :portfolio(pupil) => class.names[pupil]
+    :doubtful(_) | :undated => sheet.unsorted
+    :left_out => none
+  }
 }
 
 fn read_sheet(file: cli.File) -> Sheet {

@@ -1,5 +1,7 @@
 // These tests run the real main on a simulated machine.
-import server/scenarios { CommandResult, run_command, write_file }
+import server/scenarios {
+  CommandResult, check_concurrent, main_host, read_file_bytes, run_command, write_file,
+}
 import ./samples { photo }
 
 // The pictures are roll/1.jpg and so on, taken at these `times` in seconds.
@@ -15,7 +17,7 @@ fn with_retake(scene: fn()) {
   with_lesson("Ann,2\nBen,1\nCara,1\n", [0, 20, 40, 42, 60, 80], scene)
 }
 
-fn run_tool(options: Str = "") -> CommandResult { run_command("roll sheet.csv {options}") }
+fn run_tool(options: Str = "") -> CommandResult { run_command("roll sheet.csv out {options}") }
 
 fn refusal(exit_code: Int, message: Str) -> CommandResult {
   CommandResult { exit_code, stderr: "portfolios: {message}\n" }
@@ -38,6 +40,8 @@ test "previews where each picture goes" with scenarios {
 
         Identify 3.jpg next (Ann or Ben). Look at it, and add this to the command:
           --identify 3.jpg=NAME
+
+        This is a preview. Add --copy to copy 6 pictures.
 
         """,
     }
@@ -83,10 +87,11 @@ test "finds a capture time far into a file" with scenarios {
 
 test "refuses input that it can't use" with scenarios {
   with_retake(() => {
-    expect run_command("gone sheet.csv") == refusal(2, `"gone": no such file or folder`)
-    expect run_command("roll gone.csv") == refusal(2, `"gone.csv": no such file or folder`)
+    expect run_command("gone sheet.csv out") == refusal(2, `"gone": no such file or folder`)
+    expect run_command("roll gone.csv out") == refusal(2, `"gone.csv": no such file or folder`)
     write_file("notes/a.txt", "")
-    expect run_command("notes sheet.csv") == refusal(1, "there are no pictures directly in notes")
+    expect run_command("notes sheet.csv out")
+      == refusal(1, "there are no pictures directly in notes")
     write_file("sheet.csv", "Ann,2\nBen\n")
     expect run_tool()
       == refusal(1, "sheet.csv, line 2: expected a name and a number of pieces, as in Ann,2")
@@ -128,5 +133,54 @@ test "refuses identified pictures that it can't honor" with scenarios {
 
     write_file("sheet.csv", "Ann,2\nBen,1\nCara,1\nAnn,1\n")
     expect run_tool("-i 5.jpg=Cara -i 6.jpg=Ann").stdout.contains("Unsorted: 0.")
+  })
+}
+
+// Lists the files below a folder, apart from hidden ones.
+fn files_in(folder: Str) -> Text {
+  var paths = List<Text>()
+  main_host().edit_disk(disk => { paths = disk.files.keys() })
+  below = paths.filter_map(path => path.strip_prefix("{folder}/").map(rest => "{rest}"))
+  below.filter(path => not path.starts_with(".") and not path.contains("/.")).sorted().join(" ")
+}
+
+test "copies only when asked, and only once" with scenarios {
+  with_retake(() => {
+    expect run_tool().exit_code == 0 and files_in("out") == ""
+    expect run_tool("--copy").stdout.ends_with("Copied 6 pictures.\n")
+    expect run_tool("--copy").stdout.ends_with("The portfolios are up to date.\n")
+    expect files_in("out")
+      == "Ann/1.jpg Ann/2.jpg Cara/6.jpg unsorted/3.jpg unsorted/4.jpg unsorted/5.jpg"
+    expect read_file_bytes("out/Cara/6.jpg") == photo(80)
+    expect files_in("roll") == "1.jpg 2.jpg 3.jpg 4.jpg 5.jpg 6.jpg"
+  })
+}
+
+test "an earlier lesson's picture with the same name is kept" with scenarios {
+  with_lesson("ann,1\n", [0], () => {
+    write_file("out/Ann/1.jpg", photo(1))
+    write_file("out/Ann/1~2.JPG", photo(2))
+    write_file("roll/1~3.jpg", photo(3))
+    expect run_tool("--copy").stdout
+      .contains("Ann has another 1.jpg, so this one is named 1~4.jpg.")
+    expect run_tool("--copy").stdout.ends_with("up to date.\n")
+    expect files_in("out") == "Ann/1.jpg Ann/1~2.JPG Ann/1~3.jpg Ann/1~4.jpg"
+    expect read_file_bytes("out/Ann/1.jpg") == photo(1)
+    expect read_file_bytes("out/Ann/1~4.jpg") == photo(0)
+  })
+}
+
+test "the roll and the portfolios can't overlap" with scenarios {
+  with_retake(() => {
+    expect run_command("roll sheet.csv {each("roll", "./roll/out", ".")} --copy")
+      == refusal(1, "ROLL and OUT have to be separate folders, with neither inside the other")
+  })
+}
+
+test "a file in the way of a portfolio stops it before any change" with scenarios {
+  with_retake(() => {
+    write_file("out/Cara", "")
+    expect run_tool().exit_code == 2 and run_tool("--copy").exit_code == 3
+    expect files_in("out") == "Cara"
   })
 }

@@ -1,9 +1,10 @@
-// Words the preview.
+// Words what the command prints.
 import printf
 import shlex
 import time
 import unicode
 import ./align { Pupil }
+import ./filing { Changes }
 import ./roll { Roll }
 import ./sheet { Sheet, unsorted }
 import ./sorting { Picture, Place, Sorting }
@@ -11,12 +12,34 @@ import ./sorting { Picture, Place, Sorting }
 // A longer list of candidates is shown by its first and last.
 const max_names_listed = 4
 
-pub fn preview(sheet: Sheet, roll: Roll, sorting: Sorting) -> Text {
+pub fn alignment(sheet: Sheet, roll: Roll, sorting: Sorting) -> Text {
   [
     picture_table(sheet, roll.pictures, sorting),
     paragraph(summary(sheet, roll, sorting)),
     paragraph(advice(sheet, roll.pictures, sorting)),
   ].join("\n")
+}
+
+pub fn changes(made: Changes, is_done: Bool) -> Text {
+  var lines = List<Text>()
+  for file in made.additions {
+    if file.name != file.picture {
+      lines.push("{file.folder} has another {file.picture}, so this one is named {file.name}.")
+    }
+  }
+
+  count = made.additions.size.with_noun("picture", "pictures")
+  lines.push(
+    if made.additions.is_empty() {
+      "The portfolios are up to date."
+    } else if is_done {
+      "Copied {count}."
+    } else {
+      "This is a preview. Add --copy to copy {count}."
+    }
+  )
+
+  paragraph(lines)
 }
 
 fn paragraph(lines: [Text]) -> Text {

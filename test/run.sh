@@ -25,5 +25,10 @@ photo IMG_05.jpg 09:01:00
 photo IMG_06.jpg 09:01:20
 printf 'Ann,2\nBen,1\nCara,1\n' > sheet.csv
 
-"$PROGRAM" roll sheet.csv > printed
+"$PROGRAM" roll sheet.csv out > printed
 expect_text 'IMG_03.jpg  unsorted (Ann or Ben)'
+[ ! -e out ]
+
+"$PROGRAM" roll sheet.csv out --copy > printed
+cmp roll/IMG_01.jpg out/Ann/IMG_01.jpg
+cmp roll/IMG_03.jpg out/unsorted/IMG_03.jpg
