@@ -5,16 +5,21 @@
 import file_details
 import io
 import unicode
+import ./sheet { unsorted }
 
-// The folder that a picture of the roll belongs in, if any.
+// An empty file that marks a folder as a portfolio. It's how copies are found again after a
+// misspelled name has been corrected on the sheet.
+const marker = ".portfolio"
+
+// The folder that a picture of the roll belongs in, if any. It's a pupil's name or `unsorted`.
 pub data Destination { picture: Text, folder: Text? }
 
 // A file in a portfolio, and the picture that it's a copy of.
 pub data PictureCopy { picture: Text, folder: Text, name: Text }
 
-pub data Changes { additions: List<PictureCopy> }
+pub data Changes { removals: List<PictureCopy> = [], additions: List<PictureCopy> = [] }
 
-pub data Filing { roll: Path, out: Path, destinations: List<Destination> }
+pub data Filing { roll: Path, out: Path, pupils: List<Text>, destinations: List<Destination> }
 
 // Works out the changes without making them.
 pub fn Filing.preview(self) -> Changes {
@@ -24,11 +29,17 @@ pub fn Filing.preview(self) -> Changes {
   folders =
     Map.of(@destinations, each => (each.picture, each.folder.map(name => spelled(name, present))))
   pictures = Set.of(folders.keys())
-  var additions = List<PictureCopy>()
-  for portfolio in Set.of(folders.values().filter_map(folder => folder)) {
+  var changes = Changes {}
+  for portfolio in @portfolios(present) {
     entries = if present.has(portfolio) { io.Folder.open_to_read(@out).list(portfolio) } else { [] }
     var filed = Set<Text>()
-    for file in @copies_in(portfolio, entries, pictures) { filed.add(file.picture) }
+    for file in @copies_in(portfolio, entries, pictures) {
+      if folders[file.picture] == portfolio {
+        filed.add(file.picture)
+      } else {
+        changes.removals.push(file)
+      }
+    }
 
     // Many disks ignore the case of a name.
     var taken = Set.of(entries.map(entry => unicode.name_key(entry.name)))
@@ -36,27 +47,80 @@ pub fn Filing.preview(self) -> Changes {
       if folder != portfolio or filed.has(picture) { continue }
       name = free_name(picture, taken, pictures)
       taken.add(unicode.name_key(name))
-      additions.push(PictureCopy { picture, folder: portfolio, name })
+      changes.additions.push(PictureCopy { picture, folder: portfolio, name })
     }
   }
 
-  Changes { additions }
+  changes
 }
 
 // Makes the changes that a preview shows, and returns them.
 pub fn Filing.apply(self) -> Changes {
+  // A file is only removed if the roll has just been seen to hold the same bytes.
+  claim before Filing.remove_copy(_, removed) {
+    last Filing.is_exact_copy(file: removed) returned true
+  }
+
+  // Removals come first, so that a picture is never in two portfolios, even for a moment.
+  claim before Filing.remove_copy(_, _) { file_details.copy_new never called }
+
+  // Nothing else here can replace or remove a file.
+  claim never uses files except [
+    files.read,
+    io.Folder.open_or_create,
+    io.Folder.lock,
+    io.Folder.sync,
+    make_portfolio,
+    Filing.remove_copy,
+    file_details.copy_new,
+  ]
+
   out = io.Folder.open_or_create(@out)
   _lock = out.lock()
   changes = @preview()
-  for folder in Set.of(changes.additions.map(addition => addition.folder)) {
-    out.make_folders(folder)
+
+  // A run that was cut short may have left changes that a power cut would still undo.
+  present = out.list_names()
+  for folder in @portfolios(present) {
+    if present.has(folder) { out.sync(folder) }
   }
 
-  for addition in changes.additions {
-    file_details.copy_new(@original_path(addition), @copy_path(addition))
+  for file in changes.removals {
+    if not @is_exact_copy(file) { fail io.error(@copy_path(file), :changed) }
+    @remove_copy(file)
+  }
+
+  for folder in Set.of(changes.additions.map(file => file.folder)) { make_portfolio(out, folder) }
+  for file in changes.additions {
+    file_details.copy_new(@original_path(file), @copy_path(file))
   }
 
   changes
+}
+
+fn Filing.remove_copy(self, file: PictureCopy) { io.remove(@copy_path(file)) }
+
+fn make_portfolio(out: io.Folder, name: Str) {
+  out.make_folders(name)
+  if not out.exists("{name}/{marker}") { out.save_new("{name}/{marker}", "") }
+}
+
+// The folders to look after. Any others in `out` are the teacher's own business.
+fn Filing.portfolios(self, present: [Text]) -> Set<Text> {
+  var names = Set.of((@pupils + [unsorted]).map(name => spelled(name, present)))
+  for name in present {
+    if @is_marked(name) { names.add(name) }
+  }
+
+  names
+}
+
+fn Filing.is_marked(self, name: Str) -> Bool {
+  out = io.Folder.open_to_read(@out)
+  if out.stat(name)?.kind is not :folder { return false }
+
+  // A disk may have folders that only its system can read, such as lost+found.
+  out.exists("{name}/{marker}") catch io.Error { reason: :denied, .. } { false }
 }
 
 fn Filing.original_path(self, file: PictureCopy) -> Path { "{@roll}/{file.picture}" }

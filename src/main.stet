@@ -53,6 +53,7 @@ fn run(options: Options) {
   job = Filing {
     roll: options.roll.path(),
     out: options.out.path(),
+    pupils: class.names,
     destinations: destinations(class, camera.pictures, sorted.places),
   }
 

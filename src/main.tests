@@ -184,3 +184,66 @@ test "a file in the way of a portfolio stops it before any change" with scenario
     expect files_in("out") == "Cara"
   })
 }
+
+test "a later answer takes a picture out of where it was" with scenarios {
+  with_retake(() => {
+    _ = run_tool("--copy")
+    earlier = files_in("out")
+    expect run_tool("-i 3.jpg=Ann").stdout.contains("Old copy to remove: unsorted/3.jpg\n")
+    expect files_in("out") == earlier
+    expect run_tool("-i 3.jpg=Ann --copy").stdout.contains("Old copy removed: unsorted/3.jpg\n")
+    expect files_in("out") == "Ann/1.jpg Ann/2.jpg Ann/3.jpg Ann/4.jpg Ben/5.jpg Cara/6.jpg"
+    _ = run_tool("-i 1.jpg=- -i 3.jpg=Ben -i 5.jpg=Cara --copy")
+    expect files_in("out") == "Ann/2.jpg Ben/3.jpg Ben/4.jpg Cara/5.jpg Cara/6.jpg"
+  })
+}
+
+test "a corrected name doesn't leave a picture in two portfolios" with scenarios {
+  with_lesson("Anne,1\n", [0], () => {
+    write_file("out/Anne/1.jpg", photo(1))
+    _ = run_tool("--copy")
+    write_file("sheet.csv", "Ann,1\n")
+    _ = run_tool("--copy")
+    expect files_in("out") == "Ann/1.jpg Anne/1.jpg"
+    expect read_file_bytes("out/Anne/1.jpg") == photo(1)
+  })
+}
+
+test "an edited copy and the teacher's own folders are left alone" with scenarios {
+  with_lesson("Ann,1\nBen,1\n", [0], () => {
+    write_file("out/Exhibition/1.jpg", photo(0))
+    _ = run_tool("-i 1.jpg=Ann --copy")
+    write_file("out/Ann/1.jpg", photo(0, "cropped"))
+    _ = run_tool("-i 1.jpg=Ben --copy")
+    expect files_in("out") == "Ann/1.jpg Ben/1.jpg Exhibition/1.jpg"
+    expect read_file_bytes("out/Ann/1.jpg") == photo(0, "cropped")
+  })
+}
+
+// Ann has 1.jpg and 2.jpg from an earlier run, and this gives 2.jpg and 3.jpg to Ben.
+const correction = "roll sheet.csv out -i 2.jpg=Ben --copy"
+
+fn with_earlier_run(scene: fn()) {
+  with_lesson("Ann,1\nBen,1\n", [0, 20], () => {
+    expect run_tool("-i 2.jpg=Ann --copy").exit_code == 0
+    write_file("roll/3.jpg", photo(40))
+    scene()
+  })
+}
+
+test "two runs at once act as if one ran after the other" with scenarios {
+  with_earlier_run(() => check_concurrent(correction, "roll sheet.csv out --copy"))
+}
+
+test "whatever cuts a run short, no picture is shared, and the next run finishes" with scenarios {
+  with_earlier_run(() => {
+    simulate(() => { _ = run_command(correction) })
+    expect read_file_bytes("out/Ann/2.jpg") is none or read_file_bytes("out/Ben/2.jpg") is none
+    expect run_command(correction).exit_code == 0
+    expect files_in("out") == "Ann/1.jpg Ben/2.jpg Ben/3.jpg"
+    for at, path in ["out/Ann/1.jpg", "out/Ben/2.jpg", "out/Ben/3.jpg"] {
+      expect read_file_bytes(path) == photo(20 * at)
+      expect read_file_bytes("roll/{at + 1}.jpg") == photo(20 * at)
+    }
+  })
+}

@@ -21,7 +21,12 @@ pub fn alignment(sheet: Sheet, roll: Roll, sorting: Sorting) -> Text {
 }
 
 pub fn changes(made: Changes, is_done: Bool) -> Text {
-  var lines = List<Text>()
+  if made.removals.is_empty() and made.additions.is_empty() {
+    return "The portfolios are up to date.\n"
+  }
+
+  label = if is_done { "Old copy removed" } else { "Old copy to remove" }
+  var lines = made.removals.map(file => "{label}: {file.folder}/{file.name}")
   for file in made.additions {
     if file.name != file.picture {
       lines.push("{file.folder} has another {file.picture}, so this one is named {file.name}.")
@@ -30,15 +35,8 @@ pub fn changes(made: Changes, is_done: Bool) -> Text {
 
   count = made.additions.size.with_noun("picture", "pictures")
   lines.push(
-    if made.additions.is_empty() {
-      "The portfolios are up to date."
-    } else if is_done {
-      "Copied {count}."
-    } else {
-      "This is a preview. Add --copy to copy {count}."
-    }
+    if is_done { "Copied {count}." } else { "This is a preview. Add --copy to copy {count}." }
   )
-
   paragraph(lines)
 }
 

@@ -32,3 +32,16 @@ expect_text 'IMG_03.jpg  unsorted (Ann or Ben)'
 "$PROGRAM" roll sheet.csv out --copy > printed
 cmp roll/IMG_01.jpg out/Ann/IMG_01.jpg
 cmp roll/IMG_03.jpg out/unsorted/IMG_03.jpg
+
+# A link can't lead the copies into the roll, or have its pictures removed as old copies.
+ln -s ../roll out/Ben
+code=0
+"$PROGRAM" roll sheet.csv out --identify IMG_03.jpg=Ann --copy > printed 2>&1 || code=$?
+[ "$code" = 3 ]
+[ "$(ls -A roll | wc -l)" -eq 6 ]
+rm out/Ben
+
+"$PROGRAM" roll sheet.csv out --identify IMG_03.jpg=Ann --copy > printed
+expect_text 'Nothing is in doubt.'
+cmp roll/IMG_05.jpg out/Ben/IMG_05.jpg
+[ -z "$(ls out/unsorted)" ]
