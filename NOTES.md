@@ -1,7 +1,7 @@
 # Notes
 
 ## Open questions
-- **Is a burst one piece, or one pupil's whole turn?** The spec doesn't say. It's taken to be the shots of one piece.
+- **Is a burst one piece, or one pupil's whole turn?** The spec doesn't say. It's taken to be the shots of one piece, and `--burst turn` gives the other reading.
 - **What makes one alignment better than another?** It's taken to be fewer mishaps: for each row of the sheet, the difference between the pieces written down and the pieces photographed. The length of a pause never breaks a tie, since a guess could put a child's work in another's portfolio. The price is that a retake and a missed piece between the same two identified pictures cancel out unseen.
 - **What if the identified pictures contradict the sheet's order?** Both rules can't be kept, so the command refuses, and names the pictures.
 

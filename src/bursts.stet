@@ -4,6 +4,12 @@ import ./align { Burst, Pupil }
 // A picture that takes part in the alignment. `picture` is its position in the roll.
 pub data Shot { picture: Size, taken: Moment, identified: Pupil? }
 
+// What one burst shows: a piece and its retakes, or all of a pupil's pieces.
+pub table Subject | usual_gap: Duration {
+  piece           | 3s
+  turn            | 15s
+}
+
 // `shots` are in the order that they were taken, and a pause longer than `gap` ends a burst.
 //
 // If two shots in a burst were identified as different pupils', the pauses have failed to show
@@ -32,6 +38,12 @@ pub fn group(shots: [Shot], gap: Duration) -> List<List<Shot>> {
 }
 
 // Returns what the alignment needs to know of a group.
-pub fn summary(shots: [Shot]) -> Burst {
-  Burst { pieces: 1, identified: shots.filter_map(shot => shot.identified).first() }
+pub fn summary(shots: [Shot], subject: Subject) -> Burst {
+  pieces = match subject {
+    :piece => 1
+    // A raw file and its JPEG have the same time, and show one piece.
+    :turn => Set.of(shots.map(shot => shot.taken)).size
+  }
+
+  Burst { pieces: u32(pieces), identified: shots.filter_map(shot => shot.identified).first() }
 }

@@ -2,6 +2,7 @@
 import cli
 import io
 import system
+import ./bursts { Subject }
 import ./filing { Destination, Filing }
 import ./identify
 import ./report
@@ -19,13 +20,15 @@ data Options {
   copy_pictures: Bool,  // make the copies, in place of a preview
   identify: List<(Text, Text)>,  // say whose a picture is, with - for nobody's
   identified: cli.File?,  // read more of those from a CSV file, with rows such as "IMG_7.jpg,Ann"
-  gap: Duration = 3s,  // the longest pause within a burst
+  subject: Subject = :piece,  // whether a burst shows one piece or a pupil's whole turn
+  gap: Duration?,  // the longest pause within a burst (3s for a piece, 15s for a turn)
 }
 
 Options is cli.Cli {
   roll as "ROLL",
   sheet as "SHEET",
   out as "OUT",
+  subject as "--burst",
   copy_pictures as "--copy",
   identify as "-i --identify PICTURE=PUPIL"
 }
@@ -46,7 +49,8 @@ fn run(options: Options) {
   }
 
   identify_pictures(edit camera.pictures, class, options)
-  sorted = sorting.sort(class.turns, camera.pictures, options.gap) catch e {
+  gap = options.gap else options.subject.usual_gap
+  sorted = sorting.sort(class.turns, camera.pictures, gap, options.subject) catch e {
     fail Failure.bad_input(explain(e, class, camera.pictures))
   }
 

@@ -55,6 +55,14 @@ test "--gap sets how long a pause ends a burst" with scenarios {
   })
 }
 
+test "with --burst turn, the sizes of the bursts show who missed a turn" with scenarios {
+  with_lesson("Ann,2\nBen,1\nCara,3\n", [0, 10, 60, 70, 70, 80], () => {
+    preview = run_tool("--burst turn").stdout
+    expect preview.contains("2 bursts, which fit best with 0 retakes and 1 missed piece.")
+    expect preview.contains("Unsorted: 0.\nNo pictures for: Ben\n")
+  })
+}
+
 test "points out what the teacher may not expect" with scenarios {
   with_lesson("Ann,1\nBen,0\nann,1\n", [0, 20], () => {
     for name in ["scan.PNG", "clip.mov", "._1.jpg", "old.jpg/7.jpg"] {

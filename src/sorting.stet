@@ -1,6 +1,6 @@
 // Decides where each picture goes.
 import ./align { Pupil, Turn }
-import ./bursts { Shot }
+import ./bursts { Shot, Subject }
 import ./suggest
 
 // Whose picture the teacher has said it is.
@@ -21,7 +21,12 @@ pub data Sorting {
 pub type Impossible = no_pieces | out_of_order(earlier: Shot, later: Shot)
 
 // Pictures with the same capture time are taken to be in the order that they're given.
-pub fn sort(sheet: [Turn], pictures: [Picture], gap: Duration) -> Sorting {
+pub fn sort(
+  sheet: [Turn],
+  pictures: [Picture],
+  gap: Duration,
+  subject: Subject = :piece,
+) -> Sorting {
   // A pupil who brought nothing has nothing to retake, unless the teacher says otherwise.
   turns = sheet.filter(
     turn => turn.pieces > 0 or pictures.any(picture => picture.identity == :pupil(turn.pupil))
@@ -30,7 +35,7 @@ pub fn sort(sheet: [Turn], pictures: [Picture], gap: Duration) -> Sorting {
 
   shots = shots_in_order(pictures)
   groups = bursts.group(shots, gap)
-  summaries = groups.map(group => bursts.summary(group))
+  summaries = groups.map(group => bursts.summary(group, subject))
   best = align.align(turns, summaries) else fail first_conflict(turns, shots)
 
   var places = pictures.map(picture => place_without_alignment(picture.identity))
