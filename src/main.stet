@@ -22,6 +22,7 @@ data Options {
   identified: cli.File?,  // read more of those from a CSV file, with rows such as "IMG_7.jpg,Ann"
   subject: Subject = :piece,  // whether a burst shows one piece or a pupil's whole turn
   gap: Duration?,  // the longest pause within a burst (3s for a piece, 15s for a turn)
+  file_times: Bool,  // go by the files' modification times, in place of their Exif data
 }
 
 Options is cli.Cli {
@@ -43,7 +44,10 @@ fn run(options: Options) {
 
   require_apart(options.roll.path(), options.out.path())
   class = read_sheet(options.sheet)
-  var camera = roll.read(options.roll.path()) catch e { fail Failure.read_failed("{e}") }
+  var camera = roll.read(options.roll.path(), options.file_times) catch e {
+    fail Failure.read_failed("{e}")
+  }
+
   if camera.pictures.is_empty() {
     fail Failure.bad_input("there are no pictures directly in {options.roll.text()}")
   }

@@ -1,5 +1,6 @@
 // Reads the camera roll, which is a folder of pictures.
 import io
+import time
 import ./formats
 import ./sorting { Picture }
 
@@ -16,13 +17,20 @@ pub data Roll {
   skipped: List<Text>,      // the names of everything else, apart from hidden files
 }
 
-pub fn read(path: Path) -> Roll {
+// Copying a file often changes its modification time, so that's only used if the teacher asks.
+pub fn read(path: Path, uses_file_times: Bool) -> Roll {
   folder = io.Folder.open_to_read(path)
   var pictures = List<Picture>(), skipped = List<Text>()
   for entry in folder.list() {
     if entry.name.starts_with(".") { continue }
     if entry.stat.kind is :file and has_picture_extension(entry.name) {
-      pictures.push(Picture { name: entry.name, taken: capture_time(folder.open(entry.name)) })
+      taken = if uses_file_times {
+        file_time(entry.stat)
+      } else {
+        capture_time(folder.open(entry.name))
+      }
+
+      pictures.push(Picture { name: entry.name, taken })
     } else {
       skipped.push(entry.name)
     }
@@ -34,6 +42,12 @@ pub fn read(path: Path) -> Roll {
 fn has_picture_extension(name: Str) -> Bool {
   (_, extension) = name.cut_last('.')
   extension is some(text) and picture_extensions.has(text.lower_ascii())
+}
+
+// Returns none for a time that's outside the calendar.
+fn file_time(stat: io.Stat) -> Moment? {
+  moment = stat.modified.moment()
+  if time.min_millis <= moment.ms() <= time.max_millis { moment } else { none }
 }
 
 fn capture_time(file: io.File) -> Moment? {

@@ -45,3 +45,13 @@ rm out/Ben
 expect_text 'Nothing is in doubt.'
 cmp roll/IMG_05.jpg out/Ben/IMG_05.jpg
 [ -z "$(ls out/unsorted)" ]
+
+mkdir scans
+TZ=UTC touch -t 202701061001 scans/a.png
+TZ=UTC touch -t 202701061000 scans/b.png
+printf 'Ann,1\nBen,1\n' > scans.csv
+"$PROGRAM" scans scans.csv out > printed
+expect_text 'a.png    unsorted (no capture time)'
+"$PROGRAM" scans scans.csv out --file-times > printed
+expect_text '2027-01-06 10:00:00  b.png    Ann'
+expect_text '2027-01-06 10:01:00  a.png    Ben'
