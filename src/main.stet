@@ -73,11 +73,13 @@ fn run(options: Options) {
     job.preview() catch e { fail Failure.read_failed("{e}") }
   }
 
-  print(
-    report.alignment(class, camera, sorted)
-      + "\n"
-      + report.changes(changes, is_done: options.copy_pictures)
-  )
+  sections = [
+    report.alignment(class, camera, sorted),
+    report.changes(changes, is_done: options.copy_pictures),
+    report.advice(class, camera.pictures, sorted),
+  ]
+
+  print(sections.join("\n"))
 }
 
 // Otherwise the roll could be taken for a portfolio, and its pictures for copies.

@@ -38,10 +38,10 @@ test "previews where each picture goes" with scenarios {
         The sheet has 4 pieces and the roll has 5 bursts, which fit best with 1 retake and 0 missed pieces.
         Pictures for portfolios: 3. Unsorted: 3.
 
+        This is a preview. Add --copy to copy 6 pictures.
+
         Identify 3.jpg next (Ann or Ben). Look at it, and add this to the command:
           --identify 3.jpg=NAME
-
-        This is a preview. Add --copy to copy 6 pictures.
 
         """,
     }
@@ -155,8 +155,8 @@ fn files_in(folder: Str) -> Text {
 test "copies only when asked, and only once" with scenarios {
   with_retake(() => {
     expect run_tool().exit_code == 0 and files_in("out") == ""
-    expect run_tool("--copy").stdout.ends_with("Copied 6 pictures.\n")
-    expect run_tool("--copy").stdout.ends_with("The portfolios are up to date.\n")
+    expect run_tool("--copy").stdout.contains("\n\nCopied 6 pictures.\n\n")
+    expect run_tool("--copy").stdout.contains("\n\nThe portfolios are up to date.\n\n")
     expect files_in("out")
       == "Ann/1.jpg Ann/2.jpg Cara/6.jpg unsorted/3.jpg unsorted/4.jpg unsorted/5.jpg"
     expect read_file_bytes("out/Cara/6.jpg") == photo(80)
@@ -171,7 +171,7 @@ test "an earlier lesson's picture with the same name is kept" with scenarios {
     write_file("roll/1~3.jpg", photo(3))
     expect run_tool("--copy").stdout
       .contains("Ann has another 1.jpg, so this one is named 1~4.jpg.")
-    expect run_tool("--copy").stdout.ends_with("up to date.\n")
+    expect run_tool("--copy").stdout.contains("\n\nThe portfolios are up to date.\n\n")
     expect files_in("out") == "Ann/1.jpg Ann/1~2.JPG Ann/1~3.jpg Ann/1~4.jpg"
     expect read_file_bytes("out/Ann/1.jpg") == photo(1)
     expect read_file_bytes("out/Ann/1~4.jpg") == photo(0)
@@ -197,9 +197,11 @@ test "a later answer takes a picture out of where it was" with scenarios {
   with_retake(() => {
     _ = run_tool("--copy")
     earlier = files_in("out")
-    expect run_tool("-i 3.jpg=Ann").stdout.contains("Old copy to remove: unsorted/3.jpg\n")
+    expect run_tool("-i 3.jpg=Ann").stdout
+      .contains("Old copies to remove from unsorted: 3.jpg, 4.jpg, 5.jpg\n")
     expect files_in("out") == earlier
-    expect run_tool("-i 3.jpg=Ann --copy").stdout.contains("Old copy removed: unsorted/3.jpg\n")
+    expect run_tool("-i 3.jpg=Ann --copy").stdout
+      .contains("Old copies removed from unsorted: 3.jpg, 4.jpg, 5.jpg\n")
     expect files_in("out") == "Ann/1.jpg Ann/2.jpg Ann/3.jpg Ann/4.jpg Ben/5.jpg Cara/6.jpg"
     _ = run_tool("-i 1.jpg=- -i 3.jpg=Ben -i 5.jpg=Cara --copy")
     expect files_in("out") == "Ann/2.jpg Ben/3.jpg Ben/4.jpg Cara/5.jpg Cara/6.jpg"

@@ -13,11 +13,7 @@ import ./sorting { Picture, Place, Sorting }
 const max_names_listed = 4
 
 pub fn alignment(sheet: Sheet, roll: Roll, sorting: Sorting) -> Text {
-  [
-    picture_table(sheet, roll.pictures, sorting),
-    paragraph(summary(sheet, roll, sorting)),
-    paragraph(advice(sheet, roll.pictures, sorting)),
-  ].join("\n")
+  picture_table(sheet, roll.pictures, sorting) + "\n" + paragraph(summary(sheet, roll, sorting))
 }
 
 pub fn changes(made: Changes, is_done: Bool) -> Text {
@@ -25,8 +21,12 @@ pub fn changes(made: Changes, is_done: Bool) -> Text {
     return "The portfolios are up to date.\n"
   }
 
-  label = if is_done { "Old copy removed" } else { "Old copy to remove" }
-  var lines = made.removals.map(file => "{label}: {file.folder}/{file.name}")
+  label = if is_done { "Old copies removed" } else { "Old copies to remove" }
+  var lines = List<Text>()
+  for folder, files in made.removals.group_by(file => file.folder) {
+    add_list(edit lines, "{label} from {folder}", files.map(file => file.name))
+  }
+
   for file in made.additions {
     if file.name != file.picture {
       lines.push("{file.folder} has another {file.picture}, so this one is named {file.name}.")
@@ -116,10 +116,9 @@ fn summary(sheet: Sheet, roll: Roll, sorting: Sorting) -> List<Text> {
   lines
 }
 
-fn advice(sheet: Sheet, pictures: [Picture], sorting: Sorting) -> List<Text> {
-  next = sorting.to_identify else return [
-    "Nothing is in doubt. Still, a retake can hide a missed piece, so glance over the list.",
-  ]
+pub fn advice(sheet: Sheet, pictures: [Picture], sorting: Sorting) -> Text {
+  next = sorting.to_identify
+    else return "Nothing is in doubt. Still, a retake can hide a missed piece, so glance over the list.\n"
 
   name = pictures[next].name
   hint = if sorting.places[next] is :doubtful(pupils) {
@@ -128,10 +127,10 @@ fn advice(sheet: Sheet, pictures: [Picture], sorting: Sorting) -> List<Text> {
     "no capture time"
   }
 
-  [
+  paragraph([
     "Identify {name} next ({hint}). Look at it, and add this to the command:",
     "  --identify {shlex.quote(name)}=NAME",
-  ]
+  ])
 }
 
 fn may_have_pictures(pupil: Pupil, places: [Place]) -> Bool {
