@@ -3,6 +3,7 @@
 // An alignment cuts the bursts into one run for each turn, in order. A run may be empty, and can't
 // hold a burst that was identified as another pupil's. Each piece that a run has too many (a
 // retake) or too few (a missed piece) is a mishap, and the best alignments have the fewest.
+part proofs/align
 
 // A position in the sheet's list of pupils.
 pub type Pupil = Size
@@ -12,7 +13,42 @@ pub data Turn { pupil: Pupil, pieces: u32 }
 
 pub data Burst { pieces: u32, identified: Pupil? = none }
 
-// All of the best alignments. There can be far too many to list, so they're kept as a table.
+// In these definitions, turn `at` takes the bursts from `cuts[at]` up to `cuts[at + 1]`.
+pub spec fn is_alignment(turns: [Turn], bursts: [Burst], cuts: [Int]) -> Bool {
+  cuts.size == turns.size + 1
+    and cuts[0] == 0
+    and cuts[turns.size] == bursts.size
+    and every at in 0..turns.size { is_run(turns[at], bursts, cuts[at], cuts[at + 1]) }
+}
+
+pub spec fn is_run(turn: Turn, bursts: [Burst], start: Int, end: Int) -> Bool {
+  0 <= start <= end <= bursts.size and every burst in start..end {
+    bursts[burst].identified is none or bursts[burst].identified == turn.pupil
+  }
+}
+
+pub spec fn run_mishaps(turn: Turn, bursts: [Burst], start: Int, end: Int) -> Int {
+  if not 0 <= start <= end <= bursts.size { return 0 }
+  (bursts[start..end].sum(burst => Int(burst.pieces)) - turn.pieces).abs()
+}
+
+pub spec fn mishaps_of(turns: [Turn], bursts: [Burst], cuts: [Int]) -> Int {
+  last = cuts.size - 2
+  if not 0 <= last < turns.size { return 0 }
+  mishaps_of(turns, bursts, cuts[..last + 1])
+    + run_mishaps(turns[last], bursts, cuts[last], cuts[last + 1])
+}
+
+// Whether each burst's candidates include the pupil that `cuts` gives it to.
+pub spec fn allows(candidates: [List<Pupil>], turns: [Turn], cuts: [Int]) -> Bool {
+  cuts.size == turns.size + 1 and every at in 0..turns.size {
+    every burst in 0..candidates.size {
+      if cuts[at] <= burst < cuts[at + 1] { candidates[burst].has(turns[at].pupil) }
+    }
+  }
+}
+
+// All of the best alignments. There can be far too many to list, so they're kept as tables.
 pub type Alignments {
   pub readonly turns: List<Turn>,
   pub readonly bursts: List<Burst>,
@@ -20,71 +56,235 @@ pub type Alignments {
   // For each burst, the pupils that some best alignment gives it to.
   pub readonly candidates: List<List<Pupil>>,
   fewest: Fewest,
-  cuts: List<List<Bool>>,
+  marks: Marks,
 }
 
 // `fewest[turn][cut]` is the fewest mishaps with which the turns before `turn` can take the bursts
 // before `cut`, or none if they can't.
 type Fewest = List<List<Int?>>
 
+// `marks[turn][cut]` says whether some best alignment starts that turn's run at that cut.
+type Marks = List<List<Bool>>
+
 // Returns none if there's no alignment at all.
 pub fn align(turns: [Turn], bursts: [Burst]) -> Alignments? {
-  fewest = fewest_mishaps(turns, bursts)
-  mishaps = try fewest[turns.size][bursts.size]
-  cuts = best_cuts(turns, bursts, fewest)
-  var candidates = List.filled(bursts.size, List<Pupil>())
-  for at, turn in turns {
-    for end in 0..bursts.size + 1 {
-      if not cuts[at + 1][end] { continue }
-      for start in best_starts(fewest[at], turn, bursts, end).first_items(1) {
-        for burst in start..end { candidates[burst].push_unique(turn.pupil) }
+  // Some alignment has this many mishaps, and none has fewer.
+  claim if result is some(best) {
+    any cuts: [Int] {
+      is_alignment(turns, bursts, cuts) and mishaps_of(turns, bursts, cuts) == best.mishaps
+    }
+  }
+
+  claim every cuts: [Int] {
+    if is_alignment(turns, bursts, cuts) {
+      result is some(best) and best.mishaps <= mishaps_of(turns, bursts, cuts)
+    }
+  }
+
+  // No equally good alignment is overlooked.
+  claim if result is some(best) {
+    best.candidates.size == bursts.size and every cuts: [Int] {
+      if is_alignment(turns, bursts, cuts) and mishaps_of(turns, bursts, cuts) == best.mishaps {
+        allows(best.candidates, turns, cuts)
       }
     }
   }
 
-  Alignments { turns, bursts, mishaps, candidates, fewest, cuts }
+  fewest = fewest_mishaps(turns, bursts)
+  proof none_is_better(turns, bursts, fewest)
+  mishaps = try fewest[turns.size][bursts.size]
+  marks = mark_best_cuts(turns, bursts, fewest)
+  candidates = find_candidates(turns, bursts, fewest, marks)
+  proof one_is_as_good(turns, bursts, fewest, mishaps)
+  proof none_is_overlooked(turns, bursts, fewest, marks, candidates, mishaps)
+  Alignments { turns, bursts, mishaps, candidates, fewest, marks }
 }
 
 // Returns the pupil that all of the best alignments give this burst to, if they agree.
 pub fn Alignments.agreed(self, burst: Size) -> Pupil? {
+  claim if result is some(pupil) {
+    every other in @candidates[burst] { other == pupil }
+  }
+
   if @candidates[burst] is [only] { only } else { none }
 }
 
 // Returns where a turn's run starts, in the best alignments that stop it at `end`.
 pub fn Alignments.starts(self, turn: Size, end: Size) -> List<Size> {
-  if @cuts[turn + 1][end] { best_starts(@fewest[turn], @turns[turn], @bursts, end) } else { [] }
+  if @marks[turn + 1][end] { best_starts(@fewest[turn], @turns[turn], @bursts, end) } else { [] }
 }
 
 fn fewest_mishaps(turns: [Turn], bursts: [Burst]) -> Fewest {
+  claim is_fewest(turns, bursts, result)
+
   var fewest: Fewest = [List.filled_by(bursts.size + 1, cut => if cut == 0 { 0 } else { none })]
   for at, turn in turns {
-    row = List.filled_by(bursts.size + 1, end => least(totals(fewest[at], turn, bursts, end)))
-    fewest.push(row)
+    invariant is_fewest(turns[..at], bursts, fewest)
+
+    fewest.push(fewest_after(fewest[at], turn, bursts))
   }
 
   fewest
 }
 
-// `result[turn][cut]` says whether some best alignment starts that turn's run at that cut.
-fn best_cuts(turns: [Turn], bursts: [Burst], fewest: Fewest) -> List<List<Bool>> {
-  var cuts = List.filled(turns.size + 1, List.filled(bursts.size + 1, false))
-  cuts[turns.size][bursts.size] = true
+fn fewest_after(before: [Int?], turn: Turn, bursts: [Burst]) -> List<Int?> {
+  require before.size == bursts.size + 1
+  claim is_next_row(before, turn, bursts, result)
+
+  var row = List<Int?>()
+  for end in 0..bursts.size + 1 {
+    invariant row.size == end
+    invariant every done in 0..end { is_least(before, turn, bursts, done, row[done]) }
+
+    row.push(least(totals(before, turn, bursts, end)))
+  }
+
+  row
+}
+
+fn mark_best_cuts(turns: [Turn], bursts: [Burst], fewest: Fewest) -> Marks {
+  proved require is_fewest(turns, bursts, fewest)
+  claim is_marked(turns, bursts, fewest, result, 0)
+
+  var marks = List.filled(turns.size + 1, List.filled(bursts.size + 1, false))
+  marks[turns.size][bursts.size] = true
   for at, turn in reverse turns {
-    for end in 0..bursts.size + 1 {
-      if not cuts[at + 1][end] { continue }
-      for start in best_starts(fewest[at], turn, bursts, end) { cuts[at][start] = true }
+    invariant is_marked(turns, bursts, fewest, marks, at)
+
+    marks[at] = mark_starts(fewest[at], turn, bursts, marks[at + 1])
+  }
+
+  marks
+}
+
+fn mark_starts(before: [Int?], turn: Turn, bursts: [Burst], ends: [Bool]) -> List<Bool> {
+  require before.size == bursts.size + 1, ends.size == bursts.size + 1
+  claim result.size == ends.size and has_starts(before, turn, bursts, ends, ends.size, result)
+
+  var starts = List.filled(ends.size, false)
+  for end, is_end in ends {
+    invariant starts.size == ends.size and has_starts(before, turn, bursts, ends, end, starts)
+
+    if not is_end { continue }
+    found = best_starts(before, turn, bursts, end)
+    spec earlier = starts
+    for at, start in found {
+      invariant starts.size == ends.size
+      invariant every cut in 0..ends.size {
+        if earlier[cut] { starts[cut] }
+      }
+
+      invariant every done in 0..at { starts[found[done]] }
+
+      starts[start] = true
     }
   }
 
-  cuts
+  starts
 }
 
-// Returns the best places to start a turn's run that stops at `end`, in order.
+fn find_candidates(
+  turns: [Turn],
+  bursts: [Burst],
+  fewest: Fewest,
+  marks: Marks,
+) -> List<List<Pupil>> {
+  proved require is_fewest(turns, bursts, fewest), is_marked(turns, bursts, fewest, marks, 0)
+  claim has_candidates(turns, bursts, fewest, marks, result)
+
+  var reaches = List<List<Bool>>()
+  for at, turn in turns {
+    invariant reaches.size == at
+    invariant every done in 0..at {
+      reaches[done].size == bursts.size
+        and has_runs(
+          fewest[done],
+          turns[done],
+          bursts,
+          marks[done + 1],
+          bursts.size + 1,
+          reaches[done],
+        )
+    }
+
+    reaches.push(reach(fewest[at], turn, bursts, marks[at + 1]))
+  }
+
+  var candidates = List<List<Pupil>>()
+  for burst in 0..bursts.size {
+    invariant candidates.size == burst
+    invariant every done in 0..burst {
+      every at in 0..turns.size {
+        if reaches[at][done] { candidates[done].has(turns[at].pupil) }
+      }
+    }
+
+    candidates.push(pupils_reaching(turns, reaches, burst))
+  }
+
+  candidates
+}
+
+fn pupils_reaching(turns: [Turn], reaches: [List<Bool>], burst: Size) -> List<Pupil> {
+  proved require reaches.size == turns.size, every row in reaches { burst < row.size }
+  claim every at in 0..turns.size {
+    if reaches[at][burst] { result.has(turns[at].pupil) }
+  }
+
+  var pupils = List<Pupil>()
+  for at, turn in turns {
+    invariant every done in 0..at {
+      if reaches[done][burst] { pupils.has(turns[done].pupil) }
+    }
+
+    if reaches[at][burst] { pupils.push_unique(turn.pupil) }
+  }
+
+  pupils
+}
+
+// For each burst, says whether one of a turn's best runs to any of the `ends` holds it.
+fn reach(before: [Int?], turn: Turn, bursts: [Burst], ends: [Bool]) -> List<Bool> {
+  require before.size == bursts.size + 1, ends.size == bursts.size + 1
+  claim result.size == bursts.size and has_runs(before, turn, bursts, ends, ends.size, result)
+
+  var is_held = List.filled(bursts.size, false)
+  for end, is_end in ends {
+    invariant is_held.size == bursts.size and has_runs(before, turn, bursts, ends, end, is_held)
+
+    if not is_end { continue }
+    first = best_starts(before, turn, bursts, end).min() else continue
+    spec earlier = is_held
+    for burst in first..end {
+      invariant is_held.size == bursts.size
+      invariant every other in 0..bursts.size {
+        if earlier[other] or first <= other < burst { is_held[other] }
+      }
+
+      is_held[burst] = true
+    }
+  }
+
+  is_held
+}
+
+// Returns the best places to start a turn's run that stops at `end`.
 fn best_starts(before: [Int?], turn: Turn, bursts: [Burst], end: Size) -> List<Size> {
+  require before.size == bursts.size + 1, end <= bursts.size
+  claim every start in result { start <= end }
+  claim every start in 0..end + 1 {
+    if is_best_start(before, turn, bursts, start, end) { result.has(start) }
+  }
+
   by_start = totals(before, turn, bursts, end)
   best = least(by_start) else return []
   var starts = List<Size>()
   for start, total in by_start {
+    invariant every each in starts { each <= end }
+    invariant every done in 0..start {
+      if by_start[done] == best { starts.has(done) }
+    }
+
     if total == best { starts.push(start) }
   }
 
@@ -94,9 +294,21 @@ fn best_starts(before: [Int?], turn: Turn, bursts: [Burst], end: Size) -> List<S
 // For each place to start a turn's run that stops at `end`, returns the mishaps of that run and of
 // the turns before it, or none if the run isn't possible.
 fn totals(before: [Int?], turn: Turn, bursts: [Burst], end: Size) -> List<Int?> {
+  require before.size == bursts.size + 1, end <= bursts.size
+  claim result.size == end + 1
+  claim every start in 0..end + 1 { is_total(before, turn, bursts, start, end, result[start]) }
+
   var by_start = List<Int?>(), pieces = 0
   by_start.grow_to(end + 1, none)
   for start in reverse 0..end + 1 {
+    invariant by_start.size == end + 1
+    invariant is_run(turn, bursts, min(start, end), end)
+    invariant pieces == bursts[min(start, end)..end].sum(burst => Int(burst.pieces))
+    invariant every left in 0..start { by_start[left] is none }
+    invariant every done in start..end + 1 {
+      is_total(before, turn, bursts, done, end, by_start[done])
+    }
+
     if start < end {
       if bursts[start].identified is some(pupil) and pupil != turn.pupil { break }
       pieces += bursts[start].pieces
@@ -109,8 +321,20 @@ fn totals(before: [Int?], turn: Turn, bursts: [Burst], end: Size) -> List<Int?> 
 }
 
 fn least(totals: [Int?]) -> Int? {
+  claim every at in 0..totals.size {
+    if totals[at] is some(total) { result is some(best) and best <= total }
+  }
+
+  claim result is none or any at in 0..totals.size { totals[at] == result }
+
   var best: Int? = none
-  for total in totals {
+  for at, total in totals {
+    invariant every done in 0..at {
+      if totals[done] is some(other) { best is some(so_far) and so_far <= other }
+    }
+
+    invariant best is none or any done in 0..at { totals[done] == best }
+
     if total is some(mishaps) { best = min(mishaps, best else mishaps) }
   }
 
