@@ -27,6 +27,12 @@ pub fn sort(
   gap: Duration,
   subject: Subject = :piece,
 ) -> Sorting {
+  // Each picture gets one place, and the teacher's word on a picture is final.
+  claim if succeeds {
+    result.places.size == pictures.size
+      and every at in 0..pictures.size { is_honored(pictures[at].identity, result.places[at]) }
+  }
+
   // A pupil who brought nothing has nothing to retake, unless the teacher says otherwise.
   turns = sheet.filter(
     turn => turn.pieces > 0 or pictures.any(picture => picture.identity == :pupil(turn.pupil))
@@ -58,6 +64,14 @@ pub fn sort(
   surplus = summaries.sum(burst => Int(burst.pieces)) - turns.sum(turn => Int(turn.pieces))
   retakes = (best.mishaps + surplus) / 2
   Sorting { places, bursts: groups, retakes, missed_pieces: best.mishaps - retakes, to_identify }
+}
+
+spec fn is_honored(identity: Identity, place: Place) -> Bool {
+  match identity {
+    :unknown => true
+    :pupil(pupil) => place is :portfolio(owner) and owner == pupil
+    :nobody => place is :left_out
+  }
 }
 
 table place_without_alignment(identity: Identity) -> Place {
