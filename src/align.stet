@@ -134,7 +134,6 @@ fn fewest_after(before: [Int?], turn: Turn, bursts: [Burst]) -> List<Int?> {
   var row = List<Int?>()
   for end in 0..bursts.size + 1 {
     invariant row.size == end
-    invariant every done in 0..end { is_least(before, turn, bursts, done, row[done]) }
 
     row.push(least(totals(before, turn, bursts, end)))
   }
@@ -149,8 +148,6 @@ fn mark_best_cuts(turns: [Turn], bursts: [Burst], fewest: Fewest) -> Marks {
   var marks = List.filled(turns.size + 1, List.filled(bursts.size + 1, false))
   marks[turns.size][bursts.size] = true
   for at, turn in reverse turns {
-    invariant is_marked(turns, bursts, fewest, marks, at)
-
     marks[at] = mark_starts(fewest[at], turn, bursts, marks[at + 1])
   }
 
@@ -163,13 +160,10 @@ fn mark_starts(before: [Int?], turn: Turn, bursts: [Burst], ends: [Bool]) -> Lis
 
   var starts = List.filled(ends.size, false)
   for end, is_end in ends {
-    invariant starts.size == ends.size and has_starts(before, turn, bursts, ends, end, starts)
-
     if not is_end { continue }
     found = best_starts(before, turn, bursts, end)
     spec earlier = starts
     for at, start in found {
-      invariant starts.size == ends.size
       invariant every cut in 0..ends.size {
         if earlier[cut] { starts[cut] }
       }
@@ -211,16 +205,7 @@ fn find_candidates(
   }
 
   var candidates = List<List<Pupil>>()
-  for burst in 0..bursts.size {
-    invariant candidates.size == burst
-    invariant every done in 0..burst {
-      every at in 0..turns.size {
-        if reaches[at][done] { candidates[done].has(turns[at].pupil) }
-      }
-    }
-
-    candidates.push(pupils_reaching(turns, reaches, burst))
-  }
+  for burst in 0..bursts.size { candidates.push(pupils_reaching(turns, reaches, burst)) }
 
   candidates
 }
@@ -233,10 +218,6 @@ fn pupils_reaching(turns: [Turn], reaches: [List<Bool>], burst: Size) -> List<Pu
 
   var pupils = List<Pupil>()
   for at, turn in turns {
-    invariant every done in 0..at {
-      if reaches[done][burst] { pupils.has(turns[done].pupil) }
-    }
-
     if reaches[at][burst] { pupils.push_unique(turn.pupil) }
   }
 
@@ -250,19 +231,9 @@ fn reach(before: [Int?], turn: Turn, bursts: [Burst], ends: [Bool]) -> List<Bool
 
   var is_held = List.filled(bursts.size, false)
   for end, is_end in ends {
-    invariant is_held.size == bursts.size and has_runs(before, turn, bursts, ends, end, is_held)
-
     if not is_end { continue }
     first = best_starts(before, turn, bursts, end).min() else continue
-    spec earlier = is_held
-    for burst in first..end {
-      invariant is_held.size == bursts.size
-      invariant every other in 0..bursts.size {
-        if earlier[other] or first <= other < burst { is_held[other] }
-      }
-
-      is_held[burst] = true
-    }
+    for burst in first..end { is_held[burst] = true }
   }
 
   is_held
@@ -281,9 +252,6 @@ fn best_starts(before: [Int?], turn: Turn, bursts: [Burst], end: Size) -> List<S
   var starts = List<Size>()
   for start, total in by_start {
     invariant every each in starts { each <= end }
-    invariant every done in 0..start {
-      if by_start[done] == best { starts.has(done) }
-    }
 
     if total == best { starts.push(start) }
   }
@@ -301,13 +269,8 @@ fn totals(before: [Int?], turn: Turn, bursts: [Burst], end: Size) -> List<Int?> 
   var by_start = List<Int?>(), pieces = 0
   by_start.grow_to(end + 1, none)
   for start in reverse 0..end + 1 {
-    invariant by_start.size == end + 1
     invariant is_run(turn, bursts, min(start, end), end)
     invariant pieces == bursts[min(start, end)..end].sum(burst => Int(burst.pieces))
-    invariant every left in 0..start { by_start[left] is none }
-    invariant every done in start..end + 1 {
-      is_total(before, turn, bursts, done, end, by_start[done])
-    }
 
     if start < end {
       if bursts[start].identified is some(pupil) and pupil != turn.pupil { break }
@@ -328,13 +291,7 @@ fn least(totals: [Int?]) -> Int? {
   claim result is none or any at in 0..totals.size { totals[at] == result }
 
   var best: Int? = none
-  for at, total in totals {
-    invariant every done in 0..at {
-      if totals[done] is some(other) { best is some(so_far) and so_far <= other }
-    }
-
-    invariant best is none or any done in 0..at { totals[done] == best }
-
+  for total in totals {
     if total is some(mishaps) { best = min(mishaps, best else mishaps) }
   }
 

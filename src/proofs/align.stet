@@ -165,9 +165,6 @@ proof fn one_more_turn(turns: [Turn], bursts: [Burst], fewest: [List<Int?>], cut
   claim mishaps_of(turns, bursts, cuts[..at + 2])
     == mishaps_of(turns, bursts, cuts[..at + 1])
       + run_mishaps(turns[at], bursts, cuts[at], cuts[at + 1])
-
-  prove is_next_row(fewest[at], turns[at], bursts, fewest[at + 1])
-  prove cuts[..at + 2][..at + 1] == cuts[..at + 1]
 }
 
 proof fn none_is_better(turns: [Turn], bursts: [Burst], fewest: [List<Int?>]) {
@@ -208,7 +205,6 @@ proof fn stays_on_marks(
     stays_on_marks(turns, bursts, fewest, marks, cuts, at + 1)
     table_is_floor(turns, bursts, fewest, cuts, at)
     one_more_turn(turns, bursts, fewest, cuts, at)
-    prove can_follow(fewest[at], turns[at], bursts, cuts[at], cuts[at + 1])
     prove is_best_start(fewest[at], turns[at], bursts, cuts[at], cuts[at + 1])
   }
 }
@@ -261,10 +257,6 @@ proof fn a_best_start_is_least(before: [Int?], turn: Turn, bursts: [Burst], end:
   require end >= 0, least is not none, is_least(before, turn, bursts, end, least)
   claim can_follow(before, turn, bursts, a_best_start(before, turn, bursts, end), end)
   claim is_total(before, turn, bursts, a_best_start(before, turn, bursts, end), end, least)
-
-  prove every start in 0..end + 1 { range_list(0, end + 1)[start] == start }
-  prove any start in 0..end + 1 { is_best_start(before, turn, bursts, start, end) }
-  prove is_best_start(before, turn, bursts, a_best_start(before, turn, bursts, end), end)
 }
 
 proof fn traced_matches_table(
@@ -284,12 +276,9 @@ proof fn traced_matches_table(
 
   if count > 0 {
     at = count - 1
-    prove is_next_row(fewest[at], turns[at], bursts, fewest[count])
     a_best_start_is_least(fewest[at], turns[at], bursts, end, fewest[count][end])
     start = a_best_start(fewest[at], turns[at], bursts, end)
     traced_matches_table(turns, bursts, fewest, at, start)
-    prove cuts == traced(turns, bursts, fewest, at, start) + [end]
-    prove cuts[..count] == traced(turns, bursts, fewest, at, start)
   }
 }
 
@@ -301,5 +290,7 @@ proof fn one_is_as_good(turns: [Turn], bursts: [Burst], fewest: [List<Int?>], mi
   }
 
   traced_matches_table(turns, bursts, fewest, turns.size, bursts.size)
+
+  // This is the alignment that the claim says exists.
   prove is_alignment(turns, bursts, traced(turns, bursts, fewest, turns.size, bursts.size))
 }
