@@ -39,7 +39,7 @@ pub fn Sheet.find(self, name: Str) -> Pupil? {
   @names.find_where(each => unicode.name_key(each) == key)
 }
 
-// Leaves out the first row if it starts with one of the `headings`.
+// Leaves out the first row if it starts with one of the `headings`, and has no count after that.
 pub fn rows(text: Str, headings: [Text]) -> List<Row> {
   var reader = csv.reader(text, csv.guess_separator(text)), found = List<Row>()
   while reader.next() catch e { fail BadLine { line: e.line, message: "{e.kind.message()}" } } {
@@ -48,7 +48,12 @@ pub fn rows(text: Str, headings: [Text]) -> List<Row> {
     found.push(Row { line: reader.line, first, second: unicode.trim(reader.row.get(1) else "") })
   }
 
-  if found.first() is some(top) and headings.has(top.first.lower_ascii()) { _ = found.remove(0) }
+  if found.first() is some(top)
+      and headings.has(top.first.lower_ascii())
+      and parse_count(top.second) is none {
+    _ = found.remove(0)
+  }
+
   found
 }
 

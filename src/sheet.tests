@@ -14,6 +14,10 @@ test "reads what a spreadsheet saves" {
   expect shown("Ann\t2\nBen\t1\n") == "Ann:2 Ben:1"
 }
 
+test "a first row with a count is never taken for a heading" {
+  expect shown("Student,2\nBen,1") == "Student:2 Ben:1"
+}
+
 test "a name that comes back is the same pupil" {
   sheet = parse("Zoë,1\nBen,1\nZOE\u{308},2")
   expect sheet.names == ["Zoë", "Ben"]
