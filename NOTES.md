@@ -13,3 +13,19 @@
 5. A preview changes nothing.
 6. I never lose a picture: the camera roll isn't touched, and nothing in a portfolio is overwritten.
 7. While any picture waits, I'm told which one to identify next, and it's one of those that wait.
+
+## Other rules
+- The sheet may be separated by commas, semicolons or tabs, and has to be UTF-8. Cells after the second are ignored, and so is a heading row that starts with "name", "pupil" or "student" ("picture", "photo" or "file" in a file of answers).
+- Rows with the same name, ignoring case, are turns of one pupil, and the preview says so. Two pupils who share a name have to be written differently.
+- A name can't be "unsorted" or "-", start with a dot, or have a slash or a control character in it.
+- A pupil who wrote 0 pieces gets no pictures, unless one is identified as theirs.
+- Only files directly in the roll that have a picture's extension count. Others, including links and folders, are listed as skipped. Hidden files are ignored.
+- The camera's clock is taken as it is, with no time zone. Pictures with the same time are in the order of their names, and with `--burst turn` they count as one piece.
+- A picture with no capture time takes no part in the alignment. It waits in unsorted until it's identified, and is asked about last.
+- Identifying a picture settles its whole burst, but `-` leaves out just that picture.
+- A burst with pictures that were identified as different pupils' is broken up between them.
+- An answer that names an unknown picture or pupil, or gives one picture two names, is refused.
+- A copy keeps its picture's name and modification time. If another file has that name, it becomes NAME~2.jpg, and so on.
+- An existing portfolio is used even if its name is in another case.
+- Old copies are looked for in unsorted, in the folders of the sheet's pupils, and in folders that an earlier run marked with a hidden `.portfolio` file. A copy that was edited or renamed is left alone, and no folder is removed.
+- The sheet and the answers decide for every picture in the roll. If a picture from an earlier lesson is still in the roll, its old copy may be moved or, with `-`, removed.
