@@ -128,6 +128,15 @@ test "a file of identified pictures works as the option does" with scenarios {
   })
 }
 
+test "a first answer isn't dropped because its picture is named like a heading" with scenarios {
+  with_lesson("Ann,1\nBen,1\n", [], () => {
+    name = each("photo.jpg", "Picture 1.jpg", "files.jpg")
+    write_file("roll/{name}", photo(0))
+    write_file("known.csv", "{each("", "File name,Whose\n", "Filename,Pupil\n")}{name},Ben\n")
+    expect run_tool("--identified known.csv").stdout.contains("Ben (identified)\n")
+  })
+}
+
 test "refuses identified pictures that it can't honor" with scenarios {
   with_retake(() => {
     expect run_tool("-i 9.jpg=Ann") == refusal(1, `the roll has no picture named "9.jpg"`)

@@ -39,7 +39,7 @@ pub fn Sheet.find(self, name: Str) -> Pupil? {
   @names.find_where(each => unicode.name_key(each) == key)
 }
 
-// Leaves out the first row if it starts with one of the `headings`, and has no count after that.
+// Leaves out the first row if it's a heading, which starts with one of the `headings`.
 pub fn rows(text: Str, headings: [Text]) -> List<Row> {
   var reader = csv.reader(text, csv.guess_separator(text)), found = List<Row>()
   while reader.next() catch e { fail BadLine { line: e.line, message: "{e.kind.message()}" } } {
@@ -48,13 +48,26 @@ pub fn rows(text: Str, headings: [Text]) -> List<Row> {
     found.push(Row { line: reader.line, first, second: unicode.trim(reader.row.get(1) else "") })
   }
 
-  if found.first() is some(top)
-      and headings.has(top.first.lower_ascii())
-      and parse_count(top.second) is none {
-    _ = found.remove(0)
-  }
+  if found.first() is some(top) and is_heading(top, headings) { _ = found.remove(0) }
 
   found
+}
+
+// Dropping a real row would misfile pictures, so one that only starts like a heading is kept, as
+// `Student 1,two` and `photo.jpg,Ann` are. It's then read or refused like any other.
+fn is_heading(row: Row, headings: [Text]) -> Bool {
+  title = row.first.lower_ascii()
+  if headings.has(title) { return parse_count(row.second) is none }
+
+  headings.any(word => title.strip_prefix(word) is some(rest) and continues_heading(rest))
+    and row.second.bytes.any(byte => byte.is_letter())
+}
+
+// `rest` follows the heading's word, as in "Pupils", "Filename" or "Pupil's name".
+fn continues_heading(rest: Str) -> Bool {
+  letters = rest.bytes.find_where(byte => not byte.is_letter()) else rest.size
+  rest[..letters] is "" | "s" | "name"
+    and not rest.bytes.any(byte => byte.is_digit() or byte == '.')
 }
 
 fn parse_count(text: Str) -> u32? { u32.of(try text.parse_digits(10)) }

@@ -18,6 +18,21 @@ test "a first row with a count is never taken for a heading" {
   expect shown("Student,2\nBen,1") == "Student:2 Ben:1"
 }
 
+test "a heading can go on after its first word" {
+  title = each("Pupil name", "Pupil's name", "NAMES", "Name of pupil", "student_name")
+  expect shown("{title},Number of pieces\nAnn,2") == "Ann:2"
+  expect shown("{title},1\nAnn,2") == "{title}:1 Ann:2"
+}
+
+test "a pupil's row with a bad count isn't dropped as a heading" {
+  row = each("Nameer,two", "Student 1,two", "Student A,", "Student A,1.5")
+  expect parse("{row}\nBen,1") fails BadLine { line: 1, .. }
+}
+
+test "only the first row can be a heading" {
+  expect parse("Ann,1\nPupil name,Pieces") fails BadLine { line: 2, .. }
+}
+
 test "a name that comes back is the same pupil" {
   sheet = parse("Zoë,1\nBen,1\nZOE\u{308},2")
   expect sheet.names == ["Zoë", "Ben"]
