@@ -28,5 +28,5 @@
 - An answer that names an unknown picture or pupil, or gives one picture two names, is refused.
 - A copy keeps its picture's name and modification time. If another file has that name, it becomes NAME~2.jpg, and so on.
 - An existing portfolio is used even if its name is in another case.
-- Old copies are looked for in unsorted, in the folders of the sheet's pupils, and in folders that an earlier run marked with a hidden `.portfolio` file. A copy that was edited or renamed is left alone, and no folder is removed.
+- Old copies are looked for in unsorted, in the folders of the sheet's pupils (in any case, so in both `Ann` and `ann`), and in folders that an earlier run marked with a hidden `.portfolio` file. A copy that was edited or renamed is left alone, and no folder is removed.
 - The sheet and the answers decide for every picture in the roll. If a picture from an earlier lesson is still in the roll, its old copy may be moved or, with `-`, removed.

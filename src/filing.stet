@@ -90,7 +90,11 @@ pub fn Filing.apply(self) -> Changes {
     @remove_copy(file)
   }
 
-  for folder in Set.of(changes.additions.map(file => file.folder)) { make_portfolio(out, folder) }
+  // A folder that already has its pictures needs the marker too.
+  for folder in Set.of(@destinations.filter_map(each => each.folder)) {
+    make_portfolio(out, spelled(folder, present))
+  }
+
   for file in changes.additions {
     file_details.copy_new(@original_path(file), @copy_path(file))
   }
@@ -108,17 +112,19 @@ fn make_portfolio(out: io.Folder, name: Str) {
 // The folders to look after. Any others in `out` are the teacher's own business.
 fn Filing.portfolios(self, present: [Text]) -> Set<Text> {
   var names = Set.of((@pupils + [unsorted]).map(name => spelled(name, present)))
+
+  // Some disks can hold both "Ann" and "ann", and an old copy may be in either.
+  keys = Set.of(names.map(name => unicode.name_key(name)))
   for name in present {
-    if @is_marked(name) { names.add(name) }
+    out = io.Folder.open_to_read(@out)
+    if out.stat(name)?.kind is not :folder { continue }
+    if keys.has(unicode.name_key(name)) or is_marked(out, name) { names.add(name) }
   }
 
   names
 }
 
-fn Filing.is_marked(self, name: Str) -> Bool {
-  out = io.Folder.open_to_read(@out)
-  if out.stat(name)?.kind is not :folder { return false }
-
+fn is_marked(out: io.Folder, name: Str) -> Bool {
   // A disk may have folders that only its system can read, such as lost+found.
   out.exists("{name}/{marker}") catch io.Error { reason: :denied, .. } { false }
 }
@@ -142,13 +148,23 @@ fn Filing.copies_in(
 ) -> List<PictureCopy> {
   var copies = List<PictureCopy>()
   for entry in entries {
-    picture: Text = if pictures.has(entry.name) { entry.name } else { without_number(entry.name) }
-    if entry.stat.kind is not :file or not pictures.has(picture) { continue }
-    file = PictureCopy { picture, folder, name: entry.name }
-    if @is_exact_copy(file) { copies.push(file) }
+    if namesakes(folder, entry, pictures).first_where(file => @is_exact_copy(file)) is some(file) {
+      copies.push(file)
+    }
   }
 
   copies
+}
+
+// What a file could be a copy of, going by its name. IMG_7~2.jpg may be a copy of IMG_7.jpg even if
+// the roll has an IMG_7~2.jpg, which could have been added since.
+fn namesakes(folder: Str, entry: io.Entry, pictures: Set<Text>) -> List<PictureCopy> {
+  if entry.stat.kind is not :file { return [] }
+  var names: List<Text> = [entry.name]
+  names.push_unique(without_number(entry.name))
+  names
+    .filter(name => pictures.has(name))
+    .map(picture => PictureCopy { picture, folder, name: entry.name })
 }
 
 fn Filing.is_exact_copy(self, file: PictureCopy) -> Bool {

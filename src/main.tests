@@ -228,6 +228,36 @@ test "a corrected name doesn't leave a picture in two portfolios" with scenarios
   })
 }
 
+test "an old copy is found in a pupil's folder of either case" with scenarios {
+  with_lesson("Ann,1\nCara,1\n", [0], () => {
+    write_file("out/Ann/9.jpg", photo(9))
+    write_file("out/ann/1.jpg", photo(0))
+    write_file("out/ANN", "a file, and not a folder")
+    expect run_tool("-i 1.jpg=Cara --copy").stdout.contains("Old copies removed from ann: 1.jpg\n")
+    expect files_in("out") == "ANN Ann/9.jpg Cara/1.jpg"
+  })
+}
+
+test "a numbered copy is still found after the roll gains a picture of that name" with scenarios {
+  with_lesson("Ann,1\nBen,1\n", [0], () => {
+    write_file("out/Ann/1.jpg", photo(1))
+    _ = run_tool("-i 1.jpg=Ann --copy")
+    write_file("roll/1~2.jpg", photo(20))
+    _ = run_tool("-i 1.jpg=Ben --copy")
+    expect files_in("out") == "Ann/1.jpg Ben/1.jpg Ben/1~2.jpg"
+  })
+}
+
+test "a portfolio that needed no copies is still found after its name is corrected" with scenarios {
+  with_lesson("Anne,1\n", [0], () => {
+    write_file("out/Anne/1.jpg", photo(0))
+    _ = run_tool("--copy")
+    write_file("sheet.csv", "Ann,1\n")
+    _ = run_tool("--copy")
+    expect files_in("out") == "Ann/1.jpg"
+  })
+}
+
 test "an edited copy and the teacher's own folders are left alone" with scenarios {
   with_lesson("Ann,1\nBen,1\n", [0], () => {
     write_file("out/Exhibition/1.jpg", photo(0))
