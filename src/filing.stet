@@ -5,6 +5,7 @@
 import file_details
 import io
 import unicode
+import ./roll { capture_time }
 import ./sheet { unsorted }
 
 // An empty file that marks a folder as a portfolio. It's how copies are found again after a
@@ -17,7 +18,12 @@ pub data Destination { picture: Text, folder: Text? }
 // A file in a portfolio, and the picture that it's a copy of.
 pub data PictureCopy { picture: Text, folder: Text, name: Text }
 
-pub data Changes { removals: List<PictureCopy> = [], additions: List<PictureCopy> = [] }
+pub data Changes {
+  removals: List<PictureCopy> = [],
+  additions: List<PictureCopy> = [],
+  // Files that may be edited copies of pictures that belong elsewhere. They're only reported.
+  edited: List<PictureCopy> = [],
+}
 
 pub data Filing { roll: Path, out: Path, pupils: List<Text>, destinations: List<Destination> }
 
@@ -33,11 +39,19 @@ pub fn Filing.preview(self) -> Changes {
   for portfolio in @portfolios(present) {
     entries = if present.has(portfolio) { io.Folder.open_to_read(@out).list(portfolio) } else { [] }
     var filed = Set<Text>()
-    for file in @copies_in(portfolio, entries, pictures) {
-      if folders[file.picture] == portfolio {
-        filed.add(file.picture)
+    for entry in entries {
+      files = namesakes(portfolio, entry, pictures)
+      if files.first_where(file => @is_exact_copy(file)) is some(exact) {
+        if folders[exact.picture] == portfolio {
+          filed.add(exact.picture)
+        } else {
+          changes.removals.push(exact)
+        }
       } else {
-        changes.removals.push(file)
+        misplaced = files.filter(file => folders[file.picture] != portfolio)
+        if misplaced.first_where(file => @may_be_edited_copy(file)) is some(edited) {
+          changes.edited.push(edited)
+        }
       }
     }
 
@@ -140,22 +154,6 @@ fn spelled(name: Str, present: [Text]) -> Text {
   present.first_where(each => unicode.name_key(each) == key) else name
 }
 
-fn Filing.copies_in(
-  self,
-  folder: Str,
-  entries: [io.Entry],
-  pictures: Set<Text>,
-) -> List<PictureCopy> {
-  var copies = List<PictureCopy>()
-  for entry in entries {
-    if namesakes(folder, entry, pictures).first_where(file => @is_exact_copy(file)) is some(file) {
-      copies.push(file)
-    }
-  }
-
-  copies
-}
-
 // What a file could be a copy of, going by its name. IMG_7~2.jpg may be a copy of IMG_7.jpg even if
 // the roll has an IMG_7~2.jpg, which could have been added since.
 fn namesakes(folder: Str, entry: io.Entry, pictures: Set<Text>) -> List<PictureCopy> {
@@ -171,6 +169,12 @@ fn Filing.is_exact_copy(self, file: PictureCopy) -> Bool {
   original = io.open(@original_path(file))
   other = io.open(@copy_path(file))
   original.size() == other.size() and original.read_all() == other.read_all()
+}
+
+// An editor keeps the capture time or drops it. A file with another time is another lesson's.
+fn Filing.may_be_edited_copy(self, file: PictureCopy) -> Bool {
+  taken = capture_time(io.open(@copy_path(file))) else return true
+  taken == capture_time(io.open(@original_path(file)))
 }
 
 // Cameras reuse names, so a second IMG_7.jpg becomes IMG_7~2.jpg. It never takes the name of

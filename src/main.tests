@@ -269,6 +269,19 @@ test "an edited copy and the teacher's own folders are left alone" with scenario
   })
 }
 
+test "an edited copy in the wrong portfolio is pointed out on every run" with scenarios {
+  with_lesson("Ann,1\nBen,1\n", [0], () => {
+    write_file("out/Ann/1.jpg", each(photo(0, "cropped"), copy "no Exif data".bytes))
+    write_file("out/Ann/1~2.jpg", photo(1))  // Another lesson's picture isn't mentioned.
+    warning = "\nLeft in Ann, but may be edited copies that don't belong there: 1.jpg\n"
+    for option in ["", "--copy", "--copy"] {
+      expect run_tool("-i 1.jpg=Ben {option}").stdout.contains(warning)
+    }
+
+    expect not run_tool("-i 1.jpg=Ann").stdout.contains("edited")
+  })
+}
+
 // Ann has 1.jpg and 2.jpg from an earlier run, and this gives 2.jpg and 3.jpg to Ben.
 const correction = "roll sheet.csv out -i 2.jpg=Ben --copy"
 

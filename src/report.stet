@@ -17,12 +17,21 @@ pub fn alignment(sheet: Sheet, roll: Roll, sorting: Sorting) -> Text {
 }
 
 pub fn changes(made: Changes, is_done: Bool) -> Text {
+  var lines = List<Text>()
+  for folder, files in made.edited.group_by(file => file.folder) {
+    names = files.map(file => file.name)
+    add_list(
+      edit lines,
+      "Left in {folder}, but may be edited copies that don't belong there",
+      names,
+    )
+  }
+
   if made.removals.is_empty() and made.additions.is_empty() {
-    return "The portfolios are up to date.\n"
+    return paragraph(lines + ["The portfolios are up to date."])
   }
 
   label = if is_done { "Old copies removed" } else { "Old copies to remove" }
-  var lines = List<Text>()
   for folder, files in made.removals.group_by(file => file.folder) {
     add_list(edit lines, "{label} from {folder}", files.map(file => file.name))
   }

@@ -50,7 +50,7 @@ fn file_time(stat: io.Stat) -> Moment? {
   if time.min_millis <= moment.ms() <= time.max_millis { moment } else { none }
 }
 
-fn capture_time(file: io.File) -> Moment? {
+pub fn capture_time(file: io.File) -> Moment? {
   if file.read_exact(0, head_bytes) is some(head) and formats.capture_time(head) is some(taken) {
     return taken
   }
