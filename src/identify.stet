@@ -4,10 +4,26 @@ import ./sorting { Identity, Picture }
 
 pub data Mistake { message: Text }
 
-// `picture` may have its folder in front, as a shell completes it.
-pub fn one(edit pictures: [Picture], class: Sheet, picture: Str, pupil: Str) {
+// The option was cut at its first "=", which may have been part of the picture's name.
+pub fn from_option(edit pictures: [Picture], class: Sheet, before: Str, after: Str) {
+  var picture: Text = before, pupil = after
+  while not pictures.any(each => each.name == file_name(picture)) {
+    (more, some(rest)) = pupil.cut('=') else break
+    picture.add("={more}")
+    pupil = rest
+  }
+
+  one(edit pictures, class, picture, pupil)
+}
+
+// A picture may have its folder in front, as a shell completes it.
+fn file_name(picture: Str) -> Str {
   (whole, after_slash) = picture.cut_last('/')
-  name = after_slash else whole
+  after_slash else whole
+}
+
+fn one(edit pictures: [Picture], class: Sheet, picture: Str, pupil: Str) {
+  name = file_name(picture)
   at = pictures.find_where(each => each.name == name)
     else fail Mistake { message: "the roll has no picture named \"{name}\"" }
 

@@ -122,7 +122,9 @@ fn identify_pictures(edit pictures: [Picture], class: Sheet, options: Options) {
   }
 
   for (picture, pupil) in options.identify {
-    identify.one(edit pictures, class, picture, pupil) catch e { fail Failure.bad_input(e.message) }
+    identify.from_option(edit pictures, class, picture, pupil) catch e {
+      fail Failure.bad_input(e.message)
+    }
   }
 }
 

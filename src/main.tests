@@ -118,6 +118,15 @@ test "an identified picture settles its burst and those that depend on it" with 
   })
 }
 
+test "the suggested option works whatever the picture and the pupil are called" with scenarios {
+  pupil = each("Ann", "A=B")
+  with_lesson("{pupil},1\n", [], () => {
+    write_file("roll/{each("size=large.jpg", "-1.jpg", "Ann's cat.jpg")}", "no capture time")
+    advice = run_tool().stdout.lines().last() else ""
+    expect run_tool(advice.replace("NAME", pupil)).stdout.contains("{pupil} (identified)\n")
+  })
+}
+
 test "a file of identified pictures works as the option does" with scenarios {
   with_retake(() => {
     write_file("known.csv", "Picture,Pupil\n1.jpg,-\n4.jpg, Ann\n")
