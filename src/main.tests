@@ -1,7 +1,9 @@
 // These tests run the real main on a simulated machine.
+import sim
 import server/scenarios {
-  CommandResult, check_concurrent, main_host, read_file_bytes, run_command, write_file,
+  CommandResult, check_concurrent, main_host, read_file_bytes, remove_file, run_command, write_file,
 }
+import ./ledger { Files }
 import ./samples { photo }
 
 // The pictures are roll/1.jpg and so on, taken at these `times` in seconds.
@@ -315,6 +317,124 @@ test "whatever cuts a run short, no picture is shared, and the next run finishes
     for at, path in ["out/Ann/1.jpg", "out/Ben/2.jpg", "out/Ben/3.jpg"] {
       expect read_file_bytes(path) == photo(20 * at)
       expect read_file_bytes("roll/{at + 1}.jpg") == photo(20 * at)
+    }
+  })
+}
+
+// Few names are used, and they clash in every way: by case, and with a numbered copy's.
+const picture_names: List<Text> = ["1.jpg", "1~2.jpg", "2.jpg", "1.JPG"]
+const pupil_names: List<Text> = ["Ann", "ann", "Anne", "Ben"]
+const folder_names: List<Text> = ["Ann", "ann", "Anne", "Ben", "unsorted", "Exhibition"]
+
+// What the teacher does between two runs. Which picture, pupil or folder is drawn as it's done.
+type Deed = shoot | scan | delete | rewrite_sheet | answer | forget | copy_by_hand | crop | clash
+type Deeds = List<Deed> where it.size <= 4
+type Term = List<Deeds> where 2 <= it.size <= 5
+
+type Teacher {
+  seconds: Int = 0,
+  pupils: List<Text> = [],
+  answers: Map<Text, Text> = Map(),
+  filled: Set<Text> = Set(),  // the folders that a run has filed a picture in
+}
+
+fn all_files() -> Files {
+  var files = Files()
+  main_host().edit_disk(disk => { files = disk.files })
+
+  // The fake disk holds a removed file for a while, under a key that no path can have.
+  files.retain((path, _) => not path.starts_with("\0"))
+  files
+}
+
+// Every picture is different, and about a third join the burst before them.
+fn Teacher.next_photo(edit self) -> List<u8> {
+  @seconds += sim.one_of([1, 20, 20])
+  photo(@seconds)
+}
+
+fn Teacher.carry_out(edit self, deed: Deed) {
+  pictures = ledger.pictures_in_roll(all_files())
+  picture = sim.one_of(pictures.keys())
+  path = "out/{sim.one_of(folder_names)}/{picture}"
+  match deed {
+    :shoot => write_file("roll/{sim.one_of(picture_names)}", @next_photo())
+    :scan => write_file("roll/{sim.one_of(picture_names)}", concat(["scan", @next_photo()]))
+    :delete => if pictures.size > 1 {
+      remove_file("roll/{picture}")
+      _ = @answers.swap_remove(picture)
+    }
+    :rewrite_sheet => {
+      @pupils = List.filled_by(1 + Sim.below(3), _ => sim.one_of(pupil_names))
+      @answers.retain((_, pupil) => pupil == "-" or @pupils.has(pupil))
+      write_file("sheet.csv", @pupils.map(name => "{name},{1 + Sim.below(2)}\n").join(""))
+    }
+    :answer => @answers[picture] = sim.one_of(@pupils + ["-"])
+    :forget => @answers.clear()
+    :copy_by_hand => write_file(path, pictures[picture])
+    :crop => write_file(path, concat([pictures[picture], "cropped"]))
+    :clash => write_file(path, @next_photo())
+  }
+}
+
+fn Teacher.is_portfolio(self, folder: Str) -> Bool {
+  @filled.has(folder) or (@pupils + ["unsorted"]).any(name => name.equals_no_case_ascii(folder))
+}
+
+// Previews, copies, and copies again.
+fn Teacher.file_pictures(edit self) {
+  options = @answers.map((picture, pupil) => "-i '{picture}={pupil}'").join(" ")
+  before = all_files()
+  preview = run_tool(options)
+  expect all_files() == before
+
+  run = run_tool("{options} --copy")
+  after = all_files()
+  if run.exit_code != 0 {
+    expect run.exit_code == 1 and run.stderr.contains("goes against the sheet's order")
+    expect preview == run and after == before
+    @answers.clear()
+    return
+  }
+
+  folders = ledger.reported_folders(run.stdout)
+  expect ledger.reported_folders(preview.stdout) == folders
+  for picture, pupil in @answers {
+    expect folders[picture] == if pupil == "-" { "nobody" } else { pupil.lower_ascii() }
+  }
+
+  ledger.expect_nothing_lost(before, after, folder => @is_portfolio(folder))
+  ledger.expect_filed_as_reported(run.stdout, after, folder => @is_portfolio(folder))
+  ledger.expect_changes_reported(preview.stdout, run.stdout, before, after)
+  ledger.expect_question_about_waiting(run.stdout)
+
+  pictures = ledger.pictures_in_roll(after)
+  warned = ledger.reported_paths(
+    run.stdout,
+    "Left in ",
+    ", but may be edited copies that don't belong there: ",
+  )
+  for file in ledger.filed_in(after).filter(file => @is_portfolio(file.folder)) {
+    if pictures.values().has(file.bytes) { @filled.add(file.folder) }
+    original = pictures.get(file.name) else continue
+    if file.bytes == concat([original, "cropped"])
+        and folders[file.name] != file.folder.lower_ascii() {
+      expect warned.has("{file.folder}/{file.name}")
+    }
+  }
+
+  expect run_tool("{options} --copy").stdout.contains("The portfolios are up to date.")
+  expect all_files() == after
+}
+
+test "through a term of changes, the folders match the report and nothing is lost" (term: Term)
+    with scenarios {
+  with_lesson("", [0], () => {
+    var teacher = Teacher {}
+    for deed in [Deed.rewrite_sheet, :shoot, :shoot, :clash] { teacher.carry_out(deed) }
+    for deeds in term {
+      for deed in deeds { teacher.carry_out(deed) }
+      teacher.file_pictures()
     }
   })
 }
