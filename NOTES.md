@@ -29,5 +29,6 @@
 - A copy keeps its picture's name and modification time. If another file has that name, it becomes NAME~2.jpg, and so on.
 - An existing portfolio is used even if its name is in another case.
 - Old copies are looked for in unsorted, in the folders of the sheet's pupils (in any case, so in both `Ann` and `ann`), and in folders that an earlier run marked with a hidden `.portfolio` file. A copy that was edited or renamed is left alone, and no folder is removed.
+- A run that's killed may leave a hidden draft of a copy. The next run with `--copy` removes it, without a word.
 - The report names a file that may be an edited copy in the wrong folder: it has a picture's name and other bytes, and that picture's capture time or none.
 - The sheet and the answers decide for every picture in the roll. If a picture from an earlier lesson is still in the roll, its old copy may be moved or, with `-`, removed.

@@ -2,6 +2,7 @@
 //
 // No record of earlier runs is kept. A file counts as a copy of a picture if it has that picture's
 // name and bytes, so a run that was cut short is finished by the next.
+import file_changes
 import file_details
 import io
 import unicode
@@ -78,12 +79,13 @@ pub fn Filing.apply(self) -> Changes {
   // Removals come first, so that a picture is never in two portfolios, even for a moment.
   claim before Filing.remove_copy(_, _) { file_details.copy_new never called }
 
-  // Nothing else here can replace or remove a file.
+  // Nothing else here can replace or remove a file, but for the hidden drafts of a killed run.
   claim never uses files except [
     files.read,
     io.Folder.open_or_create,
     io.Folder.lock,
     io.Folder.sync,
+    file_changes.remove_temps,
     make_portfolio,
     Filing.remove_copy,
     file_details.copy_new,
@@ -93,10 +95,13 @@ pub fn Filing.apply(self) -> Changes {
   _lock = out.lock()
   changes = @preview()
 
-  // A run that was cut short may have left changes that a power cut would still undo.
+  // A run that was cut short may have left a hidden draft of a copy, and changes that a power cut
+  // would still undo.
   present = out.list_names()
   for folder in @portfolios(present) {
-    if present.has(folder) { out.sync(folder) }
+    if not present.has(folder) { continue }
+    _ = file_changes.remove_temps("{@out}/{folder}")
+    out.sync(folder)
   }
 
   for file in changes.removals {

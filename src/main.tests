@@ -321,6 +321,14 @@ test "whatever cuts a run short, no picture is shared, and the next run finishes
   })
 }
 
+test "a killed run leaves no hidden copy behind once the picture goes elsewhere" with scenarios {
+  with_lesson("Ann,1\nBen,1\n", [0], () => {
+    simulate(() => { _ = run_tool("-i 1.jpg=Ann --copy") })
+    expect run_tool("-i 1.jpg=Ben --copy").exit_code == 0
+    expect ledger.paths_of(ledger.filed_in(all_files())) == ["Ben/1.jpg"]
+  })
+}
+
 // Few names are used, and they clash in every way: by case, and with a numbered copy's.
 const picture_names: List<Text> = ["1.jpg", "1~2.jpg", "2.jpg", "1.JPG"]
 const pupil_names: List<Text> = ["Ann", "ann", "Anne", "Ben"]
