@@ -1,6 +1,8 @@
 // Judges a run by the disk before and after it, and by what it printed. It calls nothing of the
 // real code, and knows a picture by its bytes alone.
 
+import file_trees
+
 // Every file's path and bytes.
 pub type Files = Map<Text, List<u8>>
 
@@ -16,6 +18,13 @@ pub fn filed_in(files: Files) -> List<Filed> {
     ["out", folder, name] = path.split('/').list() else return none
     if name == ".portfolio" { none } else { Filed { folder, name, bytes } }
   })
+}
+
+// Leaves out the hidden drafts that a killed run may leave, and that the next run clears.
+pub fn without_drafts(files: Files) -> Files {
+  var finished = copy files
+  finished.retain((path, _) => not file_trees.is_unfinished(path.cut_last('/').1 else path))
+  finished
 }
 
 // Reads the report's table, as each picture's folder in lower case, or "nobody".
@@ -47,16 +56,13 @@ pub fn paths_of(files: [Filed]) -> List<Text> {
   files.map(file => "{file.folder}/{file.name}").sorted()
 }
 
-// Rule 6. A file is never changed, and only goes if it's in a portfolio and the roll has its bytes.
+// Rule 6. A file stays as it is, unless it's in a portfolio and the roll has its bytes.
 pub fn expect_nothing_lost(before: Files, after: Files, is_portfolio: fn(Str) -> Bool) {
   originals = pictures_in_roll(before).values()
   for path, bytes in before {
-    if after.has(path) {
-      expect after[path] == bytes
-    } else {
-      expect path.split('/').list() is ["out", folder, _] and is_portfolio(folder)
-      expect originals.has(bytes)
-    }
+    if after.has(path) and after[path] == bytes { continue }
+    expect path.split('/').list() is ["out", folder, _] and is_portfolio(folder)
+    expect originals.has(bytes)
   }
 
   for path, _ in after { expect before.has(path) or path.starts_with("out/") }
@@ -71,6 +77,14 @@ pub fn expect_filed_as_reported(report: Str, after: Files, is_portfolio: fn(Str)
     copies = filed_in(after).filter(file => file.bytes == bytes and is_portfolio(file.folder))
     holders = Set.of(copies.map(file => file.folder)).map(folder => folder.lower_ascii())
     expect holders == if folders[picture] == "nobody" { [] } else { [folders[picture]] }
+  }
+}
+
+// Rule 3, for a run that may not have finished. A new copy is its picture's only one.
+pub fn expect_no_new_sharing(before: Files, after: Files, is_portfolio: fn(Str) -> Bool) {
+  for added in filed_in(after).filter(file => not filed_in(before).has(file)) {
+    expect filed_in(after).count(file => file.bytes == added.bytes and is_portfolio(file.folder))
+      == 1
   }
 }
 

@@ -389,9 +389,13 @@ fn Teacher.is_portfolio(self, folder: Str) -> Bool {
   @filled.has(folder) or (@pupils + ["unsorted"]).any(name => name.equals_no_case_ascii(folder))
 }
 
+fn Teacher.options(self) -> Text {
+  @answers.map((picture, pupil) => "-i '{picture}={pupil}'").join(" ")
+}
+
 // Previews, copies, and copies again.
 fn Teacher.file_pictures(edit self) {
-  options = @answers.map((picture, pupil) => "-i '{picture}={pupil}'").join(" ")
+  options = @options()
   before = all_files()
   preview = run_tool(options)
   expect all_files() == before
@@ -411,6 +415,7 @@ fn Teacher.file_pictures(edit self) {
     expect folders[picture] == if pupil == "-" { "nobody" } else { pupil.lower_ascii() }
   }
 
+  for path, bytes in before { expect (after.get(path) else bytes) == bytes }
   ledger.expect_nothing_lost(before, after, folder => @is_portfolio(folder))
   ledger.expect_filed_as_reported(run.stdout, after, folder => @is_portfolio(folder))
   ledger.expect_changes_reported(preview.stdout, run.stdout, before, after)
@@ -444,5 +449,30 @@ test "through a term of changes, the folders match the report and nothing is los
       for deed in deeds { teacher.carry_out(deed) }
       teacher.file_pictures()
     }
+  })
+}
+
+test "a drawn correction that's cut short loses nothing, and shares no picture" (deeds: Deeds)
+    with scenarios {
+  with_lesson("", [0], () => {
+    var teacher = Teacher {}
+    for deed in [Deed.rewrite_sheet, :shoot, :clash] { teacher.carry_out(deed) }
+    teacher.file_pictures()
+    for deed in [Deed.rewrite_sheet, :answer] + deeds { teacher.carry_out(deed) }
+
+    if run_tool(teacher.options()).stderr.contains("goes against") { teacher.answers.clear() }
+
+    before = all_files()
+    simulate(() => { _ = run_tool("{teacher.options()} --copy") })
+    midway = ledger.without_drafts(all_files())
+    ledger.expect_nothing_lost(before, midway, folder => teacher.is_portfolio(folder))
+    ledger.expect_no_new_sharing(before, midway, folder => teacher.is_portfolio(folder))
+
+    // A late power cut may still undo some of that, so this run is compared with the start.
+    rerun = run_tool("{teacher.options()} --copy")
+    after = all_files()
+    expect rerun.exit_code == 0 and after == ledger.without_drafts(after)
+    ledger.expect_nothing_lost(before, after, folder => teacher.is_portfolio(folder))
+    ledger.expect_filed_as_reported(rerun.stdout, after, folder => teacher.is_portfolio(folder))
   })
 }
