@@ -19,7 +19,7 @@
 - A heading starts with the word "name", "pupil" or "student" ("picture", "photo" or "file" in a file of answers), and has no count. It can go on, as in `Pupil name,Number of pieces` or `Filename,Pupil`, if its first cell has no digit or dot and its second has a word.
 - Rows with the same name, ignoring case, are turns of one pupil, and the preview says so. Two pupils who share a name have to be written differently.
 - A name can't be "unsorted" or "-", start with a dot, or have a slash or a control character in it.
-- A pupil who wrote 0 pieces gets no pictures, unless one is identified as theirs.
+- A pupil who wrote 0 pieces gets no pictures, unless one is identified as theirs. Their row only joins the alignment if that one has a capture time. A sheet with no row left to align is refused.
 - Only files directly in the roll that have a picture's extension count. Others, including links and folders, are listed as skipped. Hidden files are ignored.
 - The camera's clock is taken as it is, with no time zone. Pictures with the same time are in the order of their names, and with `--burst turn` they count as one piece.
 - A picture with no capture time takes no part in the alignment. It waits in unsorted until it's identified, and is asked about last.

@@ -1,5 +1,8 @@
-// A slow, plain model of alignment, which lists every one. It calls nothing of the real code.
+// A slow, plain model of grouping and alignment, which lists every alignment. It calls nothing of
+// the real code.
 import ./align { Burst, Pupil, Turn }
+import ./bursts { Subject }
+import ./sorting { Picture }
 
 // Small worlds have few pupils, so that a pupil often has two turns.
 pub type SmallPupil = Int where 0 <= it <= 3
@@ -21,7 +24,7 @@ pub fn SmallBurst.burst(self) -> Burst {
 }
 
 // `pupils` has the pupil that each burst goes to.
-pub data Listed { pupils: List<Pupil>, mishaps: Int }
+pub data Listed { pupils: List<Pupil>, mishaps: Int, retakes: Int }
 
 pub fn best_alignments(turns: [Turn], bursts: [Burst]) -> List<Listed> {
   // Each way names a turn for every burst, and never goes back up the sheet.
@@ -41,9 +44,69 @@ pub fn best_alignments(turns: [Turn], bursts: [Burst]) -> List<Listed> {
   listed = ways.map(way => {
     var left = turns.map(turn => Int(turn.pieces))
     for burst, turn in way { left[turn] -= bursts[burst].pieces }
-    Listed { pupils: way.map(turn => turns[turn].pupil), mishaps: left.sum(n => n.abs()) }
+    Listed {
+      pupils: way.map(turn => turns[turn].pupil),
+      mishaps: left.sum(n => n.abs()),
+      retakes: left.sum(n => max(-n, 0)),
+    }
   })
 
   fewest = listed.map(each => each.mishaps).min() else return []
   listed.filter(each => each.mishaps == fewest)
+}
+
+pub fn owner_of(picture: Picture) -> Pupil? {
+  if picture.identity is :pupil(pupil) { pupil } else { none }
+}
+
+fn time_of(picture: Picture) -> Moment { picture.taken else panic("only dated pictures are shots") }
+
+// Returns each burst's pictures, by their positions in the roll.
+pub fn bursts_in(pictures: [Picture], gap: Duration) -> List<List<Size>> {
+  var order = List<Size>()
+  for at, picture in pictures {
+    if picture.taken is none or picture.identity is :nobody { continue }
+    order.insert(order.count(other => time_of(pictures[other]) <= time_of(picture)), at)
+  }
+
+  // First the pauses cut the roll into stretches.
+  var stretches = List<List<Size>>()
+  for at, picture in order {
+    if at == 0 or time_of(pictures[picture]) - time_of(pictures[order[at - 1]]) > gap {
+      stretches.push([])
+    }
+
+    stretches[stretches.size - 1].push(picture)
+  }
+
+  // Then a stretch is cut wherever the nearest identified pictures on either side differ.
+  var bursts = List<List<Size>>()
+  for stretch in stretches {
+    for at, picture in stretch {
+      earlier = stretch[..at].filter_map(other => owner_of(pictures[other])).last()
+      later = stretch[at..].filter_map(other => owner_of(pictures[other])).first()
+      if at == 0 or (earlier is not none and later is not none and earlier != later) {
+        bursts.push([])
+      }
+
+      bursts[bursts.size - 1].push(picture)
+    }
+  }
+
+  bursts
+}
+
+// A row of 0 pieces only counts if a picture in one of the `bursts` is identified as its pupil's.
+pub fn turns_in(sheet: [Turn], pictures: [Picture], bursts: [List<Size>]) -> List<Turn> {
+  owners = bursts.join([]).filter_map(at => owner_of(pictures[at]))
+  sheet.filter(turn => turn.pieces > 0 or owners.has(turn.pupil))
+}
+
+pub fn burst_of(pictures: [Picture], members: [Size], subject: Subject) -> Burst {
+  var times = members.map(at => time_of(pictures[at]))
+  times.dedup()
+  Burst {
+    pieces: if subject is :piece { 1 } else { u32(times.size) },
+    identified: members.filter_map(at => owner_of(pictures[at])).last(),
+  }
 }

@@ -33,10 +33,7 @@ pub fn sort(
       and every at in 0..pictures.size { is_honored(pictures[at].identity, result.places[at]) }
   }
 
-  // A pupil who brought nothing has nothing to retake, unless the teacher says otherwise.
-  turns = sheet.filter(
-    turn => turn.pieces > 0 or pictures.any(picture => picture.identity == :pupil(turn.pupil))
-  )
+  turns = turns_to_align(sheet, pictures)
   if turns.is_empty() { fail Impossible.no_pieces }
 
   shots = shots_in_order(pictures)
@@ -78,6 +75,17 @@ table place_without_alignment(identity: Identity) -> Place {
   :unknown      => :undated
   :pupil(pupil) => :portfolio(pupil)
   :nobody       => :left_out
+}
+
+// A pupil who brought nothing has nothing to retake, unless the teacher says otherwise of a picture
+// that takes part in the alignment.
+fn turns_to_align(sheet: [Turn], pictures: [Picture]) -> List<Turn> {
+  sheet.filter(
+    turn => turn.pieces > 0
+      or pictures.any(
+        picture => picture.taken is not none and picture.identity == :pupil(turn.pupil)
+      )
+  )
 }
 
 fn shots_in_order(pictures: [Picture]) -> List<Shot> {

@@ -40,6 +40,11 @@ test "a pupil with no pieces only gets what's identified as theirs" {
   expect places([0], [at(0)]) fails :no_pieces
 }
 
+test "identifying a picture with no time puts no other in doubt" {
+  scan = Picture { name: "scan.png", taken: none, identity: :pupil(0) }
+  expect places([0, 1], [scan, at(0), at(20)]) == [:portfolio(0), :portfolio(1), :portfolio(1)]
+}
+
 test "counts retakes and missed pieces" {
   sorting = sort(turns_of([1, 2, 1]), [at(0), at(20, :pupil(0)), at(40, :pupil(2))], 3s)
   expect (sorting.retakes, sorting.missed_pieces) == (1, 2)
@@ -103,4 +108,98 @@ fn follows_sheet(pupils: [Pupil], turns: [Turn]) -> Bool {
   } else {
     follows_sheet(pupils, turns[1..])
   }
+}
+
+// In steps of 1.5s, so that times often tie, and a pause is often exactly the gap.
+type Tick = Int where 0 <= it <= 16
+type When = undated | at(Tick) | also_at(Tick) | early(Pause)
+type MixedRoll = List<(When, Label)> where it.size <= 9
+
+fn drawn_picture(when: When, label: Label, sheet: [Turn]) -> Picture {
+  taken: Moment? = match when {
+    :undated => none
+    :at(tick) | :also_at(tick) => Moment.from_ms(1500 * tick)
+    :early(tick) => Moment.from_ms(1500 * tick)
+  }
+
+  identity: Identity = match label {
+    :of_turn(turn) if not sheet.is_empty() => :pupil(sheet[turn % sheet.size].pupil)
+    :of_turn(_) | :unknown | :also_unknown => :unknown
+    :nobody => :nobody
+  }
+
+  Picture { name: "a.jpg", taken, identity }
+}
+
+test "every picture goes where a list of all alignments puts it" (
+  rows: SmallTurns,
+  roll: MixedRoll,
+  subject: Subject,
+) {
+  sheet = rows.map(small => small.turn())
+  pictures = roll.map(((when, label)) => drawn_picture(when, label, sheet))
+  groups = model.bursts_in(pictures, 3s)
+  turns = model.turns_in(sheet, pictures, groups)
+  summaries = groups.map(members => model.burst_of(pictures, members, subject))
+  listed = model.best_alignments(turns, summaries)
+  sorting = sort(sheet, pictures, 3s, subject) catch e {
+    match e {
+      :no_pieces => expect turns.is_empty()
+      :out_of_order(earlier, later) => {
+        expect listed.is_empty() and not turns.is_empty()
+        expect_first_conflict(groups.join([]), pictures, turns, earlier.picture, later.picture)
+      }
+    }
+
+    return
+  }
+
+  expect not listed.is_empty() and not turns.is_empty()
+  expect sorting.bursts.map(group => group.map(shot => shot.picture)) == groups
+  for index, picture in pictures {
+    place = sorting.places[index]
+    burst = groups.find_where(members => members.has(index)) else {
+      expect place == match picture.identity {
+        :unknown => Place.undated
+        :pupil(pupil) => :portfolio(pupil)
+        :nobody => :left_out
+      }
+
+      continue
+    }
+
+    pupils = Set.of(listed.map(each => each.pupils[burst])).keys().sorted()
+    if pupils is [only] {
+      expect place == :portfolio(only)
+    } else {
+      expect place is :doubtful(candidates) and candidates.sorted() == pupils
+    }
+  }
+
+  for each in listed {
+    expect (sorting.retakes, sorting.missed_pieces) == (each.retakes, each.mishaps - each.retakes)
+  }
+
+  // A picture with no time is asked about last.
+  if sorting.places.any(place => place is :doubtful(_)) {
+    expect sorting.to_identify is some(asked) and sorting.places[asked] is :doubtful(_)
+  } else {
+    expect sorting.to_identify == sorting.places.find(:undated)
+  }
+}
+
+// `later` is the first identified picture that breaks the sheet's order, and `earlier` precedes it.
+fn expect_first_conflict(
+  order: [Size],
+  pictures: [Picture],
+  turns: [Turn],
+  earlier: Size,
+  later: Size,
+) {
+  identified = order.filter(index => pictures[index].identity is :pupil(_))
+  owners = identified.filter_map(index => model.owner_of(pictures[index]))
+  position = identified.find(later) else panic("only identified pictures conflict")
+  expect identified[position - 1] == earlier
+  expect follows_sheet(owners[..position], turns)
+    and not follows_sheet(owners[..position + 1], turns)
 }
