@@ -3,7 +3,7 @@
 // An alignment cuts the bursts into one run for each turn, in order. A run may be empty, and can't
 // hold a burst that was identified as another pupil's. Each piece that a run has too many (a
 // retake) or too few (a missed piece) is a mishap, and the best alignments have the fewest.
-part proofs/align
+part proofs/align, proofs/candidates
 
 // A position in the sheet's list of pupils.
 pub type Pupil = Size
@@ -48,6 +48,35 @@ pub spec fn allows(candidates: [List<Pupil>], turns: [Turn], cuts: [Int]) -> Boo
   }
 }
 
+pub spec fn is_best(turns: [Turn], bursts: [Burst], cuts: [Int]) -> Bool {
+  is_alignment(turns, bursts, cuts) and every other: [Int] {
+    if is_alignment(turns, bursts, other) {
+      mishaps_of(turns, bursts, cuts) <= mishaps_of(turns, bursts, other)
+    }
+  }
+}
+
+pub spec fn gives(turns: [Turn], cuts: [Int], burst: Int, pupil: Int) -> Bool {
+  cuts.size == turns.size + 1 and any at in 0..turns.size {
+    cuts[at] <= burst < cuts[at + 1] and turns[at].pupil == pupil
+  }
+}
+
+// Whether some best alignment gives the burst to the pupil.
+pub spec fn could_get(turns: [Turn], bursts: [Burst], burst: Int, pupil: Int) -> Bool {
+  opaque
+  any cuts: [Int] {
+    is_best(turns, bursts, cuts) and gives(turns, cuts, burst, pupil)
+  }
+}
+
+// Whether `pupils` lists everyone who could get the burst, once each, and nobody else.
+pub spec fn are_candidates(turns: [Turn], bursts: [Burst], burst: Int, pupils: [Pupil]) -> Bool {
+  pupils.size > 0
+    and pupils.all_distinct(pupil => pupil)
+    and every pupil: Pupil { pupils.has(pupil) == could_get(turns, bursts, burst, pupil) }
+}
+
 // All of the best alignments. There can be far too many to list, so they're kept as tables.
 pub type Alignments {
   pub readonly turns: List<Turn>,
@@ -58,6 +87,10 @@ pub type Alignments {
   fewest: Fewest,
   marks: Marks,
 }
+  claim @candidates.size == @bursts.size
+  claim every burst in 0..@bursts.size {
+    are_candidates(@turns, @bursts, burst, @candidates[burst])
+  }
 
 // `fewest[turn][cut]` is the fewest mishaps with which the turns before `turn` can take the bursts
 // before `cut`, or none if they can't.
@@ -68,6 +101,8 @@ type Marks = List<List<Bool>>
 
 // Returns none if there's no alignment at all.
 pub fn align(turns: [Turn], bursts: [Burst]) -> Alignments? {
+  claim if result is some(best) { best.turns == turns and best.bursts == bursts }
+
   // Some alignment has this many mishaps, and none has fewer.
   claim if result is some(best) {
     any cuts: [Int] {
@@ -97,6 +132,7 @@ pub fn align(turns: [Turn], bursts: [Burst]) -> Alignments? {
   candidates = find_candidates(turns, bursts, fewest, marks)
   proof one_is_as_good(turns, bursts, fewest, mishaps)
   proof none_is_overlooked(turns, bursts, fewest, marks, candidates, mishaps)
+  proof candidates_are_exact(turns, bursts, fewest, marks, candidates, mishaps)
   Alignments { turns, bursts, mishaps, candidates, fewest, marks }
 }
 
@@ -105,6 +141,9 @@ pub fn Alignments.agreed(self, burst: Size) -> Pupil? {
   claim if result is some(pupil) {
     every other in @candidates[burst] { other == pupil }
   }
+
+  // There's an answer whenever only one pupil could get the burst.
+  claim every pupil: Pupil { (result == pupil) == (@candidates[burst] == [pupil]) }
 
   if @candidates[burst] is [only] { only } else { none }
 }
@@ -144,6 +183,7 @@ fn fewest_after(before: [Int?], turn: Turn, bursts: [Burst]) -> List<Int?> {
 fn mark_best_cuts(turns: [Turn], bursts: [Burst], fewest: Fewest) -> Marks {
   proved require is_fewest(turns, bursts, fewest)
   claim is_marked(turns, bursts, fewest, result, 0)
+  claim marks_lead_on(turns, bursts, fewest, result, 0)
 
   var marks = List.filled(turns.size + 1, List.filled(bursts.size + 1, false))
   marks[turns.size][bursts.size] = true
@@ -157,9 +197,12 @@ fn mark_best_cuts(turns: [Turn], bursts: [Burst], fewest: Fewest) -> Marks {
 fn mark_starts(before: [Int?], turn: Turn, bursts: [Burst], ends: [Bool]) -> List<Bool> {
   require before.size == bursts.size + 1, ends.size == bursts.size + 1
   claim result.size == ends.size and has_starts(before, turn, bursts, ends, ends.size, result)
+  claim has_only_starts(before, turn, bursts, ends, result)
 
   var starts = List.filled(ends.size, false)
   for end, is_end in ends {
+    invariant has_only_starts(before, turn, bursts, ends, starts)
+
     if not is_end { continue }
     found = best_starts(before, turn, bursts, end)
     spec earlier = starts
@@ -169,6 +212,11 @@ fn mark_starts(before: [Int?], turn: Turn, bursts: [Burst], ends: [Bool]) -> Lis
       }
 
       invariant every done in 0..at { starts[found[done]] }
+      invariant has_only_starts(before, turn, bursts, ends, starts)
+
+      prove leads_to_an_end(before, turn, bursts, ends, start) by {
+        unfold leads_to_an_end(before, turn, bursts, ends, start) 1
+      }
 
       starts[start] = true
     }
@@ -185,6 +233,7 @@ fn find_candidates(
 ) -> List<List<Pupil>> {
   proved require is_fewest(turns, bursts, fewest), is_marked(turns, bursts, fewest, marks, 0)
   claim has_candidates(turns, bursts, fewest, marks, result)
+  claim has_only_candidates(turns, bursts, fewest, marks, result)
 
   var reaches = List<List<Bool>>()
   for at, turn in turns {
@@ -201,11 +250,20 @@ fn find_candidates(
         )
     }
 
+    invariant every done in 0..at {
+      has_only_runs(fewest[done], turns[done], bursts, marks[done + 1], reaches[done])
+    }
+
     reaches.push(reach(fewest[at], turn, bursts, marks[at + 1]))
   }
 
   var candidates = List<List<Pupil>>()
-  for burst in 0..bursts.size { candidates.push(pupils_reaching(turns, reaches, burst)) }
+  for burst in 0..bursts.size {
+    invariant candidates.size == burst
+    invariant has_only_candidates(turns, bursts, fewest, marks, candidates)
+
+    candidates.push(pupils_reaching(turns, reaches, burst))
+  }
 
   candidates
 }
@@ -214,6 +272,11 @@ fn pupils_reaching(turns: [Turn], reaches: [List<Bool>], burst: Size) -> List<Pu
   proved require reaches.size == turns.size, every row in reaches { burst < row.size }
   claim every at in 0..turns.size {
     if reaches[at][burst] { result.has(turns[at].pupil) }
+  }
+
+  claim result.all_distinct(pupil => pupil)
+  claim every pupil in result {
+    any at in 0..turns.size { reaches[at][burst] and turns[at].pupil == pupil }
   }
 
   var pupils = List<Pupil>()
@@ -228,11 +291,16 @@ fn pupils_reaching(turns: [Turn], reaches: [List<Bool>], burst: Size) -> List<Pu
 fn reach(before: [Int?], turn: Turn, bursts: [Burst], ends: [Bool]) -> List<Bool> {
   require before.size == bursts.size + 1, ends.size == bursts.size + 1
   claim result.size == bursts.size and has_runs(before, turn, bursts, ends, ends.size, result)
+  claim has_only_runs(before, turn, bursts, ends, result)
 
   var is_held = List.filled(bursts.size, false)
   for end, is_end in ends {
+    invariant has_only_runs(before, turn, bursts, ends, is_held)
+
     if not is_end { continue }
     first = best_starts(before, turn, bursts, end).min() else continue
+    prove is_best_start(before, turn, bursts, first, end)
+    prove every burst in first..end { is_in_a_run(before, turn, bursts, ends, burst) }
     for burst in first..end { is_held[burst] = true }
   }
 
@@ -242,7 +310,10 @@ fn reach(before: [Int?], turn: Turn, bursts: [Burst], ends: [Bool]) -> List<Bool
 // Returns the best places to start a turn's run that stops at `end`.
 fn best_starts(before: [Int?], turn: Turn, bursts: [Burst], end: Size) -> List<Size> {
   require before.size == bursts.size + 1, end <= bursts.size
-  claim every start in result { start <= end }
+  claim every start in result {
+    start <= end and is_best_start(before, turn, bursts, start, end)
+  }
+
   claim every start in 0..end + 1 {
     if is_best_start(before, turn, bursts, start, end) { result.has(start) }
   }
@@ -251,7 +322,9 @@ fn best_starts(before: [Int?], turn: Turn, bursts: [Burst], end: Size) -> List<S
   best = least(by_start) else return []
   var starts = List<Size>()
   for start, total in by_start {
-    invariant every each in starts { each <= end }
+    invariant every each in starts {
+      each <= end and is_best_start(before, turn, bursts, each, end)
+    }
 
     if total == best { starts.push(start) }
   }
