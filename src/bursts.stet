@@ -1,4 +1,6 @@
 // Groups pictures into bursts by the pauses between them.
+part proofs/bursts
+
 import ./align { Burst, Pupil }
 
 // A picture that takes part in the alignment. `picture` is its position in the roll.
@@ -10,35 +12,117 @@ pub table Subject | usual_gap: Duration {
   turn            | 15s
 }
 
+pub spec fn follows_pause(shots: [Shot], gap: Duration, at: Int) -> Bool {
+  not 0 < at < shots.size or shots[at].taken - shots[at - 1].taken > gap
+}
+
+// Whether two shots are different pupils', with no pause and no identified shot between them.
+pub spec fn is_handover(shots: [Shot], gap: Duration, from: Int, to: Int) -> Bool {
+  0 <= from < to < shots.size
+    and shots[from].identified is not none
+    and shots[to].identified is not none
+    and shots[from].identified != shots[to].identified
+    and (every at in from + 1..to { shots[at].identified is none })
+    and every at in from + 1..to + 1 { not follows_pause(shots, gap, at) }
+}
+
+pub spec fn starts_burst(shots: [Shot], gap: Duration, at: Int) -> Bool {
+  follows_pause(shots, gap, at) or any to in at..shots.size {
+    any from in 0..at { is_handover(shots, gap, from, to) }
+  }
+}
+
+// How many shots the first `count` groups have.
+pub spec fn shots_before(groups: [List<Shot>], count: Int) -> Int {
+  if not 0 <= count <= groups.size { return 0 }
+  groups[..count].sum(group => group.size)
+}
+
+// Whether `groups` are the `shots`, in order, cut before each that starts a burst and nowhere else.
+pub spec fn is_grouping(shots: [Shot], gap: Duration, groups: [List<Shot>]) -> Bool {
+  shots_before(groups, groups.size) == shots.size and every burst, group in groups {
+    group.size > 0 and every index, shot in group {
+      at = shots_before(groups, burst) + index
+      0 <= at < shots.size and shot == shots[at] and starts_burst(shots, gap, at) == (index == 0)
+    }
+  }
+}
+
+pub spec fn is_unmixed(shots: [Shot]) -> Bool {
+  every one in shots {
+    every other in shots {
+      one.identified is none or other.identified is none or one.identified == other.identified
+    }
+  }
+}
+
 // `shots` are in the order that they were taken, and a pause longer than `gap` ends a burst.
 //
 // If two shots in a burst were identified as different pupils', the pauses have failed to show
 // where the pupil changed. So each shot between the two becomes a burst, for the alignment to
 // place.
 pub fn group(shots: [Shot], gap: Duration) -> List<List<Shot>> {
+  claim is_grouping(shots, gap, result)
+
+  // A burst goes to one pupil, so it must never hold work that's known to be two pupils'.
+  claim every each in result { is_unmixed(each) }
+
+  is_first = find_starts(shots, gap)
+  var groups = List<List<Shot>>()
+  for at, shot in shots {
+    invariant is_cut_by(shots, is_first, at, groups)
+
+    spec earlier = groups
+    if is_first[at] { groups.push([shot]) } else { groups[groups.size - 1].push(shot) }
+    proof one_more_shot(shots, is_first, at, earlier, groups)
+  }
+
+  proof groups_are_unmixed(shots, gap, groups)
+  groups
+}
+
+fn find_starts(shots: [Shot], gap: Duration) -> List<Bool> {
+  claim result.size == shots.size
+  claim every at in 0..shots.size { result[at] == starts_burst(shots, gap, at) }
+
   var is_first =
     List.filled_by(shots.size, at => at == 0 or shots[at].taken - shots[at - 1].taken > gap)
   var last_identified: Size? = none
   for at, shot in shots {
+    invariant is_first.size == shots.size
+    invariant every each in 0..shots.size { is_first[each] == starts_so_far(shots, gap, each, at) }
+    invariant if last_identified is some(last) { is_open(shots, gap, last, at) }
+    invariant every from in 0..at {
+      if is_open(shots, gap, from, at) { last_identified == from }
+    }
+
+    prove is_first[at] == follows_pause(shots, gap, at)
     if is_first[at] { last_identified = none }
+    prove every from in 0..at {
+      if is_handover(shots, gap, from, at) { last_identified == from }
+    }
+
     if shot.identified is none { continue }
     if last_identified is some(last) and shots[last].identified != shot.identified {
+      prove is_handover(shots, gap, last, at)
       for between in last + 1..at + 1 { is_first[between] = true }
     }
 
     last_identified = at
   }
 
-  var groups = List<List<Shot>>()
-  for at, shot in shots {
-    if is_first[at] { groups.push([shot]) } else { groups[groups.size - 1].push(shot) }
-  }
-
-  groups
+  is_first
 }
 
 // Returns what the alignment needs to know of a group.
 pub fn summary(shots: [Shot], subject: Subject) -> Burst {
+  claim every shot in shots {
+    if is_unmixed(shots) and shot.identified is not none { result.identified == shot.identified }
+  }
+
+  claim result.identified is none or any shot in shots { shot.identified == result.identified }
+  claim if subject is :piece { result.pieces == 1 }
+
   pieces = match subject {
     :piece => 1
     // A raw file and its JPEG have the same time, and show one piece.

@@ -1,0 +1,96 @@
+// Why `group` cuts the shots where it should.
+part of bursts
+
+// As `starts_burst`, going by the handovers among the first `count` shots.
+spec fn starts_so_far(shots: [Shot], gap: Duration, at: Int, count: Int) -> Bool {
+  follows_pause(shots, gap, at) or any to in at..count {
+    any from in 0..at { is_handover(shots, gap, from, to) }
+  }
+}
+
+// Whether `from` is the last identified shot of the first `count`, and no pause has come since.
+spec fn is_open(shots: [Shot], gap: Duration, from: Int, count: Int) -> Bool {
+  0 <= from < count <= shots.size
+    and shots[from].identified is not none
+    and every at in from + 1..count {
+      shots[at].identified is none and not follows_pause(shots, gap, at)
+    }
+}
+
+// As `is_grouping`, for the first `count` shots and a list of where bursts start.
+spec fn is_cut_by(shots: [Shot], is_first: [Bool], count: Int, groups: [List<Shot>]) -> Bool {
+  count <= shots.size == is_first.size
+    and shots_before(groups, groups.size) == count
+    and every burst, group in groups {
+      group.size > 0 and every index, shot in group {
+        at = shots_before(groups, burst) + index
+        0 <= at < count and shot == shots[at] and is_first[at] == (index == 0)
+      }
+    }
+}
+
+proof fn one_more_shot(
+  shots: [Shot],
+  is_first: [Bool],
+  at: Int,
+  earlier: [List<Shot>],
+  groups: [List<Shot>],
+) {
+  require 0 <= at < shots.size, is_cut_by(shots, is_first, at, earlier)
+
+  spec last = groups.size - 1
+
+  require last >= 0, groups.size == earlier.size + if is_first[at] { 1 } else { 0 }
+  require groups[..last] == earlier[..last]
+  require groups[last] == if is_first[at] { [shots[at]] } else { earlier[last] + [shots[at]] }
+
+  claim is_cut_by(shots, is_first, at + 1, groups)
+
+  prove every burst in 0..last + 1 {
+    shots_before(groups, burst) == shots_before(earlier, burst)
+  } by {
+    prove groups[..burst] == earlier[..burst]
+  }
+
+  prove shots_before(groups, last) + groups[last].size == at + 1
+}
+
+// Between shots of different pupils there's a pause or a handover, and so the start of a burst.
+proof fn pupils_are_parted(shots: [Shot], gap: Duration, from: Int, to: Int) {
+  require 0 <= from < to < shots.size
+  require shots[from].identified is not none, shots[to].identified is not none
+  require every at in from + 1..to + 1 { not starts_burst(shots, gap, at) }
+  claim shots[from].identified == shots[to].identified
+  decreases to - from
+
+  prove every at in from + 1..to {
+    if shots[at].identified is not none { shots[from].identified == shots[to].identified }
+  } by {
+    pupils_are_parted(shots, gap, from, at)
+    pupils_are_parted(shots, gap, at, to)
+  }
+
+  prove not starts_burst(shots, gap, to)
+  prove not is_handover(shots, gap, from, to)
+}
+
+proof fn groups_are_unmixed(shots: [Shot], gap: Duration, groups: [List<Shot>]) {
+  require is_grouping(shots, gap, groups)
+  claim every burst in 0..groups.size { is_unmixed(groups[burst]) } by {
+    group = groups[burst]
+    first = shots_before(groups, burst)
+    prove every at in first + 1..first + group.size { not starts_burst(shots, gap, at) } by {
+      prove group[at - first] == shots[at]
+    }
+
+    prove every to in 0..group.size {
+      every from in 0..to {
+        if group[from].identified is not none and group[to].identified is not none {
+          group[from].identified == group[to].identified
+        }
+      }
+    } by {
+      pupils_are_parted(shots, gap, first + from, first + to)
+    }
+  }
+}
