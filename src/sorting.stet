@@ -1,4 +1,6 @@
 // Decides where each picture goes.
+part proofs/sorting
+
 import ./align { Pupil, Turn }
 import ./bursts { Shot, Subject }
 import ./suggest
@@ -20,6 +22,54 @@ pub data Sorting {
 
 pub type Impossible = no_pieces | out_of_order(earlier: Shot, later: Shot)
 
+spec fn takes_part(picture: Picture) -> Bool {
+  picture.taken is not none and picture.identity is not :nobody
+}
+
+// Whether a shot says what the roll does of its picture.
+spec fn is_shot_of(pictures: [Picture], shot: Shot) -> Bool {
+  shot.picture < pictures.size
+    and pictures[shot.picture].taken == shot.taken
+    and match pictures[shot.picture].identity {
+      :unknown => shot.identified is none
+      :pupil(pupil) => shot.identified == pupil
+      :nobody => false
+    }
+}
+
+// No picture comes before itself, so shots that are in this order have no picture twice.
+spec fn comes_before(one: Shot, other: Shot) -> Bool {
+  one.taken < other.taken or (one.taken == other.taken and one.picture < other.picture)
+}
+
+// Whether each picture that takes part is in exactly one of the groups, in order of time.
+spec fn covers_roll(pictures: [Picture], groups: [List<Shot>]) -> Bool {
+  (every group in groups {
+    group.size > 0 and every shot in group { is_shot_of(pictures, shot) }
+  })
+    and (every at, picture in pictures {
+      if takes_part(picture) {
+        any group in groups {
+          any shot in group { shot.picture == at }
+        }
+      }
+    })
+    and (every group in groups { is_in_order(group) })
+    and every later in 0..groups.size {
+      every earlier in 0..later {
+        every one in groups[earlier] {
+          every other in groups[later] { comes_before(one, other) }
+        }
+      }
+    }
+}
+
+spec fn is_in_order(shots: [Shot]) -> Bool {
+  every later in 0..shots.size {
+    every earlier in 0..later { comes_before(shots[earlier], shots[later]) }
+  }
+}
+
 // Pictures with the same capture time are taken to be in the order that they're given.
 pub fn sort(
   sheet: [Turn],
@@ -33,11 +83,18 @@ pub fn sort(
       and every at in 0..pictures.size { is_honored(pictures[at].identity, result.places[at]) }
   }
 
+  // The bursts hold the roll in order, and are cut by its pauses.
+  claim if succeeds {
+    covers_roll(pictures, result.bursts)
+      and bursts.is_grouping(shots_in_order(pictures), gap, result.bursts)
+  }
+
   turns = turns_to_align(sheet, pictures)
   if turns.is_empty() { fail Impossible.no_pieces }
 
   shots = shots_in_order(pictures)
   groups = bursts.group(shots, gap)
+  proof groups_cover_roll(pictures, shots, gap, groups)
   summaries = groups.map(group => bursts.summary(group, subject))
   best = align.align(turns, summaries) else fail first_conflict(turns, shots)
 
@@ -89,8 +146,21 @@ fn turns_to_align(sheet: [Turn], pictures: [Picture]) -> List<Turn> {
 }
 
 fn shots_in_order(pictures: [Picture]) -> List<Shot> {
+  claim lists_roll(pictures, result) and is_in_order(result)
+
   var shots = List<Shot>()
   for at, picture in pictures {
+    invariant every shot in shots { shot.picture < at and is_shot_of(pictures, shot) }
+    invariant every done in 0..at {
+      if takes_part(pictures[done]) {
+        any shot in shots { shot.picture == done }
+      }
+    }
+
+    invariant every later in 0..shots.size {
+      every earlier in 0..later { shots[earlier].picture < shots[later].picture }
+    }
+
     taken = picture.taken else continue
     match picture.identity {
       :unknown => shots.push(Shot { picture: at, taken, identified: none })

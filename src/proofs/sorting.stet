@@ -1,0 +1,53 @@
+// Why `sort` keeps the rules, given what's proved of grouping and alignment.
+part of sorting
+
+// Whether `shots` are those of the pictures that take part.
+spec fn lists_roll(pictures: [Picture], shots: [Shot]) -> Bool {
+  (every shot in shots { is_shot_of(pictures, shot) }) and every at, picture in pictures {
+    if takes_part(picture) {
+      any shot in shots { shot.picture == at }
+    }
+  }
+}
+
+proof fn some_group_has(groups: [List<Shot>], count: Int, at: Int) {
+  require 0 <= count <= groups.size, 0 <= at < bursts.shots_before(groups, count)
+  claim any burst in 0..count {
+    0 <= at - bursts.shots_before(groups, burst) < groups[burst].size
+  }
+
+  if at < bursts.shots_before(groups, count - 1) { some_group_has(groups, count - 1, at) }
+}
+
+proof fn groups_cover_roll(
+  pictures: [Picture],
+  shots: [Shot],
+  gap: Duration,
+  groups: [List<Shot>],
+) {
+  require lists_roll(pictures, shots), is_in_order(shots), bursts.is_grouping(shots, gap, groups)
+  claim covers_roll(pictures, groups)
+
+  prove every at in 0..shots.size {
+    any group in groups {
+      any shot in group { shot == shots[at] }
+    }
+  } by {
+    some_group_has(groups, groups.size, at)
+    prove every burst in 0..groups.size {
+      index = at - bursts.shots_before(groups, burst)
+      if 0 <= index < groups[burst].size { groups[burst][index] == shots[at] }
+    }
+  }
+
+  prove every later in 0..groups.size {
+    every earlier in 0..later {
+      every one in groups[earlier] {
+        every other in groups[later] { comes_before(one, other) }
+      }
+    }
+  } by {
+    prove bursts.shots_before(groups, earlier) + groups[earlier].size
+      <= bursts.shots_before(groups, later)
+  }
+}
