@@ -1,7 +1,7 @@
 // Decides where each picture goes.
 part proofs/sorting
 
-import ./align { Pupil, Turn }
+import ./align { Alignments, Burst, Pupil, Turn }
 import ./bursts { Shot, Subject }
 import ./suggest
 
@@ -70,6 +70,28 @@ spec fn is_in_order(shots: [Shot]) -> Bool {
   }
 }
 
+// Whether a burst's picture is filed if only one pupil could get it, and waits if several could.
+spec fn is_right_place(turns: [Turn], summaries: [Burst], burst: Int, place: Place) -> Bool {
+  match place {
+    :portfolio(pupil) => align.are_candidates(turns, summaries, burst, [pupil])
+    :doubtful(pupils) => pupils.size > 1 and align.are_candidates(turns, summaries, burst, pupils)
+    :undated | :left_out => false
+  }
+}
+
+spec fn follows_alignments(
+  turns: [Turn],
+  summaries: [Burst],
+  groups: [List<Shot>],
+  places: [Place],
+) -> Bool {
+  every burst, group in groups {
+    every shot in group {
+      shot.picture < places.size and is_right_place(turns, summaries, burst, places[shot.picture])
+    }
+  }
+}
+
 // Pictures with the same capture time are taken to be in the order that they're given.
 pub fn sort(
   sheet: [Turn],
@@ -89,28 +111,40 @@ pub fn sort(
       and bursts.is_grouping(shots_in_order(pictures), gap, result.bursts)
   }
 
+  // A burst's pictures are filed where the best alignments agree, and wait where they don't.
+  claim if succeeds {
+    follows_alignments(
+      turns_to_align(sheet, pictures),
+      summarize(result.bursts, subject),
+      result.bursts,
+      result.places,
+    )
+  }
+
+  // A picture with no time is never guessed at.
+  claim if succeeds {
+    every at, picture in pictures {
+      (result.places[at] is :undated) == (picture.taken is none and picture.identity is :unknown)
+    }
+  }
+
+  // It only refuses if there's no way to line the two up.
+  claim fails == {
+    turns = turns_to_align(sheet, pictures)
+    summaries = summarize(bursts.group(shots_in_order(pictures), gap), subject)
+    turns.is_empty() or every cuts: [Int] { not align.is_alignment(turns, summaries, cuts) }
+  }
+
   turns = turns_to_align(sheet, pictures)
   if turns.is_empty() { fail Impossible.no_pieces }
 
   shots = shots_in_order(pictures)
   groups = bursts.group(shots, gap)
   proof groups_cover_roll(pictures, shots, gap, groups)
-  summaries = groups.map(group => bursts.summary(group, subject))
+  summaries = summarize(groups, subject)
   best = align.align(turns, summaries) else fail first_conflict(turns, shots)
 
-  var places = pictures.map(picture => place_without_alignment(picture.identity))
-  for burst, group in groups {
-    place: Place = if best.agreed(burst) is some(pupil) {
-      :portfolio(pupil)
-    } else {
-      :doubtful(best.candidates[burst])
-    }
-
-    for shot in group {
-      if pictures[shot.picture].identity is :unknown { places[shot.picture] = place }
-    }
-  }
-
+  places = place_pictures(pictures, groups, best)
   to_identify =
     suggest.next_burst(best).map(burst => groups[burst][0].picture) else places.find(:undated)
 
@@ -125,6 +159,58 @@ spec fn is_honored(identity: Identity, place: Place) -> Bool {
     :unknown => true
     :pupil(pupil) => place is :portfolio(owner) and owner == pupil
     :nobody => place is :left_out
+  }
+}
+
+fn summarize(groups: [List<Shot>], subject: Subject) -> List<Burst> {
+  claim result.size == groups.size
+  claim every burst, group in groups { result[burst] == bursts.summary(group, subject) }
+  claim if groups.all(group => bursts.is_unmixed(group)) { keeps_identities(groups, result) }
+
+  groups.map(group => bursts.summary(group, subject))
+}
+
+fn place_pictures(pictures: [Picture], groups: [List<Shot>], best: Alignments) -> List<Place> {
+  proved require covers_roll(pictures, groups), keeps_identities(groups, best.bursts)
+  claim result.size == pictures.size and follows_alignments(best.turns, best.bursts, groups, result)
+  claim every at, picture in pictures {
+    if not takes_part(picture) or picture.identity is not :unknown {
+      result[at] == place_without_alignment(picture.identity)
+    }
+  }
+
+  var places = pictures.map(picture => place_without_alignment(picture.identity))
+  for burst, group in groups {
+    invariant keeps_others(pictures, places)
+    invariant follows_alignments(best.turns, best.bursts, groups[..burst], places)
+
+    place = place_of(best, burst)
+    proof identified_ones_are_settled(pictures, groups, best, burst, place)
+    spec earlier = places
+    for at, shot in group {
+      invariant keeps_others(pictures, places)
+      invariant every done in 0..at { places[group[done].picture] == place }
+      invariant every each in 0..places.size {
+        places[each] == earlier[each] or any other in group { other.picture == each }
+      }
+
+      if pictures[shot.picture].identity is :unknown { places[shot.picture] = place }
+    }
+
+    proof groups_are_apart(pictures, groups, burst)
+  }
+
+  places
+}
+
+fn place_of(best: Alignments, burst: Size) -> Place {
+  require burst < best.bursts.size
+  claim is_right_place(best.turns, best.bursts, burst, result)
+
+  if best.agreed(burst) is some(pupil) {
+    :portfolio(pupil)
+  } else {
+    :doubtful(best.candidates[burst])
   }
 }
 

@@ -267,3 +267,12 @@ proof fn real_ones_are_listed(
     some_turn_has(turns, bursts, cuts, turns.size, burst)
   }
 }
+
+pub proof fn only_its_owner_could_get(turns: [Turn], bursts: [Burst], burst: Int) {
+  require 0 <= burst < bursts.size
+  claim every pupil: Pupil {
+    if bursts[burst].identified is some(owner) and could_get(turns, bursts, burst, pupil) {
+      pupil == owner
+    }
+  }
+}

@@ -51,3 +51,52 @@ proof fn groups_cover_roll(
       <= bursts.shots_before(groups, later)
   }
 }
+
+// Whether the alignment is told of every identified shot.
+spec fn keeps_identities(groups: [List<Shot>], summaries: [Burst]) -> Bool {
+  summaries.size == groups.size and every burst, group in groups {
+    every shot in group {
+      shot.identified is none or summaries[burst].identified == shot.identified
+    }
+  }
+}
+
+// Whether the pictures that the alignment has no say in still have their own places.
+spec fn keeps_others(pictures: [Picture], places: [Place]) -> Bool {
+  places.size == pictures.size and every at, picture in pictures {
+    if not takes_part(picture) or picture.identity is not :unknown {
+      places[at] == place_without_alignment(picture.identity)
+    }
+  }
+}
+
+proof fn groups_are_apart(pictures: [Picture], groups: [List<Shot>], burst: Int) {
+  require covers_roll(pictures, groups), 0 <= burst < groups.size
+  claim every earlier in 0..burst {
+    every one in groups[earlier] {
+      every other in groups[burst] { one.picture != other.picture }
+    }
+  }
+}
+
+// An identified picture has the same place as the rest of its burst.
+proof fn identified_ones_are_settled(
+  pictures: [Picture],
+  groups: [List<Shot>],
+  best: Alignments,
+  burst: Int,
+  place: Place,
+) {
+  require covers_roll(pictures, groups),
+    keeps_identities(groups, best.bursts),
+    0 <= burst < groups.size
+  require is_right_place(best.turns, best.bursts, burst, place)
+  claim every shot in groups[burst] {
+    if shot.identified is some(pupil) { place == :portfolio(pupil) }
+  }
+
+  align.only_its_owner_could_get(best.turns, best.bursts, burst)
+  if place is :doubtful(pupils) {
+    prove pupils.has(pupils[0]) and pupils.has(pupils[1]) and pupils[0] != pupils[1]
+  }
+}
