@@ -77,6 +77,15 @@ pub spec fn are_candidates(turns: [Turn], bursts: [Burst], burst: Int, pupils: [
     and every pupil: Pupil { pupils.has(pupil) == could_get(turns, bursts, burst, pupil) }
 }
 
+// Whether one pupil has a turn that's no later than one of the other's.
+pub spec fn are_in_order(turns: [Turn], earlier: Int, later: Int) -> Bool {
+  any second in 0..turns.size {
+    any first in 0..second + 1 {
+      turns[first].pupil == earlier and turns[second].pupil == later
+    }
+  }
+}
+
 // All of the best alignments. There can be far too many to list, so they're kept as tables.
 pub type Alignments {
   pub readonly turns: List<Turn>,

@@ -92,6 +92,22 @@ spec fn follows_alignments(
   }
 }
 
+// Whether of any two filed pictures, the earlier one's pupil has a row no lower than the other's.
+// It's rule 1 as a teacher would check it, with no mention of bursts or alignments.
+spec fn keeps_sheet_order(sheet: [Turn], pictures: [Picture], places: [Place]) -> Bool {
+  places.size == pictures.size and every one in 0..pictures.size {
+    every other in 0..pictures.size {
+      if pictures[one].taken is some(first)
+          and pictures[other].taken is some(second)
+          and (first < second or (first == second and one <= other))
+          and places[one] is :portfolio(earlier)
+          and places[other] is :portfolio(later) {
+        align.are_in_order(sheet, earlier, later)
+      }
+    }
+  }
+}
+
 // Pictures with the same capture time are taken to be in the order that they're given.
 pub fn sort(
   sheet: [Turn],
@@ -121,6 +137,8 @@ pub fn sort(
     )
   }
 
+  claim if succeeds { keeps_sheet_order(sheet, pictures, result.places) }
+
   // A picture with no time is never guessed at.
   claim if succeeds {
     every at, picture in pictures {
@@ -145,6 +163,7 @@ pub fn sort(
   best = align.align(turns, summaries) else fail first_conflict(turns, shots)
 
   places = place_pictures(pictures, groups, best)
+  proof filed_pictures_are_in_order(sheet, turns, pictures, groups, summaries, places)
   to_identify =
     suggest.next_burst(best).map(burst => groups[burst][0].picture) else places.find(:undated)
 
@@ -223,6 +242,16 @@ table place_without_alignment(identity: Identity) -> Place {
 // A pupil who brought nothing has nothing to retake, unless the teacher says otherwise of a picture
 // that takes part in the alignment.
 fn turns_to_align(sheet: [Turn], pictures: [Picture]) -> List<Turn> {
+  claim every turn: Turn {
+    result.has(turn)
+      == (sheet.has(turn)
+        and (turn.pieces > 0 or any picture in pictures {
+          takes_part(picture) and picture.identity == :pupil(turn.pupil)
+        }))
+  }
+
+  claim keeps_rows_in_order(sheet, result)
+
   sheet.filter(
     turn => turn.pieces > 0
       or pictures.any(

@@ -276,3 +276,45 @@ pub proof fn only_its_owner_could_get(turns: [Turn], bursts: [Burst], burst: Int
     }
   }
 }
+
+proof fn cuts_never_fall(turns: [Turn], bursts: [Burst], cuts: [Int], first: Int, second: Int) {
+  require is_alignment(turns, bursts, cuts), 0 <= first <= second <= turns.size
+  claim cuts[first] <= cuts[second]
+
+  if first < second { cuts_never_fall(turns, bursts, cuts, first, second - 1) }
+}
+
+// Any best alignment has both settled bursts, so their pupils come in the order of its turns.
+pub proof fn settled_bursts_are_in_order(
+  turns: [Turn],
+  bursts: [Burst],
+  one: Int,
+  other: Int,
+  earlier: Pupil,
+  later: Pupil,
+) {
+  require 0 <= one <= other < bursts.size
+  require are_candidates(turns, bursts, one, [earlier]),
+    are_candidates(turns, bursts, other, [later])
+  claim are_in_order(turns, earlier, later)
+
+  prove could_get(turns, bursts, one, earlier)
+  prove every cuts: [Int] {
+    if is_best(turns, bursts, cuts) and gives(turns, cuts, one, earlier) {
+      are_in_order(turns, earlier, later)
+    }
+  } by {
+    some_turn_has(turns, bursts, cuts, turns.size, other)
+    prove every first in 0..turns.size {
+      every second in 0..turns.size {
+        if cuts[first] <= one < cuts[first + 1] and cuts[second] <= other < cuts[second + 1] {
+          first <= second and turns[second].pupil == later
+        }
+      }
+    } by {
+      if second < first { cuts_never_fall(turns, bursts, cuts, second + 1, first) }
+      prove gives(turns, cuts, other, turns[second].pupil)
+      prove could_get(turns, bursts, other, turns[second].pupil)
+    }
+  }
+}

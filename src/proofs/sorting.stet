@@ -100,3 +100,45 @@ proof fn identified_ones_are_settled(
     prove pupils.has(pupils[0]) and pupils.has(pupils[1]) and pupils[0] != pupils[1]
   }
 }
+
+spec fn keeps_rows_in_order(sheet: [Turn], turns: [Turn]) -> Bool {
+  every second in 0..turns.size {
+    every first in 0..second + 1 {
+      align.are_in_order(sheet, turns[first].pupil, turns[second].pupil)
+    }
+  }
+}
+
+proof fn filed_pictures_are_in_order(
+  sheet: [Turn],
+  turns: [Turn],
+  pictures: [Picture],
+  groups: [List<Shot>],
+  summaries: [Burst],
+  places: [Place],
+) {
+  require keeps_rows_in_order(sheet, turns),
+    covers_roll(pictures, groups),
+    summaries.size == groups.size
+  require follows_alignments(turns, summaries, groups, places), keeps_others(pictures, places)
+  claim keeps_sheet_order(sheet, pictures, places)
+
+  prove every first in 0..groups.size {
+    every second in 0..groups.size {
+      every one in groups[first] {
+        every other in groups[second] {
+          if not comes_before(other, one)
+              and places[one.picture] is :portfolio(earlier)
+              and places[other.picture] is :portfolio(later) {
+            align.are_in_order(sheet, earlier, later)
+          }
+        }
+      }
+    }
+  } by {
+    prove first <= second
+    if places[one.picture] is :portfolio(earlier) and places[other.picture] is :portfolio(later) {
+      align.settled_bursts_are_in_order(turns, summaries, first, second, earlier, later)
+    }
+  }
+}
