@@ -108,6 +108,17 @@ spec fn keeps_sheet_order(sheet: [Turn], pictures: [Picture], places: [Place]) -
   }
 }
 
+// Whether there's a question while any picture waits, and it's about one that does. Those with no
+// time come last, since an answer about one settles no other.
+spec fn asks_about_waiting(places: [Place], question: Size?) -> Bool {
+  asked = question else return every place in places { place is :portfolio(_) | :left_out }
+  asked < places.size and match places[asked] {
+    :doubtful(_) => true
+    :undated => every place in places { place is not :doubtful(_) }
+    :portfolio(_) | :left_out => false
+  }
+}
+
 // Pictures with the same capture time are taken to be in the order that they're given.
 pub fn sort(
   sheet: [Turn],
@@ -146,6 +157,8 @@ pub fn sort(
     }
   }
 
+  claim if succeeds { asks_about_waiting(result.places, result.to_identify) }
+
   // It only refuses if there's no way to line the two up.
   claim fails == {
     turns = turns_to_align(sheet, pictures)
@@ -164,8 +177,7 @@ pub fn sort(
 
   places = place_pictures(pictures, groups, best)
   proof filed_pictures_are_in_order(sheet, turns, pictures, groups, summaries, places)
-  to_identify =
-    suggest.next_burst(best).map(burst => groups[burst][0].picture) else places.find(:undated)
+  to_identify = next_question(groups, best, places)
 
   // Every best alignment has the same sum of retakes and missed pieces, and the same difference.
   surplus = summaries.sum(burst => Int(burst.pieces)) - turns.sum(turn => Int(turn.pieces))
@@ -231,6 +243,23 @@ fn place_of(best: Alignments, burst: Size) -> Place {
   } else {
     :doubtful(best.candidates[burst])
   }
+}
+
+fn next_question(groups: [List<Shot>], best: Alignments, places: [Place]) -> Size? {
+  proved require groups.size == best.bursts.size, every group in groups { group.size > 0 }
+  proved require follows_alignments(best.turns, best.bursts, groups, places)
+  proved require every at, place in places {
+    if place is :doubtful(_) {
+      any group in groups {
+        any shot in group { shot.picture == at }
+      }
+    }
+  }
+
+  claim asks_about_waiting(places, result)
+
+  proof waits_unless_agreed(groups, best, places)
+  suggest.next_burst(best).map(burst => groups[burst][0].picture) else places.find(:undated)
 }
 
 table place_without_alignment(identity: Identity) -> Place {

@@ -10,6 +10,11 @@ const rounding = 1e-9
 
 // Returns none if no burst is in doubt.
 pub fn next_burst(best: Alignments) -> Size? {
+  claim if result is some(burst) { burst < best.bursts.size and best.candidates[burst].size > 1 }
+  claim if result is none {
+    every pupils in best.candidates { pupils.size == 1 }
+  }
+
   var chosen: Size? = none, smallest = 0.0
   for burst, by_pupil in shares(best) {
     if best.agreed(burst) is not none { continue }
@@ -25,6 +30,8 @@ pub fn next_burst(best: Alignments) -> Size? {
 
 // For each burst and pupil, returns the fraction of the best alignments that pair the two.
 fn shares(best: Alignments) -> List<Map<align.Pupil, F64>> {
+  claim result.size == best.bursts.size
+
   cuts = best.bursts.size + 1
   ways = log_ways(best)
   var shares = List.filled(best.bursts.size, Map<align.Pupil, F64>())

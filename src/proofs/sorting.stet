@@ -142,3 +142,23 @@ proof fn filed_pictures_are_in_order(
     }
   }
 }
+
+proof fn waits_unless_agreed(groups: [List<Shot>], best: Alignments, places: [Place]) {
+  require groups.size == best.bursts.size,
+    follows_alignments(best.turns, best.bursts, groups, places)
+  claim every burst in 0..groups.size {
+    every shot in groups[burst] {
+      (places[shot.picture] is :doubtful(_)) == (best.candidates[burst].size > 1)
+    }
+  } by {
+    pupils = best.candidates[burst]
+    prove align.are_candidates(best.turns, best.bursts, burst, pupils)
+    if pupils.size > 1 {
+      prove pupils.has(pupils[0]) and pupils.has(pupils[1]) and pupils[0] != pupils[1]
+    }
+
+    if places[shot.picture] is :doubtful(others) {
+      prove others.has(others[0]) and others.has(others[1]) and others[0] != others[1]
+    }
+  }
+}
