@@ -1,4 +1,5 @@
 // Records whose pictures the teacher says they are.
+import unicode
 import ./sheet { BadLine, Sheet }
 import ./sorting { Identity, Picture }
 
@@ -22,7 +23,31 @@ fn file_name(picture: Str) -> Str {
   after_slash else whole
 }
 
+spec fn is_named(class: Sheet, identity: Identity, name: Str) -> Bool {
+  match identity {
+    :unknown => false
+    :nobody => name == "-"
+    :pupil(pupil) =>
+      pupil < class.names.size and unicode.name_key(class.names[pupil]) == unicode.name_key(name)
+  }
+}
+
 fn one(edit pictures: [Picture], class: Sheet, picture: Str, pupil: Str) {
+  // An answer that's accepted is recorded, on the picture that it names.
+  claim if succeeds {
+    any each in pictures {
+      each.name == file_name(picture) and is_named(class, each.identity, pupil)
+    }
+  }
+
+  // It changes no other picture, and overrides no earlier answer.
+  claim pictures.size == (old pictures).size and every at, was in old pictures {
+    pictures[at] == Picture { ..was, identity: pictures[at].identity }
+      and if was.name != file_name(picture) or was.identity is not :unknown {
+        pictures[at].identity == was.identity
+      }
+  }
+
   name = file_name(picture)
   at = pictures.find_where(each => each.name == name)
     else fail Mistake { message: "the roll has no picture named \"{name}\"" }

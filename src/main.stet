@@ -42,6 +42,12 @@ fn run(options: Options) {
   claim if not options.copy_pictures { Filing.apply never called }
   claim never uses files except [files.read, Filing.apply]
 
+  // What's filed is what was sorted: each picture is bound for the folder of its place.
+  claim before Filing.apply(filed) {
+    last sorting.sort(_, pictures, _, _) returned answer
+      and matches_places(filed.destinations, filed.pupils, pictures, answer.places)
+  }
+
   require_apart(options.roll.path(), options.out.path())
   class = read_sheet(options.sheet)
   var camera = roll.read(options.roll.path(), options.file_times) catch e {
@@ -95,7 +101,25 @@ fn require_apart(roll_path: Path, out: Path) {
   }
 }
 
+spec fn matches_places(
+  bound: [Destination],
+  names: [Text],
+  pictures: [Picture],
+  places: [Place],
+) -> Bool {
+  bound.size == pictures.size <= places.size and every at, destination in bound {
+    destination.picture == pictures[at].name and match places[at] {
+      :portfolio(pupil) => pupil < names.size and destination.folder == names[pupil]
+      :doubtful(_) | :undated => destination.folder == "unsorted"
+      :left_out => destination.folder is none
+    }
+  }
+}
+
 fn destinations(class: Sheet, pictures: [Picture], places: [Place]) -> List<Destination> {
+  require places.size == pictures.size
+  claim matches_places(result, class.names, pictures, places)
+
   List.filled_by(pictures.size, at => Destination {
     picture: pictures[at].name,
     folder: folder_for(class, places[at]),

@@ -12,6 +12,9 @@ pub const nobody = "-"
 // Rows with the same name are turns of one pupil, whose name is spelled as in the first.
 pub type Sheet { pub readonly names: List<Text>, pub readonly turns: List<Turn> }
   where every turn in turns { turn.pupil < names.size }
+  // No two pupils' names differ just by case, and none is the folder for pictures that wait.
+  claim @names.all_distinct(name => unicode.name_key(name))
+  claim every name in @names { unicode.name_key(name) != unsorted }
 
 // A mistake in a file that the teacher typed.
 pub data BadLine { line: Int, message: Text }
@@ -22,6 +25,10 @@ pub data Row { line: Int, first: Text, second: Text }
 pub fn parse(text: Str) -> Sheet {
   var pupils = Map<Text, Pupil>(), names = List<Text>(), turns = List<Turn>()
   for Row { line, first: name, second: count } in rows(text, ["name", "pupil", "student"]) {
+    invariant every name_so_far in names { unicode.name_key(name_so_far) != unsorted }
+    invariant every at in 0..names.size { pupils.get(unicode.name_key(names[at])) == at }
+    invariant every _, known in pupils { known < names.size }
+
     if name_problem(name) is some(message) { fail BadLine { line, message } }
     pieces = parse_count(count)
       else fail BadLine { line, message: "expected a name and a number of pieces, as in Ann,2" }
