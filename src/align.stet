@@ -140,6 +140,8 @@ pub fn align(turns: [Turn], bursts: [Burst]) -> Alignments? {
   marks = mark_best_cuts(turns, bursts, fewest)
   candidates = find_candidates(turns, bursts, fewest, marks)
   proof one_is_as_good(turns, bursts, fewest, mishaps)
+
+  // The candidates leave nobody out, and have nobody extra.
   proof none_is_overlooked(turns, bursts, fewest, marks, candidates, mishaps)
   proof candidates_are_exact(turns, bursts, fewest, marks, candidates, mishaps)
   Alignments { turns, bursts, mishaps, candidates, fewest, marks }
@@ -180,11 +182,7 @@ fn fewest_after(before: [Int?], turn: Turn, bursts: [Burst]) -> List<Int?> {
   claim is_next_row(before, turn, bursts, result)
 
   var row = List<Int?>()
-  for end in 0..bursts.size + 1 {
-    invariant row.size == end
-
-    row.push(least(totals(before, turn, bursts, end)))
-  }
+  for end in 0..bursts.size + 1 { row.push(least(totals(before, turn, bursts, end))) }
 
   row
 }
@@ -210,8 +208,6 @@ fn mark_starts(before: [Int?], turn: Turn, bursts: [Burst], ends: [Bool]) -> Lis
 
   var starts = List.filled(ends.size, false)
   for end, is_end in ends {
-    invariant has_only_starts(before, turn, bursts, ends, starts)
-
     if not is_end { continue }
     found = best_starts(before, turn, bursts, end)
     spec earlier = starts
@@ -221,11 +217,6 @@ fn mark_starts(before: [Int?], turn: Turn, bursts: [Burst], ends: [Bool]) -> Lis
       }
 
       invariant every done in 0..at { starts[found[done]] }
-      invariant has_only_starts(before, turn, bursts, ends, starts)
-
-      prove leads_to_an_end(before, turn, bursts, ends, start) by {
-        unfold leads_to_an_end(before, turn, bursts, ends, start) 1
-      }
 
       starts[start] = true
     }
@@ -269,7 +260,6 @@ fn find_candidates(
   var candidates = List<List<Pupil>>()
   for burst in 0..bursts.size {
     invariant candidates.size == burst
-    invariant has_only_candidates(turns, bursts, fewest, marks, candidates)
 
     candidates.push(pupils_reaching(turns, reaches, burst))
   }
@@ -304,12 +294,8 @@ fn reach(before: [Int?], turn: Turn, bursts: [Burst], ends: [Bool]) -> List<Bool
 
   var is_held = List.filled(bursts.size, false)
   for end, is_end in ends {
-    invariant has_only_runs(before, turn, bursts, ends, is_held)
-
     if not is_end { continue }
     first = best_starts(before, turn, bursts, end).min() else continue
-    prove is_best_start(before, turn, bursts, first, end)
-    prove every burst in first..end { is_in_a_run(before, turn, bursts, ends, burst) }
     for burst in first..end { is_held[burst] = true }
   }
 
@@ -331,10 +317,6 @@ fn best_starts(before: [Int?], turn: Turn, bursts: [Burst], end: Size) -> List<S
   best = least(by_start) else return []
   var starts = List<Size>()
   for start, total in by_start {
-    invariant every each in starts {
-      each <= end and is_best_start(before, turn, bursts, each, end)
-    }
-
     if total == best { starts.push(start) }
   }
 

@@ -70,6 +70,7 @@ pub fn group(shots: [Shot], gap: Duration) -> List<List<Shot>> {
   is_first = find_starts(shots, gap)
   var groups = List<List<Shot>>()
   for at, shot in shots {
+    // The groups so far are the shots so far, cut wherever `is_first` says.
     invariant is_cut_by(shots, is_first, at, groups)
 
     spec earlier = groups
@@ -89,22 +90,15 @@ fn find_starts(shots: [Shot], gap: Duration) -> List<Bool> {
     List.filled_by(shots.size, at => at == 0 or shots[at].taken - shots[at - 1].taken > gap)
   var last_identified: Size? = none
   for at, shot in shots {
-    invariant is_first.size == shots.size
     invariant every each in 0..shots.size { is_first[each] == starts_so_far(shots, gap, each, at) }
     invariant if last_identified is some(last) { is_open(shots, gap, last, at) }
     invariant every from in 0..at {
       if is_open(shots, gap, from, at) { last_identified == from }
     }
 
-    prove is_first[at] == follows_pause(shots, gap, at)
     if is_first[at] { last_identified = none }
-    prove every from in 0..at {
-      if is_handover(shots, gap, from, at) { last_identified == from }
-    }
-
     if shot.identified is none { continue }
     if last_identified is some(last) and shots[last].identified != shot.identified {
-      prove is_handover(shots, gap, last, at)
       for between in last + 1..at + 1 { is_first[between] = true }
     }
 

@@ -212,7 +212,6 @@ fn place_pictures(pictures: [Picture], groups: [List<Shot>], best: Alignments) -
 
   var places = pictures.map(picture => place_without_alignment(picture.identity))
   for burst, group in groups {
-    invariant keeps_others(pictures, places)
     invariant follows_alignments(best.turns, best.bursts, groups[..burst], places)
 
     place = place_of(best, burst)
@@ -227,8 +226,6 @@ fn place_pictures(pictures: [Picture], groups: [List<Shot>], best: Alignments) -
 
       if pictures[shot.picture].identity is :unknown { places[shot.picture] = place }
     }
-
-    proof groups_are_apart(pictures, groups, burst)
   }
 
   places
@@ -294,13 +291,6 @@ fn shots_in_order(pictures: [Picture]) -> List<Shot> {
 
   var shots = List<Shot>()
   for at, picture in pictures {
-    invariant every shot in shots { shot.picture < at and is_shot_of(pictures, shot) }
-    invariant every done in 0..at {
-      if takes_part(pictures[done]) {
-        any shot in shots { shot.picture == done }
-      }
-    }
-
     invariant every later in 0..shots.size {
       every earlier in 0..later { shots[earlier].picture < shots[later].picture }
     }

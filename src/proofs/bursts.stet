@@ -45,14 +45,6 @@ proof fn one_more_shot(
   require groups[last] == if is_first[at] { [shots[at]] } else { earlier[last] + [shots[at]] }
 
   claim is_cut_by(shots, is_first, at + 1, groups)
-
-  prove every burst in 0..last + 1 {
-    shots_before(groups, burst) == shots_before(earlier, burst)
-  } by {
-    prove groups[..burst] == earlier[..burst]
-  }
-
-  prove shots_before(groups, last) + groups[last].size == at + 1
 }
 
 // Between shots of different pupils there's a pause or a handover, and so the start of a burst.
@@ -69,9 +61,6 @@ proof fn pupils_are_parted(shots: [Shot], gap: Duration, from: Int, to: Int) {
     pupils_are_parted(shots, gap, from, at)
     pupils_are_parted(shots, gap, at, to)
   }
-
-  prove not starts_burst(shots, gap, to)
-  prove not is_handover(shots, gap, from, to)
 }
 
 proof fn groups_are_unmixed(shots: [Shot], gap: Duration, groups: [List<Shot>]) {
@@ -79,9 +68,6 @@ proof fn groups_are_unmixed(shots: [Shot], gap: Duration, groups: [List<Shot>]) 
   claim every burst in 0..groups.size { is_unmixed(groups[burst]) } by {
     group = groups[burst]
     first = shots_before(groups, burst)
-    prove every at in first + 1..first + group.size { not starts_burst(shots, gap, at) } by {
-      prove group[at - first] == shots[at]
-    }
 
     prove every to in 0..group.size {
       every from in 0..to {

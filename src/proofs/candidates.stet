@@ -101,24 +101,6 @@ spec fn is_best_so_far(
     and mishaps == mishaps_of(turns, bursts, cuts)
 }
 
-proof fn best_run_extends(
-  turns: [Turn],
-  bursts: [Burst],
-  fewest: [List<Int?>],
-  cuts: [Int],
-  count: Int,
-  end: Int,
-) {
-  require is_fewest(turns, bursts, fewest), is_best_so_far(turns, bursts, fewest, cuts, count)
-  require count < turns.size, is_best_start(fewest[count], turns[count], bursts, cuts[count], end)
-  claim is_best_so_far(turns, bursts, fewest, cuts + [end], count + 1)
-
-  prove is_least(fewest[count], turns[count], bursts, end, fewest[count + 1][end])
-  prove (cuts + [end])[..count + 1] == cuts
-  prove mishaps_of(turns, bursts, cuts + [end])
-    == mishaps_of(turns, bursts, cuts) + run_mishaps(turns[count], bursts, cuts[count], end)
-}
-
 // Cuts that are best so far, and stop on a mark, can follow the marks to the end of the roll.
 proof fn can_be_finished(
   turns: [Turn],
@@ -141,10 +123,6 @@ proof fn can_be_finished(
 
   if count == turns.size {
     none_is_better(turns, bursts, fewest)
-    prove is_alignment(turns, bursts, cuts)
-    prove every cut in cuts { 0 <= cut <= bursts.size }
-    prove is_best(turns, bursts, cuts)
-    prove gives(turns, cuts, burst, turns[at].pupil)
   } else {
     ends = marks[count + 1]
     prove leads_to_an_end(fewest[count], turns[count], bursts, ends, cuts[count])
@@ -153,7 +131,6 @@ proof fn can_be_finished(
         could_get(turns, bursts, burst, turns[at].pupil)
       }
     } by {
-      best_run_extends(turns, bursts, fewest, cuts, count, end)
       can_be_finished(turns, bursts, fewest, marks, cuts + [end], count + 1, at, burst)
     }
   }
@@ -184,7 +161,6 @@ proof fn marked_run_is_real(
   } by {
     traced_matches_table(turns, bursts, fewest, at, start)
     cuts = traced(turns, bursts, fewest, at, start)
-    best_run_extends(turns, bursts, fewest, cuts, at, end)
     can_be_finished(turns, bursts, fewest, marks, cuts + [end], at + 1, at, burst)
   }
 }
@@ -224,7 +200,6 @@ proof fn candidates_are_exact(
       marked_run_is_real(turns, bursts, fewest, marks, at, burst)
     }
 
-    prove every pupil in candidates[burst] { could_get(turns, bursts, burst, pupil) }
     none_is_better(turns, bursts, fewest)
     one_is_as_good(turns, bursts, fewest, mishaps)
     none_is_overlooked(turns, bursts, fewest, marks, candidates, mishaps)
@@ -277,13 +252,6 @@ pub proof fn only_its_owner_could_get(turns: [Turn], bursts: [Burst], burst: Int
   }
 }
 
-proof fn cuts_never_fall(turns: [Turn], bursts: [Burst], cuts: [Int], first: Int, second: Int) {
-  require is_alignment(turns, bursts, cuts), 0 <= first <= second <= turns.size
-  claim cuts[first] <= cuts[second]
-
-  if first < second { cuts_never_fall(turns, bursts, cuts, first, second - 1) }
-}
-
 // Any best alignment has both settled bursts, so their pupils come in the order of its turns.
 pub proof fn settled_bursts_are_in_order(
   turns: [Turn],
@@ -298,7 +266,6 @@ pub proof fn settled_bursts_are_in_order(
     are_candidates(turns, bursts, other, [later])
   claim are_in_order(turns, earlier, later)
 
-  prove could_get(turns, bursts, one, earlier)
   prove every cuts: [Int] {
     if is_best(turns, bursts, cuts) and gives(turns, cuts, one, earlier) {
       are_in_order(turns, earlier, later)
@@ -312,8 +279,7 @@ pub proof fn settled_bursts_are_in_order(
         }
       }
     } by {
-      if second < first { cuts_never_fall(turns, bursts, cuts, second + 1, first) }
-      prove gives(turns, cuts, other, turns[second].pupil)
+      // This turn has `other` in a best alignment, so its pupil is the one candidate.
       prove could_get(turns, bursts, other, turns[second].pupil)
     }
   }

@@ -34,21 +34,6 @@ proof fn groups_cover_roll(
     }
   } by {
     some_group_has(groups, groups.size, at)
-    prove every burst in 0..groups.size {
-      index = at - bursts.shots_before(groups, burst)
-      if 0 <= index < groups[burst].size { groups[burst][index] == shots[at] }
-    }
-  }
-
-  prove every later in 0..groups.size {
-    every earlier in 0..later {
-      every one in groups[earlier] {
-        every other in groups[later] { comes_before(one, other) }
-      }
-    }
-  } by {
-    prove bursts.shots_before(groups, earlier) + groups[earlier].size
-      <= bursts.shots_before(groups, later)
   }
 }
 
@@ -66,15 +51,6 @@ spec fn keeps_others(pictures: [Picture], places: [Place]) -> Bool {
   places.size == pictures.size and every at, picture in pictures {
     if not takes_part(picture) or picture.identity is not :unknown {
       places[at] == place_without_alignment(picture.identity)
-    }
-  }
-}
-
-proof fn groups_are_apart(pictures: [Picture], groups: [List<Shot>], burst: Int) {
-  require covers_roll(pictures, groups), 0 <= burst < groups.size
-  claim every earlier in 0..burst {
-    every one in groups[earlier] {
-      every other in groups[burst] { one.picture != other.picture }
     }
   }
 }
@@ -136,7 +112,6 @@ proof fn filed_pictures_are_in_order(
       }
     }
   } by {
-    prove first <= second
     if places[one.picture] is :portfolio(earlier) and places[other.picture] is :portfolio(later) {
       align.settled_bursts_are_in_order(turns, summaries, first, second, earlier, later)
     }
@@ -152,7 +127,6 @@ proof fn waits_unless_agreed(groups: [List<Shot>], best: Alignments, places: [Pl
     }
   } by {
     pupils = best.candidates[burst]
-    prove align.are_candidates(best.turns, best.bursts, burst, pupils)
     if pupils.size > 1 {
       prove pupils.has(pupils[0]) and pupils.has(pupils[1]) and pupils[0] != pupils[1]
     }
