@@ -148,6 +148,7 @@ pub fn sort(
     )
   }
 
+  // Whatever makes an alignment best, no filed picture jumps the sheet's order.
   claim if succeeds { keeps_sheet_order(sheet, pictures, result.places) }
 
   // A picture with no time is never guessed at.
@@ -265,17 +266,14 @@ table place_without_alignment(identity: Identity) -> Place {
   :nobody       => :left_out
 }
 
+spec fn has_identified_shot(pictures: [Picture], pupil: Pupil) -> Bool {
+  any picture in pictures { takes_part(picture) and picture.identity == :pupil(pupil) }
+}
+
 // A pupil who brought nothing has nothing to retake, unless the teacher says otherwise of a picture
 // that takes part in the alignment.
 fn turns_to_align(sheet: [Turn], pictures: [Picture]) -> List<Turn> {
-  claim every turn: Turn {
-    result.has(turn)
-      == (sheet.has(turn)
-        and (turn.pieces > 0 or any picture in pictures {
-          takes_part(picture) and picture.identity == :pupil(turn.pupil)
-        }))
-  }
-
+  claim result == sheet.filter(turn => turn.pieces > 0 or has_identified_shot(pictures, turn.pupil))
   claim keeps_rows_in_order(sheet, result)
 
   sheet.filter(
