@@ -8,7 +8,7 @@
 ## Rules that must always hold
 1. Pictures are given out in the sheet's order.
 2. A picture that I identified goes to the pupil that I named.
-3. No picture is in two pupils' portfolios, even after I correct something and run it again.
+3. No picture is in two pupils' portfolios, even after I correct something and run it again. (README.md says which copies this covers.)
 4. Where equally good alignments disagree about a picture, it waits in the unsorted folder. Where they agree, it's filed.
 5. A preview changes nothing.
 6. I never lose a picture: the camera roll isn't touched, and nothing in a portfolio is overwritten.
