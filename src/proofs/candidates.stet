@@ -200,6 +200,8 @@ proof fn candidates_are_exact(
       marked_run_is_real(turns, bursts, fewest, marks, at, burst)
     }
 
+    // So nobody extra is listed. The steps after this show that nobody is left out.
+    prove every pupil in candidates[burst] { could_get(turns, bursts, burst, pupil) }
     none_is_better(turns, bursts, fewest)
     one_is_as_good(turns, bursts, fewest, mishaps)
     none_is_overlooked(turns, bursts, fewest, marks, candidates, mishaps)
