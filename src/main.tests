@@ -120,6 +120,15 @@ test "an identified picture settles its burst and those that depend on it" with 
   })
 }
 
+test "a raw file stays with its JPEG when their burst is broken up" with scenarios {
+  with_lesson("Ann,2\nBen,1\n", [0, 2], () => {
+    write_file("roll/2.dng", photo(2, "raw"))
+    preview = run_tool("-i 1.jpg=Ann -i 2.jpg=Ben --burst {each("piece", "turn")}").stdout
+    expect preview.contains("2.dng    Ben\n")
+    expect preview.contains("0 retakes and 1 missed piece.")
+  })
+}
+
 test "the suggested option works whatever the picture and the pupil are called" with scenarios {
   pupil = each("Ann", "A=B")
   with_lesson("{pupil},1\n", [], () => {
