@@ -188,6 +188,40 @@ test "every picture goes where a list of all alignments puts it" (
   }
 }
 
+type Twin = no_raw | raw_first | raw_last
+type TwinRoll = List<(Pause, Label, Twin)> where it.size <= 8
+
+test "saving raw files as well moves no picture, and each goes with its JPEG" (
+  rows: SmallTurns,
+  roll: TwinRoll,
+  subject: Subject,
+) {
+  sheet = rows.map(small => small.turn())
+  var jpegs = List<Picture>(), files = List<Picture>(), jpeg_of = List<Size>(), tick = 0
+  for (pause, label, twin) in roll {
+    tick += 1 + pause / 3
+    jpeg = Picture { ..drawn_picture(:undated, label, sheet), taken: Moment.from_ms(1500 * tick) }
+    raw = Picture { ..jpeg, identity: if label is :nobody { :nobody } else { :unknown } }
+    files.append(match twin {
+      :no_raw => [jpeg]
+      :raw_first => [raw, jpeg]
+      :raw_last => [jpeg, raw]
+    })
+
+    jpeg_of.grow_to(files.size, jpegs.size)
+    jpegs.push(jpeg)
+  }
+
+  alone = sort(sheet, jpegs, 3s, subject) catch _ {
+    expect sort(sheet, files, 3s, subject) fails _
+    return
+  }
+
+  both = sort(sheet, files, 3s, subject)
+  expect both.places == jpeg_of.map(jpeg => alone.places[jpeg])
+  expect (both.retakes, both.missed_pieces) == (alone.retakes, alone.missed_pieces)
+}
+
 // `later` is the first identified picture that breaks the sheet's order, and `earlier` precedes it.
 fn expect_first_conflict(
   order: [Size],
