@@ -24,7 +24,7 @@
 - The camera's clock is taken as it is, with no time zone. Pictures with the same time are in the order of their names, and with `--burst turn` they count as one piece.
 - A picture with no capture time takes no part in the alignment. It waits in unsorted until it's identified, and is asked about last.
 - Identifying a picture settles its whole burst, but `-` leaves out just that picture.
-- A burst with pictures that were identified as different pupils' is broken up between them.
+- A burst with pictures that were identified as different pupils' is broken up between them. Pictures with the same time, such as a raw file and its JPEG, stay together, unless two of them were identified as different pupils'.
 - An answer that names an unknown picture or pupil, or gives one picture two names, is refused.
 - A copy keeps its picture's name and modification time. If another file has that name, it becomes NAME~2.jpg, and so on.
 - An existing portfolio is used even if its name is in another case.

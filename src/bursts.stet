@@ -26,9 +26,16 @@ pub spec fn is_handover(shots: [Shot], gap: Duration, from: Int, to: Int) -> Boo
     and every at in from + 1..to + 1 { not follows_pause(shots, gap, at) }
 }
 
+// Whether a handover cuts before `at`. Shots with the same time are only parted if it has to be.
+pub spec fn cuts_at(shots: [Shot], gap: Duration, from: Int, to: Int, at: Int) -> Bool {
+  is_handover(shots, gap, from, to)
+    and from < at <= to
+    and (shots[at].taken != shots[at - 1].taken or shots[from].taken == shots[to].taken)
+}
+
 pub spec fn starts_burst(shots: [Shot], gap: Duration, at: Int) -> Bool {
   follows_pause(shots, gap, at) or any to in at..shots.size {
-    any from in 0..at { is_handover(shots, gap, from, to) }
+    any from in 0..at { cuts_at(shots, gap, from, to, at) }
   }
 }
 
@@ -60,7 +67,8 @@ pub spec fn is_unmixed(shots: [Shot]) -> Bool {
 //
 // If two shots in a burst were identified as different pupils', the pauses have failed to show
 // where the pupil changed. So each shot between the two becomes a burst, for the alignment to
-// place.
+// place. A raw file and its JPEG have the same time, and stay together unless the two identified
+// shots both have that time.
 pub fn group(shots: [Shot], gap: Duration) -> List<List<Shot>> {
   claim is_grouping(shots, gap, result)
 
@@ -99,7 +107,10 @@ fn find_starts(shots: [Shot], gap: Duration) -> List<Bool> {
     if is_first[at] { last_identified = none }
     if shot.identified is none { continue }
     if last_identified is some(last) and shots[last].identified != shot.identified {
-      for between in last + 1..at + 1 { is_first[between] = true }
+      is_tie = shots[last].taken == shot.taken
+      for between in last + 1..at + 1 {
+        if is_tie or shots[between].taken != shots[between - 1].taken { is_first[between] = true }
+      }
     }
 
     last_identified = at

@@ -79,21 +79,24 @@ pub fn bursts_in(pictures: [Picture], gap: Duration) -> List<List<Size>> {
     stretches[stretches.size - 1].push(picture)
   }
 
-  // Then a stretch is cut wherever the nearest identified pictures on either side differ.
+  // Then a stretch is cut wherever the nearest identified pictures on either side differ, but not
+  // within one moment, unless those two are both in it.
   var bursts = List<List<Size>>()
   for stretch in stretches {
     for at, picture in stretch {
-      earlier = stretch[..at].filter_map(other => owner_of(pictures[other])).last()
-      later = stretch[at..].filter_map(other => owner_of(pictures[other])).first()
-      if at == 0 or (earlier is not none and later is not none and earlier != later) {
-        bursts.push([])
-      }
-
+      if at == 0 or is_cut(stretch.map(other => pictures[other]), at) { bursts.push([]) }
       bursts[bursts.size - 1].push(picture)
     }
   }
 
   bursts
+}
+
+fn is_cut(stretch: [Picture], at: Size) -> Bool {
+  earlier = stretch[..at].last_where(picture => owner_of(picture) is not none) else return false
+  later = stretch[at..].first_where(picture => owner_of(picture) is not none) else return false
+  if owner_of(earlier) == owner_of(later) { return false }
+  time_of(stretch[at - 1]) < time_of(stretch[at]) or time_of(earlier) == time_of(later)
 }
 
 // A row of 0 pieces only counts if a picture in one of the `bursts` is identified as its pupil's.

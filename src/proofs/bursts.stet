@@ -4,7 +4,7 @@ part of bursts
 // As `starts_burst`, going by the handovers among the first `count` shots.
 spec fn starts_so_far(shots: [Shot], gap: Duration, at: Int, count: Int) -> Bool {
   follows_pause(shots, gap, at) or any to in at..count {
-    any from in 0..at { is_handover(shots, gap, from, to) }
+    any from in 0..at { cuts_at(shots, gap, from, to, at) }
   }
 }
 
@@ -47,6 +47,14 @@ proof fn one_more_shot(
   claim is_cut_by(shots, is_first, at + 1, groups)
 }
 
+proof fn time_moves_on(shots: [Shot], from: Int, to: Int) {
+  require 0 <= from <= to < shots.size, shots[from].taken != shots[to].taken
+  claim any at in from + 1..to + 1 { shots[at].taken != shots[at - 1].taken }
+  decreases to - from
+
+  if shots[to].taken == shots[to - 1].taken { time_moves_on(shots, from, to - 1) }
+}
+
 // Between shots of different pupils there's a pause or a handover, and so the start of a burst.
 proof fn pupils_are_parted(shots: [Shot], gap: Duration, from: Int, to: Int) {
   require 0 <= from < to < shots.size
@@ -61,6 +69,8 @@ proof fn pupils_are_parted(shots: [Shot], gap: Duration, from: Int, to: Int) {
     pupils_are_parted(shots, gap, from, at)
     pupils_are_parted(shots, gap, at, to)
   }
+
+  if shots[from].taken != shots[to].taken { time_moves_on(shots, from, to) }
 }
 
 proof fn groups_are_unmixed(shots: [Shot], gap: Duration, groups: [List<Shot>]) {
