@@ -29,6 +29,11 @@ test "a pupil's row with a bad count isn't dropped as a heading" {
   expect parse("{row}\nBen,1") fails BadLine { line: 1, .. }
 }
 
+test "a pupil's row with words for a count isn't dropped as a heading" {
+  row = each("Student A,two", "Student A,2 pieces", "Pupil Ann,x2")
+  expect parse("{row}\nBen,1") fails BadLine { line: 1, .. }
+}
+
 test "only the first row can be a heading" {
   expect parse("Ann,1\nPupil name,Pieces") fails BadLine { line: 2, .. }
 }
