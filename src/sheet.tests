@@ -34,6 +34,21 @@ test "a pupil's row with words for a count isn't dropped as a heading" {
   expect parse("{row}\nBen,1") fails BadLine { line: 1, .. }
 }
 
+type CountText = Text where it.size <= 8
+
+test "a pupil in the first row is read or refused, whatever is in place of the count" (
+  count: CountText,
+) {
+  word = each("Student", "pupil", "Name", "Pupil's")
+  name = word + each(" A", " S", " 1", " Ann", " of Ann", "-Ö", "_b", " (B)", " 李", "er")
+  sheet = parse("{name},\"{count.replace("\"", "\"\"")}\"\nBen,1") catch e {
+    expect e.line == 1
+    return
+  }
+
+  expect sheet.names == [name, "Ben"]
+}
+
 test "only the first row can be a heading" {
   expect parse("Ann,1\nPupil name,Pieces") fails BadLine { line: 2, .. }
 }
