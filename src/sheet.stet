@@ -9,6 +9,9 @@ pub const unsorted = "unsorted"
 // What the teacher writes in place of a name, for a picture that's no pupil's work.
 pub const nobody = "-"
 
+// The other words that a heading's first cell may have, as in "Name of pupil" or "File name".
+const heading_fillers: List<Text> = ["name", "names", "of", "the", "first", "last", "full", "and"]
+
 // Rows with the same name are turns of one pupil, whose name is spelled as in the first.
 pub type Sheet { pub readonly names: List<Text>, pub readonly turns: List<Turn> }
   where every turn in turns { turn.pupil < names.size }
@@ -61,20 +64,20 @@ pub fn rows(text: Str, headings: [Text]) -> List<Row> {
 }
 
 // Dropping a real row would misfile pictures, so one that only starts like a heading is kept, as
-// `Student 1,two` and `photo.jpg,Ann` are. It's then read or refused like any other.
+// `Student A,two` and `photo.jpg,Ann` are. It's then read or refused like any other.
 fn is_heading(row: Row, headings: [Text]) -> Bool {
-  title = row.first.lower_ascii()
-  if headings.has(title) { return parse_count(row.second) is none }
+  if row.second.get(0) is some('0'..='9') { return false }
 
-  headings.any(word => title.strip_prefix(word) is some(rest) and continues_heading(rest))
-    and row.second.bytes.any(byte => byte.is_letter())
+  title = row.first.lower_ascii()
+  words = title.split_in(ascii_set(" _-/()")).filter(word => not word.is_empty())
+  words.first() is some(first)
+    and is_form_of(first, headings)
+    and words.all(word => is_form_of(word, headings) or heading_fillers.has(word))
 }
 
-// `rest` follows the heading's word, as in "Pupils", "Filename" or "Pupil's name".
-fn continues_heading(rest: Str) -> Bool {
-  letters = rest.bytes.find_where(byte => not byte.is_letter()) else rest.size
-  rest[..letters] is "" | "s" | "name"
-    and not rest.bytes.any(byte => byte.is_digit() or byte == '.')
+// As "pupil", "pupils", "pupil's" and "pupilname" are of "pupil".
+fn is_form_of(word: Str, stems: [Text]) -> Bool {
+  stems.any(stem => word.strip_prefix(stem) is some("" | "s" | "'s" | "’s" | "s'" | "name"))
 }
 
 fn parse_count(text: Str) -> u32? { u32.of(try text.parse_digits(10)) }

@@ -19,7 +19,15 @@ test "a first row with a count is never taken for a heading" {
 }
 
 test "a heading can go on after its first word" {
-  title = each("Pupil name", "Pupil's name", "NAMES", "Name of pupil", "student_name")
+  title = each(
+    "Pupil name",
+    "Pupil's name",
+    "NAMES",
+    "Name of pupil",
+    "student_name",
+    "Pupil’s name",
+    "Name (first and last)",
+  )
   expect shown("{title},Number of pieces\nAnn,2") == "Ann:2"
   expect shown("{title},1\nAnn,2") == "{title}:1 Ann:2"
 }
