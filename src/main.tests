@@ -148,6 +148,13 @@ test "a file of identified pictures works as the option does" with scenarios {
   })
 }
 
+test "a note beside an answer can have any punctuation" with scenarios {
+  with_retake(() => {
+    write_file("known.csv", "4.jpg,Ann,clay; ink; wool\n")
+    expect run_tool("--identified known.csv") == run_tool("-i 4.jpg=Ann")
+  })
+}
+
 test "a first answer isn't dropped because its picture is named like a heading" with scenarios {
   with_lesson("Ann,1\nBen,1\n", [], () => {
     name = each("photo.jpg", "Picture 1.jpg", "files.jpg")

@@ -14,6 +14,12 @@ test "reads what a spreadsheet saves" {
   expect shown("Ann\t2\nBen\t1\n") == "Ann:2 Ben:1"
 }
 
+test "punctuation in a name or a note isn't taken for the separator" {
+  expect shown("Ann,1,clay; ink; wool") == "Ann:1"
+  expect shown("Lee, Ann;1\nKim, Ben;2;cat, dog\n") == "Lee, Ann:1 Kim, Ben:2"
+  expect shown("Lee, Ann\t2\nBen\t3\tpages 1,2\nCara\t1\tpages 3,4\n") == "Lee, Ann:2 Ben:3 Cara:1"
+}
+
 test "a first row with a count is never taken for a heading" {
   expect shown("Student,2\nBen,1") == "Student:2 Ben:1"
 }
