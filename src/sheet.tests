@@ -20,6 +20,39 @@ test "punctuation in a name or a note isn't taken for the separator" {
   expect shown("Lee, Ann\t2\nBen\t3\tpages 1,2\nCara\t1\tpages 3,4\n") == "Lee, Ann:2 Ben:3 Cara:1"
 }
 
+type Note = no_note | word | commas | semicolons | numbers | bar | like_a_row
+type Entry { is_surname_first: Bool, pieces: u8, note: Note }
+type Entries = List<Entry> where 1 <= it.size <= 5
+
+table cells_of(note: Note) -> List<Text> {
+  :no_note    => []
+  :word       => ["late"]
+  :commas     => ["sun, moon, star"]
+  :semicolons => ["clay; ink; wool"]
+  :numbers    => ["pages 1,2"]
+  :bar        => ["big | small"]
+  :like_a_row => ["Ben;2;Cara,3"]
+}
+
+test "reads back any sheet that a spreadsheet saves" (entries: Entries, has_heading: Bool) {
+  separator = each(",", ";", "\t")
+  var table_rows: List<List<Text>> = if has_heading { [["Name", "Pieces"]] } else { [] }
+  var written = List<Text>()
+  for at, entry in entries {
+    name = if entry.is_surname_first { "Lee, Ann {at}" } else { "Ann {at}" }
+    table_rows.push([name, "{entry.pieces}"] + cells_of(entry.note))
+    written.push("{name}:{entry.pieces}")
+  }
+
+  lines = table_rows.map(cells => {
+    cells
+      .map(cell => if cell.contains(separator) { "\"{cell}\"" } else { copy cell })
+      .join(separator)
+  })
+
+  expect shown(lines.join("\r\n")) == written.join(" ")
+}
+
 test "a first row with a count is never taken for a heading" {
   expect shown("Student,2\nBen,1") == "Student:2 Ben:1"
 }
