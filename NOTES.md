@@ -15,7 +15,7 @@
 7. While any picture waits, I'm told which one to identify next, and it's one of those that wait.
 
 ## Other rules
-- The sheet may be separated by commas, semicolons or tabs, and has to be UTF-8. Cells after the second are ignored, and so is a first row that's a heading.
+- The sheet may be separated by commas, semicolons, tabs or bars, and has to be UTF-8. Cells after the second are ignored, and so is a first row that's a heading.
 - A heading starts with the word "name", "pupil" or "student" ("picture", "photo" or "file" in a file of answers), and its second cell doesn't start with a digit. Its first cell can go on, as in `Pupil's name` or `Filename`, but only with those words and "name", "of", "the", "first", "last", "full" or "and". Any other first row is read or refused like the rest.
 - Rows with the same name, ignoring case, are turns of one pupil, and the preview says so. Two pupils who share a name have to be written differently.
 - A name can't be "unsorted" or "-", start with a dot, or have a slash or a control character in it.

@@ -8,13 +8,17 @@ pub data Mistake { message: Text }
 // The option was cut at its first "=", which may have been part of the picture's name.
 pub fn from_option(edit pictures: [Picture], class: Sheet, before: Str, after: Str) {
   var picture: Text = before, pupil = after
-  while not pictures.any(each => each.name == file_name(picture)) {
+  while not is_in_roll(pictures, picture) {
     (more, some(rest)) = pupil.cut('=') else break
     picture.add("={more}")
     pupil = rest
   }
 
   one(edit pictures, class, picture, pupil)
+}
+
+fn is_in_roll(pictures: [Picture], picture: Str) -> Bool {
+  pictures.any(each => each.name == file_name(picture))
 }
 
 // A picture may have its folder in front, as a shell completes it.
@@ -62,7 +66,8 @@ fn one(edit pictures: [Picture], class: Sheet, picture: Str, pupil: Str) {
 
 // `text` has a row such as `IMG_0007.jpg,Ann` for each picture.
 pub fn each_row(edit pictures: [Picture], class: Sheet, text: Str) {
-  for row in sheet.rows(text, ["picture", "photo", "file"]) {
+  rows = sheet.rows(text, ["picture", "photo", "file"], row => is_in_roll(pictures, row.first))
+  for row in rows {
     one(edit pictures, class, row.first, row.second) catch Mistake { message } {
       fail BadLine { line: row.line, message }
     }

@@ -9,6 +9,9 @@ pub const unsorted = "unsorted"
 // What the teacher writes in place of a name, for a picture that's no pupil's work.
 pub const nobody = "-"
 
+// If two fit equally well, the earlier is used.
+const separators: List<csv.Separator> = [',', ';', '\t', '|']
+
 // The other words that a heading's first cell may have, as in "Name of pupil" or "File name".
 const heading_fillers: List<Text> = ["name", "names", "of", "the", "first", "last", "full", "and"]
 
@@ -27,7 +30,8 @@ pub data Row { line: Int, first: Text, second: Text }
 
 pub fn parse(text: Str) -> Sheet {
   var pupils = Map<Text, Pupil>(), names = List<Text>(), turns = List<Turn>()
-  for Row { line, first: name, second: count } in rows(text, ["name", "pupil", "student"]) {
+  found = rows(text, ["name", "pupil", "student"], row => is_like_turn(row))
+  for Row { line, first: name, second: count } in found {
     invariant every name_so_far in names { unicode.name_key(name_so_far) != unsorted }
     invariant every at in 0..names.size { pupils.get(unicode.name_key(names[at])) == at }
     invariant every _, known in pupils { known < names.size }
@@ -50,17 +54,40 @@ pub fn Sheet.find(self, name: Str) -> Pupil? {
 }
 
 // Leaves out the first row if it's a heading, which starts with one of the `headings`.
-pub fn rows(text: Str, headings: [Text]) -> List<Row> {
-  var reader = csv.reader(text, csv.guess_separator(text)), found = List<Row>()
+//
+// Names and notes can have punctuation, so the separator is the one that gives the most rows that
+// look right. If none does, the file has a mistake, and a guess serves to say where.
+pub fn rows(text: Str, headings: [Text], looks_right: fn(Row) -> Bool) -> List<Row> {
+  var separator = csv.guess_separator(text), most = 0
+  for each in separators {
+    count = (split_rows(text, each) catch _ { continue }).count(looks_right)
+    if count > most {
+      separator = each
+      most = count
+    }
+  }
+
+  var found = split_rows(text, separator)
+  if found.first() is some(top) and is_heading(top, headings) { _ = found.remove(0) }
+
+  found
+}
+
+fn split_rows(text: Str, separator: csv.Separator) -> List<Row> {
+  var reader = csv.reader(text, separator), found = List<Row>()
   while reader.next() catch e { fail BadLine { line: e.line, message: "{e.kind.message()}" } } {
     if reader.row.all(cell => unicode.trim(cell).is_empty()) { continue }
     first = unicode.trim(reader.row[0])
     found.push(Row { line: reader.line, first, second: unicode.trim(reader.row.get(1) else "") })
   }
 
-  if found.first() is some(top) and is_heading(top, headings) { _ = found.remove(0) }
-
   found
+}
+
+// A name may have a comma, but another separator in it means that the row was split wrongly.
+fn is_like_turn(row: Row) -> Bool {
+  parse_count(row.second) is not none
+    and not separators.any(each => each != ',' and row.first.has(each))
 }
 
 // Dropping a real row would misfile pictures, so one that only starts like a heading is kept, as

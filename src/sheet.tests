@@ -16,6 +16,7 @@ test "reads what a spreadsheet saves" {
 
 test "punctuation in a name or a note isn't taken for the separator" {
   expect shown("Ann,1,clay; ink; wool") == "Ann:1"
+  expect shown(each("Ann,1,clay;2", "Ann;1;pages 3,4", "Ann|1|pages 3,4")) == "Ann:1"
   expect shown("Lee, Ann;1\nKim, Ben;2;cat, dog\n") == "Lee, Ann:1 Kim, Ben:2"
   expect shown("Lee, Ann\t2\nBen\t3\tpages 1,2\nCara\t1\tpages 3,4\n") == "Lee, Ann:2 Ben:3 Cara:1"
 }
@@ -112,6 +113,11 @@ test "a bad count is refused, even in the first row" {
   count = each("", "two", "-1", "1.5", "99999999999")
   expect parse("Ann,{count}\nBen,1") fails BadLine { line: 1, .. }
   expect parse("Ann,1\n\nBen") fails BadLine { line: 3, .. }
+}
+
+test "a mistake is found on its own line, whatever the separator" {
+  rows = each("Name,Pieces\nAnn,two", "Ann,1\nBen,two")
+  expect parse(rows.replace(",", each(",", ";", "\t"))) fails BadLine { line: 2, .. }
 }
 
 test "a name that can't be a portfolio's is refused" {
