@@ -229,6 +229,15 @@ test "a file in the way of a portfolio stops it before any change" with scenario
   })
 }
 
+test "a file whose name differs by case doesn't hide a portfolio" with scenarios {
+  with_lesson("ann,1\n", [0], () => {
+    write_file("out/ANN", "a file, and not a folder")
+    write_file("out/Ann/9.jpg", photo(9))
+    expect run_tool("--copy").exit_code == 0
+    expect files_in("out") == "ANN Ann/1.jpg Ann/9.jpg"
+  })
+}
+
 test "a later answer takes a picture out of where it was" with scenarios {
   with_retake(() => {
     _ = run_tool("--copy")
