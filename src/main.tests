@@ -360,7 +360,18 @@ const pupil_names: List<Text> = ["Ann", "ann", "Anne", "Ben"]
 const folder_names: List<Text> = ["Ann", "ann", "Anne", "Ben", "unsorted", "Exhibition"]
 
 // What the teacher does between two runs. Which picture, pupil or folder is drawn as it's done.
-type Deed = shoot | scan | delete | rewrite_sheet | answer | forget | copy_by_hand | crop | clash
+type Deed =
+  | shoot
+  | scan
+  | delete
+  | rewrite_sheet
+  | answer
+  | forget
+  | copy_by_hand
+  | crop
+  | clash
+  | jot
+
 type Deeds = List<Deed> where it.size <= 4
 type Term = List<Deeds> where 2 <= it.size <= 5
 
@@ -407,6 +418,7 @@ fn Teacher.carry_out(edit self, deed: Deed) {
     :copy_by_hand => write_file(path, pictures[picture])
     :crop => write_file(path, concat([pictures[picture], "cropped"]))
     :clash => write_file(path, @next_photo())
+    :jot => write_file("out/{sim.one_of(["ANN", "ben", "Unsorted"])}", "the teacher's notes")
   }
 }
 
