@@ -32,13 +32,18 @@ pub data Filing { roll: Path, out: Path, pupils: List<Text>, destinations: List<
 pub fn Filing.preview(self) -> Changes {
   claim never uses files except [files.read]
 
-  present = if io.exists(@out) { io.list_names(@out) } else { [] }
+  present = if io.exists(@out) { io.Folder.open_to_read(@out).list() } else { [] }
   folders =
     Map.of(@destinations, each => (each.picture, each.folder.map(name => spelled(name, present))))
   pictures = Set.of(folders.keys())
   var changes = Changes {}
   for portfolio in @portfolios(present) {
-    entries = if present.has(portfolio) { io.Folder.open_to_read(@out).list(portfolio) } else { [] }
+    entries = if has_name(present, portfolio) {
+      io.Folder.open_to_read(@out).list(portfolio)
+    } else {
+      []
+    }
+
     var filed = Set<Text>()
     for entry in entries {
       files = namesakes(portfolio, entry, pictures)
@@ -97,9 +102,9 @@ pub fn Filing.apply(self) -> Changes {
 
   // A run that was cut short may have left a hidden draft of a copy, and changes that a power cut
   // would still undo.
-  present = out.list_names()
+  present = out.list()
   for folder in @portfolios(present) {
-    if not present.has(folder) { continue }
+    if not has_name(present, folder) { continue }
     _ = file_changes.remove_temps("{@out}/{folder}")
     out.sync(folder)
   }
@@ -129,14 +134,13 @@ fn make_portfolio(out: io.Folder, name: Str) {
 }
 
 // The folders to look after. Any others in `out` are the teacher's own business.
-fn Filing.portfolios(self, present: [Text]) -> Set<Text> {
+fn Filing.portfolios(self, present: [io.Entry]) -> Set<Text> {
   var names = Set.of((@pupils + [unsorted]).map(name => spelled(name, present)))
 
   // Some disks can hold both "Ann" and "ann", and an old copy may be in either.
   keys = Set.of(names.map(name => unicode.name_key(name)))
-  for name in present {
+  for name in folders_among(present) {
     out = io.Folder.open_to_read(@out)
-    if out.stat(name)?.kind is not :folder { continue }
     if keys.has(unicode.name_key(name)) or is_marked(out, name) { names.add(name) }
   }
 
@@ -153,10 +157,16 @@ fn Filing.original_path(self, file: PictureCopy) -> Path { "{@roll}/{file.pictur
 fn Filing.copy_path(self, file: PictureCopy) -> Path { "{@out}/{file.folder}/{file.name}" }
 
 // A pupil who writes "ann" this week still gets last week's folder, "Ann".
-fn spelled(name: Str, present: [Text]) -> Text {
-  if present.has(name) { return name }
+fn spelled(name: Str, present: [io.Entry]) -> Text {
+  if has_name(present, name) { return name }
   key = unicode.name_key(name)
-  present.first_where(each => unicode.name_key(each) == key) else name
+  folders_among(present).first_where(each => unicode.name_key(each) == key) else name
+}
+
+fn has_name(entries: [io.Entry], name: Str) -> Bool { entries.any(entry => entry.name == name) }
+
+fn folders_among(entries: [io.Entry]) -> List<Text> {
+  entries.filter(entry => entry.stat.kind is :folder).map(entry => entry.name)
 }
 
 // What a file could be a copy of, going by its name. IMG_7~2.jpg may be a copy of IMG_7.jpg even if
