@@ -1,6 +1,7 @@
 #!/usr/bin/env python3
 # Pastes each suggested option into a real shell, for pictures with awkward names.
 import os
+import random
 import subprocess
 import tempfile
 
@@ -29,3 +30,15 @@ def answer_every_question(names):
 
 answer_every_question([b"caf\xe9.jpg"])
 answer_every_question([b"cat.jpg", b"cat.jpg=s400.jpg"])
+
+parts = [b"a", b"7", b".jpg", b"=", b"-", b" ", b"'", b'"', b"\\", b"$", b"!", b"*", b"\n", b"\x1b"]
+parts += [b"\xe8", b"\xe9", "é".encode(), "\u202e".encode(), "\u200f".encode(), b".jpg="]
+rng = random.Random(1)
+for _ in range(40):
+    # Each name may go on from the one before it.
+    names, stem = set(), b""
+    for _ in range(3):
+        stem += b"".join(rng.choices(parts, k=rng.randint(1, 3)))
+        stem = stem.lstrip(b".") or b"a"
+        names.add(stem + b".jpg")
+    answer_every_question(names)
