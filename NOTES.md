@@ -25,6 +25,7 @@
 - A picture with no capture time takes no part in the alignment. It waits in unsorted until it's identified, and is asked about last.
 - Identifying a picture settles its whole burst, but `-` leaves out just that picture.
 - A burst with pictures that were identified as different pupils' is broken up between them. Pictures with the same time, such as a raw file and its JPEG, stay together, unless two of them were identified as different pupils'.
+- An answer always means the roll's picture of that name, whatever folder is written in front of it. A name that can't be printed is suggested in the form `$'caf\xe9.jpg'`, which bash and zsh read.
 - An answer that names an unknown picture or pupil, or gives one picture two names, is refused.
 - A copy keeps its picture's name and modification time. If another file has that name, it becomes NAME~2.jpg, and so on.
 - An existing portfolio is used even if its name is in another case.

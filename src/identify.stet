@@ -5,16 +5,16 @@ import ./sorting { Identity, Picture }
 
 pub data Mistake { message: Text }
 
-// The option was cut at its first "=", which may have been part of the picture's name.
+// The option was cut at its first "=", which may have been part of the picture's name. One name can
+// start with another, so the longest that's in the roll is meant.
 pub fn from_option(edit pictures: [Picture], class: Sheet, before: Str, after: Str) {
-  var picture: Text = before, pupil = after
-  while not is_in_roll(pictures, picture) {
-    (more, some(rest)) = pupil.cut('=') else break
-    picture.add("={more}")
-    pupil = rest
+  option = "{before}={after}"
+  var cut = before.size
+  for at, byte in option.bytes {
+    if byte == '=' and is_in_roll(pictures, option[..at]) { cut = at }
   }
 
-  one(edit pictures, class, picture, pupil)
+  one(edit pictures, class, option[..cut], option[cut + 1..])
 }
 
 fn is_in_roll(pictures: [Picture], picture: Str) -> Bool {

@@ -132,7 +132,10 @@ test "a raw file stays with its JPEG when their burst is broken up" with scenari
 test "the suggested option works whatever the picture and the pupil are called" with scenarios {
   pupil = each("Ann", "A=B")
   with_lesson("{pupil},1\n", [], () => {
-    write_file("roll/{each("size=large.jpg", "-1.jpg", "Ann's cat.jpg")}", "no capture time")
+    write_file(
+      "roll/{each("size=large.jpg", "-1.jpg", "-a.jpg", "Ann's cat.jpg")}",
+      "no capture time",
+    )
     advice = run_tool().stdout.lines().last() else ""
     expect run_tool(advice.replace("NAME", pupil)).stdout.contains("{pupil} (identified)\n")
   })

@@ -1,6 +1,7 @@
 // Words what the command prints.
 import printf
 import shlex
+import system
 import time
 import unicode
 import ./align { Pupil }
@@ -136,10 +137,28 @@ pub fn advice(sheet: Sheet, pictures: [Picture], sorting: Sorting) -> Text {
     "no capture time"
   }
 
+  // A name that starts with a dash would be taken for an option.
+  folder = if name.starts_with("-") { "./" } else { "" }
   paragraph([
     "Identify {name} next ({hint}). Look at it, and add this to the command:",
-    "  --identify {shlex.quote(name)}=NAME",
+    "  --identify {folder}{shell_word(name)}=NAME",
   ])
+}
+
+// A name that can't be printed as it is gets spelled out in bytes, as in $'caf\xe9.jpg'.
+fn shell_word(name: Str) -> Text {
+  if printf.replace_control_chars(name) == name { return shlex.quote(name) }
+
+  bytes = system.encode_file_name(name) else panic("a picture's name came from a listing")
+  spelled = bytes.map(byte => {
+    if byte.is_letter() or byte.is_digit() or byte == '.' {
+      "{Char(byte)}"
+    } else {
+      "\\x{Int(byte).hex(2)}"
+    }
+  })
+
+  "$'{spelled.join("")}'"
 }
 
 fn may_have_pictures(pupil: Pupil, places: [Place]) -> Bool {
