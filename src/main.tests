@@ -183,6 +183,17 @@ test "refuses identified pictures that it can't honor" with scenarios {
   })
 }
 
+test "a refusal doesn't say that one of two pictures with the same time is later" with scenarios {
+  with_lesson("Ann,1\nBen,1\n", [], () => {
+    for name in ["9.jpg", "10.jpg"] { write_file("roll/{name}", photo(0)) }
+    expect run_tool("-i 9.jpg=Ann -i 10.jpg=Ben") == refusal(
+      1,
+      "9.jpg (Ann) has the same time as 10.jpg (Ben) and is after it by name, which goes against "
+        + "the sheet's order. Check those two, or rename one so that their names are in order",
+    )
+  })
+}
+
 // Lists the files below a folder, apart from hidden ones.
 fn files_in(folder: Str) -> Text {
   var paths = List<Text>()
