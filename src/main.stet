@@ -166,9 +166,15 @@ fn explain(reason: Impossible, class: Sheet, pictures: [Picture]) -> Text {
     :out_of_order(earlier, later) => {
       first = class.names[earlier.identified else panic("only identified shots conflict")]
       second = class.names[later.identified else panic("only identified shots conflict")]
-      "{pictures[later.picture].name} ({second}) was taken after {pictures[earlier.picture].name} "
-        + "({first}), which goes against the sheet's order. Check those two, or if {second} came "
-        + "up again, add a row for that turn"
+      one = "{pictures[later.picture].name} ({second})"
+      other = "{pictures[earlier.picture].name} ({first})"
+      if later.taken == earlier.taken {
+        "{one} has the same time as {other} and is after it by name, which goes against the "
+          + "sheet's order. Check those two, or rename one so that their names are in order"
+      } else {
+        "{one} was taken after {other}, which goes against the sheet's order. Check those two, or "
+          + "if {second} came up again, add a row for that turn"
+      }
     }
   }
 }
