@@ -95,6 +95,16 @@ test "finds a capture time far into a file" with scenarios {
   })
 }
 
+test "reads all of a capture time that's split by the end of the first read" with scenarios {
+  with_lesson("Ann,1\nBen,1\n", [], () => {
+    tags = [samples.taken("2027:01:06 10:00:00"), samples.Tag { id: 0x9291, text: "900000" }]
+    padding = 256 * 1024 + 3 - samples.tiff(tags).size
+    write_file("roll/1.dng", samples.tiff(tags, padding: padding))
+    write_file("roll/2.dng", samples.tiff([tags[0], samples.Tag { id: 0x9291, text: "1" }]))
+    expect run_tool("--gap 0s").stdout.contains("1.dng    Ben\n")
+  })
+}
+
 test "refuses input that it can't use" with scenarios {
   with_retake(() => {
     expect run_command("gone sheet.csv out") == refusal(2, `"gone": no such file or folder`)

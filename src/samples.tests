@@ -4,9 +4,10 @@ pub data Tag { id: u16, text: Text }
 
 pub fn taken(text: Str) -> Tag { Tag { id: 0x9003, text } }
 
-// A TIFF block whose first directory has an orientation, and points to one that has `tags`.
-pub fn tiff(tags: [Tag], is_big_endian: Bool = true) -> List<u8> {
-  var out = concat([if is_big_endian { "MM" } else { "II" }]), values = List<u8>()
+// A TIFF block whose first directory has an orientation, and points to one that has `tags`. Their
+// longer values come last, after some `padding`.
+pub fn tiff(tags: [Tag], is_big_endian: Bool = true, padding: Int = 0) -> List<u8> {
+  var out = concat([if is_big_endian { "MM" } else { "II" }]), values = List.filled(padding, u8(0))
   put(edit out, is_big_endian, [(2, 42), (4, 8), (2, 2)])
   put(edit out, is_big_endian, [(2, 0x0112), (2, 3), (4, 1), (2, 1), (2, 0)])
   put(edit out, is_big_endian, [(2, 0x8769), (2, 4), (4, 1), (4, 38), (4, 0), (2, tags.size)])
