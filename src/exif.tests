@@ -23,3 +23,21 @@ test "falls back on the time that it was digitized, but not the time that it was
   expect time_in([digitized]) == Moment.from_seconds(2)
   expect time_in([Tag { id: 0x0132, text: "1970:01:01 00:00:03" }]) is none
 }
+
+type Field = original | original_fraction | digitized | digitized_fraction
+
+table tag_for(field: Field) -> Tag {
+  :original           => Tag { id: 0x9003, text: "1970:01:01 00:00:01" }
+  :original_fraction  => Tag { id: 0x9291, text: "250000" }
+  :digitized          => Tag { id: 0x9004, text: "1970:01:01 00:00:02" }
+  :digitized_fraction => Tag { id: 0x9292, text: "750000" }
+}
+
+type Fields = List<Field> where it.size <= 5
+
+test "the start of a block gives the whole block's time or none" (fields: Fields) {
+  block = tiff(fields.map(field => tag_for(field)))
+  for size in 0..block.size {
+    if capture_time(block[..size]) is some(moment) { expect moment == capture_time(block) }
+  }
+}
