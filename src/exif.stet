@@ -15,14 +15,22 @@ table Stamp | time_tag: Int | fraction_tag: Int {
 
 type Tiff { bytes: [u8], is_big_endian: Bool }
 
+// The bytes ended too soon. That isn't the same as a missing tag, since they may only be the start
+// of a file, and the rest could give another time.
+type CutOff {}
+
 // The camera's clock is read as if it were in UTC. Returns none if there's no valid time.
 pub fn capture_time(bytes: [u8]) -> Moment? {
   if not (bytes.starts_with("II") or bytes.starts_with("MM")) { return none }
   tiff = Tiff { bytes, is_big_endian: bytes.starts_with("MM") }
-  pointer = try tiff.entry(try tiff.u32_at(4), exif_directory)
-  directory = try tiff.u32_at(Int(pointer) + 8)
+  tiff.best_time() catch _ { none }
+}
+
+fn Tiff.best_time(self) -> Moment? {
+  pointer = try @entry(@u32_at(4), exif_directory)
+  directory = @u32_at(Int(pointer) + 8)
   for stamp in Stamp.all {
-    if tiff.time(directory, stamp) is some(moment) { return moment }
+    if @time(directory, stamp) is some(moment) { return moment }
   }
 
   none
@@ -36,10 +44,9 @@ fn Tiff.time(self, directory: u32, stamp: Stamp) -> Moment? {
 
 // Returns the offset of a tag's entry, which has the tag, a type, a count and a value.
 fn Tiff.entry(self, directory: u32, tag: Int) -> u32? {
-  count = try @u16_at(directory)
-  for index in 0..Int(count) {
+  for index in 0..Int(@u16_at(directory)) {
     at = Int(directory) + 2 + index * entry_size
-    if (try @u16_at(at)) == tag { return u32.of(at) }
+    if @u16_at(at) == tag { return u32.of(at) }
   }
 
   none
@@ -47,19 +54,20 @@ fn Tiff.entry(self, directory: u32, tag: Int) -> u32? {
 
 fn Tiff.text(self, directory: u32, tag: Int) -> [u8]? {
   entry = Int(try @entry(directory, tag))
-  size = Int(try @u32_at(entry + 4))
+  size = Int(@u32_at(entry + 4))
 
   // A value that doesn't fit in the entry is replaced by its offset.
-  start = if size <= 4 { entry + 8 } else { Int(try @u32_at(entry + 8)) }
-  @bytes.slice(start, start + size)
+  start = if size <= 4 { entry + 8 } else { Int(@u32_at(entry + 8)) }
+  value = @bytes.slice(start, start + size) else fail CutOff {}
+  value
 }
 
-fn Tiff.u16_at(self, at: Int) -> u16? {
-  if @is_big_endian { @bytes.be16(at) } else { @bytes.le16(at) }
+fn Tiff.u16_at(self, at: Int) -> u16 {
+  (if @is_big_endian { @bytes.be16(at) } else { @bytes.le16(at) }) else fail CutOff {}
 }
 
-fn Tiff.u32_at(self, at: Int) -> u32? {
-  if @is_big_endian { @bytes.be32(at) } else { @bytes.le32(at) }
+fn Tiff.u32_at(self, at: Int) -> u32 {
+  (if @is_big_endian { @bytes.be32(at) } else { @bytes.le32(at) }) else fail CutOff {}
 }
 
 // Reads "2027:01:06 09:30:00". A camera whose clock isn't set writes zeros or spaces.
