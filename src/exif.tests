@@ -24,6 +24,10 @@ test "falls back on the time that it was digitized, but not the time that it was
   expect time_in([Tag { id: 0x0132, text: "1970:01:01 00:00:03" }]) is none
 }
 
+test "reads a raw file that has the time in its first directory" {
+  expect capture_time(samples.flat_tiff([taken("1970:01:01 00:00:01")])) == Moment.from_seconds(1)
+}
+
 type Field = original | original_fraction | digitized | digitized_fraction
 
 table tag_for(field: Field) -> Tag {

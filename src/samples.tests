@@ -26,6 +26,12 @@ pub fn tiff(tags: [Tag], is_big_endian: Bool = true, padding: Int = 0) -> List<u
   concat([out, "\0\0\0\0", values])
 }
 
+// The same without its first directory, so that the one with `tags` is first, as in TIFF/EP.
+pub fn flat_tiff(tags: [Tag]) -> List<u8> {
+  nested = tiff(tags)
+  concat([nested[..4], big([(4, 38)]), nested[8..]])
+}
+
 // Each field is a size in bytes and a value.
 fn put(edit out: List<u8>, is_big_endian: Bool, fields: [(Int, Int)]) {
   for (size, value) in fields {
