@@ -40,8 +40,14 @@ table tag_for(field: Field) -> Tag {
 type Fields = List<Field> where it.size <= 5
 
 test "the start of a block gives the whole block's time or none" (fields: Fields) {
-  block = tiff(fields.map(field => tag_for(field)))
+  tags = fields.map(field => tag_for(field))
+  block = each(tiff(tags), samples.flat_tiff(tags))
   for size in 0..block.size {
     if capture_time(block[..size]) is some(moment) { expect moment == capture_time(block) }
   }
+}
+
+test "the same tags give the same time in either directory" (fields: Fields) {
+  tags = fields.map(field => tag_for(field))
+  expect capture_time(samples.flat_tiff(tags)) == capture_time(tiff(tags))
 }
