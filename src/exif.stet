@@ -27,10 +27,13 @@ pub fn capture_time(bytes: [u8]) -> Moment? {
 }
 
 fn Tiff.best_time(self) -> Moment? {
-  pointer = try @entry(@u32_at(4), exif_directory)
-  directory = @u32_at(Int(pointer) + 8)
-  for stamp in Stamp.all {
-    if @time(directory, stamp) is some(moment) { return moment }
+  // Some raw files have the tags in their first directory, and may have no Exif directory.
+  first = @u32_at(4)
+  nested = if @entry(first, exif_directory) is some(at) { @u32_at(Int(at) + 8) } else { first }
+  for directory in [nested, first] {
+    for stamp in Stamp.all {
+      if @time(directory, stamp) is some(moment) { return moment }
+    }
   }
 
   none
