@@ -82,7 +82,17 @@ pub fn Filing.apply(self) -> Changes {
   }
 
   // Removals come first, so that a picture is never in two portfolios, even for a moment.
-  claim before Filing.remove_copy(_, _) { file_details.copy_new never called }
+  claim before Filing.remove_copy(_, _) { Filing.add_copy never called }
+  claim before Filing.add_copy(_, _) {
+    last Filing.preview(_) returned planned
+      and every file in planned.removals { Filing.remove_copy(_, file) returned _ }
+  }
+
+  // Each change that it reports was made.
+  claim if succeeds {
+    (every file in result.removals { Filing.remove_copy(_, file) returned _ })
+      and every file in result.additions { Filing.add_copy(_, file) returned _ }
+  }
 
   // Nothing else here can replace or remove a file, but for the hidden drafts of a killed run.
   claim never uses files except [
@@ -93,7 +103,7 @@ pub fn Filing.apply(self) -> Changes {
     file_changes.remove_temps,
     make_portfolio,
     Filing.remove_copy,
-    file_details.copy_new,
+    Filing.add_copy,
   ]
 
   out = io.Folder.open_or_create(@out)
@@ -119,16 +129,28 @@ pub fn Filing.apply(self) -> Changes {
     make_portfolio(out, spelled(folder, present))
   }
 
-  for file in changes.additions {
-    file_details.copy_new(@original_path(file), @copy_path(file))
-  }
+  for file in changes.additions { @add_copy(file) }
 
   changes
 }
 
-fn Filing.remove_copy(self, file: PictureCopy) { io.remove(@copy_path(file)) }
+fn Filing.remove_copy(self, file: PictureCopy) {
+  claim never uses files except [io.remove]
+  claim io.remove.calls.size == 1 and if succeeds { io.remove returned _ }
+
+  io.remove(@copy_path(file))
+}
+
+fn Filing.add_copy(self, file: PictureCopy) {
+  claim never uses files except [file_details.copy_new]
+  claim if succeeds { file_details.copy_new returned _ }
+
+  file_details.copy_new(@original_path(file), @copy_path(file))
+}
 
 fn make_portfolio(out: io.Folder, name: Str) {
+  claim never uses files except [files.read, io.Folder.make_folders, io.Folder.save_new]
+
   out.make_folders(name)
   if not out.exists("{name}/{marker}") { out.save_new("{name}/{marker}", "") }
 }

@@ -44,9 +44,15 @@ fn run(options: Options) {
 
   // What's filed is what was sorted: each picture is bound for the folder of its place.
   claim before Filing.apply(filed) {
-    last sorting.sort(_, pictures, _, _) returned answer
-      and matches_places(filed.destinations, filed.pupils, pictures, answer.places)
+    last read_sheet(_) returned class
+      and last sorting.sort(turns, pictures, _, _) returned answer
+      and turns == class.turns
+      and filed.pupils == class.names
+      and matches_places(filed.destinations, class.names, pictures, answer.places)
   }
+
+  claim before Filing.apply(_) { require_apart returned _ }
+  claim if succeeds and options.copy_pictures { Filing.apply returned _ }
 
   require_apart(options.roll.path(), options.out.path())
   class = read_sheet(options.sheet)
