@@ -213,6 +213,7 @@ fn place_pictures(pictures: [Picture], groups: [List<Shot>], best: Alignments) -
 
   var places = pictures.map(picture => place_without_alignment(picture.identity))
   for burst, group in groups {
+    // No picture is in two bursts, so placing this one leaves the earlier ones right.
     invariant follows_alignments(best.turns, best.bursts, groups[..burst], places)
 
     place = place_of(best, burst)
