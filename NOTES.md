@@ -2,14 +2,7 @@
 
 ## Open questions
 - **Should a run take an earlier lesson's pictures out of their portfolios?** If they're still in the roll, they're aligned with today's sheet, so Ann's picture from last week can move to Ben. Leaving it out with `-` removes it from every portfolio, and then the roll has the only copy. The preview lists these removals. The alternatives are for `-` to leave old copies alone, or to refuse a roll that spans several days.
-- **Is a burst one piece, or one pupil's whole turn?** The spec doesn't say. It's taken to be the shots of one piece, and `--burst turn` gives the other reading.
-- **What makes one alignment better than another?** It's taken to be fewer mishaps: for each row of the sheet, the difference between the pieces written down and the pieces photographed. The length of a pause never breaks a tie, since a guess could put a child's work in another's portfolio. The price is that a retake and a missed piece between the same two identified pictures cancel out unseen.
-- **What if the identified pictures contradict the sheet's order?** Both rules can't be kept, so the command refuses, and names the pictures.
 - **Should a picture that's left out with `-` still hold its burst together?** It doesn't, so leaving out the middle one of shots at 0s, 2s and 4s makes two bursts. That's right for a stray between two pieces, but after a blurred retake it makes an extra piece, which can hide a missed one.
-- **Should an identified picture with no time count as one of its pupil's pieces?** It doesn't, since it may be the raw file of a dated JPEG. If it's really Ben's only piece, he's still expected in the roll, and can be given Ann's retake.
-- **With `--burst turn`, should a burst that's far too big for any row wait?** It doesn't. If I never pause, the whole roll goes to the pupil with the most pieces, and only the counts of mishaps and "No pictures for" show it.
-- **Should a row of 0 pieces join the alignment if its pupil has another row?** It does once a dated picture is identified as theirs, since that may be from either turn. So a true answer can put a neighbor's filed picture in doubt.
-- **Should the portfolios keep a record of what was copied?** They don't, so a renamed copy stays in the wrong portfolio unreported, and an older undated file with a picture's name is reported as a possible edited copy.
 
 ## Rules that must always hold
 1. Pictures are given out in the sheet's order.
@@ -21,18 +14,22 @@
 7. While any picture waits, I'm told which one to identify next, and it's one of those that wait.
 
 ## Other rules
+- A burst is the shots of one piece, or with `--burst turn` one pupil's whole turn. There, a burst that's too big for any row is aligned like any other.
+- The best alignments have the fewest mishaps: for each row of the sheet, the difference between the pieces written down and the pieces photographed. The length of a pause never breaks a tie.
+- Answers that go against the sheet's order are refused, and the refusal names the pictures.
 - The sheet may be separated by commas, semicolons, tabs or bars, and has to be UTF-8. A cell with a quote in it has to be quoted, as a spreadsheet does. Cells after the second are ignored, and so is a first row that's a heading.
 - A heading starts with the word "name", "pupil" or "student" ("picture", "photo" or "file" in a file of answers), and its second cell doesn't start with a digit. Its first cell can go on, as in `Pupil's name` or `Filename`, but only with those words and "name", "of", "the", "first", "last", "full" or "and". Any other first row is read or refused like the rest.
 - Rows with the same name, ignoring case, are turns of one pupil, and the preview says so. Two pupils who share a name have to be written differently.
 - A name can't be "unsorted" or "-", start with a dot, or have a slash or a control character in it.
-- A pupil who wrote 0 pieces gets no pictures, unless one is identified as theirs. Their row only joins the alignment if that one has a capture time. A sheet with no row left to align is refused.
+- A pupil who wrote 0 pieces gets no pictures, unless one is identified as theirs. A row of 0 pieces joins the alignment once a dated picture is identified as its pupil's, even if they have another row, so a true answer can put a neighbor's filed picture in doubt. A sheet with no row left to align is refused.
 - Only files directly in the roll that have a picture's extension count. Others, including links and folders, are listed as skipped. Hidden files are ignored.
 - The camera's clock is taken as it is, with no time zone. Pictures with the same time are in the order of their names, and with `--burst turn` they count as one piece.
-- A picture with no capture time takes no part in the alignment. It waits in unsorted until it's identified, and is asked about last. WebP, CR3 and RAF files count as pictures, but their Exif data isn't read.
+- A picture with no capture time takes no part in the alignment, and counts as no piece even once it's identified. It waits in unsorted until it's identified, and is asked about last. WebP, CR3 and RAF files count as pictures, but their Exif data isn't read.
 - Identifying a picture settles its whole burst, but `-` leaves out just that picture.
 - A burst with pictures that were identified as different pupils' is broken up between them. Pictures with the same time, such as a raw file and its JPEG, stay together, unless two of them were identified as different pupils'.
 - An answer always means the roll's picture of that name, whatever folder is written in front of it. A name that can't be printed is suggested in the form `$'caf\xe9.jpg'`, which bash and zsh read.
 - An answer that names an unknown picture or pupil, or gives one picture two names, is refused.
+- No record of copies is kept. A copy is known by its name and bytes.
 - A copy keeps its picture's name and modification time. If another file has that name, it becomes NAME~2.jpg, and so on.
 - An existing portfolio is used even if its name is in another case.
 - Old copies are looked for in unsorted, in the folders of the sheet's pupils (in any case, so in both `Ann` and `ann`), and in folders that an earlier run marked with a hidden `.portfolio` file. A copy that was edited or renamed is left alone, and no folder is removed.
