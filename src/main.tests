@@ -342,6 +342,32 @@ test "an edited copy in the wrong portfolio is pointed out on every run" with sc
   })
 }
 
+fn write_tiff(path: Str, taken: Str) { write_file(path, samples.flat_tiff([samples.taken(taken)])) }
+
+test "last week's pictures stay with their pupils if they're still in the roll" with scenarios {
+  with_lesson("Ann,1\nBen,1\n", [], () => {
+    write_tiff("roll/1.tif", "2027:01:06 09:00:00")
+    write_tiff("roll/2.tif", "2027:01:06 09:00:20")
+    expect run_tool("--copy").exit_code == 0 and files_in("out") == "Ann/1.tif Ben/2.tif"
+
+    write_file("sheet.csv", "Cara,1\nDev,1\n")
+    write_tiff("roll/3.tif", "2027:01:13 09:00:00")
+    write_tiff("roll/4.tif", "2027:01:13 09:00:20")
+    run = run_tool(each("--copy", "--copy -i 1.tif=- -i 2.tif=-", ""))
+    expect files_in("out") == "Ann/1.tif Ben/2.tif"
+    expect run == refusal(
+      1,
+      "the roll has a pause of more than 30 minutes, between 2.tif (2027-01-06 09:00:20) and "
+        + "3.tif (2027-01-13 09:00:00). Move the other lesson's pictures out of the roll, or add "
+        + "--one-lesson if this sheet covers them all",
+    )
+
+    for name in ["1.tif", "2.tif"] { remove_file("roll/{name}") }
+    expect run_tool("--copy").exit_code == 0
+    expect files_in("out") == "Ann/1.tif Ben/2.tif Cara/3.tif Dev/4.tif"
+  })
+}
+
 // Ann has 1.jpg and 2.jpg from an earlier run, and this gives 2.jpg and 3.jpg to Ben.
 const correction = "roll sheet.csv out -i 2.jpg=Ben --copy"
 
