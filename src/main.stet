@@ -5,6 +5,7 @@ import system
 import ./bursts { Subject }
 import ./filing { Destination, Filing }
 import ./identify
+import ./lesson
 import ./report
 import ./roll
 import ./sheet { BadLine, Sheet }
@@ -49,6 +50,11 @@ fn run(options: Options) {
       and turns == class.turns
       and filed.pupils == class.names
       and matches_places(filed.destinations, class.names, pictures, answer.places)
+  }
+
+  // A sheet is one lesson's, so it mustn't move another's pictures, whatever the answers are.
+  claim before Filing.apply(_) {
+    last roll.read(_, _) returned found and lesson.is_one_lesson(found.pictures)
   }
 
   claim before Filing.apply(_) { require_apart returned _ }
