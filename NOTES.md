@@ -1,7 +1,6 @@
 # Notes
 
 ## Open questions
-- **Should a run take an earlier lesson's pictures out of their portfolios?** If they're still in the roll, they're aligned with today's sheet, so Ann's picture from last week can move to Ben. Leaving it out with `-` removes it from every portfolio, and then the roll has the only copy. The preview lists these removals. The alternatives are for `-` to leave old copies alone, or to refuse a roll that spans several days.
 - **Should a picture that's left out with `-` still hold its burst together?** It doesn't, so leaving out the middle one of shots at 0s, 2s and 4s makes two bursts. That's right for a stray between two pieces, but after a blurred retake it makes an extra piece, which can hide a missed one.
 
 ## Rules that must always hold
@@ -12,11 +11,13 @@
 5. A preview changes nothing.
 6. I never lose a picture: the camera roll isn't touched, and nothing in a portfolio is overwritten.
 7. While any picture waits, I'm told which one to identify next, and it's one of those that wait.
+8. Unless I say `--one-lesson`, a roll with a pause of over 30 minutes changes nothing on the disk, whatever I identify.
 
 ## Other rules
 - A burst is the shots of one piece, or with `--burst turn` one pupil's whole turn. There, a burst that's too big for any row is aligned like any other.
 - The best alignments have the fewest mishaps: for each row of the sheet, the difference between the pieces written down and the pieces photographed. The length of a pause never breaks a tie.
 - Answers that go against the sheet's order are refused, and the refusal names the pictures.
+- A pause of over 30 minutes is refused before any answer is read, in a preview too, and whatever `--gap` is. Exactly 30 minutes is accepted, and midnight means nothing.
 - The sheet may be separated by commas, semicolons, tabs or bars, and has to be UTF-8. A cell with a quote in it has to be quoted, as a spreadsheet does. Cells after the second are ignored, and so is a first row that's a heading.
 - A heading starts with the word "name", "pupil" or "student" ("picture", "photo" or "file" in a file of answers), and its second cell doesn't start with a digit. Its first cell can go on, as in `Pupil's name` or `Filename`, but only with those words and "name", "of", "the", "first", "last", "full" or "and". Any other first row is read or refused like the rest.
 - Rows with the same name, ignoring case, are turns of one pupil, and the preview says so. Two pupils who share a name have to be written differently.

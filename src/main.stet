@@ -24,6 +24,7 @@ data Options {
   subject: Subject = :piece,  // whether a burst shows one piece or a pupil's whole turn
   gap: Duration?,  // the longest pause within a burst (3s for a piece, 15s for a turn)
   file_times: Bool,  // go by the files' modification times, in place of their Exif data
+  one_lesson: Bool,  // accept a roll that has a pause of more than 30 minutes
 }
 
 Options is cli.Cli {
@@ -54,7 +55,8 @@ fn run(options: Options) {
 
   // A sheet is one lesson's, so it mustn't move another's pictures, whatever the answers are.
   claim before Filing.apply(_) {
-    last roll.read(_, _) returned found and lesson.is_one_lesson(found.pictures)
+    last roll.read(_, _) returned found
+      and (options.one_lesson or lesson.is_one_lesson(found.pictures))
   }
 
   claim before Filing.apply(_) { require_apart returned _ }
@@ -68,6 +70,10 @@ fn run(options: Options) {
 
   if camera.pictures.is_empty() {
     fail Failure.bad_input("there are no pictures directly in {options.roll.text()}")
+  }
+
+  if not options.one_lesson and lesson.last_long_pause(camera.pictures) is some(pause) {
+    fail Failure.bad_input(report.long_pause(pause))
   }
 
   identify_pictures(edit camera.pictures, class, options)

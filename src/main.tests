@@ -368,6 +368,26 @@ test "last week's pictures stay with their pupils if they're still in the roll" 
   })
 }
 
+test "a pause of just 30 minutes is accepted, even over midnight" with scenarios {
+  with_lesson("Ann,1\nBen,1\n", [], () => {
+    write_tiff("roll/1.tif", "2027:01:06 23:45:00")
+    write_tiff("roll/2.tif", "2027:01:07 00:15:00")
+    expect run_tool().stdout.contains("    2  2027-01-07 00:15:00  2.tif    Ben\n")
+    expect run_tool("--one-lesson") == run_tool()
+  })
+}
+
+test "only --one-lesson lets a longer pause through" with scenarios {
+  with_lesson("Ann,1\nBen,1\n", [0, 1801], () => {
+    run = run_tool(each("", "--copy", "--gap 2h", "--burst turn", "-i 1.jpg=Ben -i 2.jpg=Ann"))
+    expect run.exit_code == 1 and run.stdout == "" and run.stderr.contains("--one-lesson")
+    expect run_tool("--one-lesson").stdout.contains("    2  2027-01-06 09:30:01  2.jpg    Ben\n")
+    expect files_in("out") == ""
+    expect run_tool("--one-lesson --copy").exit_code == 0
+    expect files_in("out") == "Ann/1.jpg Ben/2.jpg"
+  })
+}
+
 // Ann has 1.jpg and 2.jpg from an earlier run, and this gives 2.jpg and 3.jpg to Ben.
 const correction = "roll sheet.csv out -i 2.jpg=Ben --copy"
 

@@ -6,6 +6,7 @@ import time
 import unicode
 import ./align { Pupil }
 import ./filing { Changes }
+import ./lesson { Pause }
 import ./roll { Roll }
 import ./sheet { Sheet, unsorted }
 import ./sorting { Picture, Place, Sorting }
@@ -48,6 +49,14 @@ pub fn changes(made: Changes, is_done: Bool) -> Text {
     if is_done { "Copied {count}." } else { "This is a preview. Add --copy to copy {count}." }
   )
   paragraph(lines)
+}
+
+pub fn long_pause(pause: Pause) -> Text {
+  minutes = lesson.longest_pause.seconds() / 60
+  earlier = "{pause.earlier.name} ({clock_text(pause.earlier.taken)})"
+  later = "{pause.later.name} ({clock_text(pause.later.taken)})"
+  "the roll has a pause of more than {minutes} minutes, between {earlier} and {later}. Move the "
+    + "other lesson's pictures out of the roll, or add --one-lesson if this sheet covers them all"
 }
 
 fn paragraph(lines: [Text]) -> Text {

@@ -55,3 +55,12 @@ expect_text 'a.png    unsorted (no capture time)'
 "$PROGRAM" scans scans.csv out --file-times > printed
 expect_text '2027-01-06 10:00:00  b.png    Ann'
 expect_text '2027-01-06 10:01:00  a.png    Ben'
+
+# File times can show a second lesson too, and then not even the output folder is made.
+TZ=UTC touch -t 202701061031.01 scans/c.png
+code=0
+"$PROGRAM" scans scans.csv new --file-times --copy > listed 2> printed || code=$?
+[ "$code" = 1 ]
+[ ! -s listed ]
+[ ! -e new ]
+expect_text 'between a.png (2027-01-06 10:01:00) and c.png (2027-01-06 10:31:01)'
