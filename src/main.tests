@@ -130,6 +130,30 @@ test "an identified picture settles its burst and those that depend on it" with 
   })
 }
 
+test "leaving out a blurred retake doesn't make the next shot another piece" with scenarios {
+  with_lesson("Ann,1\nBen,1\nCara,1\n", [0, 2, 4, 30], () => {
+    expect run_tool("-i 2.jpg=-").stdout.contains("3.jpg    unsorted (Ann or Ben)\n")
+    expect run_tool("-i 2.jpg=- -i 1.jpg=Ann -i 4.jpg=Cara") == CommandResult {
+      stdout: """
+        Burst  Taken                Picture  Goes to
+            1  2027-01-06 09:00:00  1.jpg    Ann (identified)
+               2027-01-06 09:00:04  3.jpg    Ann
+            2  2027-01-06 09:00:30  4.jpg    Cara (identified)
+            -  2027-01-06 09:00:02  2.jpg    nobody (identified)
+
+        The sheet has 3 pieces and the roll has 2 bursts, which fit best with 0 retakes and 1 missed piece.
+        Pictures for portfolios: 3. Unsorted: 0.
+        No pictures for: Ben
+
+        This is a preview. Add --copy to copy 3 pictures.
+
+        Nothing is in doubt. Still, a retake can hide a missed piece, so glance over the list.
+
+        """,
+    }
+  })
+}
+
 test "a raw file stays with its JPEG when their burst is broken up" with scenarios {
   with_lesson("Ann,2\nBen,1\n", [0, 2], () => {
     write_file("roll/2.dng", photo(2, "raw"))
