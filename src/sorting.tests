@@ -155,7 +155,7 @@ test "every picture goes where a list of all alignments puts it" (
   }
 
   expect not listed.is_empty() and not turns.is_empty()
-  expect sorting.bursts.map(group => group.map(shot => shot.picture)) == groups
+  expect pictures_by_burst(sorting) == groups
   for index, picture in pictures {
     place = sorting.places[index]
     burst = groups.find_where(members => members.has(index)) else {
@@ -185,6 +185,26 @@ test "every picture goes where a list of all alignments puts it" (
     expect sorting.to_identify is some(asked) and sorting.places[asked] is :doubtful(_)
   } else {
     expect sorting.to_identify == sorting.places.find(:undated)
+  }
+}
+
+fn pictures_by_burst(sorting: Sorting) -> List<List<Size>> {
+  sorting.bursts.map(group => group.map(shot => shot.picture))
+}
+
+test "leaving out a picture takes it from its burst, and changes no burst otherwise" (
+  rows: SmallTurns,
+  roll: MixedRoll,
+) {
+  sheet = rows.map(small => small.turn())
+  pictures = roll.map(((when, label)) => drawn_picture(when, label, sheet))
+  whole = sort(sheet, pictures, 3s) catch _ { return }
+  for index, picture in pictures {
+    if picture.identity is not :unknown { continue }
+    var fewer = copy pictures
+    fewer[index].identity = :nobody
+    others = pictures_by_burst(whole).map(burst => burst.filter(other => other != index))
+    expect pictures_by_burst(sort(sheet, fewer, 3s)) == others.filter(burst => not burst.is_empty())
   }
 }
 
