@@ -1,7 +1,7 @@
 # Notes
 
 ## Open questions
-- **Should a picture that's left out with `-` still hold its burst together?** It doesn't, so leaving out the middle one of shots at 0s, 2s and 4s makes two bursts. That's right for a stray between two pieces, but after a blurred retake it makes an extra piece, which can hide a missed one.
+None.
 
 ## Rules that must always hold
 1. Pictures are given out in the sheet's order.
@@ -12,6 +12,7 @@
 6. I never lose a picture: the camera roll isn't touched, and nothing in a portfolio is overwritten.
 7. While any picture waits, I'm told which one to identify next, and it's one of those that wait.
 8. Unless I say `--one-lesson`, a roll with a pause of over 30 minutes changes nothing on the disk, whatever I identify.
+9. Two pictures that were in one burst are still in one burst after I leave out a third that had no answer.
 
 ## Other rules
 - A burst is the shots of one piece, or with `--burst turn` one pupil's whole turn. There, a burst that's too big for any row is aligned like any other.
@@ -26,7 +27,7 @@
 - Only files directly in the roll that have a picture's extension count. Others, including links and folders, are listed as skipped. Hidden files are ignored.
 - The camera's clock is taken as it is, with no time zone. Pictures with the same time are in the order of their names, and with `--burst turn` they count as one piece.
 - A picture with no capture time takes no part in the alignment, and counts as no piece even once it's identified. It waits in unsorted until it's identified, and is asked about last. WebP, CR3 and RAF files count as pictures, but their Exif data isn't read.
-- Identifying a picture settles its whole burst, but `-` leaves out just that picture.
+- Identifying a picture settles its whole burst, but `-` leaves out just that picture. It goes to nobody and counts as no piece, but pauses are measured between all dated pictures, left out or not. A burst with nothing else in it isn't numbered or counted.
 - A burst with pictures that were identified as different pupils' is broken up between them. Pictures with the same time, such as a raw file and its JPEG, stay together, unless two of them were identified as different pupils'.
 - An answer always means the roll's picture of that name, whatever folder is written in front of it. A name that can't be printed is suggested in the form `$'caf\xe9.jpg'`, which bash and zsh read.
 - An answer that names an unknown picture or pupil, or gives one picture two names, is refused.

@@ -3,7 +3,7 @@ part proofs/bursts
 
 import ./align { Burst, Pupil }
 
-// A picture that takes part in the alignment. `picture` is its position in the roll.
+// A dated picture. `picture` is its position in the roll.
 pub data Shot { picture: Size, taken: Moment, identified: Pupil? }
 
 // What one burst shows: a piece and its retakes, or all of a pupil's pieces.

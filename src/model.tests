@@ -65,7 +65,7 @@ fn time_of(picture: Picture) -> Moment { picture.taken else panic("only dated pi
 pub fn bursts_in(pictures: [Picture], gap: Duration) -> List<List<Size>> {
   var order = List<Size>()
   for at, picture in pictures {
-    if picture.taken is none or picture.identity is :nobody { continue }
+    if picture.taken is none { continue }
     order.insert(order.count(other => time_of(pictures[other]) <= time_of(picture)), at)
   }
 
@@ -80,16 +80,16 @@ pub fn bursts_in(pictures: [Picture], gap: Duration) -> List<List<Size>> {
   }
 
   // Then a stretch is cut wherever the nearest identified pictures on either side differ, but not
-  // within one moment, unless those two are both in it.
+  // within one moment, unless those two are both in it. A left-out picture joins no burst.
   var bursts = List<List<Size>>()
   for stretch in stretches {
     for at, picture in stretch {
       if at == 0 or is_cut(stretch.map(other => pictures[other]), at) { bursts.push([]) }
-      bursts[bursts.size - 1].push(picture)
+      if pictures[picture].identity is not :nobody { bursts[bursts.size - 1].push(picture) }
     }
   }
 
-  bursts
+  bursts.filter(burst => not burst.is_empty())
 }
 
 fn is_cut(stretch: [Picture], at: Size) -> Bool {

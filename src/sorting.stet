@@ -31,9 +31,8 @@ spec fn is_shot_of(pictures: [Picture], shot: Shot) -> Bool {
   shot.picture < pictures.size
     and pictures[shot.picture].taken == shot.taken
     and match pictures[shot.picture].identity {
-      :unknown => shot.identified is none
+      :unknown | :nobody => shot.identified is none
       :pupil(pupil) => shot.identified == pupil
-      :nobody => false
     }
 }
 
@@ -45,7 +44,9 @@ spec fn comes_before(one: Shot, other: Shot) -> Bool {
 // Whether each picture that takes part is in exactly one of the groups, in order of time.
 spec fn covers_roll(pictures: [Picture], groups: [List<Shot>]) -> Bool {
   (every group in groups {
-    group.size > 0 and every shot in group { is_shot_of(pictures, shot) }
+    group.size > 0 and every shot in group {
+      is_shot_of(pictures, shot) and takes_part(pictures[shot.picture])
+    }
   })
     and (every at, picture in pictures {
       if takes_part(picture) {
@@ -54,19 +55,39 @@ spec fn covers_roll(pictures: [Picture], groups: [List<Shot>]) -> Bool {
         }
       }
     })
-    and (every group in groups { is_in_order(group) })
-    and every later in 0..groups.size {
-      every earlier in 0..later {
-        every one in groups[earlier] {
-          every other in groups[later] { comes_before(one, other) }
-        }
+    and are_in_order(groups)
+}
+
+spec fn are_in_order(groups: [List<Shot>]) -> Bool {
+  (every group in groups { is_in_order(group) }) and every later in 0..groups.size {
+    every earlier in 0..later {
+      every one in groups[earlier] {
+        every other in groups[later] { comes_before(one, other) }
       }
     }
+  }
 }
 
 spec fn is_in_order(shots: [Shot]) -> Bool {
   every later in 0..shots.size {
     every earlier in 0..later { comes_before(shots[earlier], shots[later]) }
+  }
+}
+
+spec fn share_burst(groups: [List<Shot>], one: Int, other: Int) -> Bool {
+  any group in groups {
+    (any shot in group { shot.picture == one }) and any shot in group { shot.picture == other }
+  }
+}
+
+// Whether the pictures that take part are together in `kept` just if they are in `whole`.
+spec fn keeps_bursts(pictures: [Picture], whole: [List<Shot>], kept: [List<Shot>]) -> Bool {
+  every one in 0..pictures.size {
+    every other in 0..pictures.size {
+      if takes_part(pictures[one]) and takes_part(pictures[other]) {
+        share_burst(kept, one, other) == share_burst(whole, one, other)
+      }
+    }
   }
 }
 
@@ -132,10 +153,13 @@ pub fn sort(
       and every at in 0..pictures.size { is_honored(pictures[at].identity, result.places[at]) }
   }
 
-  // The bursts hold the roll in order, and are cut by its pauses.
+  // The bursts hold the roll in order, and are cut by the pauses between all of its dated pictures.
   claim if succeeds {
+    whole = bursts.group(shots_in_order(pictures), gap)
     covers_roll(pictures, result.bursts)
-      and bursts.is_grouping(shots_in_order(pictures), gap, result.bursts)
+      and bursts.is_grouping(shots_in_order(pictures), gap, whole)
+      and keeps_bursts(pictures, whole, result.bursts)
+      and result.bursts == find_bursts(pictures, gap)
   }
 
   // A burst's pictures are filed where the best alignments agree, and wait where they don't.
@@ -163,18 +187,16 @@ pub fn sort(
   // It only refuses if there's no way to line the two up.
   claim fails == {
     turns = turns_to_align(sheet, pictures)
-    summaries = summarize(bursts.group(shots_in_order(pictures), gap), subject)
+    summaries = summarize(find_bursts(pictures, gap), subject)
     turns.is_empty() or every cuts: [Int] { not align.is_alignment(turns, summaries, cuts) }
   }
 
   turns = turns_to_align(sheet, pictures)
   if turns.is_empty() { fail Impossible.no_pieces }
 
-  shots = shots_in_order(pictures)
-  groups = bursts.group(shots, gap)
-  proof groups_cover_roll(pictures, shots, gap, groups)
+  groups = find_bursts(pictures, gap)
   summaries = summarize(groups, subject)
-  best = align.align(turns, summaries) else fail first_conflict(turns, shots)
+  best = align.align(turns, summaries) else fail first_conflict(turns, shots_in_order(pictures))
 
   places = place_pictures(pictures, groups, best)
   proof filed_pictures_are_in_order(sheet, turns, pictures, groups, summaries, places)
@@ -191,6 +213,45 @@ spec fn is_honored(identity: Identity, place: Place) -> Bool {
     :unknown => true
     :pupil(pupil) => place is :portfolio(owner) and owner == pupil
     :nobody => place is :left_out
+  }
+}
+
+// A picture that's left out is only dropped once the bursts are cut, so that it can't split its
+// own.
+fn find_bursts(pictures: [Picture], gap: Duration) -> List<List<Shot>> {
+  claim covers_roll(pictures, result) and every group in result { bursts.is_unmixed(group) }
+  claim keeps_bursts(pictures, bursts.group(shots_in_order(pictures), gap), result)
+
+  shots = shots_in_order(pictures)
+  whole = bursts.group(shots, gap)
+  proof groups_cover_roll(pictures, shots, gap, whole)
+  thinned = whole.map(group => without_left_out(pictures, group))
+  kept = thinned.filter(group => not group.is_empty())
+  proof thinning_keeps_bursts(pictures, whole, thinned, kept)
+  kept
+}
+
+fn without_left_out(pictures: [Picture], shots: [Shot]) -> List<Shot> {
+  proved require every shot in shots { is_shot_of(pictures, shot) }
+  claim is_thinned(pictures, shots, result)
+
+  shots.filter(shot => pictures[shot.picture].identity is not :nobody)
+}
+
+// Leaving out a picture that had no answer neither parts two others nor joins them.
+pub proof fn leaving_out_splits_no_burst(
+  pictures: [Picture],
+  fewer: [Picture],
+  third: Size,
+  gap: Duration,
+) {
+  require third < pictures.size == fewer.size, pictures[third].identity is :unknown
+  require every at, picture in pictures {
+    fewer[at] == if at == third { Picture { ..picture, identity: :nobody } } else { picture }
+  }
+
+  claim keeps_bursts(fewer, find_bursts(pictures, gap), find_bursts(fewer, gap)) by {
+    prove shots_in_order(fewer) == shots_in_order(pictures)
   }
 }
 
@@ -285,6 +346,7 @@ fn turns_to_align(sheet: [Turn], pictures: [Picture]) -> List<Turn> {
   )
 }
 
+// Returns a shot for each dated picture, left out or not.
 fn shots_in_order(pictures: [Picture]) -> List<Shot> {
   claim lists_roll(pictures, result) and is_in_order(result)
 
@@ -296,9 +358,8 @@ fn shots_in_order(pictures: [Picture]) -> List<Shot> {
 
     taken = picture.taken else continue
     match picture.identity {
-      :unknown => shots.push(Shot { picture: at, taken, identified: none })
+      :unknown | :nobody => shots.push(Shot { picture: at, taken, identified: none })
       :pupil(pupil) => shots.push(Shot { picture: at, taken, identified: pupil })
-      :nobody => {}
     }
   }
 

@@ -28,6 +28,18 @@ test "a picture that's nobody's doesn't shift the rest" {
     == [:left_out, :portfolio(0), :portfolio(1)]
 }
 
+test "left-out pictures hold a burst together, but aren't among its pieces" {
+  pictures = [at(0), at(3, :nobody), at(6, :nobody), at(9), at(30, :nobody)]
+  sorting = sort(turns_of([2]), pictures, 3s, :turn)
+  expect pictures_by_burst(sorting) == [[0, 3]]
+  expect (sorting.retakes, sorting.missed_pieces) == (0, 0)
+}
+
+test "different pupils' pictures are parted across one that's left out" {
+  expect places([1, 1, 1], [at(0, :pupil(0)), at(2, :nobody), at(4, :pupil(2)), at(5)])
+    == [:portfolio(0), :left_out, :portfolio(2), :portfolio(2)]
+}
+
 test "a picture with no time waits unless it's identified" {
   undated = Picture { name: "scan.png", taken: none }
   expect places([1], [undated, Picture { ..undated, identity: :pupil(0) }])

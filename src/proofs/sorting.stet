@@ -1,13 +1,28 @@
 // Why `sort` keeps the rules, given what's proved of grouping and alignment.
 part of sorting
 
-// Whether `shots` are those of the pictures that take part.
+// Whether `shots` are those of the dated pictures.
 spec fn lists_roll(pictures: [Picture], shots: [Shot]) -> Bool {
   (every shot in shots { is_shot_of(pictures, shot) }) and every at, picture in pictures {
-    if takes_part(picture) {
+    if picture.taken is not none {
       any shot in shots { shot.picture == at }
     }
   }
+}
+
+// As `covers_roll`, while the left-out pictures are still in the groups.
+spec fn covers_dated(pictures: [Picture], groups: [List<Shot>]) -> Bool {
+  (every group in groups {
+    every shot in group { is_shot_of(pictures, shot) }
+  })
+    and (every at, picture in pictures {
+      if picture.taken is not none {
+        any group in groups {
+          any shot in group { shot.picture == at }
+        }
+      }
+    })
+    and are_in_order(groups)
 }
 
 proof fn some_group_has(groups: [List<Shot>], count: Int, at: Int) {
@@ -26,7 +41,7 @@ proof fn groups_cover_roll(
   groups: [List<Shot>],
 ) {
   require lists_roll(pictures, shots), is_in_order(shots), bursts.is_grouping(shots, gap, groups)
-  claim covers_roll(pictures, groups)
+  claim covers_dated(pictures, groups)
 
   prove every at in 0..shots.size {
     any group in groups {
@@ -35,6 +50,44 @@ proof fn groups_cover_roll(
   } by {
     some_group_has(groups, groups.size, at)
   }
+}
+
+// Whether `kept` has just those of the `shots` that take part, still in order.
+spec fn is_thinned(pictures: [Picture], shots: [Shot], kept: [Shot]) -> Bool {
+  (every shot in kept { shots.has(shot) and is_kept(pictures, shot) })
+    and (every shot in shots {
+      if is_kept(pictures, shot) { kept.has(shot) }
+    })
+    and if is_in_order(shots) { is_in_order(kept) }
+}
+
+spec fn is_kept(pictures: [Picture], shot: Shot) -> Bool {
+  shot.picture < pictures.size and takes_part(pictures[shot.picture])
+}
+
+proof fn thinning_keeps_bursts(
+  pictures: [Picture],
+  whole: [List<Shot>],
+  thinned: [List<Shot>],
+  kept: [List<Shot>],
+) {
+  require covers_dated(pictures, whole), every group in whole { bursts.is_unmixed(group) }
+  require thinned.size == whole.size, kept == thinned.filter(group => not group.is_empty())
+  require every burst, group in whole { is_thinned(pictures, group, thinned[burst]) }
+  claim covers_roll(pictures, kept)
+  claim every group in kept { bursts.is_unmixed(group) }
+  claim keeps_bursts(pictures, whole, kept)
+
+  prove are_in_order(thinned)
+  prove are_in_order(kept)
+  prove every group in thinned { bursts.is_unmixed(group) }
+  prove keeps_bursts(pictures, whole, thinned)
+  prove every group in thinned {
+    if group.size > 0 { kept.has(group) }
+  }
+
+  prove every group in kept { thinned.has(group) }
+  prove keeps_bursts(pictures, thinned, kept)
 }
 
 // Whether the alignment is told of every identified shot.
