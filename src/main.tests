@@ -163,6 +163,31 @@ test "a raw file stays with its JPEG when their burst is broken up" with scenari
   })
 }
 
+test "a raw file with no capture time is filed with its JPEG" with scenarios {
+  with_lesson("Ann,1\nBen,1\n", [0, 20], () => {
+    for number in 1..=3 { write_file("roll/{number}.cr3", "raw {number}") }
+    expect run_tool() == CommandResult {
+      stdout: """
+        Burst  Taken                Picture  Goes to
+            1  2027-01-06 09:00:00  1.cr3    Ann
+               2027-01-06 09:00:00  1.jpg    Ann
+            2  2027-01-06 09:00:20  2.cr3    Ben
+               2027-01-06 09:00:20  2.jpg    Ben
+            -  unknown              3.cr3    unsorted (no capture time)
+
+        The sheet has 2 pieces and the roll has 2 bursts, which fit best with 0 retakes and 0 missed pieces.
+        Pictures for portfolios: 4. Unsorted: 1.
+
+        This is a preview. Add --copy to copy 5 pictures.
+
+        Identify 3.cr3 next (no capture time). Look at it, and add this to the command:
+          --identify 3.cr3=NAME
+
+        """,
+    }
+  })
+}
+
 test "the suggested option works whatever the picture and the pupil are called" with scenarios {
   pupil = each("Ann", "A=B")
   with_lesson("{pupil},1\n", [], () => {
