@@ -188,6 +188,29 @@ test "a raw file with no capture time is filed with its JPEG" with scenarios {
   })
 }
 
+// Pauses are in steps of 2s, so that shots often tie or share a burst.
+type Steps = Int where 0 <= it <= 3
+type Pairs = List<Steps> where 1 <= it.size <= 5
+
+test "an undated raw file is sorted just as if it had its JPEG's time" (pairs: Pairs)
+    with scenarios {
+  with_lesson("Ann,2\nBen,{Sim.below(2)}\nCara,1\n", [], () => {
+    var times = List<Int>(), options = "--burst {sim.one_of(["piece", "turn"])}"
+    for at, steps in pairs {
+      times.push((times.last() else 0) + 2 * steps)
+      write_file("roll/{at}.jpg", photo(times[at]))
+      write_file("roll/{at}.cr3", "raw {at}")
+      if Sim.below(3) == 0 {
+        options.add(" -i {at}.{sim.one_of(["jpg", "cr3"])}={sim.one_of(["Ann", "Ben", "-"])}")
+      }
+    }
+
+    undated = run_tool(options)
+    for at, seconds in times { write_file("roll/{at}.cr3", photo(seconds, "raw")) }
+    expect undated == run_tool(options)
+  })
+}
+
 test "the suggested option works whatever the picture and the pupil are called" with scenarios {
   pupil = each("Ann", "A=B")
   with_lesson("{pupil},1\n", [], () => {
