@@ -13,6 +13,7 @@ None.
 7. While any picture waits, I'm told which one to identify next, and it's one of those that wait.
 8. Unless I say `--one-lesson`, a roll with a pause of over 30 minutes changes nothing on the disk, whatever I identify.
 9. Two pictures that were in one burst are still in one burst after I leave out a third that had no answer.
+10. A raw file that borrows its JPEG's time goes where that JPEG goes, unless my answers part them.
 
 ## Other rules
 - A burst is the shots of one piece, or with `--burst turn` one pupil's whole turn. There, a burst that's too big for any row is aligned like any other.
@@ -26,7 +27,8 @@ None.
 - A pupil who wrote 0 pieces gets no pictures, unless one is identified as theirs. A row of 0 pieces joins the alignment once a dated picture is identified as its pupil's, even if they have another row, so a true answer can put a neighbor's filed picture in doubt. A sheet with no row left to align is refused.
 - Only files directly in the roll that have a picture's extension count. Others, including links and folders, are listed as skipped. Hidden files are ignored.
 - The camera's clock is taken as it is, with no time zone. Pictures with the same time are in the order of their names, and with `--burst turn` they count as one piece.
-- A picture with no capture time takes no part in the alignment, and counts as no piece even once it's identified. It waits in unsorted until it's identified, and is asked about last. WebP, CR3 and RAF files count as pictures, but their Exif data isn't read.
+- A picture with no capture time borrows that of the roll's dated pictures with exactly its name up to the last dot, left out or not, if they all have the same time, to the millisecond. It's then dated for every rule of the sorting. `--file-times` borrows no times.
+- A picture that's still undated takes no part in the alignment, and counts as no piece even once it's identified. It waits in unsorted until it's identified, and is asked about last. WebP, CR3 and RAF files count as pictures, but their Exif data isn't read.
 - Identifying a picture settles its whole burst, but `-` leaves out just that picture. It goes to nobody and counts as no piece, but pauses are measured between all dated pictures, left out or not. A burst with nothing else in it isn't numbered or counted.
 - A burst with pictures that were identified as different pupils' is broken up between them. Pictures with the same time, such as a raw file and its JPEG, stay together, unless two of them were identified as different pupils'.
 - An answer always means the roll's picture of that name, whatever folder is written in front of it. A name that can't be printed is suggested in the form `$'caf\xe9.jpg'`, which bash and zsh read.
@@ -36,4 +38,4 @@ None.
 - An existing portfolio is used even if its name is in another case.
 - Old copies are looked for in unsorted, in the folders of the sheet's pupils (in any case, so in both `Ann` and `ann`), and in folders that an earlier run marked with a hidden `.portfolio` file. A copy that was edited or renamed is left alone, and no folder is removed.
 - A run that's killed may leave a hidden draft of a copy. The next run with `--copy` removes it, without a word.
-- The report names a file that may be an edited copy in the wrong folder: it has a picture's name and other bytes, and that picture's capture time or none.
+- The report names a file that may be an edited copy in the wrong folder: it has a picture's name and other bytes, and that picture's own capture time or none.

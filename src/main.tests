@@ -188,6 +188,16 @@ test "a raw file with no capture time is filed with its JPEG" with scenarios {
   })
 }
 
+test "a raw file is copied with its JPEG, and stays if just the JPEG is left out" with scenarios {
+  with_lesson("Ann,1\nBen,1\n", [0, 20], () => {
+    write_file("roll/2.cr3", "raw")
+    _ = run_tool("-i 2.jpg=Ann --copy")
+    expect files_in("out") == "Ann/1.jpg Ann/2.cr3 Ann/2.jpg"
+    _ = run_tool("-i 2.jpg=- --copy")
+    expect files_in("out") == "Ann/1.jpg Ben/2.cr3"
+  })
+}
+
 // Pauses are in steps of 2s, so that shots often tie or share a burst.
 type Steps = Int where 0 <= it <= 3
 type Pairs = List<Steps> where 1 <= it.size <= 5

@@ -19,6 +19,8 @@ pub data Roll {
 
 // Copying a file often changes its modification time, so that's only used if the teacher asks.
 pub fn read(path: Path, uses_file_times: Bool) -> Roll {
+  claim if uses_file_times { with_borrowed_times never called }
+
   folder = io.Folder.open_to_read(path)
   var pictures = List<Picture>(), skipped = List<Text>()
   for entry in folder.list() {
@@ -36,8 +38,70 @@ pub fn read(path: Path, uses_file_times: Bool) -> Roll {
     }
   }
 
+  if not uses_file_times { pictures = with_borrowed_times(pictures) }
   Roll { pictures, skipped }
 }
+
+// Whether there are dated pictures whose names have this stem, and they all have this time.
+spec fn agree_on(pictures: [Picture], stem: Str, taken: Moment) -> Bool {
+  (any picture in pictures { stem_of(picture.name) == stem and picture.taken == taken })
+    and every picture in pictures {
+      if stem_of(picture.name) == stem { picture.taken is none or picture.taken == taken }
+    }
+}
+
+spec fn disagree(pictures: [Picture], stem: Str) -> Bool {
+  any one in pictures {
+    any other in pictures {
+      stem_of(one.name) == stem == stem_of(other.name)
+        and one.taken is not none
+        and other.taken is not none
+        and one.taken != other.taken
+    }
+  }
+}
+
+// A raw file whose time can't be read was taken when the JPEG of the same name was.
+fn with_borrowed_times(pictures: [Picture]) -> List<Picture> {
+  claim result.size == pictures.size
+
+  // Only a missing time is filled in, and a picture's own is never replaced.
+  claim every at, picture in pictures {
+    result[at] == Picture { ..picture, taken: picture.taken else result[at].taken }
+  }
+
+  claim every at, picture in pictures {
+    if picture.taken is none {
+      every taken: Moment {
+        (result[at].taken == taken) == agree_on(pictures, stem_of(picture.name), taken)
+      }
+    }
+  }
+
+  // The time of each stem's dated pictures, or none if they differ.
+  var times = Map<Text, Moment?>()
+  for at, picture in pictures {
+    invariant every done in pictures[..at] { done.taken is none or times.has(stem_of(done.name)) }
+    invariant every stem, agreed in times {
+      if agreed is some(taken) {
+        agree_on(pictures[..at], stem, taken)
+      } else {
+        disagree(pictures[..at], stem)
+      }
+    }
+
+    if picture.taken is none { continue }
+    edit agreed = times.get_or_insert(stem_of(picture.name), picture.taken)
+    if agreed != picture.taken { agreed = none }
+  }
+
+  pictures.map(picture => {
+    borrowed = times.get(stem_of(picture.name)) else return picture
+    Picture { ..picture, taken: picture.taken else borrowed }
+  })
+}
+
+fn stem_of(name: Str) -> Str { name.cut_last('.').0 }
 
 fn has_picture_extension(name: Str) -> Bool {
   (_, extension) = name.cut_last('.')
