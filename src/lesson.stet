@@ -52,7 +52,7 @@ pub fn last_long_pause(pictures: [Picture]) -> Pause? {
   none
 }
 
-// If each pause is short, then the first picture with a later time is inside any long stretch.
+// If each pause is short, then two pictures that are far apart have another between them.
 proof fn long_stretches_have_pictures(dated: [Dated]) {
   require every to in 0..dated.size {
     every from in 0..to { dated[from].taken <= dated[to].taken }
@@ -64,10 +64,6 @@ proof fn long_stretches_have_pictures(dated: [Dated]) {
       if other.taken - one.taken > longest_pause {
         any between in dated { one.taken < between.taken < other.taken }
       }
-    }
-  } by {
-    if dated.find_where(each => each.taken > one.taken) is some(next) {
-      prove next > 0 and dated[next].taken - one.taken <= longest_pause
     }
   }
 }

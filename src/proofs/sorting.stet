@@ -82,11 +82,6 @@ proof fn thinning_keeps_bursts(
   prove are_in_order(kept)
   prove every group in thinned { bursts.is_unmixed(group) }
   prove keeps_bursts(pictures, whole, thinned)
-  prove every group in thinned {
-    if group.size > 0 { kept.has(group) }
-  }
-
-  prove every group in kept { thinned.has(group) }
   prove keeps_bursts(pictures, thinned, kept)
 }
 
