@@ -1,7 +1,7 @@
 # Notes
 
 ## Open questions
-None.
+- **Should a raw file follow its JPEG when two pupils' shots have the very same time?** If I identify 1.jpg as Ann's and 2.jpg as Ben's, and they have one time, the burst is broken up at every picture between them by name. So 2.cr3 is aligned by itself, and can wait or go to Ann, until I identify it too. That's taken to be my answers parting them (rule 10), since it's what happens to a raw file with a time of its own.
 
 ## Rules that must always hold
 1. Pictures are given out in the sheet's order.
