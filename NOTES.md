@@ -1,7 +1,7 @@
 # Notes
 
 ## Open questions
-- **Should a raw file follow its JPEG when two pupils' shots have the very same time?** If I identify 1.jpg as Ann's and 2.jpg as Ben's, and they have one time, the burst is broken up at every picture between them by name. So 2.cr3 is aligned by itself, and can wait or go to Ann, until I identify it too. That's taken to be my answers parting them (rule 10), since it's what happens to a raw file with a time of its own.
+None.
 
 ## Rules that must always hold
 1. Pictures are given out in the sheet's order.
@@ -14,6 +14,9 @@
 8. Unless I say `--one-lesson`, a roll with a pause of over 30 minutes changes nothing on the disk, whatever I identify.
 9. Two pictures that were in one burst are still in one burst after I leave out a third that had no answer.
 10. A raw file that borrows its JPEG's time goes where that JPEG goes, unless my answers part them.
+11. Pictures that are tied as one piece go to the same place, apart from those that I leave out.
+12. I'm never told "Nothing is in doubt" while a suspect pause lies between two pupils' pictures.
+13. A suspect pause only makes it ask: `--short` never changes where a picture goes.
 
 ## Other rules
 - A burst is the shots of one piece, or with `--burst turn` one pupil's whole turn. There, a burst that's too big for any row is aligned like any other.
@@ -30,7 +33,15 @@
 - A picture with no capture time borrows that of the roll's dated pictures with exactly its name up to the last dot, left out or not, if they all have the same time, to the millisecond. It's then dated for every rule of the sorting. `--file-times` borrows no times.
 - A picture that's still undated takes no part in the alignment, and counts as no piece even once it's identified. It waits in unsorted until it's identified, and is asked about last. WebP, CR3 and RAF files count as pictures, but their Exif data isn't read.
 - Identifying a picture settles its whole burst, but `-` leaves out just that picture. It goes to nobody and counts as no piece, but pauses are measured between all dated pictures, left out or not. A burst with nothing else in it isn't numbered or counted.
-- A burst with pictures that were identified as different pupils' is broken up between them. Pictures with the same time, such as a raw file and its JPEG, stay together, unless two of them were identified as different pupils'.
+- A burst with pictures that were identified as different pupils' is broken up between them, but not between tied shots. Pictures with the same time, such as a raw file and its JPEG, stay together, unless two of them were identified as different pupils'.
+- If 1.jpg and 2.jpg have the very same time and I identify them as Ann's and Ben's, the burst is broken up at every picture between them by name. That's my answers parting them (rule 10): 2.cr3 is aligned by itself, and can wait or go to Ann, until I identify it too.
+- A shot is all the dated pictures of one time, left out or not. `--retake` ties a picture's shot to the shot before it, even if that one is all left out, and no burst ends between the two. Shots that are tied in a row are a chain, which with `--burst turn` counts as one piece, or none if it's all left out.
+- A retake may also be identified or left out, and saying it twice is harmless. It's refused if the picture is unknown, undated or in the first shot. `.retake` is only read in a file of answers, and in lower case.
+- A chain that holds pictures identified as different pupils' is refused, naming two of them, even if those two have the same time.
+- The limit for a short pause ignores my answers. Of the pauses longer than the gap between one dated picture and the next, the longest N are kept, where N is one less than the number of rows with a count above 0. The limit is half of the middle one, or of the longer of two middle ones, or 0 if there are none.
+- The pause between two neighboring numbered bursts runs from the earlier's last picture to the later's first, and those are the two that are named. It's suspect if it's above 0 and under the limit, no left-out picture was taken strictly within it, and at least one of the bursts has no identified picture. With `--burst turn`, none is, whatever `--short` says.
+- Suspects rank shortest first, in whole milliseconds, and then earliest. They're printed in whole seconds, rounded down.
+- The first five suspects are listed while any picture waits, even an undated one, if the summary counts a retake. When nothing waits, I'm asked to check the first suspect whose bursts go to different pupils.
 - An answer always means the roll's picture of that name, whatever folder is written in front of it. A name that can't be printed is suggested in the form `$'caf\xe9.jpg'`, which bash and zsh read.
 - An answer that names an unknown picture or pupil, or gives one picture two names, is refused.
 - No record of copies is kept. A copy is known by its name and bytes.
