@@ -4,7 +4,13 @@ part proofs/bursts
 import ./align { Burst, Pupil }
 
 // A dated picture. `picture` is its position in the roll.
-pub data Shot { picture: Size, taken: Moment, identified: Pupil? }
+pub data Shot {
+  picture: Size,
+  taken: Moment,
+  identified: Pupil?,
+  // When its piece was first shot, which is earlier than `taken` just if it's tied as a retake.
+  piece: Moment,
+}
 
 // What one burst shows: a piece and its retakes, or all of a pupil's pieces.
 pub table Subject | usual_gap: Duration {
@@ -13,7 +19,8 @@ pub table Subject | usual_gap: Duration {
 }
 
 pub spec fn follows_pause(shots: [Shot], gap: Duration, at: Int) -> Bool {
-  not 0 < at < shots.size or shots[at].taken - shots[at - 1].taken > gap
+  not 0 < at < shots.size
+    or (shots[at].taken - shots[at - 1].taken > gap and shots[at].piece != shots[at - 1].piece)
 }
 
 // Whether two shots are different pupils', with no pause and no identified shot between them.
@@ -26,11 +33,11 @@ pub spec fn is_handover(shots: [Shot], gap: Duration, from: Int, to: Int) -> Boo
     and every at in from + 1..to + 1 { not follows_pause(shots, gap, at) }
 }
 
-// Whether a handover cuts before `at`. Shots with the same time are only parted if it has to be.
+// Whether a handover cuts before `at`. Shots of one piece are only parted if it has to be.
 pub spec fn cuts_at(shots: [Shot], gap: Duration, from: Int, to: Int, at: Int) -> Bool {
   is_handover(shots, gap, from, to)
     and from < at <= to
-    and (shots[at].taken != shots[at - 1].taken or shots[from].taken == shots[to].taken)
+    and (shots[at].piece != shots[at - 1].piece or shots[from].piece == shots[to].piece)
 }
 
 pub spec fn starts_burst(shots: [Shot], gap: Duration, at: Int) -> Bool {
@@ -63,12 +70,23 @@ pub spec fn is_unmixed(shots: [Shot]) -> Bool {
   }
 }
 
-// `shots` are in the order that they were taken, and a pause longer than `gap` ends a burst.
+// `shots` are in the order that they were taken. Those at the times of `retakes` join the piece
+// before them.
+pub fn tie(take shots: List<Shot>, retakes: Set<Moment>) -> List<Shot> {
+  for at in 1..shots.size {
+    if retakes.has(shots[at].taken) { shots[at].piece = shots[at - 1].piece }
+  }
+
+  shots
+}
+
+// `shots` are in the order that they were taken, and a pause longer than `gap` ends a burst, unless
+// a retake follows it.
 //
 // If two shots in a burst were identified as different pupils', the pauses have failed to show
 // where the pupil changed. So each shot between the two becomes a burst, for the alignment to
-// place. A raw file and its JPEG have the same time, and stay together unless the two identified
-// shots both have that time.
+// place. The shots of one piece, such as a raw file and its JPEG, stay together unless the two
+// identified shots are both among them.
 pub fn group(shots: [Shot], gap: Duration) -> List<List<Shot>> {
   claim is_grouping(shots, gap, result)
 
@@ -94,8 +112,11 @@ fn find_starts(shots: [Shot], gap: Duration) -> List<Bool> {
   claim result.size == shots.size
   claim every at in 0..shots.size { result[at] == starts_burst(shots, gap, at) }
 
-  var is_first =
-    List.filled_by(shots.size, at => at == 0 or shots[at].taken - shots[at - 1].taken > gap)
+  var is_first = List.filled_by(shots.size, at => {
+    at == 0
+      or (shots[at].taken - shots[at - 1].taken > gap and shots[at].piece != shots[at - 1].piece)
+  })
+
   var last_identified: Size? = none
   for at, shot in shots {
     invariant every each in 0..shots.size { is_first[each] == starts_so_far(shots, gap, each, at) }
@@ -107,9 +128,11 @@ fn find_starts(shots: [Shot], gap: Duration) -> List<Bool> {
     if is_first[at] { last_identified = none }
     if shot.identified is none { continue }
     if last_identified is some(last) and shots[last].identified != shot.identified {
-      is_tie = shots[last].taken == shot.taken
+      is_one_piece = shots[last].piece == shot.piece
       for between in last + 1..at + 1 {
-        if is_tie or shots[between].taken != shots[between - 1].taken { is_first[between] = true }
+        if is_one_piece or shots[between].piece != shots[between - 1].piece {
+          is_first[between] = true
+        }
       }
     }
 
@@ -117,6 +140,19 @@ fn find_starts(shots: [Shot], gap: Duration) -> List<Bool> {
   }
 
   is_first
+}
+
+// Returns two shots in a chain of retakes that were identified as different pupils'.
+pub fn find_mixed_chain(shots: [Shot]) -> (Shot, Shot)? {
+  chains = Set.of(shots.filter(shot => shot.piece != shot.taken).map(shot => shot.piece))
+  known = shots.filter(shot => shot.identified is not none and chains.has(shot.piece))
+  for at in 1..known.size {
+    if known[at - 1].piece == known[at].piece and known[at - 1].identified != known[at].identified {
+      return (known[at - 1], known[at])
+    }
+  }
+
+  none
 }
 
 // Returns what the alignment needs to know of a group.
@@ -130,8 +166,8 @@ pub fn summary(shots: [Shot], subject: Subject) -> Burst {
 
   pieces = match subject {
     :piece => 1
-    // A raw file and its JPEG have the same time, and show one piece.
-    :turn => Set.of(shots.map(shot => shot.taken)).size
+    // A raw file and its JPEG show one piece, and so does a chain of retakes.
+    :turn => Set.of(shots.map(shot => shot.piece)).size
   }
 
   Burst { pieces: u32(pieces), identified: shots.filter_map(shot => shot.identified).first() }

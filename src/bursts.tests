@@ -4,6 +4,7 @@ fn grouped(shots: [(Int, Pupil?)]) -> List<List<Size>> {
     picture,
     taken: Moment.from_seconds(shots[picture].0),
     identified: shots[picture].1,
+    piece: Moment.from_seconds(shots[picture].0),
   })
 
   group(numbered, 3s).map(burst => burst.map(shot => shot.picture))

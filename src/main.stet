@@ -2,7 +2,7 @@
 import cli
 import io
 import system
-import ./bursts { Subject }
+import ./bursts { Shot, Subject }
 import ./filing { Destination, Filing }
 import ./identify
 import ./lesson
@@ -181,9 +181,15 @@ fn bad_line(file: cli.File, mistake: BadLine) -> Failure {
 fn explain(reason: Impossible, class: Sheet, pictures: [Picture]) -> Text {
   match reason {
     :no_pieces => "the sheet doesn't list any pieces"
+    :mixed_chain(earlier, later) => {
+      one = "{pictures[earlier.picture].name} ({owner_of(earlier, class)})"
+      other = "{pictures[later.picture].name} ({owner_of(later, class)})"
+      "{one} and {other} are tied as one piece, but identified as different pupils'. Check those "
+        + "two, and the retakes that tie them"
+    }
     :out_of_order(earlier, later) => {
-      first = class.names[earlier.identified else panic("only identified shots conflict")]
-      second = class.names[later.identified else panic("only identified shots conflict")]
+      first = owner_of(earlier, class)
+      second = owner_of(later, class)
       one = "{pictures[later.picture].name} ({second})"
       other = "{pictures[earlier.picture].name} ({first})"
       if later.taken == earlier.taken {
@@ -195,6 +201,10 @@ fn explain(reason: Impossible, class: Sheet, pictures: [Picture]) -> Text {
       }
     }
   }
+}
+
+fn owner_of(shot: Shot, class: Sheet) -> Text {
+  class.names[shot.identified else panic("only identified shots conflict")]
 }
 
 fn print(text: Str) {

@@ -61,6 +61,32 @@ pub fn owner_of(picture: Picture) -> Pupil? {
 
 fn time_of(picture: Picture) -> Moment { picture.taken else panic("only dated pictures are shots") }
 
+// Whether the shot at this time is tied to the one before it.
+fn is_retaken(pictures: [Picture], time: Moment) -> Bool {
+  pictures.any(picture => picture.taken == time and picture.is_retake)
+}
+
+// Returns the times of each chain's shots.
+pub fn chains_in(pictures: [Picture]) -> List<List<Moment>> {
+  var runs = List<List<Moment>>()
+  for time in Set.of(pictures.filter_map(picture => picture.taken)).keys().sorted() {
+    if runs.is_empty() or not is_retaken(pictures, time) { runs.push([]) }
+    runs[runs.size - 1].push(time)
+  }
+
+  runs.filter(run => run.size >= 2)
+}
+
+pub fn are_chained(pictures: [Picture], one: Picture, other: Picture) -> Bool {
+  (some(first), some(second)) = (one.taken, other.taken) else return false
+  chains_in(pictures).any(chain => chain.has(first) and chain.has(second))
+}
+
+pub fn mixes_chain(pictures: [Picture], one: Picture, other: Picture) -> Bool {
+  (some(first), some(second)) = (owner_of(one), owner_of(other)) else return false
+  first != second and are_chained(pictures, one, other)
+}
+
 // Returns each burst's pictures, by their positions in the roll.
 pub fn bursts_in(pictures: [Picture], gap: Duration) -> List<List<Size>> {
   var order = List<Size>()
@@ -72,7 +98,7 @@ pub fn bursts_in(pictures: [Picture], gap: Duration) -> List<List<Size>> {
   // First the pauses cut the roll into stretches.
   var stretches = List<List<Size>>()
   for at, picture in order {
-    if at == 0 or time_of(pictures[picture]) - time_of(pictures[order[at - 1]]) > gap {
+    if at == 0 or is_parted(pictures, pictures[order[at - 1]], pictures[picture], gap) {
       stretches.push([])
     }
 
@@ -80,11 +106,12 @@ pub fn bursts_in(pictures: [Picture], gap: Duration) -> List<List<Size>> {
   }
 
   // Then a stretch is cut wherever the nearest identified pictures on either side differ, but not
-  // within one moment, unless those two are both in it. A left-out picture joins no burst.
+  // within a chain, nor within one moment unless those two are both in it. A left-out picture joins
+  // no burst.
   var bursts = List<List<Size>>()
   for stretch in stretches {
     for at, picture in stretch {
-      if at == 0 or is_cut(stretch.map(other => pictures[other]), at) { bursts.push([]) }
+      if at == 0 or is_cut(pictures, stretch.map(other => pictures[other]), at) { bursts.push([]) }
       if pictures[picture].identity is not :nobody { bursts[bursts.size - 1].push(picture) }
     }
   }
@@ -92,7 +119,12 @@ pub fn bursts_in(pictures: [Picture], gap: Duration) -> List<List<Size>> {
   bursts.filter(burst => not burst.is_empty())
 }
 
-fn is_cut(stretch: [Picture], at: Size) -> Bool {
+fn is_parted(pictures: [Picture], earlier: Picture, later: Picture, gap: Duration) -> Bool {
+  time_of(later) - time_of(earlier) > gap and not are_chained(pictures, earlier, later)
+}
+
+fn is_cut(pictures: [Picture], stretch: [Picture], at: Size) -> Bool {
+  if are_chained(pictures, stretch[at - 1], stretch[at]) { return false }
   earlier = stretch[..at].last_where(picture => owner_of(picture) is not none) else return false
   later = stretch[at..].first_where(picture => owner_of(picture) is not none) else return false
   if owner_of(earlier) == owner_of(later) { return false }
@@ -108,8 +140,12 @@ pub fn turns_in(sheet: [Turn], pictures: [Picture], bursts: [List<Size>]) -> Lis
 pub fn burst_of(pictures: [Picture], members: [Size], subject: Subject) -> Burst {
   var times = members.map(at => time_of(pictures[at]))
   times.dedup()
+  chains = chains_in(pictures)
+  pieces = times.count(time => not chains.any(chain => chain.has(time)))
+    + chains.count(chain => chain.any(time => times.has(time)))
+
   Burst {
-    pieces: if subject is :piece { 1 } else { u32(times.size) },
+    pieces: if subject is :piece { 1 } else { u32(pieces) },
     identified: members.filter_map(at => owner_of(pictures[at])).last(),
   }
 }

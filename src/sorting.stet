@@ -8,7 +8,12 @@ import ./suggest
 // Whose picture the teacher has said it is.
 pub type Identity = unknown | pupil(Pupil) | nobody
 
-pub data Picture { name: Text, taken: Moment?, identity: Identity = :unknown }
+pub data Picture {
+  name: Text,
+  taken: Moment?,
+  identity: Identity = :unknown,
+  is_retake: Bool = false,  // whether the teacher has tied its time to the one before
+}
 
 pub type Place = portfolio(Pupil) | doubtful(candidates: List<Pupil>) | undated | left_out
 
@@ -20,7 +25,10 @@ pub data Sorting {
   to_identify: Size?,  // the picture to ask about next, if any is waiting
 }
 
-pub type Impossible = no_pieces | out_of_order(earlier: Shot, later: Shot)
+pub type Impossible =
+  | no_pieces
+  | mixed_chain(earlier: Shot, later: Shot)
+  | out_of_order(earlier: Shot, later: Shot)
 
 spec fn takes_part(picture: Picture) -> Bool {
   picture.taken is not none and picture.identity is not :nobody
@@ -194,9 +202,14 @@ pub fn sort(
   turns = turns_to_align(sheet, pictures)
   if turns.is_empty() { fail Impossible.no_pieces }
 
+  shots = shots_in_order(pictures)
+  if bursts.find_mixed_chain(shots) is some((earlier, later)) {
+    fail Impossible.mixed_chain(earlier, later)
+  }
+
   groups = find_bursts(pictures, gap)
   summaries = summarize(groups, subject)
-  best = align.align(turns, summaries) else fail first_conflict(turns, shots_in_order(pictures))
+  best = align.align(turns, summaries) else fail first_conflict(turns, shots)
 
   places = place_pictures(pictures, groups, best)
   proof filed_pictures_are_in_order(sheet, turns, pictures, groups, summaries, places)
@@ -358,12 +371,13 @@ fn shots_in_order(pictures: [Picture]) -> List<Shot> {
 
     taken = picture.taken else continue
     match picture.identity {
-      :unknown | :nobody => shots.push(Shot { picture: at, taken, identified: none })
-      :pupil(pupil) => shots.push(Shot { picture: at, taken, identified: pupil })
+      :unknown | :nobody => shots.push(Shot { picture: at, taken, identified: none, piece: taken })
+      :pupil(pupil) => shots.push(Shot { picture: at, taken, identified: pupil, piece: taken })
     }
   }
 
-  shots.sorted_by(shot => shot.taken)
+  retakes = pictures.filter_map(picture => if picture.is_retake { picture.taken } else { none })
+  bursts.tie(shots.sorted_by(shot => shot.taken), Set.of(retakes))
 }
 
 // Explains why there's no alignment. It gives each identified shot the earliest turn that it can

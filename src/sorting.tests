@@ -69,6 +69,38 @@ test "names the identified pictures that go against the sheet" {
   ) fails :out_of_order(Shot { picture: 1, .. }, Shot { picture: 3, .. })
 }
 
+fn retake_at(seconds: Int, identity: Identity = :unknown) -> Picture {
+  Picture { ..at(seconds, identity), is_retake: true }
+}
+
+test "a retake joins the shot before it, whatever the pause" {
+  expect places([1, 1], [at(0), retake_at(20), at(20), retake_at(900), at(920)])
+    == [:portfolio(0), :portfolio(0), :portfolio(0), :portfolio(0), :portfolio(1)]
+}
+
+test "answers on either side of a chain don't break it up" {
+  pictures = [at(0, :pupil(0)), at(1), retake_at(2), at(3, :pupil(2))]
+  expect pictures_by_burst(sort(turns_of([1, 1, 1]), pictures, 3s)) == [[0], [1, 2], [3]]
+}
+
+test "in a turn, a chain is one piece, or none if it's all left out" {
+  pictures = [at(0), retake_at(20, :nobody), retake_at(40), at(41, :nobody), retake_at(60, :nobody)]
+  sorting = sort(turns_of([2]), pictures + [at(61)], 3s, :turn)
+  expect pictures_by_burst(sorting) == [[0, 2, 5]]
+  expect (sorting.retakes, sorting.missed_pieces) == (0, 0)
+}
+
+test "a chain can't hold two pupils' pictures, even if they have one time" {
+  expect places(
+    [1, 1],
+    [at(0, :pupil(0)), retake_at(20, :nobody), retake_at(40, :pupil(1))],
+  ) fails :mixed_chain(Shot { picture: 0, .. }, Shot { picture: 2, .. })
+  expect places([1, 1], [at(0, :pupil(0)), at(0, :pupil(1)), retake_at(20)]) fails :mixed_chain(
+    Shot { picture: 0, .. },
+    Shot { picture: 1, .. },
+  )
+}
+
 type Pause = Int where 0 <= it <= 7
 type Label = unknown | also_unknown | of_turn(SmallPupil) | nobody
 type SmallRoll = List<(Pause, Label)> where it.size <= 10
@@ -143,13 +175,26 @@ fn drawn_picture(when: When, label: Label, sheet: [Turn]) -> Picture {
   Picture { name: "a.jpg", taken, identity }
 }
 
+type Retakes = List<Tick> where it.size <= 4
+
+// Each of the `retakes` picks one of the pictures.
+fn drawn_roll(roll: MixedRoll, retakes: Retakes, sheet: [Turn]) -> List<Picture> {
+  var pictures = roll.map(((when, label)) => drawn_picture(when, label, sheet))
+  for index, edit picture in pictures {
+    picture.is_retake = retakes.any(pick => pick % roll.size == index)
+  }
+
+  pictures
+}
+
 test "every picture goes where a list of all alignments puts it" (
   rows: SmallTurns,
   roll: MixedRoll,
+  retakes: Retakes,
   subject: Subject,
 ) {
   sheet = rows.map(small => small.turn())
-  pictures = roll.map(((when, label)) => drawn_picture(when, label, sheet))
+  pictures = drawn_roll(roll, retakes, sheet)
   groups = model.bursts_in(pictures, 3s)
   turns = model.turns_in(sheet, pictures, groups)
   summaries = groups.map(members => model.burst_of(pictures, members, subject))
@@ -157,6 +202,8 @@ test "every picture goes where a list of all alignments puts it" (
   sorting = sort(sheet, pictures, 3s, subject) catch e {
     match e {
       :no_pieces => expect turns.is_empty()
+      :mixed_chain(earlier, later) =>
+        expect model.mixes_chain(pictures, pictures[earlier.picture], pictures[later.picture])
       :out_of_order(earlier, later) => {
         expect listed.is_empty() and not turns.is_empty()
         expect_first_conflict(groups.join([]), pictures, turns, earlier.picture, later.picture)
@@ -168,6 +215,7 @@ test "every picture goes where a list of all alignments puts it" (
 
   expect not listed.is_empty() and not turns.is_empty()
   expect pictures_by_burst(sorting) == groups
+  expect not pictures.any(one => pictures.any(other => model.mixes_chain(pictures, one, other)))
   for index, picture in pictures {
     place = sorting.places[index]
     burst = groups.find_where(members => members.has(index)) else {
@@ -207,9 +255,10 @@ fn pictures_by_burst(sorting: Sorting) -> List<List<Size>> {
 test "leaving out a picture takes it from its burst, and changes no burst otherwise" (
   rows: SmallTurns,
   roll: MixedRoll,
+  retakes: Retakes,
 ) {
   sheet = rows.map(small => small.turn())
-  pictures = roll.map(((when, label)) => drawn_picture(when, label, sheet))
+  pictures = drawn_roll(roll, retakes, sheet)
   whole = sort(sheet, pictures, 3s) catch _ { return }
   for index, picture in pictures {
     if picture.identity is not :unknown { continue }
