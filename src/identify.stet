@@ -1,7 +1,10 @@
-// Records whose pictures the teacher says they are.
+// Records whose pictures the teacher says they are, and which are retakes.
 import unicode
 import ./sheet { BadLine, Sheet }
 import ./sorting { Identity, Picture }
+
+// What a file of answers has in place of a name, for a retake. No pupil's name starts with a dot.
+const retake_mark = ".retake"
 
 pub data Mistake { message: Text }
 
@@ -53,9 +56,7 @@ fn one(edit pictures: [Picture], class: Sheet, picture: Str, pupil: Str) {
   }
 
   name = file_name(picture)
-  at = pictures.find_where(each => each.name == name)
-    else fail Mistake { message: "the roll has no picture named \"{name}\"" }
-
+  at = position_of(pictures, name)
   identity = identity_of(class, pupil)
   if pictures[at].identity is not :unknown and pictures[at].identity != identity {
     fail Mistake { message: "{name} is identified twice, with different names" }
@@ -64,11 +65,35 @@ fn one(edit pictures: [Picture], class: Sheet, picture: Str, pupil: Str) {
   pictures[at].identity = identity
 }
 
-// `text` has a row such as `IMG_0007.jpg,Ann` for each picture.
+pub fn retake(edit pictures: [Picture], picture: Str) {
+  name = file_name(picture)
+  at = position_of(pictures, name)
+  taken = pictures[at].taken
+    else fail Mistake { message: "{name} can't be a retake, since it has no capture time" }
+
+  if not pictures.any(each => each.taken is some(other) and other < taken) {
+    fail Mistake { message: "{name} can't be a retake, since no picture was taken before it" }
+  }
+
+  pictures[at].is_retake = true
+}
+
+fn position_of(pictures: [Picture], name: Str) -> Size {
+  pictures.find_where(each => each.name == name)
+    else fail Mistake { message: "the roll has no picture named \"{name}\"" }
+}
+
+// `text` has a row such as `IMG_0007.jpg,Ann` or `IMG_0008.jpg,.retake` for each answer.
 pub fn each_row(edit pictures: [Picture], class: Sheet, text: Str) {
   rows = sheet.rows(text, ["picture", "photo", "file"], row => is_in_roll(pictures, row.first))
   for row in rows {
-    one(edit pictures, class, row.first, row.second) catch Mistake { message } {
+    {
+      if row.second == retake_mark {
+        retake(edit pictures, row.first)
+      } else {
+        one(edit pictures, class, row.first, row.second)
+      }
+    } catch Mistake { message } {
       fail BadLine { line: row.line, message }
     }
   }

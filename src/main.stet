@@ -20,7 +20,8 @@ data Options {
   out: cli.File,
   copy_pictures: Bool,  // make the copies, in place of a preview
   identify: List<(Text, Text)>,  // say whose a picture is, with - for nobody's
-  identified: cli.File?,  // read more of those from a CSV file, with rows such as "IMG_7.jpg,Ann"
+  retake: List<Text>,  // say that a picture shows the same piece as the shot before it
+  identified: cli.File?,  // read more of those from CSV rows such as "7.jpg,Ann" or "8.jpg,.retake"
   subject: Subject = :piece,  // whether a burst shows one piece or a pupil's whole turn
   gap: Duration?,  // the longest pause within a burst (3s for a piece, 15s for a turn)
   file_times: Bool,  // go by the files' modification times, in place of their Exif data
@@ -33,7 +34,8 @@ Options is cli.Cli {
   out as "OUT",
   subject as "--burst",
   copy_pictures as "--copy",
-  identify as "-i --identify PICTURE=PUPIL"
+  identify as "-i --identify PICTURE=PUPIL",
+  retake as "--retake PICTURE"
 }
 
 // Each case holds the message for the teacher.
@@ -167,6 +169,10 @@ fn identify_pictures(edit pictures: [Picture], class: Sheet, options: Options) {
     identify.from_option(edit pictures, class, picture, pupil) catch e {
       fail Failure.bad_input(e.message)
     }
+  }
+
+  for picture in options.retake {
+    identify.retake(edit pictures, picture) catch e { fail Failure.bad_input(e.message) }
   }
 }
 

@@ -426,6 +426,133 @@ test "an edited copy in the wrong portfolio is pointed out on every run" with sc
 
 fn write_tiff(path: Str, taken: Str) { write_file(path, samples.flat_tiff([samples.taken(taken)])) }
 
+// The pictures are roll/1.tif and so on, taken at these `times` in seconds.
+fn with_tiffs(sheet_text: Str, times: [Int], scene: fn()) {
+  with_lesson(sheet_text, [], () => {
+    for at, seconds in times {
+      clock = "09:{(seconds / 60).zero_pad(2)}:{(seconds % 60).zero_pad(2)}"
+      write_tiff("roll/{at + 1}.tif", "2027:01:06 {clock}")
+    }
+
+    scene()
+  })
+}
+
+// 2.tif is a slow retake of Ann's piece, and Cara or Dev missed a turn.
+fn with_slow_retake(scene: fn()) {
+  with_tiffs("Ann,1\nBen,1\nCara,1\nDev,1\n", [0, 6, 36, 66], scene)
+}
+
+test "--retake takes the pictures back from the neighbors" with scenarios {
+  with_slow_retake(() => {
+    expect run_tool("--copy").exit_code == 0
+    expect run_tool("--copy --retake 2.tif -i 3.tif=Ben") == CommandResult {
+      stdout: """
+        Burst  Taken                Picture  Goes to
+            1  2027-01-06 09:00:00  1.tif    Ann
+               2027-01-06 09:00:06  2.tif    Ann
+            2  2027-01-06 09:00:36  3.tif    Ben (identified)
+            3  2027-01-06 09:01:06  4.tif    unsorted (Cara or Dev)
+
+        The sheet has 4 pieces and the roll has 3 bursts, which fit best with 0 retakes and 1 missed piece.
+        Pictures for portfolios: 3. Unsorted: 1.
+
+        Old copies removed from Ben: 2.tif
+        Old copies removed from Cara: 3.tif
+        Old copies removed from Dev: 4.tif
+        Copied 3 pictures.
+
+        Identify 4.tif next (Cara or Dev). Look at it, and add this to the command:
+          --identify 4.tif=NAME
+
+        """,
+    }
+
+    expect run_tool("--retake 2.tif -i 1.tif=Ann -i 2.tif=Ben --copy") == refusal(
+      1,
+      "1.tif (Ann) and 2.tif (Ben) are tied as one piece, but identified as different pupils'. "
+        + "Check those two, and the retakes that tie them",
+    )
+
+    expect files_in("out") == "Ann/1.tif Ann/2.tif Ben/3.tif unsorted/4.tif"
+  })
+}
+
+test "a raw file ties its whole shot, even to one that's left out" with scenarios {
+  with_tiffs("Ann,1\nBen,1\n", [0, 30, 50, 70], () => {
+    write_file("roll/3.cr3", "raw 3.cr3")
+    write_file("answers.csv", "2.tif,-\n3.cr3,.retake\n")
+    expect run_tool("--identified answers.csv --retake roll/4.tif") == CommandResult {
+      stdout: """
+        Burst  Taken                Picture  Goes to
+            1  2027-01-06 09:00:00  1.tif    Ann
+            2  2027-01-06 09:00:50  3.cr3    Ben
+               2027-01-06 09:00:50  3.tif    Ben
+               2027-01-06 09:01:10  4.tif    Ben
+            -  2027-01-06 09:00:30  2.tif    nobody (identified)
+
+        The sheet has 2 pieces and the roll has 2 bursts, which fit best with 0 retakes and 0 missed pieces.
+        Pictures for portfolios: 4. Unsorted: 0.
+
+        This is a preview. Add --copy to copy 4 pictures.
+
+        Nothing is in doubt. Still, a retake can hide a missed piece, so glance over the list.
+
+        """,
+    }
+  })
+}
+
+test "with --burst turn, a retake is no further piece" with scenarios {
+  with_tiffs("Ann,2\nBen,1\n", [0, 5, 25, 85], () => {
+    expect run_tool("--burst turn --retake 3.tif") == CommandResult {
+      stdout: """
+        Burst  Taken                Picture  Goes to
+            1  2027-01-06 09:00:00  1.tif    Ann
+               2027-01-06 09:00:05  2.tif    Ann
+               2027-01-06 09:00:25  3.tif    Ann
+            2  2027-01-06 09:01:25  4.tif    Ben
+
+        The sheet has 3 pieces and the roll has 2 bursts, which fit best with 0 retakes and 0 missed pieces.
+        Pictures for portfolios: 4. Unsorted: 0.
+
+        This is a preview. Add --copy to copy 4 pictures.
+
+        Nothing is in doubt. Still, a retake can hide a missed piece, so glance over the list.
+
+        """,
+    }
+  })
+}
+
+test "a retake can be said twice, and be identified or left out too" with scenarios {
+  with_slow_retake(() => {
+    whose = each("Ben", "-")
+    once = run_tool("--retake 2.tif -i 2.tif={whose}")
+    expect once.stdout.contains(if whose == "-" { "2.tif    nobody" } else { "1.tif    Ben\n" })
+    write_file("known.csv", "2.tif,.retake\n2.tif,{whose}\n2.tif, .retake\n")
+    expect run_tool("--identified known.csv {each("", "--retake 2.tif --retake 2.tif")}") == once
+  })
+}
+
+test "refuses a retake that has no shot before it" with scenarios {
+  with_slow_retake(() => {
+    for name in ["1.xyz.cr3", "1.cr3"] { write_file("roll/{name}", "raw") }
+    (picture, message) = each(
+      ("9.tif", `the roll has no picture named "9.tif"`),
+      ("1.xyz.cr3", "1.xyz.cr3 can't be a retake, since it has no capture time"),
+      ("1.tif", "1.tif can't be a retake, since no picture was taken before it"),
+      ("1.cr3", "1.cr3 can't be a retake, since no picture was taken before it"),
+    )
+
+    expect run_tool("--retake {picture} --copy") == refusal(1, message)
+    write_file("known.csv", "2.tif,.retake\n{picture},.retake\n")
+    expect run_tool("--identified known.csv --copy") == refusal(1, "known.csv, line 2: {message}")
+    expect files_in("out") == ""
+    expect run_tool("-i 1.tif=- -i 1.cr3=- --retake 2.tif").exit_code == 0
+  })
+}
+
 test "last week's pictures stay with their pupils if they're still in the roll" with scenarios {
   with_lesson("Ann,1\nBen,1\n", [], () => {
     write_tiff("roll/1.tif", "2027:01:06 09:00:00")
