@@ -1,5 +1,5 @@
-// A slow, plain model of grouping and alignment, which lists every alignment. It calls nothing of
-// the real code.
+// A slow, plain model of grouping, alignment and short pauses, which lists every alignment. It
+// calls nothing of the real code.
 import ./align { Burst, Pupil, Turn }
 import ./bursts { Subject }
 import ./sorting { Picture }
@@ -148,4 +148,38 @@ pub fn burst_of(pictures: [Picture], members: [Size], subject: Subject) -> Burst
     pieces: if subject is :piece { 1 } else { u32(pieces) },
     identified: members.filter_map(at => owner_of(pictures[at])).last(),
   }
+}
+
+pub fn short_limit(sheet: [Turn], pictures: [Picture], gap: Duration) -> Duration {
+  times = Set.of(pictures.filter_map(picture => picture.taken)).keys()
+  pauses = times.filter_map(time => (try times.filter(other => other > time).min()) - time)
+  var kept = pauses.filter(pause => pause > gap).sorted().reversed()
+  while not kept.is_empty() and kept.size >= sheet.count(turn => turn.pieces > 0) { _ = kept.pop() }
+
+  // The longest and the shortest are dropped, until just the middle one or two are left.
+  while kept.size > 2 { kept = copy kept[1..kept.size - 1] }
+
+  (kept.max() else 0s) / 2
+}
+
+// Returns the pictures on each side of each suspect pause, in rank.
+pub fn suspects_in(pictures: [Picture], gap: Duration, limit: Duration) -> List<(Size, Size)> {
+  bursts = bursts_in(pictures, gap)
+  var ranked = List<(Size, Size)>(), pauses = List<Duration>()
+  for at in 1..bursts.size {
+    ([.., last], [first, ..]) = (bursts[at - 1], bursts[at]) else panic("no burst is empty")
+    (start, end) = (time_of(pictures[last]), time_of(pictures[first]))
+    if end == start or end - start >= limit { continue }
+    if pictures.any(picture => picture.taken is some(time) and start < time < end) { continue }
+    if bursts[at - 1..at + 1].all(
+      burst => burst_of(pictures, burst, :piece).identified is not none
+    ) {
+      continue
+    }
+
+    ranked.insert(pauses.count(pause => pause <= end - start), (last, first))
+    pauses.push(end - start)
+  }
+
+  ranked
 }

@@ -1,0 +1,56 @@
+// Finds the short pauses between bursts, which may be slow retakes. It works from the finished
+// sorting, and has no say in where a picture goes.
+import ./align { Turn }
+import ./bursts { Shot, Subject }
+import ./sorting { Picture }
+
+// The last shot of one burst, and the first of the next.
+pub data Suspect { earlier: Shot, later: Shot }
+
+pub fn Suspect.pause(self) -> Duration { @later.taken - @earlier.taken }
+
+// Returns half of the usual pause between two pupils, which the longest pauses are taken to be.
+pub fn usual_limit(sheet: [Turn], pictures: [Picture], gap: Duration) -> Duration {
+  times = pictures.filter_map(picture => picture.taken).sorted()
+  var pauses = List<Duration>()
+  for at in 1..times.size {
+    if times[at] - times[at - 1] > gap { pauses.push(times[at] - times[at - 1]) }
+  }
+
+  kept = min(sheet.count(turn => turn.pieces > 0) - 1, pauses.size)
+  if kept <= 0 { return 0s }
+  longest = pauses.sorted().last_items(kept)
+  longest[kept / 2] / 2
+}
+
+// Returns the suspects, shortest first and then earliest.
+pub fn find(
+  pictures: [Picture],
+  groups: [List<Shot>],
+  limit: Duration,
+  subject: Subject,
+) -> List<Suspect> {
+  require every group in groups { group.size > 0 }
+
+  if subject is :turn { return [] }
+
+  left_out = pictures.filter(picture => picture.identity is :nobody)
+  var found = List<Suspect>()
+  for at in 1..groups.size {
+    before = groups[at - 1]
+    suspect = Suspect { earlier: before[before.size - 1], later: groups[at][0] }
+    if 0s < suspect.pause() < limit
+        and not left_out.any(picture => suspect.surrounds(picture))
+        and not (is_identified(before) and is_identified(groups[at])) {
+      found.push(suspect)
+    }
+  }
+
+  found.sorted_by(suspect => (suspect.pause().ms(), suspect.later.taken))
+}
+
+fn Suspect.surrounds(self, picture: Picture) -> Bool {
+  picture.taken is some(taken) and @earlier.taken < taken < @later.taken
+}
+
+fn is_identified(group: [Shot]) -> Bool { group.any(shot => shot.identified is not none) }
