@@ -10,6 +10,7 @@ import ./report
 import ./roll
 import ./sheet { BadLine, Sheet }
 import ./sorting { Impossible, Picture, Place }
+import ./suspects
 
 // Lines up the pictures in the folder ROLL with SHEET, a CSV file that has a row such as "Ann,2"
 // for each pupil in the order that they presented, and previews copying them to a folder for each
@@ -24,6 +25,7 @@ data Options {
   identified: cli.File?,  // read more of those from CSV rows such as "7.jpg,Ann" or "8.jpg,.retake"
   subject: Subject = :piece,  // whether a burst shows one piece or a pupil's whole turn
   gap: Duration?,  // the longest pause within a burst (3s for a piece, 15s for a turn)
+  short: Duration?,  // ask about pauses under this (half the usual pause between pupils)
   file_times: Bool,  // go by the files' modification times, in place of their Exif data
   one_lesson: Bool,  // accept a roll that has a pause of more than 30 minutes
 }
@@ -99,10 +101,12 @@ fn run(options: Options) {
     job.preview() catch e { fail Failure.read_failed("{e}") }
   }
 
+  limit = options.short else suspects.usual_limit(class.turns, camera.pictures, gap)
+  next = suspects.advise(camera.pictures, sorted, limit, options.subject)
   sections = [
     report.alignment(class, camera, sorted),
     report.changes(changes, is_done: options.copy_pictures),
-    report.advice(class, camera.pictures, sorted),
+    report.advice(class, camera.pictures, sorted.places, next),
   ]
 
   print(sections.join("\n"))

@@ -221,6 +221,23 @@ test "an undated raw file is sorted just as if it had its JPEG's time" (pairs: P
   })
 }
 
+test "--short changes nothing but the advice" (pairs: Pairs) with scenarios {
+  with_lesson("Ann,{1 + Sim.below(2)}\nBen,1\nCara,1\n", [0], () => {
+    var seconds = 0, options = ""
+    for at, steps in pairs {
+      seconds += 1 + 4 * steps
+      write_file("roll/{at + 2}.jpg", photo(seconds))
+      options.add(sim.one_of(["", "", " --retake {at + 2}.jpg", " -i {at + 2}.jpg=Ben"]))
+    }
+
+    (usual, _) = run_tool("{options} --copy").stdout.cut_text("\n\nCopied")
+    filed = all_files()
+    run = run_tool("{options} --copy --short {sim.one_of(["0s", "6s", "1h"])}")
+    expect run.stdout.starts_with("{usual}\n\nThe portfolios are up to date.\n\n")
+    expect all_files() == filed
+  })
+}
+
 test "the suggested option works whatever the picture and the pupil are called" with scenarios {
   pupil = each("Ann", "A=B")
   with_lesson("{pupil},1\n", [], () => {
@@ -441,6 +458,75 @@ fn with_tiffs(sheet_text: Str, times: [Int], scene: fn()) {
 // 2.tif is a slow retake of Ann's piece, and Cara or Dev missed a turn.
 fn with_slow_retake(scene: fn()) {
   with_tiffs("Ann,1\nBen,1\nCara,1\nDev,1\n", [0, 6, 36, 66], scene)
+}
+
+test "asks about a short pause between two pupils, and files as usual" with scenarios {
+  with_slow_retake(() => {
+    expect run_tool("--copy") == CommandResult {
+      stdout: """
+        Burst  Taken                Picture  Goes to
+            1  2027-01-06 09:00:00  1.tif    Ann
+            2  2027-01-06 09:00:06  2.tif    Ben
+            3  2027-01-06 09:00:36  3.tif    Cara
+            4  2027-01-06 09:01:06  4.tif    Dev
+
+        The sheet has 4 pieces and the roll has 4 bursts, which fit best with 0 retakes and 0 missed pieces.
+        Pictures for portfolios: 4. Unsorted: 0.
+
+        Copied 4 pictures.
+
+        Check 2.tif (Ben), taken only 6s after 1.tif (Ann). If they show one piece, add this to the command:
+          --retake 2.tif
+        Otherwise, add these:
+          --identify 1.tif=NAME --identify 2.tif=NAME
+
+        """,
+    }
+
+    expect files_in("out") == "Ann/1.tif Ben/2.tif Cara/3.tif Dev/4.tif"
+  })
+}
+
+test "identifying both pictures, or a lower limit, settles a short pause" with scenarios {
+  with_slow_retake(() => {
+    (options, mark) = each(("-i 1.tif=Ann -i 2.tif=Ben", " (identified)"), ("--short 6s", ""))
+    expect run_tool(options) == CommandResult {
+      stdout: """
+        Burst  Taken                Picture  Goes to
+            1  2027-01-06 09:00:00  1.tif    Ann{mark}
+            2  2027-01-06 09:00:06  2.tif    Ben{mark}
+            3  2027-01-06 09:00:36  3.tif    Cara
+            4  2027-01-06 09:01:06  4.tif    Dev
+
+        The sheet has 4 pieces and the roll has 4 bursts, which fit best with 0 retakes and 0 missed pieces.
+        Pictures for portfolios: 4. Unsorted: 0.
+
+        This is a preview. Add --copy to copy 4 pictures.
+
+        Nothing is in doubt. Still, a retake can hide a missed piece, so glance over the list.
+
+        """,
+    }
+  })
+}
+
+test "a shorter pause within one pupil's work doesn't hide one between two" with scenarios {
+  with_tiffs("Ann,7\nBen,1\nCara,1\n", [0, 4, 8, 12, 16, 20, 24, 114, 184], () => {
+    expect run_tool().stdout.contains("Nothing is in doubt.")
+    expect run_tool("--short 2m").stdout.contains("Check 9.tif (Cara), taken only 70s after 8.tif")
+    expect run_tool("--short 2m -i 8.tif=Ben -i 9.tif=Cara").stdout
+      .contains("Check 8.tif (Ben), taken only 90s after 7.tif (Ann).")
+    expect run_tool("--short 2m --burst turn").stdout.contains("Nothing is in doubt.")
+  })
+}
+
+test "a pause is printed in whole seconds, rounded down" with scenarios {
+  with_tiffs("Ann,1\nBen,1\n", [0], () => {
+    tags = [samples.taken("2027:01:06 09:00:05"), samples.Tag { id: 0x9291, text: "999" }]
+    write_file("roll/2.tif", samples.tiff(tags))
+    expect run_tool("--short 6s").stdout.contains("taken only 5s after")
+    expect run_tool("--short 5999ms").stdout.contains("Nothing is in doubt.")
+  })
 }
 
 test "--retake takes the pictures back from the neighbors" with scenarios {

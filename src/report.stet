@@ -10,6 +10,7 @@ import ./lesson { Pause }
 import ./roll { Roll }
 import ./sheet { Sheet, unsorted }
 import ./sorting { Picture, Place, Sorting }
+import ./suspects { Advice, Suspect }
 
 // A longer list of candidates is shown by its first and last.
 const max_names_listed = 4
@@ -135,23 +136,45 @@ fn summary(sheet: Sheet, roll: Roll, sorting: Sorting) -> List<Text> {
   lines
 }
 
-pub fn advice(sheet: Sheet, pictures: [Picture], sorting: Sorting) -> Text {
-  next = sorting.to_identify
-    else return "Nothing is in doubt. Still, a retake can hide a missed piece, so glance over the list.\n"
+pub fn advice(sheet: Sheet, pictures: [Picture], places: [Place], next: Advice) -> Text {
+  paragraph(match next {
+    :identify(picture) => question(sheet, pictures[picture].name, places[picture])
+    :check(suspect) => check(sheet, pictures, places, suspect)
+    :nothing_in_doubt => [
+      "Nothing is in doubt. Still, a retake can hide a missed piece, so glance over the list.",
+    ]
+  })
+}
 
-  name = pictures[next].name
-  hint = if sorting.places[next] is :doubtful(pupils) {
-    choices(sheet, pupils)
-  } else {
-    "no capture time"
-  }
+fn question(sheet: Sheet, name: Str, place: Place) -> List<Text> {
+  hint = if place is :doubtful(pupils) { choices(sheet, pupils) } else { "no capture time" }
+  [
+    "Identify {name} next ({hint}). Look at it, and add this to the command:",
+    "  --identify {as_argument(name)}=NAME",
+  ]
+}
 
+fn check(sheet: Sheet, pictures: [Picture], places: [Place], suspect: Suspect) -> List<Text> {
+  earlier = pictures[suspect.earlier.picture].name
+  later = pictures[suspect.later.picture].name
+  (:portfolio(first), :portfolio(second)) = (
+    places[suspect.earlier.picture],
+    places[suspect.later.picture],
+  ) else panic("a suspect is only checked once nothing waits")
+
+  [
+    "Check {later} ({sheet.names[second]}), taken only {suspect.pause().seconds()}s after {earlier} "
+      + "({sheet.names[first]}). If they show one piece, add this to the command:",
+    "  --retake {as_argument(later)}",
+    "Otherwise, add these:",
+    "  --identify {as_argument(earlier)}=NAME --identify {as_argument(later)}=NAME",
+  ]
+}
+
+fn as_argument(name: Str) -> Text {
   // A name that starts with a dash would be taken for an option.
   folder = if name.starts_with("-") { "./" } else { "" }
-  paragraph([
-    "Identify {name} next ({hint}). Look at it, and add this to the command:",
-    "  --identify {folder}{shell_word(name)}=NAME",
-  ])
+  "{folder}{shell_word(name)}"
 }
 
 // A name that can't be printed as it is gets spelled out in bytes, as in $'caf\xe9.jpg'.

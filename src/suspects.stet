@@ -2,12 +2,26 @@
 // sorting, and has no say in where a picture goes.
 import ./align { Turn }
 import ./bursts { Shot, Subject }
-import ./sorting { Picture }
+import ./sorting { Picture, Sorting }
 
 // The last shot of one burst, and the first of the next.
 pub data Suspect { earlier: Shot, later: Shot }
 
 pub fn Suspect.pause(self) -> Duration { @later.taken - @earlier.taken }
+
+// What the report ends with.
+pub type Advice = identify(picture: Size) | check(Suspect) | nothing_in_doubt
+
+pub fn advise(pictures: [Picture], sorted: Sorting, limit: Duration, subject: Subject) -> Advice {
+  if sorted.to_identify is some(picture) { return :identify(picture) }
+
+  ranked = find(pictures, sorted.bursts, limit, subject)
+  first = ranked.first_where(
+    suspect => sorted.places[suspect.earlier.picture] != sorted.places[suspect.later.picture]
+  )
+
+  if first is some(suspect) { :check(suspect) } else { :nothing_in_doubt }
+}
 
 // Returns half of the usual pause between two pupils, which the longest pauses are taken to be.
 pub fn usual_limit(sheet: [Turn], pictures: [Picture], gap: Duration) -> Duration {
@@ -24,7 +38,7 @@ pub fn usual_limit(sheet: [Turn], pictures: [Picture], gap: Duration) -> Duratio
 }
 
 // Returns the suspects, shortest first and then earliest.
-pub fn find(
+fn find(
   pictures: [Picture],
   groups: [List<Shot>],
   limit: Duration,

@@ -95,3 +95,23 @@ test "the limit and the suspects are those of a plain model" (
     expect find(pictures, sorted.bursts, limit, :turn).is_empty()
   }
 }
+
+// It goes by the pictures alone, with no word of bursts.
+test "with nobody identified, two pupils' pictures are never close while nothing is in doubt" (
+  roll: SmallRoll,
+  short: Steps,
+) {
+  sheet = rows_of([1, 2, 1])
+  var pictures = drawn_roll(roll, sheet).filter(picture => picture.taken is not none)
+  for edit picture in pictures { picture.identity = :unknown }
+  sorted = sorting.sort(sheet, pictures, 3s)
+  limit = 1.5s * short
+  if advise(pictures, sorted, limit, :piece) is not :nothing_in_doubt { return }
+  for one, first in pictures {
+    for other, second in pictures {
+      if first.taken is some(start) and second.taken is some(end) and (end - start).abs() < limit {
+        expect sorted.places[one] == sorted.places[other]
+      }
+    }
+  }
+}

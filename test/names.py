@@ -6,28 +6,54 @@ import subprocess
 import tempfile
 
 
-def answer_every_question(names):
+def new_lesson(rows, names):
     lesson = os.fsencode(tempfile.mkdtemp(dir="."))
     os.mkdir(lesson + b"/roll")
     with open(lesson + b"/sheet.csv", "w") as sheet:
-        sheet.write("Ann,1\n")
+        sheet.write(rows)
     for name in names:
         with open(lesson + b"/roll/" + name, "wb") as picture:
             picture.write(name)
+    return lesson
+
+
+def lines_from(command, lesson):
+    shell = ["bash", "-c", command, os.path.abspath(os.environ["PROGRAM"])]
+    run = subprocess.run(shell, cwd=lesson, capture_output=True)
+    assert run.returncode == 0, (command, run.stderr)
+    return run.stdout.splitlines()
+
+
+def answer_every_question(names):
+    lesson = new_lesson("Ann,1\n", names)
 
     # No picture has a capture time, so each is asked about once.
     command = b'"$0" roll sheet.csv out --copy'
     for _ in range(len(names) + 1):
-        shell = ["bash", "-c", command, os.path.abspath(os.environ["PROGRAM"])]
-        run = subprocess.run(shell, cwd=lesson, capture_output=True)
-        assert run.returncode == 0, (names, run.stderr)
-        advice = run.stdout.splitlines()[-1]
+        advice = lines_from(command, lesson)[-1]
         command += advice.removesuffix(b"NAME") + b"Ann"
 
     assert advice.startswith(b"Nothing is in doubt."), (names, advice)
     assert set(os.listdir(lesson + b"/out/Ann")) == {b".portfolio", *names}, names
 
 
+def answer_a_check(earlier, later):
+    lesson = new_lesson("Ann,1\nBen,1\n", [earlier, later])
+    for name, seconds in [(earlier, 1_799_226_000), (later, 1_799_226_006)]:
+        os.utime(lesson + b"/roll/" + name, (seconds, seconds))
+
+    command = b'"$0" roll sheet.csv out --file-times --short 10s --copy'
+    *_, retake, _, identify = lines_from(command, lesson)
+    lines_from(command + retake, lesson)
+    assert set(os.listdir(lesson + b"/out/unsorted")) == {b".portfolio", earlier, later}, retake
+
+    identify = identify.replace(b"NAME", b"Ann", 1).replace(b"NAME", b"Ben")
+    assert lines_from(command + identify, lesson)[-1].startswith(b"Nothing is in doubt."), identify
+    assert set(os.listdir(lesson + b"/out/Ben")) == {b".portfolio", later}, identify
+
+
+answer_a_check(b"-1.jpg", b"--copy=.jpg")
+answer_a_check(b"caf\xe9.jpg", b"-caf\xe8.jpg")
 answer_every_question([b"caf\xe9.jpg"])
 answer_every_question([b"cat.jpg", b"cat.jpg=s400.jpg"])
 
@@ -42,3 +68,5 @@ for _ in range(40):
         stem = stem.lstrip(b".") or b"a"
         names.add(stem + b".jpg")
     answer_every_question(names)
+    answer_a_check(*sorted(names)[:2])
+    answer_a_check(*sorted(names)[:-3:-1])
