@@ -529,6 +529,47 @@ test "a pause is printed in whole seconds, rounded down" with scenarios {
   })
 }
 
+test "lists possible retakes while pictures wait" with scenarios {
+  with_tiffs("Ann,2\nBen,1\nCara,1\n", [0, 8, 28, 33, 63], () => {
+    expect run_tool() == CommandResult {
+      stdout: """
+        Burst  Taken                Picture  Goes to
+            1  2027-01-06 09:00:00  1.tif    Ann
+            2  2027-01-06 09:00:08  2.tif    Ann
+            3  2027-01-06 09:00:28  3.tif    unsorted (Ann or Ben)
+            4  2027-01-06 09:00:33  4.tif    unsorted (Ben or Cara)
+            5  2027-01-06 09:01:03  5.tif    Cara
+
+        The sheet has 4 pieces and the roll has 5 bursts, which fit best with 1 retake and 0 missed pieces.
+        Pictures for portfolios: 3. Unsorted: 2.
+
+        This is a preview. Add --copy to copy 5 pictures.
+
+        Possible retakes: 4.tif (5s after 3.tif), 2.tif (8s after 1.tif)
+        For each that is one, add --retake and its name.
+        Identify 3.tif next (Ann or Ben). Look at it, and add this to the command:
+          --identify 3.tif=NAME
+
+        """,
+    }
+
+    expect run_tool("--retake 4.tif").stdout.contains("Nothing is in doubt.")
+  })
+}
+
+test "five possible retakes are listed at most, and only if a retake is counted" with scenarios {
+  with_tiffs("Ann,2\n", [0, 9, 13, 21, 25, 32, 38, 68], () => {
+    write_file("roll/scan.png", "no capture time")
+    expect run_tool("--short 10s").stdout.contains(
+      "\n\nPossible retakes: 3.tif (4s after 2.tif), 5.tif (4s after 4.tif), 7.tif (6s after 6.tif), "
+        + "6.tif (7s after 5.tif), 4.tif (8s after 3.tif)\nFor each"
+    )
+
+    write_file("sheet.csv", "Ann,{each(8, 9)}\n")
+    expect run_tool("--short 10s").stdout.contains("\n\nIdentify scan.png next")
+  })
+}
+
 test "--retake takes the pictures back from the neighbors" with scenarios {
   with_slow_retake(() => {
     expect run_tool("--copy").exit_code == 0

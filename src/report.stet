@@ -138,12 +138,24 @@ fn summary(sheet: Sheet, roll: Roll, sorting: Sorting) -> List<Text> {
 
 pub fn advice(sheet: Sheet, pictures: [Picture], places: [Place], next: Advice) -> Text {
   paragraph(match next {
-    :identify(picture) => question(sheet, pictures[picture].name, places[picture])
+    :identify(picture, listed) =>
+      possible_retakes(pictures, listed) + question(sheet, pictures[picture].name, places[picture])
     :check(suspect) => check(sheet, pictures, places, suspect)
     :nothing_in_doubt => [
       "Nothing is in doubt. Still, a retake can hide a missed piece, so glance over the list.",
     ]
   })
+}
+
+fn possible_retakes(pictures: [Picture], listed: [Suspect]) -> List<Text> {
+  if listed.is_empty() { return [] }
+
+  entries = listed.map(suspect => {
+    earlier = pictures[suspect.earlier.picture].name
+    "{pictures[suspect.later.picture].name} ({suspect.pause().seconds()}s after {earlier})"
+  })
+
+  ["Possible retakes: {entries.join(", ")}", "For each that is one, add --retake and its name."]
 }
 
 fn question(sheet: Sheet, name: Str, place: Place) -> List<Text> {

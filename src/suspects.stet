@@ -4,18 +4,25 @@ import ./align { Turn }
 import ./bursts { Shot, Subject }
 import ./sorting { Picture, Sorting }
 
+const max_listed = 5
+
 // The last shot of one burst, and the first of the next.
 pub data Suspect { earlier: Shot, later: Shot }
 
 pub fn Suspect.pause(self) -> Duration { @later.taken - @earlier.taken }
 
 // What the report ends with.
-pub type Advice = identify(picture: Size) | check(Suspect) | nothing_in_doubt
+pub type Advice =
+  | identify(picture: Size, possible_retakes: List<Suspect>)
+  | check(Suspect)
+  | nothing_in_doubt
 
 pub fn advise(pictures: [Picture], sorted: Sorting, limit: Duration, subject: Subject) -> Advice {
-  if sorted.to_identify is some(picture) { return :identify(picture) }
-
   ranked = find(pictures, sorted.bursts, limit, subject)
+  if sorted.to_identify is some(picture) {
+    return :identify(picture, if sorted.retakes > 0 { ranked.first_items(max_listed) } else { [] })
+  }
+
   first = ranked.first_where(
     suspect => sorted.places[suspect.earlier.picture] != sorted.places[suspect.later.picture]
   )
