@@ -1,6 +1,6 @@
 #!/usr/bin/env python3
 # Plays a teacher who answers each question truthfully: for a class with pictures of a camera's
-# size, and for a whole school's work in one roll.
+# size, for a whole school's work in one roll, and with slow retakes that cancel missed pieces.
 import os
 import random
 import re
@@ -57,5 +57,46 @@ def lesson(name, pupils, late_retakes, size):
     print(f"{name}: {len(owners)} pictures, {questions} questions")
 
 
+def lesson_with_hints(name, pupils, late_retakes, missed):
+    rng = random.Random(name)
+    unlucky = rng.sample(range(pupils), late_retakes + missed)
+    os.makedirs(f"{name}/roll")
+    with open(f"{name}/sheet.csv", "w") as sheet:
+        sheet.writelines(f"Pupil {pupil},1\n" for pupil in range(pupils))
+
+    owners, seconds = {}, 0
+    for pupil in sorted(set(range(pupils)) - set(unlucky[late_retakes:])):
+        for pause in [rng.randint(20, 40)] + [rng.randint(4, 9)] * (pupil in unlucky):
+            seconds += pause
+            picture = f"IMG_{len(owners):04}.jpg"
+            owners[picture] = f"Pupil {pupil}"
+            with open(f"{name}/roll/{picture}", "wb") as file:
+                file.write(photo(seconds, 100))
+
+    command = [os.environ["PROGRAM"], f"{name}/roll", f"{name}/sheet.csv", f"{name}/out"]
+    tied = questions = 0
+    while True:
+        printed = subprocess.run(command, check=True, capture_output=True, text=True).stdout
+        hints = re.findall(r"(IMG\S+) \((?:Pupil \d+\), taken only )?\d+s after (IMG_\d+.jpg)", printed)
+        asked = re.search(r"Identify (\S+) next", printed)
+        if not hints and not asked:
+            break
+        for later, earlier in hints:
+            assert owners[later] == owners[earlier]
+            command += ["--retake", later]
+            tied += 1
+        if not hints:
+            command += ["--identify", f"{asked[1]}={owners[asked[1]]}"]
+            questions += 1
+        assert tied <= late_retakes and questions <= missed * pupils.bit_length()
+
+    subprocess.run(command + ["--copy"], check=True, capture_output=True)
+    assert all(os.path.exists(f"{name}/out/{pupil}/{picture}") for picture, pupil in owners.items())
+    print(f"{name}: {len(owners)} pictures, {tied} retakes tied, {questions} questions")
+
+
 lesson("class", pupils=15, late_retakes=2, size=4_000_000)
 lesson("school", pupils=300, late_retakes=2, size=100)
+lesson_with_hints("retakes", pupils=30, late_retakes=3, missed=0)
+lesson_with_hints("canceled", pupils=30, late_retakes=1, missed=1)
+lesson_with_hints("school retakes", pupils=300, late_retakes=12, missed=1)
