@@ -70,13 +70,60 @@ pub spec fn is_unmixed(shots: [Shot]) -> Bool {
   }
 }
 
+// Whether two shots have one piece just if each time after the first, up to the second, is a
+// retake's.
+pub spec fn are_tied_by(shots: [Shot], retakes: Set<Moment>) -> Bool {
+  every to in 0..shots.size {
+    every from in 0..to + 1 {
+      (shots[from].piece == shots[to].piece) == every at in from + 1..to + 1 {
+        shots[at].taken == shots[from].taken or retakes.has(shots[at].taken)
+      }
+    }
+  }
+}
+
+// Whether the pieces are in order, and each is known by the time of one of its own shots.
+pub spec fn has_pieces(shots: [Shot]) -> Bool {
+  every to in 0..shots.size {
+    (every from in 0..to { shots[from].piece <= shots[to].piece })
+      and any first in 0..to + 1 { shots[first].taken == shots[first].piece == shots[to].piece }
+  }
+}
+
+// Whether a piece was shot again at another time.
+pub spec fn is_chain(shots: [Shot], piece: Moment) -> Bool {
+  any shot in shots { shot.piece == piece and shot.taken != piece }
+}
+
+pub spec fn mixes_chain(shots: [Shot], one: Shot, other: Shot) -> Bool {
+  one.piece == other.piece
+    and is_chain(shots, one.piece)
+    and one.identified is not none
+    and other.identified is not none
+    and one.identified != other.identified
+}
+
+pub spec fn has_mixed_chain(shots: [Shot]) -> Bool {
+  any one in shots {
+    any other in shots { mixes_chain(shots, one, other) }
+  }
+}
+
 // `shots` are in the order that they were taken. Those at the times of `retakes` join the piece
 // before them.
 pub fn tie(take shots: List<Shot>, retakes: Set<Moment>) -> List<Shot> {
+  proved require is_untied(shots)
+  claim is_tied_up_to(old shots, retakes, result, result.size)
+  claim has_pieces(result) and are_tied_by(result, retakes)
+
+  spec untied = shots
   for at in 1..shots.size {
+    invariant is_tied_up_to(untied, retakes, shots, at)
+
     if retakes.has(shots[at].taken) { shots[at].piece = shots[at - 1].piece }
   }
 
+  proof ties_make_pieces(untied, retakes, shots)
   shots
 }
 
@@ -144,9 +191,24 @@ fn find_starts(shots: [Shot], gap: Duration) -> List<Bool> {
 
 // Returns two shots in a chain of retakes that were identified as different pupils'.
 pub fn find_mixed_chain(shots: [Shot]) -> (Shot, Shot)? {
+  proved require has_pieces(shots)
+  claim (result is not none) == has_mixed_chain(shots)
+  claim if result is some((one, other)) { mixes_chain(shots, one, other) }
+
   chains = Set.of(shots.filter(shot => shot.piece != shot.taken).map(shot => shot.piece))
   known = shots.filter(shot => shot.identified is not none and chains.has(shot.piece))
+  prove every to in 0..known.size {
+    every from in 0..to { known[from].piece <= known[to].piece }
+  }
+
+  prove every shot in shots { chains.has(shot.piece) == is_chain(shots, shot.piece) }
   for at in 1..known.size {
+    invariant every to in 0..min(at, known.size) {
+      every from in 0..to {
+        if known[from].piece == known[to].piece { known[from].identified == known[to].identified }
+      }
+    }
+
     if known[at - 1].piece == known[at].piece and known[at - 1].identified != known[at].identified {
       return (known[at - 1], known[at])
     }

@@ -65,7 +65,25 @@ fn one(edit pictures: [Picture], class: Sheet, picture: Str, pupil: Str) {
   pictures[at].identity = identity
 }
 
+spec fn follows_another(pictures: [Picture], picture: Picture) -> Bool {
+  taken = picture.taken else return false
+  any other in pictures { other.taken is some(earlier) and earlier < taken }
+}
+
 pub fn retake(edit pictures: [Picture], picture: Str) {
+  // A retake that's accepted is recorded on the picture that it names, which isn't among the first.
+  claim if succeeds {
+    any each in pictures {
+      each.name == file_name(picture) and each.is_retake and follows_another(pictures, each)
+    }
+  }
+
+  // It changes nothing else, and takes back no earlier retake.
+  claim pictures.size == (old pictures).size and every at, was in old pictures {
+    pictures[at] == was
+      or (was.name == file_name(picture) and pictures[at] == Picture { ..was, is_retake: true })
+  }
+
   name = file_name(picture)
   at = position_of(pictures, name)
   taken = pictures[at].taken

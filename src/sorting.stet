@@ -137,6 +137,43 @@ spec fn keeps_sheet_order(sheet: [Turn], pictures: [Picture], places: [Place]) -
   }
 }
 
+spec fn is_retaken(pictures: [Picture], time: Moment) -> Bool {
+  any picture in pictures { picture.is_retake and picture.taken == time }
+}
+
+// Whether every picture after `start`, up to `end`, is tied to the time before its own.
+spec fn is_one_piece(pictures: [Picture], start: Moment, end: Moment) -> Bool {
+  every picture in pictures {
+    if picture.taken is some(taken) and start < taken <= end { is_retaken(pictures, taken) }
+  }
+}
+
+// Whether two times are in one chain, which is two or more of the roll's that are tied in a row.
+spec fn are_tied(pictures: [Picture], one: Moment?, other: Moment?) -> Bool {
+  (some(this), some(that)) = (one, other) else return false
+  any first in pictures {
+    any last in pictures {
+      first.taken is some(start)
+        and last.taken is some(end)
+        and start < end
+        and start <= this <= end
+        and start <= that <= end
+        and is_one_piece(pictures, start, end)
+    }
+  }
+}
+
+spec fn ties_two_pupils(pictures: [Picture]) -> Bool {
+  any one in pictures {
+    any other in pictures {
+      one.identity is :pupil(first)
+        and other.identity is :pupil(second)
+        and first != second
+        and are_tied(pictures, one.taken, other.taken)
+    }
+  }
+}
+
 // Whether there's a question while any picture waits, and it's about one that does. Those with no
 // time come last, since an answer about one settles no other.
 spec fn asks_about_waiting(places: [Place], question: Size?) -> Bool {
@@ -192,17 +229,20 @@ pub fn sort(
 
   claim if succeeds { asks_about_waiting(result.places, result.to_identify) }
 
-  // It only refuses if there's no way to line the two up.
+  // It only refuses if a chain is two pupils', or there's no way to line the two up.
   claim fails == {
     turns = turns_to_align(sheet, pictures)
     summaries = summarize(find_bursts(pictures, gap), subject)
-    turns.is_empty() or every cuts: [Int] { not align.is_alignment(turns, summaries, cuts) }
+    turns.is_empty()
+      or ties_two_pupils(pictures)
+      or every cuts: [Int] { not align.is_alignment(turns, summaries, cuts) }
   }
 
   turns = turns_to_align(sheet, pictures)
   if turns.is_empty() { fail Impossible.no_pieces }
 
   shots = shots_in_order(pictures)
+  proof mixed_chains_tie_two_pupils(pictures, shots)
   if bursts.find_mixed_chain(shots) is some((earlier, later)) {
     fail Impossible.mixed_chain(earlier, later)
   }
@@ -264,6 +304,8 @@ pub proof fn leaving_out_splits_no_burst(
   }
 
   claim keeps_bursts(fewer, find_bursts(pictures, gap), find_bursts(fewer, gap)) by {
+    prove untied_shots(fewer) == untied_shots(pictures)
+    retake_times_ignore_identities(fewer, pictures)
     prove shots_in_order(fewer) == shots_in_order(pictures)
   }
 }
@@ -362,6 +404,17 @@ fn turns_to_align(sheet: [Turn], pictures: [Picture]) -> List<Turn> {
 // Returns a shot for each dated picture, left out or not.
 fn shots_in_order(pictures: [Picture]) -> List<Shot> {
   claim lists_roll(pictures, result) and is_in_order(result)
+  claim bursts.has_pieces(result) and has_roll_ties(pictures, result)
+  claim result == bursts.tie(untied_shots(pictures), Set.of(retake_times(pictures)))
+
+  retakes = Set.of(retake_times(pictures))
+  shots = bursts.tie(untied_shots(pictures), retakes)
+  proof tying_keeps_roll(pictures, untied_shots(pictures), retakes, shots)
+  shots
+}
+
+fn untied_shots(pictures: [Picture]) -> List<Shot> {
+  claim lists_roll(pictures, result) and is_in_order(result) and bursts.is_untied(result)
 
   var shots = List<Shot>()
   for at, picture in pictures {
@@ -376,8 +429,11 @@ fn shots_in_order(pictures: [Picture]) -> List<Shot> {
     }
   }
 
-  retakes = pictures.filter_map(picture => if picture.is_retake { picture.taken } else { none })
-  bursts.tie(shots.sorted_by(shot => shot.taken), Set.of(retakes))
+  shots.sorted_by(shot => shot.taken)
+}
+
+fn retake_times(pictures: [Picture]) -> List<Moment> {
+  pictures.filter_map(picture => if picture.is_retake { picture.taken } else { none })
 }
 
 // Explains why there's no alignment. It gives each identified shot the earliest turn that it can

@@ -47,12 +47,12 @@ proof fn one_more_shot(
   claim is_cut_by(shots, is_first, at + 1, groups)
 }
 
-proof fn time_moves_on(shots: [Shot], from: Int, to: Int) {
-  require 0 <= from <= to < shots.size, shots[from].taken != shots[to].taken
-  claim any at in from + 1..to + 1 { shots[at].taken != shots[at - 1].taken }
+proof fn piece_changes(shots: [Shot], from: Int, to: Int) {
+  require 0 <= from <= to < shots.size, shots[from].piece != shots[to].piece
+  claim any at in from + 1..to + 1 { shots[at].piece != shots[at - 1].piece }
   decreases to - from
 
-  if shots[to].taken == shots[to - 1].taken { time_moves_on(shots, from, to - 1) }
+  if shots[to].piece == shots[to - 1].piece { piece_changes(shots, from, to - 1) }
 }
 
 // Between shots of different pupils there's a pause or a handover, and so the start of a burst.
@@ -70,7 +70,7 @@ proof fn pupils_are_parted(shots: [Shot], gap: Duration, from: Int, to: Int) {
     pupils_are_parted(shots, gap, at, to)
   }
 
-  if shots[from].taken != shots[to].taken { time_moves_on(shots, from, to) }
+  if shots[from].piece != shots[to].piece { piece_changes(shots, from, to) }
 }
 
 proof fn groups_are_unmixed(shots: [Shot], gap: Duration, groups: [List<Shot>]) {
@@ -88,5 +88,76 @@ proof fn groups_are_unmixed(shots: [Shot], gap: Duration, groups: [List<Shot>]) 
     } by {
       pupils_are_parted(shots, gap, first + from, first + to)
     }
+  }
+}
+
+// Whether the shots are in order of time, and each time is still a piece of its own.
+pub spec fn is_untied(shots: [Shot]) -> Bool {
+  every to in 0..shots.size {
+    shots[to].piece == shots[to].taken
+      and every from in 0..to { shots[from].taken <= shots[to].taken }
+  }
+}
+
+// Whether the retakes among the first `count` shots have joined the piece before them.
+pub spec fn is_tied_up_to(untied: [Shot], retakes: Set<Moment>, shots: [Shot], count: Int) -> Bool {
+  shots.size == untied.size and every at in 0..shots.size {
+    joins = 0 < at < count and retakes.has(untied[at].taken)
+    shots[at]
+      == Shot { ..untied[at], piece: if joins { shots[at - 1].piece } else { untied[at].taken } }
+  }
+}
+
+proof fn ties_make_pieces(untied: [Shot], retakes: Set<Moment>, shots: [Shot]) {
+  require is_untied(untied), is_tied_up_to(untied, retakes, shots, shots.size)
+  claim has_pieces(shots) and are_tied_by(shots, retakes)
+
+  prove every to in 0..shots.size {
+    any first in 0..to + 1 { shots[first].taken == shots[first].piece == shots[to].piece }
+  } by {
+    piece_has_a_first_shot(untied, retakes, shots, to)
+  }
+
+  prove every to in 0..shots.size {
+    every from in 0..to + 1 {
+      shots[from].piece <= shots[to].piece
+        and (shots[from].piece == shots[to].piece) == every at in from + 1..to + 1 {
+          shots[at].taken == shots[from].taken or retakes.has(shots[at].taken)
+        }
+    }
+  } by {
+    piece_lasts_through_retakes(untied, retakes, shots, from, to)
+  }
+}
+
+proof fn piece_has_a_first_shot(untied: [Shot], retakes: Set<Moment>, shots: [Shot], to: Int) {
+  require is_untied(untied), is_tied_up_to(untied, retakes, shots, shots.size), 0 <= to < shots.size
+  claim any first in 0..to + 1 { shots[first].taken == shots[first].piece == shots[to].piece }
+  claim shots[to].piece <= shots[to].taken
+  decreases to
+
+  if to > 0 { piece_has_a_first_shot(untied, retakes, shots, to - 1) }
+}
+
+proof fn piece_lasts_through_retakes(
+  untied: [Shot],
+  retakes: Set<Moment>,
+  shots: [Shot],
+  from: Int,
+  to: Int,
+) {
+  require is_untied(untied), is_tied_up_to(untied, retakes, shots, shots.size)
+  require 0 <= from <= to < shots.size
+  claim shots[from].piece <= shots[to].piece
+  claim (shots[from].piece == shots[to].piece) == every at in from + 1..to + 1 {
+    shots[at].taken == shots[from].taken or retakes.has(shots[at].taken)
+  }
+
+  decreases to - from
+
+  if from < to {
+    piece_lasts_through_retakes(untied, retakes, shots, from, to - 1)
+    piece_has_a_first_shot(untied, retakes, shots, to - 1)
+    piece_has_a_first_shot(untied, retakes, shots, from)
   }
 }

@@ -184,3 +184,66 @@ proof fn waits_unless_agreed(groups: [List<Shot>], best: Alignments, places: [Pl
     }
   }
 }
+
+// Whether shots have one piece just if the teacher has tied all the times between them.
+spec fn has_roll_ties(pictures: [Picture], shots: [Shot]) -> Bool {
+  every to in 0..shots.size {
+    every from in 0..to + 1 {
+      (shots[from].piece == shots[to].piece)
+        == is_one_piece(pictures, shots[from].taken, shots[to].taken)
+    }
+  }
+}
+
+proof fn tying_keeps_roll(
+  pictures: [Picture],
+  untied: [Shot],
+  retakes: Set<Moment>,
+  shots: [Shot],
+) {
+  require lists_roll(pictures, untied), is_in_order(untied)
+  require every time: Moment { retakes.has(time) == is_retaken(pictures, time) }
+  require bursts.is_tied_up_to(untied, retakes, shots, shots.size),
+    bursts.are_tied_by(shots, retakes)
+  claim lists_roll(pictures, shots) and is_in_order(shots) and has_roll_ties(pictures, shots)
+
+  prove every at in 0..shots.size { shots[at] == Shot { ..untied[at], piece: shots[at].piece } }
+  prove lists_roll(pictures, shots) and is_in_order(shots)
+}
+
+proof fn tied_times_are_chains(pictures: [Picture], shots: [Shot], one: Int, other: Int) {
+  require lists_roll(pictures, shots), is_in_order(shots)
+  require bursts.has_pieces(shots), has_roll_ties(pictures, shots)
+  require 0 <= one < shots.size, 0 <= other < shots.size
+  claim are_tied(pictures, shots[one].taken, shots[other].taken)
+    == (shots[one].piece == shots[other].piece and bursts.is_chain(shots, shots[one].piece))
+}
+
+proof fn mixed_chains_tie_two_pupils(pictures: [Picture], shots: [Shot]) {
+  require lists_roll(pictures, shots), is_in_order(shots)
+  require bursts.has_pieces(shots), has_roll_ties(pictures, shots)
+  claim bursts.has_mixed_chain(shots) == ties_two_pupils(pictures)
+
+  prove every one in 0..shots.size {
+    every other in 0..shots.size {
+      are_tied(pictures, shots[one].taken, shots[other].taken)
+        == (shots[one].piece == shots[other].piece and bursts.is_chain(shots, shots[one].piece))
+    }
+  } by {
+    tied_times_are_chains(pictures, shots, one, other)
+  }
+}
+
+proof fn retake_times_ignore_identities(one: [Picture], other: [Picture]) {
+  require one.size == other.size,
+    every at, picture in one {
+      picture.taken == other[at].taken and picture.is_retake == other[at].is_retake
+    }
+
+  claim retake_times(one) == retake_times(other)
+  decreases one.size
+
+  if one.size > 0 {
+    retake_times_ignore_identities(one[..one.size - 1], other[..one.size - 1])
+  }
+}
