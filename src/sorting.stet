@@ -174,6 +174,18 @@ spec fn ties_two_pupils(pictures: [Picture]) -> Bool {
   }
 }
 
+spec fn keeps_ties(pictures: [Picture], places: [Place]) -> Bool {
+  places.size == pictures.size and every one, first in pictures {
+    every other, second in pictures {
+      if are_tied(pictures, first.taken, second.taken)
+          and first.identity is not :nobody
+          and second.identity is not :nobody {
+        places[one] == places[other]
+      }
+    }
+  }
+}
+
 // Whether there's a question while any picture waits, and it's about one that does. Those with no
 // time come last, since an answer about one settles no other.
 spec fn asks_about_waiting(places: [Place], question: Size?) -> Bool {
@@ -220,6 +232,9 @@ pub fn sort(
   // Whatever makes an alignment best, no filed picture jumps the sheet's order.
   claim if succeeds { keeps_sheet_order(sheet, pictures, result.places) }
 
+  // Pictures that are tied as one piece go to the same place, unless they're left out.
+  claim if succeeds { keeps_ties(pictures, result.places) }
+
   // A picture with no time is never guessed at.
   claim if succeeds {
     every at, picture in pictures {
@@ -253,6 +268,7 @@ pub fn sort(
 
   places = place_pictures(pictures, groups, best)
   proof filed_pictures_are_in_order(sheet, turns, pictures, groups, summaries, places)
+  proof tied_pictures_stay_together(pictures, shots, gap, bursts.group(shots, gap), groups, places)
   to_identify = next_question(groups, best, places)
 
   // Every best alignment has the same sum of retakes and missed pieces, and the same difference.
@@ -321,6 +337,7 @@ fn summarize(groups: [List<Shot>], subject: Subject) -> List<Burst> {
 fn place_pictures(pictures: [Picture], groups: [List<Shot>], best: Alignments) -> List<Place> {
   proved require covers_roll(pictures, groups), keeps_identities(groups, best.bursts)
   claim result.size == pictures.size and follows_alignments(best.turns, best.bursts, groups, result)
+  claim places_bursts_whole(groups, result)
   claim every at, picture in pictures {
     if not takes_part(picture) or picture.identity is not :unknown {
       result[at] == place_without_alignment(picture.identity)
@@ -331,6 +348,7 @@ fn place_pictures(pictures: [Picture], groups: [List<Shot>], best: Alignments) -
   for burst, group in groups {
     // No picture is in two bursts, so placing this one leaves the earlier ones right.
     invariant follows_alignments(best.turns, best.bursts, groups[..burst], places)
+    invariant places_bursts_whole(groups[..burst], places)
 
     place = place_of(best, burst)
     proof identified_ones_are_settled(pictures, groups, best, burst, place)

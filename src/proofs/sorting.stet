@@ -247,3 +247,67 @@ proof fn retake_times_ignore_identities(one: [Picture], other: [Picture]) {
     retake_times_ignore_identities(one[..one.size - 1], other[..one.size - 1])
   }
 }
+
+spec fn places_bursts_whole(groups: [List<Shot>], places: [Place]) -> Bool {
+  every group in groups {
+    every one in group {
+      every other in group {
+        one.picture < places.size
+          and other.picture < places.size
+          and places[one.picture] == places[other.picture]
+      }
+    }
+  }
+}
+
+proof fn chain_is_in_one_burst(
+  shots: [Shot],
+  gap: Duration,
+  groups: [List<Shot>],
+  from: Int,
+  to: Int,
+) {
+  require bursts.has_pieces(shots), not bursts.has_mixed_chain(shots)
+  require bursts.is_grouping(shots, gap, groups), 0 <= from <= to < shots.size
+  require shots[from].piece == shots[to].piece, bursts.is_chain(shots, shots[to].piece)
+  claim share_burst(groups, shots[from].picture, shots[to].picture)
+
+  prove every at in from + 1..to + 1 { not bursts.starts_burst(shots, gap, at) }
+
+  some_group_has(groups, groups.size, to)
+  prove every burst, group in groups {
+    first = bursts.shots_before(groups, burst)
+    if 0 <= to - first < group.size {
+      group[0] == shots[first]
+        and first <= from
+        and group[from - first] == shots[from]
+        and group[to - first] == shots[to]
+    }
+  }
+}
+
+proof fn tied_pictures_stay_together(
+  pictures: [Picture],
+  shots: [Shot],
+  gap: Duration,
+  whole: [List<Shot>],
+  groups: [List<Shot>],
+  places: [Place],
+) {
+  require lists_roll(pictures, shots), is_in_order(shots), has_roll_ties(pictures, shots)
+  require bursts.has_pieces(shots), not bursts.has_mixed_chain(shots)
+  require bursts.is_grouping(shots, gap, whole), keeps_bursts(pictures, whole, groups)
+  require places.size == pictures.size, places_bursts_whole(groups, places)
+  claim keeps_ties(pictures, places)
+
+  prove every one in 0..shots.size {
+    every other in 0..shots.size {
+      if are_tied(pictures, shots[one].taken, shots[other].taken) {
+        share_burst(whole, shots[one].picture, shots[other].picture)
+      }
+    }
+  } by {
+    tied_times_are_chains(pictures, shots, one, other)
+    chain_is_in_one_burst(shots, gap, whole, min(one, other), max(one, other))
+  }
+}
