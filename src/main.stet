@@ -63,6 +63,15 @@ fn run(options: Options) {
       and (options.one_lesson or lesson.is_one_lesson(found.pictures))
   }
 
+  // The advice is about what was sorted, and the sorting's gap doesn't come from --short.
+  claim before report.advice(_, _, _, told) {
+    last sorting.sort(_, pictures, used_gap, subject) returned answer
+      and used_gap == (options.gap else options.subject.usual_gap)
+      and subject == options.subject
+      and last suspects.advise(pictures, answer, _, subject) returned given
+      and given == told
+  }
+
   claim before Filing.apply(_) { require_apart returned _ }
   claim if succeeds and options.copy_pictures { Filing.apply returned _ }
 

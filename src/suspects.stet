@@ -2,7 +2,7 @@
 // sorting, and has no say in where a picture goes.
 import ./align { Turn }
 import ./bursts { Shot, Subject }
-import ./sorting { Picture, Sorting }
+import ./sorting { Picture, Place, Sorting }
 
 const max_listed = 5
 
@@ -17,7 +17,68 @@ pub type Advice =
   | check(Suspect)
   | nothing_in_doubt
 
+// Whether `suspect` is the pause before burst `at`, and is one to ask about.
+spec fn is_suspect_at(
+  pictures: [Picture],
+  groups: [List<Shot>],
+  limit: Duration,
+  at: Int,
+  suspect: Suspect,
+) -> Bool {
+  0 < at < groups.size
+    and groups[at - 1].last() == suspect.earlier
+    and groups[at].first() == suspect.later
+    and 0s < suspect.later.taken - suspect.earlier.taken < limit
+    and (every picture in pictures {
+      if picture.identity is :nobody and picture.taken is some(taken) {
+        taken <= suspect.earlier.taken or taken >= suspect.later.taken
+      }
+    })
+    and ((every shot in groups[at - 1] { shot.identified is none })
+      or every shot in groups[at] { shot.identified is none })
+}
+
+spec fn is_suspect(
+  pictures: [Picture],
+  groups: [List<Shot>],
+  limit: Duration,
+  subject: Subject,
+  suspect: Suspect,
+) -> Bool {
+  subject is :piece
+    and any at in 1..groups.size { is_suspect_at(pictures, groups, limit, at, suspect) }
+}
+
+spec fn ranks_no_lower(one: Suspect, other: Suspect) -> Bool {
+  first = (one.later.taken - one.earlier.taken).ms()
+  second = (other.later.taken - other.earlier.taken).ms()
+  first < second or (first == second and one.later.taken <= other.later.taken)
+}
+
+spec fn parts_pupils(places: [Place], suspect: Suspect) -> Bool {
+  places.get(suspect.earlier.picture) is some(:portfolio(first))
+    and places.get(suspect.later.picture) is some(:portfolio(second))
+    and first != second
+}
+
 pub fn advise(pictures: [Picture], sorted: Sorting, limit: Duration, subject: Subject) -> Advice {
+  // The sorting's own question always comes first.
+  claim sorted.to_identify == if result is :identify(picture, _) { picture } else { none }
+
+  // "Nothing is in doubt" is never said while a suspect pause lies between two pupils' pictures.
+  claim every suspect: Suspect {
+    if sorted.to_identify is none
+        and is_suspect(pictures, sorted.bursts, limit, subject, suspect)
+        and parts_pupils(sorted.places, suspect) {
+      result is :check(first) and ranks_no_lower(first, suspect)
+    }
+  }
+
+  claim if result is :check(suspect) {
+    is_suspect(pictures, sorted.bursts, limit, subject, suspect)
+      and sorted.places[suspect.earlier.picture] != sorted.places[suspect.later.picture]
+  }
+
   ranked = find(pictures, sorted.bursts, limit, subject)
   if sorted.to_identify is some(picture) {
     return :identify(picture, if sorted.retakes > 0 { ranked.first_items(max_listed) } else { [] })
@@ -52,12 +113,23 @@ fn find(
   subject: Subject,
 ) -> List<Suspect> {
   require every group in groups { group.size > 0 }
+  claim every suspect: Suspect {
+    result.has(suspect) == is_suspect(pictures, groups, limit, subject, suspect)
+  }
+
+  claim every later in 0..result.size {
+    every earlier in 0..later { ranks_no_lower(result[earlier], result[later]) }
+  }
 
   if subject is :turn { return [] }
 
   left_out = pictures.filter(picture => picture.identity is :nobody)
   var found = List<Suspect>()
   for at in 1..groups.size {
+    invariant every each: Suspect {
+      found.has(each) == any done in 1..at { is_suspect_at(pictures, groups, limit, done, each) }
+    }
+
     before = groups[at - 1]
     suspect = Suspect { earlier: before[before.size - 1], later: groups[at][0] }
     if 0s < suspect.pause() < limit
