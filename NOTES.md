@@ -1,7 +1,7 @@
 # Notes
 
 ## Open questions
-None.
+- **Should I also be asked about a suspect pause within one pupil's work?** Say that Ann wrote 2 pieces, her first had a slow retake, and Ben missed his turn. The counts fit, both sides of the short pause go to Ann, and her second piece goes to Ben under "Nothing is in doubt". For now I'm only asked about a pause between two pupils, as I wrote, and README.md warns of this.
 
 ## Rules that must always hold
 1. Pictures are given out in the sheet's order.

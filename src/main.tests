@@ -520,6 +520,14 @@ test "a shorter pause within one pupil's work doesn't hide one between two" with
   })
 }
 
+test "a slow retake within one pupil's work isn't asked about, but can be said" with scenarios {
+  with_tiffs("Ann,2\nBen,1\nCara,1\n", [0, 6, 36, 66], () => {
+    preview = run_tool().stdout
+    expect preview.contains("3.tif    Ben\n") and preview.contains("Nothing is in doubt.")
+    expect run_tool("--retake 2.tif").stdout.contains("3.tif    unsorted (Ann or Ben)\n")
+  })
+}
+
 test "a pause is printed in whole seconds, rounded down" with scenarios {
   with_tiffs("Ann,1\nBen,1\n", [0], () => {
     tags = [samples.taken("2027:01:06 09:00:05"), samples.Tag { id: 0x9291, text: "999" }]
