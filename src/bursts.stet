@@ -118,6 +118,7 @@ pub fn tie(take shots: List<Shot>, retakes: Set<Moment>) -> List<Shot> {
 
   spec untied = shots
   for at in 1..shots.size {
+    // The shot before has its final piece, so a whole chain gets the time of its first shot.
     invariant is_tied_up_to(untied, retakes, shots, at)
 
     if retakes.has(shots[at].taken) { shots[at].piece = shots[at - 1].piece }

@@ -322,7 +322,6 @@ pub proof fn leaving_out_splits_no_burst(
   claim keeps_bursts(fewer, find_bursts(pictures, gap), find_bursts(fewer, gap)) by {
     prove untied_shots(fewer) == untied_shots(pictures)
     retake_times_ignore_identities(fewer, pictures)
-    prove shots_in_order(fewer) == shots_in_order(pictures)
   }
 }
 
@@ -348,7 +347,6 @@ fn place_pictures(pictures: [Picture], groups: [List<Shot>], best: Alignments) -
   for burst, group in groups {
     // No picture is in two bursts, so placing this one leaves the earlier ones right.
     invariant follows_alignments(best.turns, best.bursts, groups[..burst], places)
-    invariant places_bursts_whole(groups[..burst], places)
 
     place = place_of(best, burst)
     proof identified_ones_are_settled(pictures, groups, best, burst, place)

@@ -113,12 +113,6 @@ proof fn ties_make_pieces(untied: [Shot], retakes: Set<Moment>, shots: [Shot]) {
   claim has_pieces(shots) and are_tied_by(shots, retakes)
 
   prove every to in 0..shots.size {
-    any first in 0..to + 1 { shots[first].taken == shots[first].piece == shots[to].piece }
-  } by {
-    piece_has_a_first_shot(untied, retakes, shots, to)
-  }
-
-  prove every to in 0..shots.size {
     every from in 0..to + 1 {
       shots[from].piece <= shots[to].piece
         and (shots[from].piece == shots[to].piece) == every at in from + 1..to + 1 {
@@ -158,6 +152,5 @@ proof fn piece_lasts_through_retakes(
   if from < to {
     piece_lasts_through_retakes(untied, retakes, shots, from, to - 1)
     piece_has_a_first_shot(untied, retakes, shots, to - 1)
-    piece_has_a_first_shot(untied, retakes, shots, from)
   }
 }

@@ -307,6 +307,7 @@ proof fn tied_pictures_stay_together(
       }
     }
   } by {
+    // Tied times have one piece, and no burst starts within it.
     tied_times_are_chains(pictures, shots, one, other)
     chain_is_in_one_burst(shots, gap, whole, min(one, other), max(one, other))
   }
