@@ -111,11 +111,18 @@ pub fn expect_changes_reported(preview: Str, report: Str, before: Files, after: 
   }
 }
 
-// Rule 7.
-pub fn expect_question_about_waiting(report: Str) {
-  waiting = reported_folders(report)
-    .filter_map((picture, folder) => if folder == "unsorted" { copy picture } else { none })
-  expect report.contains("Nothing is in doubt.") == waiting.is_empty()
+// Rules 7 and 12. `suspects` has the pictures on each side of each suspect pause, in rank.
+pub fn expect_right_question(report: Str, suspects: [(Text, Text)]) {
+  folders = reported_folders(report)
+  waiting =
+    folders.filter_map((picture, folder) => if folder == "unsorted" { copy picture } else { none })
+  parting = suspects.first_where(((earlier, later)) => folders[earlier] != folders[later])
+  expect report.contains("Nothing is in doubt.") == (waiting.is_empty() and parting is none)
+  expect report.contains("\nCheck ") == (waiting.is_empty() and parting is not none)
+  if waiting.is_empty() and parting is some((earlier, later)) {
+    expect report.contains("\nCheck {later} (") and report.contains("s after {earlier} (")
+  }
+
   expect waiting.is_empty()
     or waiting.any(
       picture => report.contains("--identify {picture}=")

@@ -3,7 +3,9 @@ import sim
 import server/scenarios {
   CommandResult, check_concurrent, main_host, read_file_bytes, remove_file, run_command, write_file,
 }
+import ./align { Turn }
 import ./ledger { Files }
+import ./model
 import ./samples { photo }
 
 // The pictures are roll/1.jpg and so on, taken at these `times` in seconds.
@@ -844,6 +846,30 @@ fn Teacher.options(self) -> Text {
   @answers.map((picture, pupil) => "-i '{picture}={pupil}'").join(" ")
 }
 
+// Returns the pictures on each side of the model's suspect pauses, going by the report's times.
+fn Teacher.suspects_in(self, report: Str) -> List<(Text, Text)> {
+  var pictures = List<Picture>()
+  for line in report.lines()[1..] {
+    if line.is_empty() { break }
+    words = line.words().list()
+    at = words.find_where(word => word.contains(":")) else continue
+    seconds = words[at].split(':').map(part => part.to_int() else panic("a time has numbers"))
+    taken = Moment.from_seconds(3600 * seconds[0] + 60 * seconds[1] + seconds[2])
+    var picture = Picture { name: words[at + 1], taken }
+    if @answers.get(picture.name) is some(answer) {
+      pupil = @pupils.find_where(name => name.equals_no_case_ascii(answer))
+      picture.identity = if pupil is some(row) { :pupil(row) } else { :nobody }
+    }
+
+    pictures.push(picture)
+  }
+
+  pictures.sort_by(picture => picture.name)
+  limit = model.short_limit(@pupils.map(_ => Turn { pupil: 0, pieces: 1 }), pictures, 3s)
+  model.suspects_in(pictures, 3s, limit)
+    .map(((earlier, later)) => (pictures[earlier].name, pictures[later].name))
+}
+
 // Previews, copies, and copies again.
 fn Teacher.file_pictures(edit self) {
   options = @options()
@@ -870,7 +896,7 @@ fn Teacher.file_pictures(edit self) {
   ledger.expect_nothing_lost(before, after, folder => @is_portfolio(folder))
   ledger.expect_filed_as_reported(run.stdout, after, folder => @is_portfolio(folder))
   ledger.expect_changes_reported(preview.stdout, run.stdout, before, after)
-  ledger.expect_question_about_waiting(run.stdout)
+  ledger.expect_right_question(run.stdout, @suspects_in(run.stdout))
 
   pictures = ledger.pictures_in_roll(after)
   warned = ledger.reported_paths(
