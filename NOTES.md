@@ -1,7 +1,7 @@
 # Notes
 
 ## Open questions
-- **Should I also be asked about a suspect pause within one pupil's work?** Say that Ann wrote 2 pieces, her first had a slow retake, and Ben missed his turn. The counts fit, both sides of the short pause go to Ann, and her second piece goes to Ben under "Nothing is in doubt". For now I'm only asked about a pause between two pupils, as I wrote, and README.md warns of this.
+- **Should a copy be known whatever stands before ` - ` in its name?** If I rename the folder `Anne` to `Ann` by hand and correct the sheet, nothing tells `Anne - 1.jpg` from a copy that I renamed myself, such as `Sunset - 1.jpg`. For now both are left alone, so the picture is copied again, and the old copy stays even if the picture goes to Ben later. README.md warns of this. Correcting just the sheet is safe.
 
 ## Rules that must always hold
 1. Pictures are given out in the sheet's order.
@@ -17,6 +17,8 @@
 11. Pictures that are tied as one piece go to the same place, apart from those that I leave out.
 12. I'm never told "Nothing is in doubt" while a suspect pause lies between two pupils' pictures.
 13. A suspect pause only makes it ask: `--short` never changes where a picture goes.
+14. With `--named`, each new copy in a portfolio starts with that portfolio's name.
+15. `--named` never changes which folder a picture goes to.
 
 ## Other rules
 - A burst is the shots of one piece, or with `--burst turn` one pupil's whole turn. There, a burst that's too big for any row is aligned like any other.
@@ -42,11 +44,14 @@
 - The pause between two neighboring numbered bursts runs from the earlier's last picture to the later's first, and those are the two that are named. It's suspect if it's above 0 and under the limit, no left-out picture was taken strictly within it, and at least one of the bursts has no identified picture. With `--burst turn`, none is, whatever `--short` says.
 - Suspects rank shortest first, in whole milliseconds, and then earliest. They're printed in whole seconds, rounded down.
 - The first five suspects are listed while any picture waits, even an undated one, if the summary counts a retake. When nothing waits, I'm asked to check the first suspect whose bursts go to different pupils.
+- I'm never asked to check a suspect pause within one pupil's work, even though a retake there can hide a missed piece. One pupil's pieces come quickly, so I'd be checking about half of them.
 - An answer always means the roll's picture of that name, whatever folder is written in front of it. A name that can't be printed is suggested in the form `$'caf\xe9.jpg'`, which bash and zsh read.
 - An answer that names an unknown picture or pupil, or gives one picture two names, is refused.
-- No record of copies is kept. A copy is known by its name and bytes.
-- A copy keeps its picture's name and modification time. If another file has that name, it becomes NAME~2.jpg, and so on.
+- No record of copies is kept. A copy is known by its name and bytes. The name is its picture's, perhaps numbered, and perhaps after a pupil's name and ` - `. That can be any pupil on the sheet or with a marked folder, in any case, so a named copy is still known if I move it, or leave off `--named`.
+- If the roll has both 1.jpg and `Ann - 1.jpg`, a file named `Ann - 1.jpg` is a copy of the one whose bytes it has. If that's both, it counts for both, and stays if either belongs there.
+- A copy keeps its picture's name and modification time. If another file has that name, it becomes NAME~2.jpg, and so on. A number is skipped if the roll has a picture of that name, with `--named` too.
+- With `--named`, a new copy's name starts with its folder's, as that's spelled on the disk, and ` - `, even if the picture's name already does. Copies in unsorted get no prefix, whatever that folder's case. A name that's too long for the disk isn't shortened, and the copying fails.
 - An existing portfolio is used even if its name is in another case.
 - Old copies are looked for in unsorted, in the folders of the sheet's pupils (in any case, so in both `Ann` and `ann`), and in folders that an earlier run marked with a hidden `.portfolio` file. A copy that was edited or renamed is left alone, and no folder is removed.
 - A run that's killed may leave a hidden draft of a copy. The next run with `--copy` removes it, without a word.
-- The report names a file that may be an edited copy in the wrong folder: it has a picture's name and other bytes, and that picture's own capture time or none.
+- The report names a file that may be an edited copy in the wrong folder: it has a name that a picture's copy could have and other bytes, and that picture's own capture time or none.
