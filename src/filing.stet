@@ -1,7 +1,8 @@
 // Copies pictures into the portfolios, which are folders directly in the output folder.
 //
 // No record of earlier runs is kept. A file counts as a copy of a picture if it has that picture's
-// name and bytes, so a run that was cut short is finished by the next.
+// name and bytes, so a run that was cut short is finished by the next. The name may be numbered,
+// and may have a pupil's in front, as in "Ann - IMG_7~2.jpg".
 import file_changes
 import file_details
 import io
@@ -12,6 +13,9 @@ import ./sheet { unsorted }
 // An empty file that marks a folder as a portfolio. It's how copies are found again after a
 // misspelled name has been corrected on the sheet.
 const marker = ".portfolio"
+
+// What stands between a pupil's name and a picture's, in the name of a copy.
+const separator = " - "
 
 // The folder that a picture of the roll belongs in, if any. It's a pupil's name or `unsorted`.
 pub data Destination { picture: Text, folder: Text? }
@@ -36,8 +40,10 @@ pub fn Filing.preview(self) -> Changes {
   folders =
     Map.of(@destinations, each => (each.picture, each.folder.map(name => spelled(name, present))))
   pictures = Set.of(folders.keys())
+  portfolios = @portfolios(present)
+  pupil_keys = Set.of(portfolios.map(name => unicode.name_key(name)).filter(key => key != unsorted))
   var changes = Changes {}
-  for portfolio in @portfolios(present) {
+  for portfolio in portfolios {
     entries = if has_name(present, portfolio) {
       io.Folder.open_to_read(@out).list(portfolio)
     } else {
@@ -46,15 +52,17 @@ pub fn Filing.preview(self) -> Changes {
 
     var filed = Set<Text>()
     for entry in entries {
-      files = namesakes(portfolio, entry, pictures)
-      if files.first_where(file => @is_exact_copy(file)) is some(exact) {
-        if folders[exact.picture] == portfolio {
-          filed.add(exact.picture)
-        } else {
-          changes.removals.push(exact)
-        }
+      // If a named copy was put back in the roll, one file is a copy of both those pictures.
+      readings =
+        bare_names(entry.name, pupil_keys).map(bare => namesakes(portfolio, entry, bare, pictures))
+      exact = readings.filter_map(files => files.first_where(file => @is_exact_copy(file)))
+      kept = exact.filter(file => folders[file.picture] == portfolio)
+      if not kept.is_empty() {
+        filed.extend(kept.map(file => file.picture))
+      } else if exact.first() is some(stray) {
+        changes.removals.push(stray)
       } else {
-        misplaced = files.filter(file => folders[file.picture] != portfolio)
+        misplaced = readings.join([]).filter(file => folders[file.picture] != portfolio)
         if misplaced.first_where(file => @may_be_edited_copy(file)) is some(edited) {
           changes.edited.push(edited)
         }
@@ -191,12 +199,25 @@ fn folders_among(entries: [io.Entry]) -> List<Text> {
   entries.filter(entry => entry.stat.kind is :folder).map(entry => entry.name)
 }
 
-// What a file could be a copy of, going by its name. IMG_7~2.jpg may be a copy of IMG_7.jpg even if
-// the roll has an IMG_7~2.jpg, which could have been added since.
-fn namesakes(folder: Str, entry: io.Entry, pictures: Set<Text>) -> List<PictureCopy> {
+// A file's name as it is, and after each pupil's name that it starts with. That needn't be its
+// folder's, since a copy can be moved by hand. Either part may have a separator of its own.
+fn bare_names(name: Str, pupil_keys: Set<Text>) -> List<Text> {
+  var names: List<Text> = [name]
+  for at in 0..name.size {
+    if name.bytes[at..].starts_with(separator) and pupil_keys.has(unicode.name_key(name[..at])) {
+      names.push(name[at + separator.size..])
+    }
+  }
+
+  names
+}
+
+// What a file could be a copy of, going by one of its bare names. IMG_7~2.jpg may be a copy of
+// IMG_7.jpg even if the roll has an IMG_7~2.jpg, which could have been added since.
+fn namesakes(folder: Str, entry: io.Entry, bare: Str, pictures: Set<Text>) -> List<PictureCopy> {
   if entry.stat.kind is not :file { return [] }
-  var names: List<Text> = [entry.name]
-  names.push_unique(without_number(entry.name))
+  var names: List<Text> = [bare]
+  names.push_unique(without_number(bare))
   names
     .filter(name => pictures.has(name))
     .map(picture => PictureCopy { picture, folder, name: entry.name })

@@ -443,6 +443,42 @@ test "an edited copy in the wrong portfolio is pointed out on every run" with sc
   })
 }
 
+test "a copy with a pupil's name in front is kept or taken out like any other" with scenarios {
+  pupil = each("Ann", "Ann - Marie", "Ann -", "Zoë B.~2")
+  with_lesson("{pupil},1\nBen,1\n", [0], () => {
+    name = "{each(pupil, pupil.lower_ascii())} - {each("1.jpg", "1~2.jpg")}"
+    write_file("out/{pupil}/{name}", photo(0))
+    expect run_tool("-i '1.jpg={pupil}' --copy").stdout.contains("The portfolios are up to date.")
+    expect run_tool("-i 1.jpg=Ben --copy").stdout.contains("removed from {pupil}: {name}\n")
+    expect files_in("out") == "Ben/1.jpg"
+  })
+}
+
+test "a named copy is still found after it's moved by hand" with scenarios {
+  with_lesson("Ann,1\nBen,1\n", [0], () => {
+    write_file("out/{each("Ben", "unsorted")}/Ann - 1.jpg", photo(0))
+    _ = run_tool("-i 1.jpg=Ann --copy")
+    expect files_in("out") == "Ann/1.jpg"
+  })
+}
+
+test "a copy with anything but a pupil's name in front is left alone" with scenarios {
+  with_lesson("Ann,1\nBen,1\n", [0], () => {
+    name = each("Sunset - 1.jpg", "unsorted - 1.jpg", "Ann - best - 1.jpg", "Ann-1.jpg")
+    write_file("out/Ann/{name}", photo(0))
+    _ = run_tool("-i 1.jpg=Ben --copy")
+    expect files_in("out") == "Ann/{name} Ben/1.jpg"
+  })
+}
+
+test "an edited copy with a pupil's name in front is pointed out" with scenarios {
+  with_lesson("Ann,1\nBen,1\n", [0], () => {
+    write_file("out/Ann/Ann - 1.jpg", photo(0, "cropped"))
+    expect run_tool("-i 1.jpg=Ben --copy").stdout.contains("don't belong there: Ann - 1.jpg\n")
+    expect files_in("out") == "Ann/Ann - 1.jpg Ben/1.jpg"
+  })
+}
+
 fn write_tiff(path: Str, taken: Str) { write_file(path, samples.flat_tiff([samples.taken(taken)])) }
 
 // The pictures are roll/1.tif and so on, taken at these `times` in seconds.
