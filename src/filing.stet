@@ -30,7 +30,13 @@ pub data Changes {
   edited: List<PictureCopy> = [],
 }
 
-pub data Filing { roll: Path, out: Path, pupils: List<Text>, destinations: List<Destination> }
+pub data Filing {
+  roll: Path,
+  out: Path,
+  pupils: List<Text>,
+  destinations: List<Destination>,
+  is_named: Bool,  // whether new copies get their portfolio's name
+}
 
 // Works out the changes without making them.
 pub fn Filing.preview(self) -> Changes {
@@ -73,7 +79,7 @@ pub fn Filing.preview(self) -> Changes {
     var taken = Set.of(entries.map(entry => unicode.name_key(entry.name)))
     for picture, folder in folders {
       if folder != portfolio or filed.has(picture) { continue }
-      name = free_name(picture, taken, pictures)
+      name = free_name(name_prefix(portfolio, @is_named), picture, taken, pictures)
       taken.add(unicode.name_key(name))
       changes.additions.push(PictureCopy { picture, folder: portfolio, name })
     }
@@ -235,17 +241,22 @@ fn Filing.may_be_edited_copy(self, file: PictureCopy) -> Bool {
   taken == capture_time(io.open(@original_path(file)))
 }
 
+// What stands before the picture's name, in that of a new copy.
+pub fn name_prefix(folder: Str, is_named: Bool) -> Text {
+  if is_named and unicode.name_key(folder) != unsorted { folder + separator } else { "" }
+}
+
 // Cameras reuse names, so a second IMG_7.jpg becomes IMG_7~2.jpg. It never takes the name of
 // another of the roll's `pictures`, or it would be mistaken for a copy of that one.
-fn free_name(picture: Str, taken: Set<Text>, pictures: Set<Text>) -> Text {
+fn free_name(prefix: Str, picture: Str, taken: Set<Text>, pictures: Set<Text>) -> Text {
   (stem, some(extension)) = picture.cut_last('.') else panic("a picture has an extension")
   var name: Text = picture, number = 1
-  while taken.has(unicode.name_key(name)) or (number > 1 and pictures.has(name)) {
+  while taken.has(unicode.name_key(prefix + name)) or (number > 1 and pictures.has(name)) {
     number += 1
     name = "{stem}~{number}.{extension}"
   }
 
-  name
+  prefix + name
 }
 
 fn without_number(name: Str) -> Text {

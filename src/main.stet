@@ -20,6 +20,7 @@ data Options {
   sheet: cli.File,
   out: cli.File,
   copy_pictures: Bool,  // make the copies, in place of a preview
+  named: Bool,  // put the pupil's name on each new copy, as in "Ann - 7.jpg"
   identify: List<(Text, Text)>,  // say whose a picture is, with - for nobody's
   retake: List<Text>,  // say that a picture shows the same piece as the shot before it
   identified: cli.File?,  // read more of those from CSV rows such as "7.jpg,Ann" or "8.jpg,.retake"
@@ -100,6 +101,7 @@ fn run(options: Options) {
     out: options.out.path(),
     pupils: class.names,
     destinations: destinations(class, camera.pictures, sorted.places),
+    is_named: options.named,
   }
 
   changes = if options.copy_pictures {
@@ -114,7 +116,7 @@ fn run(options: Options) {
   next = suspects.advise(camera.pictures, sorted, limit, options.subject)
   sections = [
     report.alignment(class, camera, sorted),
-    report.changes(changes, is_done: options.copy_pictures),
+    report.changes(changes, is_done: options.copy_pictures, is_named: options.named),
     report.advice(class, camera.pictures, sorted.places, next),
   ]
 

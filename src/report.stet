@@ -19,7 +19,7 @@ pub fn alignment(sheet: Sheet, roll: Roll, sorting: Sorting) -> Text {
   picture_table(sheet, roll.pictures, sorting) + "\n" + paragraph(summary(sheet, roll, sorting))
 }
 
-pub fn changes(made: Changes, is_done: Bool) -> Text {
+pub fn changes(made: Changes, is_done: Bool, is_named: Bool) -> Text {
   var lines = List<Text>()
   for folder, files in made.edited.group_by(file => file.folder) {
     names = files.map(file => file.name)
@@ -40,8 +40,9 @@ pub fn changes(made: Changes, is_done: Bool) -> Text {
   }
 
   for file in made.additions {
-    if file.name != file.picture {
-      lines.push("{file.folder} has another {file.picture}, so this one is named {file.name}.")
+    wanted = filing.name_prefix(file.folder, is_named) + file.picture
+    if file.name != wanted {
+      lines.push("{file.folder} has another {wanted}, so this one is named {file.name}.")
     }
   }
 

@@ -46,6 +46,14 @@ expect_text 'Nothing is in doubt.'
 cmp roll/IMG_05.jpg out/Ben/IMG_05.jpg
 [ -z "$(ls out/unsorted)" ]
 
+# A named copy has its picture's bytes and modification time.
+TZ=UTC touch -t 202601060900 roll/IMG_01.jpg
+"$PROGRAM" roll sheet.csv named --named --copy > printed
+cmp roll/IMG_01.jpg 'named/Ann/Ann - IMG_01.jpg'
+[ "$(date -r roll/IMG_01.jpg +%s)" = "$(date -r 'named/Ann/Ann - IMG_01.jpg' +%s)" ]
+"$PROGRAM" --help > printed
+expect_text '--named'
+
 mkdir scans
 TZ=UTC touch -t 202701061001 scans/a.png
 TZ=UTC touch -t 202701061000 scans/b.png
