@@ -9,6 +9,9 @@ pub type Files = Map<Text, List<u8>>
 // A file directly in one of the output folder's folders.
 pub data Filed { folder: Text, name: Text, bytes: List<u8> }
 
+// A row of the report's table, without its burst's number.
+pub data Row { taken: Text, picture: Text, place: Text }
+
 pub fn pictures_in_roll(files: Files) -> Files {
   Map.of_pairs(files.filter_map((path, bytes) => ("{try path.strip_prefix("roll/")}", copy bytes)))
 }
@@ -20,6 +23,10 @@ pub fn filed_in(files: Files) -> List<Filed> {
   })
 }
 
+fn added_files(before: Files, after: Files) -> List<Filed> {
+  filed_in(after).filter(file => not filed_in(before).has(file))
+}
+
 // Leaves out the hidden drafts that a killed run may leave, and that the next run clears.
 pub fn without_drafts(files: Files) -> Files {
   var finished = copy files
@@ -27,15 +34,21 @@ pub fn without_drafts(files: Files) -> Files {
   finished
 }
 
+// Cells are at least two spaces apart, so a picture's name may have single ones.
+pub fn table_rows(report: Str) -> List<Row> {
+  report.cut_text("\n\n").0.lines()[1..].map(line => {
+    cells = line.split_text("  ").filter(cell => not cell.is_blank())
+    [.., taken, picture, place] = cells else panic("a row has a time, a picture and a place")
+    Row { taken: taken.trim(), picture: picture.trim(), place: place.trim() }
+  })
+}
+
 // Reads the report's table, as each picture's folder in lower case, or "nobody".
 pub fn reported_folders(report: Str) -> Map<Text, Text> {
   var folders = Map<Text, Text>()
-  for line in report.lines()[1..] {
-    if line.is_empty() { break }
-    words = line.words().list()
-    at = words.find_where(word => word.contains(".")) else panic("a row names its picture")
-    expect not folders.has(words[at])
-    folders[words[at]] = words[at + 1].lower_ascii()
+  for row in table_rows(report) {
+    expect not folders.has(row.picture)
+    folders[row.picture] = row.place.cut(' ').0.lower_ascii()
   }
 
   folders
@@ -82,7 +95,7 @@ pub fn expect_filed_as_reported(report: Str, after: Files, is_portfolio: fn(Str)
 
 // Rule 3, for a run that may not have finished. A new copy is its picture's only one.
 pub fn expect_no_new_sharing(before: Files, after: Files, is_portfolio: fn(Str) -> Bool) {
-  for added in filed_in(after).filter(file => not filed_in(before).has(file)) {
+  for added in added_files(before, after) {
     expect filed_in(after).count(file => file.bytes == added.bytes and is_portfolio(file.folder))
       == 1
   }
@@ -94,21 +107,35 @@ pub fn expect_changes_reported(preview: Str, report: Str, before: Files, after: 
   expect reported_paths(preview, "Old copies to remove from ", ": ") == removed
   expect reported_paths(report, "Old copies removed from ", ": ") == removed
 
-  added = filed_in(after).filter(file => not filed_in(before).has(file))
+  added = added_files(before, after)
   if added.is_empty() and removed.is_empty() {
     expect preview.contains("up to date.") and report.contains("up to date.")
   } else {
     expect preview.contains("copy {added.size} picture")
     expect report.contains("Copied {added.size} picture")
   }
+}
 
+// Rule 14. A new copy has the name that's wanted for it, or else a number that the report tells of.
+pub fn expect_new_names(report: Str, before: Files, after: Files, is_named: Bool) {
   pictures = pictures_in_roll(before)
-  for file in added {
+  var numbered = 0
+  for file in added_files(before, after) {
     sources = pictures.keys().filter(picture => pictures[picture] == file.bytes)
     expect sources.size == 1
-    renaming = "{file.folder} has another {sources[0]}, so this one is named {file.name}."
-    expect file.name == sources[0] or (preview.contains(renaming) and report.contains(renaming))
+    has_prefix = is_named and file.folder.lower_ascii() != "unsorted"
+    wanted = if has_prefix { "{file.folder} - {sources[0]}" } else { sources[0] }
+    if file.name == wanted { continue }
+
+    numbered += 1
+    expect file.name.starts_with("{wanted.cut_last('.').0}~")
+    expect report.contains("{file.folder} has another {wanted}, so this one is named {file.name}.")
+    expect (filed_in(before) + filed_in(after)).any(
+      other => other.folder == file.folder and other.name.equals_no_case_ascii(wanted)
+    )
   }
+
+  expect report.count(" has another ") == numbered
 }
 
 // Rules 7 and 12. `suspects` has the pictures on each side of each suspect pause, in rank.

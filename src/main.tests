@@ -922,7 +922,8 @@ fn with_earlier_run(scene: fn()) {
 }
 
 test "two runs at once act as if one ran after the other" with scenarios {
-  with_earlier_run(() => check_concurrent(correction, "roll sheet.csv out --copy"))
+  other = "roll sheet.csv out --copy {each("", "--named")}"
+  with_earlier_run(() => check_concurrent(correction, other))
 }
 
 test "whatever cuts a run short, no picture is shared, and the next run finishes" with scenarios {
@@ -946,8 +947,8 @@ test "a killed run leaves no hidden copy behind once the picture goes elsewhere"
   })
 }
 
-// Few names are used, and they clash in every way: by case, and with a numbered copy's.
-const picture_names: List<Text> = ["1.jpg", "1~2.jpg", "2.jpg", "1.JPG"]
+// Few names are used, and they clash in every way: by case, and with a numbered or named copy's.
+const picture_names: List<Text> = ["1.jpg", "1~2.jpg", "2.jpg", "1.JPG", "Ann - 1.jpg"]
 const pupil_names: List<Text> = ["Ann", "ann", "Anne", "Ben"]
 const folder_names: List<Text> = ["Ann", "ann", "Anne", "Ben", "unsorted", "Exhibition"]
 
@@ -962,12 +963,15 @@ type Deed =
   | copy_by_hand
   | crop
   | clash
+  | clash_named
   | jot
+  | switch_naming
 
 type Deeds = List<Deed> where it.size <= 4
 type Term = List<Deeds> where 2 <= it.size <= 5
 
 type Teacher {
+  is_named: Bool,
   seconds: Int = 0,
   pupils: List<Text> = [],
   answers: Map<Text, Text> = Map(),
@@ -989,10 +993,19 @@ fn Teacher.next_photo(edit self) -> List<u8> {
   photo(@seconds)
 }
 
+// Where the teacher may put a file: under the picture's name, or as a named copy of this folder's
+// or another portfolio's.
+fn Teacher.path_for(self, picture: Str) -> Text {
+  folder = sim.one_of(folder_names)
+  owner = sim.one_of([copy folder] + @filled.keys())
+  prefix = if owner == "unsorted" or Sim.below(2) == 0 { "" } else { "{owner} - " }
+  "out/{folder}/{prefix}{picture}"
+}
+
 fn Teacher.carry_out(edit self, deed: Deed) {
   pictures = ledger.pictures_in_roll(all_files())
   picture = sim.one_of(pictures.keys())
-  path = "out/{sim.one_of(folder_names)}/{picture}"
+  path = @path_for(picture)
   match deed {
     :shoot => write_file("roll/{sim.one_of(picture_names)}", @next_photo())
     :scan => write_file("roll/{sim.one_of(picture_names)}", concat(["scan", @next_photo()]))
@@ -1010,7 +1023,11 @@ fn Teacher.carry_out(edit self, deed: Deed) {
     :copy_by_hand => write_file(path, pictures[picture])
     :crop => write_file(path, concat([pictures[picture], "cropped"]))
     :clash => write_file(path, @next_photo())
+    :clash_named => for pupil in copy @pupils {
+      write_file("out/{pupil}/{pupil} - {picture}", @next_photo())
+    }
     :jot => write_file("out/{sim.one_of(["ANN", "ben", "Unsorted"])}", "the teacher's notes")
+    :switch_naming => @is_named = not @is_named
   }
 }
 
@@ -1019,22 +1036,21 @@ fn Teacher.is_portfolio(self, folder: Str) -> Bool {
 }
 
 fn Teacher.options(self) -> Text {
-  @answers.map((picture, pupil) => "-i '{picture}={pupil}'").join(" ")
+  answers = @answers.map((picture, pupil) => "-i '{picture}={pupil}'").join(" ")
+  if @is_named { "{answers} --named" } else { answers }
 }
 
 // Returns the pictures on each side of the model's suspect pauses, going by the report's times.
 fn Teacher.suspects_in(self, report: Str) -> List<(Text, Text)> {
   var pictures = List<Picture>()
-  for line in report.lines()[1..] {
-    if line.is_empty() { break }
-    words = line.words().list()
-    at = words.find_where(word => word.contains(":")) else continue
-    seconds = words[at].split(':').map(part => part.to_int() else panic("a time has numbers"))
+  for row in ledger.table_rows(report) {
+    (_, some(clock)) = row.taken.cut(' ') else continue
+    seconds = clock.split(':').map(part => part.to_int() else panic("a time has numbers"))
     taken = Moment.from_seconds(3600 * seconds[0] + 60 * seconds[1] + seconds[2])
-    var picture = Picture { name: words[at + 1], taken }
+    var picture = Picture { name: row.picture, taken }
     if @answers.get(picture.name) is some(answer) {
       pupil = @pupils.find_where(name => name.equals_no_case_ascii(answer))
-      picture.identity = if pupil is some(row) { :pupil(row) } else { :nobody }
+      picture.identity = if pupil is some(at) { :pupil(at) } else { :nobody }
     }
 
     pictures.push(picture)
@@ -1046,11 +1062,18 @@ fn Teacher.suspects_in(self, report: Str) -> List<(Text, Text)> {
     .map(((earlier, later)) => (pictures[earlier].name, pictures[later].name))
 }
 
-// Previews, copies, and copies again.
+// Leaves out the lines on numbered copies, which are all that --named may change in a report.
+fn without_numbering(report: Str) -> Text {
+  report.lines().filter(line => not line.contains(" has another ")).join("\n")
+}
+
+// Previews and copies, and then copies again, with and without --named.
 fn Teacher.file_pictures(edit self) {
   options = @options()
   before = all_files()
   preview = run_tool(options)
+  switched = Teacher { ..self, is_named: not @is_named }.options()
+  expect without_numbering(run_tool(switched).stdout) == without_numbering(preview.stdout)
   expect all_files() == before
 
   run = run_tool("{options} --copy")
@@ -1072,6 +1095,10 @@ fn Teacher.file_pictures(edit self) {
   ledger.expect_nothing_lost(before, after, folder => @is_portfolio(folder))
   ledger.expect_filed_as_reported(run.stdout, after, folder => @is_portfolio(folder))
   ledger.expect_changes_reported(preview.stdout, run.stdout, before, after)
+  for told in [preview, run] {
+    ledger.expect_new_names(told.stdout, before, after, @is_named)
+  }
+
   ledger.expect_right_question(run.stdout, @suspects_in(run.stdout))
 
   pictures = ledger.pictures_in_roll(after)
@@ -1082,21 +1109,25 @@ fn Teacher.file_pictures(edit self) {
   )
   for file in ledger.filed_in(after).filter(file => @is_portfolio(file.folder)) {
     if pictures.values().has(file.bytes) { @filled.add(file.folder) }
-    original = pictures.get(file.name) else continue
-    if file.bytes == concat([original, "cropped"])
-        and folders[file.name] != file.folder.lower_ascii() {
-      expect warned.has("{file.folder}/{file.name}")
+    for picture, original in pictures {
+      if file.bytes == concat([original, "cropped"])
+          and folders[picture] != file.folder.lower_ascii() {
+        expect warned.has("{file.folder}/{file.name}")
+      }
     }
   }
 
-  expect run_tool("{options} --copy").stdout.contains("The portfolios are up to date.")
+  for again in [options, switched] {
+    expect run_tool("{again} --copy").stdout.contains("The portfolios are up to date.")
+  }
+
   expect all_files() == after
 }
 
 test "through a term of changes, the folders match the report and nothing is lost" (term: Term)
     with scenarios {
   with_lesson("", [0], () => {
-    var teacher = Teacher {}
+    var teacher = Teacher { is_named: Sim.below(2) == 0 }
     for deed in [Deed.rewrite_sheet, :shoot, :shoot, :clash] { teacher.carry_out(deed) }
     for deeds in term {
       for deed in deeds { teacher.carry_out(deed) }
@@ -1108,7 +1139,7 @@ test "through a term of changes, the folders match the report and nothing is los
 test "a drawn correction that's cut short loses nothing, and shares no picture" (deeds: Deeds)
     with scenarios {
   with_lesson("", [0], () => {
-    var teacher = Teacher {}
+    var teacher = Teacher { is_named: Sim.below(2) == 0 }
     for deed in [Deed.rewrite_sheet, :shoot, :clash] { teacher.carry_out(deed) }
     teacher.file_pictures()
     for deed in [Deed.rewrite_sheet, :answer] + deeds { teacher.carry_out(deed) }
