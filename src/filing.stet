@@ -38,9 +38,30 @@ pub data Filing {
   is_named: Bool,  // whether new copies get their portfolio's name
 }
 
+// Whether the copy can leave its folder and still say whose it is, if it's anyone's.
+spec fn says_whose(file: PictureCopy) -> Bool {
+  unicode.name_key(file.folder) == "unsorted" or file.name.starts_with(file.folder + " - ")
+}
+
+// Whether the copy is in its picture's folder, in whatever case that's spelled.
+spec fn is_where_bound(file: PictureCopy, destinations: [Destination]) -> Bool {
+  any bound in destinations {
+    bound.picture == file.picture
+      and bound.folder is some(folder)
+      and unicode.name_key(folder) == unicode.name_key(file.folder)
+  }
+}
+
 // Works out the changes without making them.
 pub fn Filing.preview(self) -> Changes {
   claim never uses files except [files.read]
+  claim if succeeds and @is_named {
+    every file in result.additions { says_whose(file) }
+  }
+
+  claim if succeeds {
+    every file in result.additions { is_where_bound(file, @destinations) }
+  }
 
   present = if io.exists(@out) { io.Folder.open_to_read(@out).list() } else { [] }
   folders =
@@ -50,6 +71,12 @@ pub fn Filing.preview(self) -> Changes {
   pupil_keys = Set.of(portfolios.map(name => unicode.name_key(name)).filter(key => key != unsorted))
   var changes = Changes {}
   for portfolio in portfolios {
+    invariant if @is_named {
+      every file in changes.additions { says_whose(file) }
+    }
+
+    invariant every file in changes.additions { is_where_bound(file, @destinations) }
+
     entries = if has_name(present, portfolio) {
       io.Folder.open_to_read(@out).list(portfolio)
     } else {
@@ -78,6 +105,12 @@ pub fn Filing.preview(self) -> Changes {
     // Many disks ignore the case of a name.
     var taken = Set.of(entries.map(entry => unicode.name_key(entry.name)))
     for picture, folder in folders {
+      invariant if @is_named {
+        every file in changes.additions { says_whose(file) }
+      }
+
+      invariant every file in changes.additions { is_where_bound(file, @destinations) }
+
       if folder != portfolio or filed.has(picture) { continue }
       name = free_name(name_prefix(portfolio, @is_named), picture, taken, pictures)
       taken.add(unicode.name_key(name))
@@ -106,6 +139,11 @@ pub fn Filing.apply(self) -> Changes {
   claim if succeeds {
     (every file in result.removals { Filing.remove_copy(_, file) returned _ })
       and every file in result.additions { Filing.add_copy(_, file) returned _ }
+  }
+
+  // A new copy goes to its picture's folder, named or not. A named one starts with that name.
+  claim before Filing.add_copy(_, file) {
+    is_where_bound(file, @destinations) and if @is_named { says_whose(file) }
   }
 
   // Nothing else here can replace or remove a file, but for the hidden drafts of a killed run.
@@ -194,6 +232,8 @@ fn Filing.copy_path(self, file: PictureCopy) -> Path { "{@out}/{file.folder}/{fi
 
 // A pupil who writes "ann" this week still gets last week's folder, "Ann".
 fn spelled(name: Str, present: [io.Entry]) -> Text {
+  claim unicode.name_key(result) == unicode.name_key(name)
+
   if has_name(present, name) { return name }
   key = unicode.name_key(name)
   folders_among(present).first_where(each => unicode.name_key(each) == key) else name
@@ -249,6 +289,8 @@ pub fn name_prefix(folder: Str, is_named: Bool) -> Text {
 // Cameras reuse names, so a second IMG_7.jpg becomes IMG_7~2.jpg. It never takes the name of
 // another of the roll's `pictures`, or it would be mistaken for a copy of that one.
 fn free_name(prefix: Str, picture: Str, taken: Set<Text>, pictures: Set<Text>) -> Text {
+  claim result.starts_with(prefix)
+
   (stem, some(extension)) = picture.cut_last('.') else panic("a picture has an extension")
   var name: Text = picture, number = 1
   while taken.has(unicode.name_key(prefix + name)) or (number > 1 and pictures.has(name)) {

@@ -58,6 +58,9 @@ fn run(options: Options) {
       and matches_places(filed.destinations, class.names, pictures, answer.places)
   }
 
+  // The copies are named just if that was asked for.
+  claim before Filing.apply(filed) { filed.is_named == options.named }
+
   // A sheet is one lesson's, so it mustn't move another's pictures, whatever the answers are.
   claim before Filing.apply(_) {
     last roll.read(_, _) returned found
