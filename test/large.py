@@ -1,6 +1,7 @@
 #!/usr/bin/env python3
 # Plays a teacher who answers each question truthfully: for a class with pictures of a camera's
-# size, for a whole school's work in one roll, and with slow retakes that cancel missed pieces.
+# size, for a whole school's work in one roll, with and without --named, and with slow retakes
+# that cancel missed pieces.
 import os
 import random
 import re
@@ -16,7 +17,13 @@ def photo(seconds, size):
     return b"\xff\xd8\xff\xe1" + struct.pack(">H", len(exif) + 2) + exif + bytes(size)
 
 
-def lesson(name, pupils, late_retakes, size):
+def picture_of(copy, folder, is_named):
+    prefix = f"{folder} - " if is_named and folder != "unsorted" else ""
+    assert copy.startswith(prefix), (folder, copy)
+    return copy.removeprefix(prefix)
+
+
+def lesson(name, pupils, late_retakes, size, is_named=False):
     rng = random.Random(name)
     counts = [rng.randint(1, 3) for _ in range(pupils)]
     pieces = [f"Pupil {pupil}" for pupil, count in enumerate(counts) for _ in range(count)]
@@ -35,14 +42,15 @@ def lesson(name, pupils, late_retakes, size):
                 file.write(photo(seconds, size))
 
     command = [os.environ["PROGRAM"], f"{name}/roll", f"{name}/sheet.csv", f"{name}/out", "--copy"]
+    command += ["--named"] * is_named
     questions = 0
     while True:
         printed = subprocess.run(command, check=True, capture_output=True, text=True).stdout
         filed = [
-            (picture, folder)
+            (picture_of(copy, folder, is_named), folder)
             for folder in os.listdir(f"{name}/out")
-            for picture in os.listdir(f"{name}/out/{folder}")
-            if not picture.startswith(".")
+            for copy in os.listdir(f"{name}/out/{folder}")
+            if not copy.startswith(".")
         ]
         assert sorted(picture for picture, _ in filed) == sorted(owners)
         assert all(folder in (owners[picture], "unsorted") for picture, folder in filed)
@@ -97,6 +105,7 @@ def lesson_with_hints(name, pupils, late_retakes, missed):
 
 lesson("class", pupils=15, late_retakes=2, size=4_000_000)
 lesson("school", pupils=300, late_retakes=2, size=100)
+lesson("named school", pupils=300, late_retakes=2, size=100, is_named=True)
 lesson_with_hints("retakes", pupils=30, late_retakes=3, missed=0)
 lesson_with_hints("canceled", pupils=30, late_retakes=1, missed=1)
 lesson_with_hints("school retakes", pupils=300, late_retakes=12, missed=1)
