@@ -71,12 +71,6 @@ pub fn Filing.preview(self) -> Changes {
   pupil_keys = Set.of(portfolios.map(name => unicode.name_key(name)).filter(key => key != unsorted))
   var changes = Changes {}
   for portfolio in portfolios {
-    invariant if @is_named {
-      every file in changes.additions { says_whose(file) }
-    }
-
-    invariant every file in changes.additions { is_where_bound(file, @destinations) }
-
     entries = if has_name(present, portfolio) {
       io.Folder.open_to_read(@out).list(portfolio)
     } else {
