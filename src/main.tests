@@ -262,6 +262,47 @@ test "a file of identified pictures works as the option does" with scenarios {
   })
 }
 
+fn with_two_files_of_answers(scene: fn()) {
+  with_tiffs("Ann,1\nBen,1\nCara,1\n", [0, 30, 60], () => {
+    write_file("a.csv", "2.tif,Ann\n")
+    write_file("b.csv", "Picture,Pupil\n3.tif,Cara\n")
+    scene()
+  })
+}
+
+test "both of two files of answers count" with scenarios {
+  with_two_files_of_answers(() => {
+    expect run_tool("--identified a.csv --identified b.csv") == CommandResult {
+      stdout: """
+        Burst  Taken                Picture  Goes to
+            1  2027-01-06 09:00:00  1.tif    Ann
+            2  2027-01-06 09:00:30  2.tif    Ann (identified)
+            3  2027-01-06 09:01:00  3.tif    Cara (identified)
+
+        The sheet has 3 pieces and the roll has 3 bursts, which fit best with 1 retake and 1 missed piece.
+        Pictures for portfolios: 3. Unsorted: 0.
+        No pictures for: Ben
+
+        This is a preview. Add --copy to copy 3 pictures.
+
+        Nothing is in doubt. Still, a retake can hide a missed piece, so glance over the list.
+
+        """,
+    }
+  })
+}
+
+test "files of answers are refused if they disagree, or one can't be read" with scenarios {
+  with_two_files_of_answers(() => {
+    expect run_tool("--identified gone.csv --identified b.csv --copy")
+      == refusal(2, `"gone.csv": no such file or folder`)
+    write_file("b.csv", "2.tif,Ben\n")
+    expect run_tool("--identified a.csv --identified b.csv --copy")
+      == refusal(1, "b.csv, line 1: 2.tif is identified twice, with different names")
+    expect files_in("out") == ""
+  })
+}
+
 test "a note beside an answer can have any punctuation" with scenarios {
   with_retake(() => {
     write_file("known.csv", "4.jpg,Ann,clay; ink; wool\n")

@@ -46,6 +46,15 @@ expect_text 'Nothing is in doubt.'
 cmp roll/IMG_05.jpg out/Ben/IMG_05.jpg
 [ -z "$(ls out/unsorted)" ]
 
+# The limits in package.stet let it read every file of answers, and not just the last.
+printf 'IMG_03.jpg,Ben\n' > a.csv
+printf 'IMG_05.jpg,Cara\n' > b.csv
+"$PROGRAM" roll sheet.csv out --identified a.csv --identified b.csv > printed
+expect_text 'IMG_03.jpg  Ben (identified)'
+expect_text 'IMG_05.jpg  Cara (identified)'
+"$PROGRAM" --help | grep -e '--identified' > printed
+expect_text '(can be repeated)'
+
 # A named copy has its picture's bytes and modification time.
 TZ=UTC touch -t 202601060900 roll/IMG_01.jpg
 "$PROGRAM" roll sheet.csv named --named --copy > printed
