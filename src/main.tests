@@ -303,6 +303,36 @@ test "files of answers are refused if they disagree, or one can't be read" with 
   })
 }
 
+type Said = ann | ben | nobody | retake
+type Answers = List<(Steps, Said)> where it.size <= 5
+
+test "answers count alike, however they're spread over files and options" (answers: Answers)
+    with scenarios {
+  with_lesson("Ann,1\nBen,2\n", [0, 20, 40, 60], () => {
+    var files: List<Text> = List.filled_by(3, _ => "Picture,Pupil\n".repeat(Sim.below(2)))
+    var spread = List.filled_by(3, at => "--identified {at}.csv"), plain = List<Text>()
+    for (number, said) in answers {
+      picture = "{number + 1}.jpg"
+      (option, cell) = match said {
+        :ann | :ben => ("-i {picture}={said.name}", "{said.name}")
+        :nobody => ("-i {picture}=-", "-")
+        :retake => ("--retake {picture}", ".retake")
+      }
+
+      plain.push(option)
+      if edit files.get(Sim.below(4)) is some(rows) {
+        rows.add("{picture},{cell}\n")
+      } else {
+        spread.insert(Sim.below(spread.size + 1), option)
+      }
+    }
+
+    for at, rows in files { write_file("{at}.csv", rows) }
+    (run, wanted) = (run_tool(spread.join(" ")), run_tool(plain.join(" ")))
+    expect (run.exit_code, run.stdout) == (wanted.exit_code, wanted.stdout)
+  })
+}
+
 test "a note beside an answer can have any punctuation" with scenarios {
   with_retake(() => {
     write_file("known.csv", "4.jpg,Ann,clay; ink; wool\n")
