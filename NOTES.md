@@ -19,6 +19,7 @@
 13. A suspect pause only makes it ask: `--short` never changes where a picture goes.
 14. With `--named`, each new copy in a portfolio starts with that portfolio's name.
 15. `--named` never changes which folder a picture goes to.
+16. Every answer counts, in whichever file or option I give it.
 
 ## Other rules
 - A burst is the shots of one piece, or with `--burst turn` one pupil's whole turn. There, a burst that's too big for any row is aligned like any other.
@@ -46,7 +47,7 @@
 - The first five suspects are listed while any picture waits, even an undated one, if the summary counts a retake. When nothing waits, I'm asked to check the first suspect whose bursts go to different pupils.
 - I'm never asked to check a suspect pause within one pupil's work, even though a retake there can hide a missed piece. One pupil's pieces come quickly, so I'd be checking about half of them.
 - An answer always means the roll's picture of that name, whatever folder is written in front of it. A name that can't be printed is suggested in the form `$'caf\xe9.jpg'`, which bash and zsh read.
-- An answer that names an unknown picture or pupil, or gives one picture two names, is refused.
+- An answer that names an unknown picture or pupil, or gives one picture two names, is refused, even if the two are in different files or options. So is a run with any file of answers that can't be read.
 - No record of copies is kept. A copy is known by its name and bytes. The name is its picture's, perhaps numbered, and perhaps after a pupil's name and ` - `. That can be any pupil on the sheet or with a marked folder, in any case, so a named copy is still known if I move it, or leave off `--named`.
 - If the roll has both 1.jpg and `Ann - 1.jpg`, a file named `Ann - 1.jpg` is a copy of the one whose bytes it has. If that's both, it counts for both, and stays if either belongs there.
 - A copy keeps its picture's name and modification time. If another file has that name, it becomes NAME~2.jpg, and so on. A number is skipped if the roll has a picture of that name, with `--named` too.

@@ -23,7 +23,7 @@ data Options {
   named: Bool,  // put the pupil's name on each new copy, as in "Ann - 7.jpg"
   identify: List<(Text, Text)>,  // say whose a picture is, with - for nobody's
   retake: List<Text>,  // say that a picture shows the same piece as the shot before it
-  identified: cli.File?,  // read more of those from CSV rows such as "7.jpg,Ann" or "8.jpg,.retake"
+  identified: List<cli.File>,  // read those from CSV rows such as "7.jpg,Ann" or "8.jpg,.retake"
   subject: Subject = :piece,  // whether a burst shows one piece or a pupil's whole turn
   gap: Duration?,  // the longest pause within a burst (3s for a piece, 15s for a turn)
   short: Duration?,  // ask about pauses under this (half the usual pause between pupils)
@@ -178,7 +178,7 @@ fn read_sheet(file: cli.File) -> Sheet {
 }
 
 fn identify_pictures(edit pictures: [Picture], class: Sheet, options: Options) {
-  if options.identified is some(file) {
+  for file in options.identified {
     text = read_text(file)
     identify.each_row(edit pictures, class, text) catch e { fail bad_line(file, e) }
   }
