@@ -552,14 +552,15 @@ test "an edited copy with a pupil's name in front is pointed out" with scenarios
 
 fn write_tiff(path: Str, taken: Str) { write_file(path, samples.flat_tiff([samples.taken(taken)])) }
 
+fn shoot_tiff(name: Str, seconds: Int) {
+  clock = "09:{(seconds / 60).zero_pad(2)}:{(seconds % 60).zero_pad(2)}"
+  write_tiff("roll/{name}", "2027:01:06 {clock}")
+}
+
 // The pictures are roll/1.tif and so on, taken at these `times` in seconds.
 fn with_tiffs(sheet_text: Str, times: [Int], scene: fn()) {
   with_lesson(sheet_text, [], () => {
-    for at, seconds in times {
-      clock = "09:{(seconds / 60).zero_pad(2)}:{(seconds % 60).zero_pad(2)}"
-      write_tiff("roll/{at + 1}.tif", "2027:01:06 {clock}")
-    }
-
+    for at, seconds in times { shoot_tiff("{at + 1}.tif", seconds) }
     scene()
   })
 }
@@ -737,8 +738,72 @@ test "a raw file ties its whole shot, even to one that's left out" with scenario
 
         The sheet has 2 pieces and the roll has 2 bursts, which fit best with 0 retakes and 0 missed pieces.
         Pictures for portfolios: 4. Unsorted: 0.
+        3.cr3 is a retake only of pictures that are left out. If it shows the piece in 1.tif, add --retake 2.tif too.
 
         This is a preview. Add --copy to copy 4 pictures.
+
+        Nothing is in doubt. Still, a retake can hide a missed piece, so glance over the list.
+
+        """,
+    }
+  })
+}
+
+test "says when a retake is tied only to a blur that's left out" with scenarios {
+  with_tiffs("Ann,1\nBen,1\nCara,1\n", [0, 10, 40], () => {
+    shoot_tiff("x.tif", 5)
+    expect run_tool("-i x.tif=- --retake 2.tif") == CommandResult {
+      stdout: """
+        Burst  Taken                Picture  Goes to
+            1  2027-01-06 09:00:00  1.tif    Ann
+            2  2027-01-06 09:00:10  2.tif    Ben
+            3  2027-01-06 09:00:40  3.tif    Cara
+            -  2027-01-06 09:00:05  x.tif    nobody (identified)
+
+        The sheet has 3 pieces and the roll has 3 bursts, which fit best with 0 retakes and 0 missed pieces.
+        Pictures for portfolios: 3. Unsorted: 0.
+        2.tif is a retake only of pictures that are left out. If it shows the piece in 1.tif, add --retake x.tif too.
+
+        This is a preview. Add --copy to copy 3 pictures.
+
+        Nothing is in doubt. Still, a retake can hide a missed piece, so glance over the list.
+
+        """,
+    }
+
+    joined = run_tool("-i x.tif=- --retake 2.tif --retake x.tif").stdout
+    expect joined.contains("\n       2027-01-06 09:00:10  2.tif") and not joined.contains("only of")
+  })
+}
+
+test "that line names the start of the chain, and isn't given for the first burst" with scenarios {
+  with_tiffs("Ann,1\nBen,1\n", [5, 7, 45], () => {
+    for (name, seconds) in [("w.tif", 0), ("x.tif", 35), ("y.tif", 40)] {
+      shoot_tiff(name, seconds)
+    }
+
+    write_file("roll/notes.txt", "clay\n")
+    write_file(
+      "answers.csv",
+      "w.tif,-\nx.tif,-\ny.tif,-\n1.tif,.retake\ny.tif,.retake\n3.tif,.retake\n",
+    )
+
+    expect run_tool("--identified answers.csv") == CommandResult {
+      stdout: """
+        Burst  Taken                Picture  Goes to
+            1  2027-01-06 09:00:05  1.tif    Ann
+               2027-01-06 09:00:07  2.tif    Ann
+            2  2027-01-06 09:00:45  3.tif    Ben
+            -  2027-01-06 09:00:00  w.tif    nobody (identified)
+            -  2027-01-06 09:00:35  x.tif    nobody (identified)
+            -  2027-01-06 09:00:40  y.tif    nobody (identified)
+
+        The sheet has 2 pieces and the roll has 2 bursts, which fit best with 0 retakes and 0 missed pieces.
+        Pictures for portfolios: 3. Unsorted: 0.
+        Skipped, as not picture files: notes.txt
+        3.tif is a retake only of pictures that are left out. If it shows the piece in 2.tif, add --retake x.tif too.
+
+        This is a preview. Add --copy to copy 3 pictures.
 
         Nothing is in doubt. Still, a retake can hide a missed piece, so glance over the list.
 

@@ -52,6 +52,18 @@ def answer_a_check(earlier, later):
     assert set(os.listdir(lesson + b"/out/Ben")) == {b".portfolio", later}, identify
 
 
+def join_across_a_blur(blur):
+    lesson = new_lesson("Ann,1\nBen,1\n", [b"first.jpg", blur, b"again.jpg"])
+    for at, name in enumerate([b"first.jpg", blur, b"again.jpg"]):
+        os.utime(lesson + b"/roll/" + name, (1_799_226_000 + 20 * at,) * 2)
+
+    left_out = b"$'./" + b"".join(b"\\x%02x" % byte for byte in blur) + b"=-'"
+    command = b'"$0" roll sheet.csv out --file-times --copy --retake again.jpg -i ' + left_out
+    [hint] = [line for line in lines_from(command, lesson) if b" is a retake only of " in line]
+    lines_from(command + hint.partition(b"first.jpg, add")[2].removesuffix(b" too."), lesson)
+    assert set(os.listdir(lesson + b"/out/unsorted")) == {b".portfolio", b"first.jpg", b"again.jpg"}
+
+
 answer_a_check(b"-1.jpg", b"--copy=.jpg")
 answer_a_check(b"caf\xe9.jpg", b"-caf\xe8.jpg")
 answer_every_question([b"caf\xe9.jpg"])
@@ -70,3 +82,4 @@ for _ in range(40):
     answer_every_question(names)
     answer_a_check(*sorted(names)[:2])
     answer_a_check(*sorted(names)[:-3:-1])
+    join_across_a_blur(max(names))
