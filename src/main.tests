@@ -812,6 +812,66 @@ test "that line names the start of the chain, and isn't given for the first burs
   })
 }
 
+type Mark = plain | retake | left_out | left_out_retake | retake_of_bens
+type MarkedRoll = List<(Steps, Mark)> where 2 <= it.size <= 7
+
+// The names are in the opposite order to the times.
+fn shoot_marked(marks: MarkedRoll) -> List<Picture> {
+  var pictures = List<Picture>(), seconds = 0
+  for at, (steps, mark) in marks {
+    if at > 0 { seconds += 2 * steps }
+    name = "{9 - at}.tif"
+    shoot_tiff(name, seconds)
+    pictures.insert(0, Picture {
+      name,
+      taken: Moment.from_seconds(seconds),
+      identity: match mark {
+        :plain | :retake => :unknown
+        :left_out | :left_out_retake => :nobody
+        :retake_of_bens => :pupil(1)
+      },
+      is_retake: seconds > 0 and mark is :retake | :left_out_retake | :retake_of_bens,
+    })
+  }
+
+  pictures
+}
+
+fn answers_for(picture: Picture) -> Text {
+  whose: Text = match picture.identity {
+    :unknown => ""
+    :nobody => " -i {picture.name}=-"
+    :pupil(_) => " -i {picture.name}=Ben"
+  }
+
+  if picture.is_retake { "{whose} --retake {picture.name}" } else { whose }
+}
+
+test "a retake joins the picture before it, or I'm told how to join them" (marks: MarkedRoll)
+    with scenarios {
+  with_lesson("Ann,1\nBen,2\n", [], () => {
+    var pictures = shoot_marked(marks)
+    subject = sim.one_of(["piece", "turn"])
+
+    // The teacher follows the first line each time, and that has to come to an end.
+    for _ in marks {
+      run = run_tool("--burst {subject} --gap 3s" + pictures.map(answers_for).join(""))
+      loose = model.loose_retakes(pictures, 3s)
+      lines = loose.map(((first, last, start)) => {
+        "{pictures[first].name} is a retake only of pictures that are left out. If it shows the "
+          + "piece in {pictures[last].name}, add --retake {pictures[start].name} too.\n"
+      })
+
+      expect run.exit_code == 0 and run.stdout.count(" is a retake ") == lines.size
+      expect run.stdout.contains("\n{lines.join("")}\nTh")
+      (_, _, start) = loose.first() else return
+      pictures[start].is_retake = true
+    }
+
+    expect false
+  })
+}
+
 test "with --burst turn, a retake is no further piece" with scenarios {
   with_tiffs("Ann,2\nBen,1\n", [0, 5, 25, 85], () => {
     expect run_tool("--burst turn --retake 3.tif") == CommandResult {

@@ -150,6 +150,23 @@ pub fn burst_of(pictures: [Picture], members: [Size], subject: Subject) -> Burst
   }
 }
 
+// For each burst that a retake didn't join to the one before, returns its first picture, the last
+// before it, and the first of its chain.
+pub fn loose_retakes(pictures: [Picture], gap: Duration) -> List<(Size, Size, Size)> {
+  bursts = bursts_in(pictures, gap)
+  var found = List<(Size, Size, Size)>()
+  for at in 1..bursts.size {
+    ([.., last], [first, ..]) = (bursts[at - 1], bursts[at]) else panic("no burst is empty")
+    time = time_of(pictures[first])
+    if not is_retaken(pictures, time) { continue }
+    chain = chains_in(pictures).first_where(times => times.has(time)) else panic("it's in a chain")
+    start = pictures.find_where(picture => picture.taken == chain[0]) else panic("it has a picture")
+    found.push((first, last, start))
+  }
+
+  found
+}
+
 pub fn short_limit(sheet: [Turn], pictures: [Picture], gap: Duration) -> Duration {
   times = Set.of(pictures.filter_map(picture => picture.taken)).keys()
   pauses = times.filter_map(time => (try times.filter(other => other > time).min()) - time)
