@@ -40,6 +40,7 @@
 - If 1.jpg and 2.jpg have the very same time and I identify them as Ann's and Ben's, the burst is broken up at every picture between them by name. That's my answers parting them (rule 10): 2.cr3 is aligned by itself, and can wait or go to Ann, until I identify it too.
 - A shot is all the dated pictures of one time, left out or not. `--retake` ties a picture's shot to the shot before it, even if that one is all left out, and no burst ends between the two. Shots that are tied in a row are a chain, which with `--burst turn` counts as one piece, or none if it's all left out.
 - A retake may also be identified or left out, and saying it twice is harmless. It's refused if the picture is unknown, undated or in the first shot. `.retake` is only read in a file of answers, and in lower case.
+- The summary ends with a line for each numbered burst after the first that starts with a shot that I called a retake, in order of time. It names that burst's first picture, the last of the burst before, and the chain's first. That's so with `--burst turn` too, and even if the two bursts are identified as different pupils'.
 - A chain that holds pictures identified as different pupils' is refused, naming two of them, even if those two have the same time.
 - The limit for a short pause ignores my answers. Of the pauses longer than the gap between one dated picture and the next, the longest N are kept, where N is one less than the number of rows with a count above 0. The limit is half of the middle one, or of the longer of two middle ones, or 0 if there are none.
 - The pause between two neighboring numbered bursts runs from the earlier's last picture to the later's first, and those are the two that are named. It's suspect if it's above 0 and under the limit, no left-out picture was taken strictly within it, and at least one of the bursts has no identified picture. With `--burst turn`, none is, whatever `--short` says.

@@ -5,6 +5,7 @@ import system
 import time
 import unicode
 import ./align { Pupil }
+import ./bursts { Shot }
 import ./filing { Changes }
 import ./lesson { Pause }
 import ./roll { Roll }
@@ -134,6 +135,25 @@ fn summary(sheet: Sheet, roll: Roll, sorting: Sorting) -> List<Text> {
     names_where(sheet, pupil => sheet.turns.count(turn => turn.pupil == pupil) > 1),
   )
   add_list(edit lines, "Skipped, as not picture files", roll.skipped)
+  lines + loose_retakes(roll.pictures, sorting.bursts)
+}
+
+// No burst ends within a chain, so one only starts with a retake if the chain's earlier shots are
+// all left out. Those may have shown another pupil's piece, so only the teacher can tie it further.
+fn loose_retakes(pictures: [Picture], groups: [List<Shot>]) -> List<Text> {
+  var lines = List<Text>()
+  for at in 1..groups.size {
+    ([.., last], [first, ..]) = (groups[at - 1], groups[at]) else panic("no burst is empty")
+    if first.piece == first.taken { continue }
+    start = pictures.first_where(picture => picture.taken == first.piece)
+      else panic("a chain starts with one of the roll's pictures")
+
+    lines.push(
+      "{pictures[first.picture].name} is a retake only of pictures that are left out. If it shows "
+        + "the piece in {pictures[last.picture].name}, add --retake {as_argument(start.name)} too."
+    )
+  }
+
   lines
 }
 
