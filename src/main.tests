@@ -565,6 +565,66 @@ fn with_tiffs(sheet_text: Str, times: [Int], scene: fn()) {
   })
 }
 
+fn both_for_ben(rows: Str, counts: Str, changes: Str) -> CommandResult {
+  CommandResult {
+    stdout: """
+      Burst  Taken                Picture  Goes to
+      {rows}
+
+      The sheet has 2 pieces and the roll has {counts} and 1 missed piece.
+      Pictures for portfolios: 2. Unsorted: 0.
+      No pictures for: Ann
+
+      {changes}
+
+      Nothing is in doubt. Still, a retake can hide a missed piece, so glance over the list.
+
+      """,
+  }
+}
+
+// The report when 1.tif, at 0s, is identified as Ben's, and so 2.tif, at 30s, is his too.
+fn first_is_bens(changes: Str) -> CommandResult {
+  both_for_ben(
+    "    1  2027-01-06 09:00:00  1.tif    Ben (identified)\n"
+      + "    2  2027-01-06 09:00:30  2.tif    Ben",
+    "2 bursts, which fit best with 1 retake",
+    changes,
+  )
+}
+
+test "an old copy is pointed out after an edit in the roll drops the time" with scenarios {
+  with_tiffs("Ann,1\nBen,1\n", [0, 30], () => {
+    expect run_tool("--copy").exit_code == 0
+    write_file("roll/1.tif", "edited, with no time")
+    expect run_tool("--copy -i 1.tif=Ben -i 2.tif=Ben") == both_for_ben(
+      "    1  2027-01-06 09:00:30  2.tif    Ben (identified)\n"
+        + "    -  unknown              1.tif    Ben (identified)",
+      "1 burst, which fit best with 0 retakes",
+      "Left in Ann, but may be edited copies that don't belong there: 1.tif\nCopied 1 picture.",
+    )
+
+    expect files_in("out") == "Ann/1.tif Ben/1.tif Ben/2.tif"
+  })
+}
+
+test "an old copy is pointed out after an edit drops the fraction of a second" with scenarios {
+  with_tiffs("Ann,1\nBen,1\n", [], () => {
+    (whole, edited) = each(("roll", "out/Ann"), ("out/Ann", "roll"))
+    fraction = samples.Tag { id: 0x9291, text: "75" }
+    write_file("{whole}/1.tif", samples.tiff([samples.taken("2027:01:06 09:00:00"), fraction]))
+    write_tiff("{edited}/1.tif", "2027:01:06 09:00:00")
+
+    // These two are less than a second apart, but not in the same one.
+    write_file("roll/2.tif", samples.tiff([samples.taken("2027:01:06 09:00:30"), fraction]))
+    write_tiff("out/Ann/2.tif", "2027:01:06 09:00:31")
+    expect run_tool("-i 1.tif=Ben") == first_is_bens(
+      "Left in Ann, but may be edited copies that don't belong there: 1.tif\n"
+        + "This is a preview. Add --copy to copy 2 pictures."
+    )
+  })
+}
+
 // 2.tif is a slow retake of Ann's piece, and Cara or Dev missed a turn.
 fn with_slow_retake(scene: fn()) {
   with_tiffs("Ann,1\nBen,1\nCara,1\nDev,1\n", [0, 6, 36, 66], scene)
