@@ -5,6 +5,7 @@ import server/scenarios {
 }
 import ./align { Turn }
 import ./ledger { Files }
+import ./leftovers
 import ./model
 import ./samples { photo }
 
@@ -622,6 +623,45 @@ test "an old copy is pointed out after an edit drops the fraction of a second" w
       "Left in Ann, but may be edited copies that don't belong there: 1.tif\n"
         + "This is a preview. Add --copy to copy 2 pictures."
     )
+  })
+}
+
+fn warnings_in(report: Str) -> Text {
+  report.lines().filter(line => line.starts_with("Left in ")).join("\n")
+}
+
+fn without_warnings(report: Str) -> Text {
+  report.lines().filter(line => not line.starts_with("Left in ")).join("\n")
+}
+
+type FileCount = Int where 4 <= it <= 24
+
+test "the warnings are a plain model's, and change nothing else" (count: FileCount) with scenarios {
+  with_lesson("Ann,1\nBen,1\n", [], () => {
+    pictures = leftovers.drawn_roll()
+    files = leftovers.drawn_leftovers(pictures, count)
+    for file in pictures + files { write_file(file.path(), file.bytes()) }
+    options = sim.one_of(["", "--named", "--file-times"])
+      + pictures
+        .map(picture => sim.one_of(["", " -i {picture.name}=Ben", " -i {picture.name}=-"]))
+        .join("")
+
+    preview = run_tool(options).stdout
+    wanted = leftovers.warnings(pictures, files, ledger.reported_folders(preview)).join("\n")
+    expect warnings_in(preview) == wanted
+
+    // The plan is the same if each listed file is plainly another lesson's picture.
+    paths = ledger.warned_paths(preview)
+    listed = files.filter(file => paths.has("{file.folder}/{file.name}"))
+    for file in listed { write_file(file.path(), photo(900)) }
+    expect without_warnings(run_tool(options).stdout) == without_warnings(preview)
+
+    for file in listed { write_file(file.path(), file.bytes()) }
+    before = all_files()
+    report = run_tool("{options} --copy").stdout
+    expect warnings_in(report) == wanted
+    ledger.expect_changes_reported(preview, report, before, all_files())
+    for file in listed { expect read_file_bytes(file.path()) == file.bytes() }
   })
 }
 
@@ -1358,11 +1398,7 @@ fn Teacher.file_pictures(edit self) {
   ledger.expect_right_question(run.stdout, @suspects_in(run.stdout))
 
   pictures = ledger.pictures_in_roll(after)
-  warned = ledger.reported_paths(
-    run.stdout,
-    "Left in ",
-    ", but may be edited copies that don't belong there: ",
-  )
+  warned = ledger.warned_paths(run.stdout)
   for file in ledger.filed_in(after).filter(file => @is_portfolio(file.folder)) {
     if pictures.values().has(file.bytes) { @filled.add(file.folder) }
     for picture, original in pictures {

@@ -1,0 +1,88 @@
+// A plain model of the warnings about files that are left in the wrong folder. It calls nothing of
+// the real code.
+import sim
+import ./samples
+
+// A file in the roll or in a folder of the output. Its capture time is `ms` after 09:00.
+pub data Sample { folder: Text, name: Text, ms: Int?, scan: Text }
+
+// The sheet has Ann and Ben.
+const searched: List<Text> = ["Ann", "Ben", "unsorted"]
+const known_prefixes: List<Text> = ["", "Ann - ", "Ben - "]
+
+// Few names and times are used, so that files often match, or nearly do.
+const picture_names: List<Text> = ["1.jpg", "2.jpg"]
+const times: List<Int?> = [none, none, 0, 250, 750, 1000, 30_000]
+
+pub fn Sample.path(self) -> Text {
+  if @folder == "roll" { "roll/{@name}" } else { "out/{@folder}/{@name}" }
+}
+
+pub fn Sample.bytes(self) -> List<u8> {
+  ms = @ms else return concat(["no capture time", @scan])
+  taken = samples.taken("2027:01:06 09:00:{(ms / 1000).zero_pad(2)}")
+  fraction = samples.Tag { id: 0x9291, text: (ms % 1000).zero_pad(3) }
+  samples.jpeg(samples.tiff(if ms % 1000 == 0 { [taken] } else { [taken, fraction] }), @scan)
+}
+
+pub fn drawn_roll() -> List<Sample> {
+  picture_names.map(name => Sample { folder: "roll", name, ms: sim.one_of(times), scan: "" })
+}
+
+// Returns up to `count` files, in order of path. Each is made from one of the roll's pictures.
+pub fn drawn_leftovers(roll: [Sample], count: Int) -> List<Sample> {
+  var files = Map<Text, Sample>()
+  for _ in 0..count {
+    picture = sim.one_of(roll)
+    name = sim.one_of([picture.name, picture.name, numbered(picture.name)])
+    var file = Sample {
+      ..picture,
+      folder: sim.one_of(searched + ["Ann", "Exhibition"]),
+      name: sim.one_of(["", "", "Ann - "]) + name,
+    }
+
+    if Sim.below(3) > 0 {
+      file = Sample { ..file, ms: sim.one_of(times), scan: "edited" }
+    }
+
+    files[file.path()] = file
+  }
+
+  files.values().sorted_by(file => file.path())
+}
+
+fn numbered(name: Str) -> Text { name.replace(".", "~2.") }
+
+fn has_known_name(file: Sample, picture: Sample) -> Bool {
+  known_prefixes.any(
+    prefix => [picture.name, numbered(picture.name)].any(name => file.name == prefix + name)
+  )
+}
+
+fn have_other_times(file: Sample, picture: Sample) -> Bool {
+  file.ms is some(one) and picture.ms is some(other) and one / 1000 != other / 1000
+}
+
+// `folders` has each picture's folder, in lower case.
+pub fn warnings(roll: [Sample], files: [Sample], folders: Map<Text, Text>) -> List<Text> {
+  unknown = files.filter(
+    file => not roll.any(
+      picture => has_known_name(file, picture) and file.bytes() == picture.bytes()
+    )
+  )
+
+  edited = unknown.filter(file => roll.any(picture => {
+    has_known_name(file, picture)
+      and folders[picture.name] != file.folder.lower_ascii()
+      and not have_other_times(file, picture)
+  }))
+
+  lines_for(edited, "may be edited copies that don't belong there")
+}
+
+fn lines_for(files: [Sample], words: Str) -> List<Text> {
+  searched.filter_map(folder => {
+    names = files.filter(file => file.folder == folder).map(file => file.name)
+    if names.is_empty() { none } else { "Left in {folder}, but {words}: {names.join(", ")}" }
+  })
+}
