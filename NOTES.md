@@ -56,4 +56,4 @@
 - An existing portfolio is used even if its name is in another case.
 - Old copies are looked for in unsorted, in the folders of the sheet's pupils (in any case, so in both `Ann` and `ann`), and in folders that an earlier run marked with a hidden `.portfolio` file. A copy that was edited or renamed is left alone, and no folder is removed.
 - A run that's killed may leave a hidden draft of a copy. The next run with `--copy` removes it, without a word.
-- The report names a file that may be an edited copy in the wrong folder: it has a name that a picture's copy could have and other bytes, and that picture's own capture time or none.
+- The report names a file that may be an edited copy in the wrong folder: it has a name that a picture's copy could have and other bytes. Times only excuse it if both it and the picture have one, and they differ once fractions of a second are dropped.

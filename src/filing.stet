@@ -269,10 +269,12 @@ fn Filing.is_exact_copy(self, file: PictureCopy) -> Bool {
   original.size() == other.size() and original.read_all() == other.read_all()
 }
 
-// An editor keeps the capture time or drops it. A file with another time is another lesson's.
+// An edit to either file may drop its capture time, or the fraction of a second. So it takes two
+// times in different seconds to show that a file is another lesson's.
 fn Filing.may_be_edited_copy(self, file: PictureCopy) -> Bool {
   taken = capture_time(io.open(@copy_path(file))) else return true
-  taken == capture_time(io.open(@original_path(file)))
+  original = capture_time(io.open(@original_path(file))) else return true
+  taken.seconds() == original.seconds()
 }
 
 // What stands before the picture's name, in that of a new copy.
