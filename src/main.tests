@@ -626,6 +626,32 @@ test "an old copy is pointed out after an edit drops the fraction of a second" w
   })
 }
 
+test "a named copy is pointed out, and left alone, after its folder is renamed" with scenarios {
+  with_tiffs("Ann,1\nBen,1\n", [0, 30], () => {
+    write_file("out/Ann/.portfolio", "")
+    for path in ["Ann/Anne - 1.tif", "Ann/Sunset - 1~2.tif", "unsorted/1.tif"] {
+      write_tiff("out/{path}", "2027:01:06 09:00:00")
+    }
+
+    for name in ["Ben - 2.tif", "Boat - 2.tif"] {
+      write_tiff("out/Ben/{name}", "2027:01:06 09:00:30")
+    }
+
+    write_tiff("out/Ann/Anne - 2.tif", "2026:12:30 09:00:30")
+    write_file("out/unsorted/2.tif", "edited, with no time")
+    expect run_tool("--named --copy -i 1.tif=Ben") == first_is_bens("""
+      Left in unsorted, but may be edited copies that don't belong there: 2.tif
+      Left in Ann, but these renamed copies don't belong there: Anne - 1.tif, Sunset - 1~2.tif
+      Old copies removed from unsorted: 1.tif
+      Copied 1 picture.
+      """)
+
+    expect files_in("out")
+      == "Ann/Anne - 1.tif Ann/Anne - 2.tif Ann/Sunset - 1~2.tif "
+        + "Ben/Ben - 1.tif Ben/Ben - 2.tif Ben/Boat - 2.tif unsorted/2.tif"
+  })
+}
+
 fn warnings_in(report: Str) -> Text {
   report.lines().filter(line => line.starts_with("Left in ")).join("\n")
 }
