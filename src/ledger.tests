@@ -65,8 +65,12 @@ pub fn reported_paths(report: Str, prefix: Str, suffix: Str) -> List<Text> {
   paths.sorted()
 }
 
-pub fn warned_paths(report: Str) -> List<Text> {
+pub fn edited_paths(report: Str) -> List<Text> {
   reported_paths(report, "Left in ", ", but may be edited copies that don't belong there: ")
+}
+
+pub fn renamed_paths(report: Str) -> List<Text> {
+  reported_paths(report, "Left in ", ", but these renamed copies don't belong there: ")
 }
 
 pub fn paths_of(files: [Filed]) -> List<Text> {

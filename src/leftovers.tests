@@ -11,7 +11,12 @@ const searched: List<Text> = ["Ann", "Ben", "unsorted"]
 const known_prefixes: List<Text> = ["", "Ann - ", "Ben - "]
 
 // Few names and times are used, so that files often match, or nearly do.
-const picture_names: List<Text> = ["1.jpg", "2.jpg"]
+const picture_names: List<Text> = ["1.jpg", "2.jpg", "Sky - 1.jpg"]
+
+const prefixes: List<Text> = [
+  "", "", "", "Ann - ", "Anne - ", "Sky - ", "Ann - x - - ", " - ", "Ann-",
+]
+
 const times: List<Int?> = [none, none, 0, 250, 750, 1000, 30_000]
 
 pub fn Sample.path(self) -> Text {
@@ -38,10 +43,10 @@ pub fn drawn_leftovers(roll: [Sample], count: Int) -> List<Sample> {
     var file = Sample {
       ..picture,
       folder: sim.one_of(searched + ["Ann", "Exhibition"]),
-      name: sim.one_of(["", "", "Ann - "]) + name,
+      name: sim.one_of(prefixes) + name,
     }
 
-    if Sim.below(3) > 0 {
+    if Sim.below(2) == 0 {
       file = Sample { ..file, ms: sim.one_of(times), scan: "edited" }
     }
 
@@ -57,6 +62,11 @@ fn has_known_name(file: Sample, picture: Sample) -> Bool {
   known_prefixes.any(
     prefix => [picture.name, numbered(picture.name)].any(name => file.name == prefix + name)
   )
+}
+
+fn is_renamed_copy(file: Sample, picture: Sample) -> Bool {
+  file.bytes() == picture.bytes()
+    and [picture.name, numbered(picture.name)].any(name => file.name.ends_with(" - {name}"))
 }
 
 fn have_other_times(file: Sample, picture: Sample) -> Bool {
@@ -77,7 +87,14 @@ pub fn warnings(roll: [Sample], files: [Sample], folders: Map<Text, Text>) -> Li
       and not have_other_times(file, picture)
   }))
 
+  renamed = unknown.filter(file => {
+    homes =
+      roll.filter(picture => is_renamed_copy(file, picture)).map(picture => folders[picture.name])
+    not homes.is_empty() and not homes.has(file.folder.lower_ascii())
+  })
+
   lines_for(edited, "may be edited copies that don't belong there")
+    + lines_for(renamed, "these renamed copies don't belong there")
 }
 
 fn lines_for(files: [Sample], words: Str) -> List<Text> {

@@ -669,7 +669,7 @@ test "the warnings are a plain model's, and change nothing else" (count: FileCou
     for file in pictures + files { write_file(file.path(), file.bytes()) }
     options = sim.one_of(["", "--named", "--file-times"])
       + pictures
-        .map(picture => sim.one_of(["", " -i {picture.name}=Ben", " -i {picture.name}=-"]))
+        .map(picture => sim.one_of(["", " -i '{picture.name}=Ben'", " -i '{picture.name}=-'"]))
         .join("")
 
     preview = run_tool(options).stdout
@@ -677,7 +677,7 @@ test "the warnings are a plain model's, and change nothing else" (count: FileCou
     expect warnings_in(preview) == wanted
 
     // The plan is the same if each listed file is plainly another lesson's picture.
-    paths = ledger.warned_paths(preview)
+    paths = ledger.edited_paths(preview) + ledger.renamed_paths(preview)
     listed = files.filter(file => paths.has("{file.folder}/{file.name}"))
     for file in listed { write_file(file.path(), photo(900)) }
     expect without_warnings(run_tool(options).stdout) == without_warnings(preview)
@@ -1424,7 +1424,7 @@ fn Teacher.file_pictures(edit self) {
   ledger.expect_right_question(run.stdout, @suspects_in(run.stdout))
 
   pictures = ledger.pictures_in_roll(after)
-  warned = ledger.warned_paths(run.stdout)
+  warned = ledger.edited_paths(run.stdout)
   for file in ledger.filed_in(after).filter(file => @is_portfolio(file.folder)) {
     if pictures.values().has(file.bytes) { @filled.add(file.folder) }
     for picture, original in pictures {
