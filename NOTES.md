@@ -1,7 +1,7 @@
 # Notes
 
 ## Open questions
-- **Should a copy be known whatever stands before ` - ` in its name?** If I rename the folder `Anne` to `Ann` by hand and correct the sheet, nothing tells `Anne - 1.jpg` from a copy that I renamed myself, such as `Sunset - 1.jpg`. For now both are left alone, so the picture is copied again, and the old copy stays even if the picture goes to Ben later. README.md warns of this. Correcting just the sheet is safe.
+None.
 
 ## Rules that must always hold
 1. Pictures are given out in the sheet's order.
@@ -20,6 +20,7 @@
 14. With `--named`, each new copy in a portfolio starts with that portfolio's name.
 15. `--named` never changes which folder a picture goes to.
 16. Every answer counts, in whichever file or option I give it.
+17. A warning about a retake or a file that's left never changes where a picture goes, or which files are copied or removed.
 
 ## Other rules
 - A burst is the shots of one piece, or with `--burst turn` one pupil's whole turn. There, a burst that's too big for any row is aligned like any other.
@@ -57,3 +58,4 @@
 - Old copies are looked for in unsorted, in the folders of the sheet's pupils (in any case, so in both `Ann` and `ann`), and in folders that an earlier run marked with a hidden `.portfolio` file. A copy that was edited or renamed is left alone, and no folder is removed.
 - A run that's killed may leave a hidden draft of a copy. The next run with `--copy` removes it, without a word.
 - The report names a file that may be an edited copy in the wrong folder: it has a name that a picture's copy could have and other bytes. Times only excuse it if both it and the picture have one, and they differ once fractions of a second are dropped.
+- After those lines, it names each renamed copy in the wrong folder: a file that isn't known as a copy, has a picture's exact bytes, and whose name ends with ` - ` and that picture's name, perhaps numbered. A left-out picture belongs in no folder. A file that's such a copy of two pictures is only named if neither belongs there, and one that can't be read isn't named. In the right folder it doesn't count as the picture's copy, so another is made.

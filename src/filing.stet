@@ -26,8 +26,9 @@ pub data PictureCopy { picture: Text, folder: Text, name: Text }
 pub data Changes {
   removals: List<PictureCopy> = [],
   additions: List<PictureCopy> = [],
-  // Files that may be edited copies of pictures that belong elsewhere. They're only reported.
-  edited: List<PictureCopy> = [],
+  // The rest are files whose pictures belong elsewhere. They're only reported.
+  edited: List<PictureCopy> = [],   // those that may be edited copies
+  renamed: List<PictureCopy> = [],  // exact copies, with a prefix that the teacher may have chosen
 }
 
 pub data Filing {
@@ -79,9 +80,10 @@ pub fn Filing.preview(self) -> Changes {
 
     var filed = Set<Text>()
     for entry in entries {
-      // If a named copy was put back in the roll, one file is a copy of both those pictures.
-      readings =
-        bare_names(entry.name, pupil_keys).map(bare => namesakes(portfolio, entry, bare, pictures))
+      // A pupil's name in front needn't be the folder's, since a copy can be moved by hand. If a
+      // named copy was put back in the roll, one file is a copy of both those pictures.
+      bare_names = [entry.name] + without_prefix(entry.name, key => pupil_keys.has(key))
+      readings = bare_names.map(bare => namesakes(portfolio, entry, bare, pictures))
       exact = readings.filter_map(files => files.first_where(file => @is_exact_copy(file)))
       kept = exact.filter(file => folders[file.picture] == portfolio)
       if not kept.is_empty() {
@@ -93,6 +95,10 @@ pub fn Filing.preview(self) -> Changes {
         if misplaced.first_where(file => @may_be_edited_copy(file)) is some(edited) {
           changes.edited.push(edited)
         }
+
+        others = without_prefix(entry.name, key => not pupil_keys.has(key))
+          .flat_map(bare => namesakes(portfolio, entry, bare, pictures))
+        if @misplaced_copy(others, folders) is some(renamed) { changes.renamed.push(renamed) }
       }
     }
 
@@ -239,12 +245,12 @@ fn folders_among(entries: [io.Entry]) -> List<Text> {
   entries.filter(entry => entry.stat.kind is :folder).map(entry => entry.name)
 }
 
-// A file's name as it is, and after each pupil's name that it starts with. That needn't be its
-// folder's, since a copy can be moved by hand. Either part may have a separator of its own.
-fn bare_names(name: Str, pupil_keys: Set<Text>) -> List<Text> {
-  var names: List<Text> = [name]
+// What follows the separator in a file's name, after each prefix whose `name_key` is wanted. Either
+// part may have a separator of its own.
+fn without_prefix(name: Str, is_wanted: fn(Str) -> Bool) -> List<Text> {
+  var names = List<Text>()
   for at in 0..name.size {
-    if name.bytes[at..].starts_with(separator) and pupil_keys.has(unicode.name_key(name[..at])) {
+    if name.bytes[at..].starts_with(separator) and is_wanted(unicode.name_key(name[..at])) {
       names.push(name[at + separator.size..])
     }
   }
@@ -267,6 +273,15 @@ fn Filing.is_exact_copy(self, file: PictureCopy) -> Bool {
   original = io.open(@original_path(file))
   other = io.open(@copy_path(file))
   original.size() == other.size() and original.read_all() == other.read_all()
+}
+
+// Of the `readings` of one file, returns one that's an exact copy, unless any such belongs there.
+fn Filing.misplaced_copy(self, readings: [PictureCopy], folders: Map<Text, Text?>) -> PictureCopy? {
+  if readings.all(file => folders[file.picture] == file.folder) { return none }
+
+  // This is only for a warning, so a file that can't be read mustn't stop the filing.
+  exact = readings.filter(file => @is_exact_copy(file) catch _ { false })
+  if exact.any(file => folders[file.picture] == file.folder) { none } else { exact.first() }
 }
 
 // An edit to either file may drop its capture time, or the fraction of a second. So it takes two

@@ -1,4 +1,5 @@
 // These tests run the real main on a simulated machine.
+import file_details
 import sim
 import server/scenarios {
   CommandResult, check_concurrent, main_host, read_file_bytes, remove_file, run_command, write_file,
@@ -649,6 +650,31 @@ test "a named copy is pointed out, and left alone, after its folder is renamed" 
     expect files_in("out")
       == "Ann/Anne - 1.tif Ann/Anne - 2.tif Ann/Sunset - 1~2.tif "
         + "Ben/Ben - 1.tif Ben/Ben - 2.tif Ben/Boat - 2.tif unsorted/2.tif"
+  })
+}
+
+test "a renamed copy of two pictures is only listed if neither belongs there" with scenarios {
+  with_lesson("Ann,1\nBen,1\n", [0], () => {
+    for path in ["roll/1~2.jpg", "out/Ann/Sunset - 1~2.jpg"] { write_file(path, photo(0)) }
+    expect warnings_in(run_tool("-i 1.jpg=Ann -i 1~2.jpg=Ben").stdout) == ""
+    expect warnings_in(run_tool("-i 1.jpg=- -i 1~2.jpg=Ben").stdout)
+      == "Left in Ann, but these renamed copies don't belong there: Sunset - 1~2.jpg"
+  })
+}
+
+fn make_unreadable(path: Path) {
+  main_host().edit_disk(disk => {
+    with Fs, Disk, FileInfo, FileControl = edit disk {
+      file_details.chmod(path, 0) catch e { panic("{e}") }
+    }
+  })
+}
+
+test "a renamed file that can't be read doesn't stop the filing" with scenarios {
+  with_tiffs("Ann,1\nBen,1\n", [0, 30], () => {
+    write_tiff("out/Ann/Sunset - 1.tif", "2027:01:06 09:00:00")
+    make_unreadable("out/Ann/Sunset - 1.tif")
+    expect run_tool("-i 1.tif=Ben --copy") == first_is_bens("Copied 2 pictures.")
   })
 }
 

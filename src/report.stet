@@ -6,7 +6,7 @@ import time
 import unicode
 import ./align { Pupil }
 import ./bursts { Shot }
-import ./filing { Changes }
+import ./filing { Changes, PictureCopy }
 import ./lesson { Pause }
 import ./roll { Roll }
 import ./sheet { Sheet, unsorted }
@@ -21,15 +21,8 @@ pub fn alignment(sheet: Sheet, roll: Roll, sorting: Sorting) -> Text {
 }
 
 pub fn changes(made: Changes, is_done: Bool, is_named: Bool) -> Text {
-  var lines = List<Text>()
-  for folder, files in made.edited.group_by(file => file.folder) {
-    names = files.map(file => file.name)
-    add_list(
-      edit lines,
-      "Left in {folder}, but may be edited copies that don't belong there",
-      names,
-    )
-  }
+  var lines = left_alone(made.edited, "may be edited copies that don't belong there")
+    + left_alone(made.renamed, "these renamed copies don't belong there")
 
   if made.removals.is_empty() and made.additions.is_empty() {
     return paragraph(lines + ["The portfolios are up to date."])
@@ -52,6 +45,15 @@ pub fn changes(made: Changes, is_done: Bool, is_named: Bool) -> Text {
     if is_done { "Copied {count}." } else { "This is a preview. Add --copy to copy {count}." }
   )
   paragraph(lines)
+}
+
+fn left_alone(found: [PictureCopy], warning: Str) -> List<Text> {
+  var lines = List<Text>()
+  for folder, files in found.group_by(file => file.folder) {
+    add_list(edit lines, "Left in {folder}, but {warning}", files.map(file => file.name))
+  }
+
+  lines
 }
 
 pub fn long_pause(pause: Pause) -> Text {
