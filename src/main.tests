@@ -627,6 +627,46 @@ test "an old copy is pointed out after an edit drops the fraction of a second" w
   })
 }
 
+// Ann has last week's 1.tif and 1.cr3, and the camera has used those names again, for Ben.
+fn with_last_weeks_raw(scene: fn()) {
+  with_lesson("Ben,1\nAnn,1\n", [], () => {
+    write_tiff("roll/1.tif", "2027:01:13 09:00:00")
+    write_file("roll/1.cr3", "Ben's raw file, this week")
+    write_tiff("roll/2.tif", "2027:01:13 09:00:30")
+    write_file("roll/2.cr3", "Ann's raw file, this week")
+    write_tiff("out/Ann/1.tif", "2027:01:06 09:00:00")
+    write_file("out/Ann/1.cr3", "Ann's raw file, last week")
+    scene()
+  })
+}
+
+test "last week's raw file isn't called an edited copy, unless it has no namesake" with scenarios {
+  with_last_weeks_raw(() => {
+    write_file("out/Ben/2.cr3", "a raw file with no namesake")
+    expect run_tool() == CommandResult {
+      stdout: """
+        Burst  Taken                Picture  Goes to
+            1  2027-01-13 09:00:00  1.cr3    Ben
+               2027-01-13 09:00:00  1.tif    Ben
+            2  2027-01-13 09:00:30  2.cr3    Ann
+               2027-01-13 09:00:30  2.tif    Ann
+
+        The sheet has 2 pieces and the roll has 2 bursts, which fit best with 0 retakes and 0 missed pieces.
+        Pictures for portfolios: 4. Unsorted: 0.
+
+        Left in Ben, but may be edited copies that don't belong there: 2.cr3
+        This is a preview. Add --copy to copy 4 pictures.
+
+        Nothing is in doubt. Still, a retake can hide a missed piece, so glance over the list.
+
+        """,
+    }
+
+    expect warnings_in(run_tool("--file-times -i 1.cr3=Ben -i 2.tif=Ann -i 2.cr3=-").stdout)
+      == "Left in Ben, but may be edited copies that don't belong there: 2.cr3"
+  })
+}
+
 test "a named copy is pointed out, and left alone, after its folder is renamed" with scenarios {
   with_tiffs("Ann,1\nBen,1\n", [0, 30], () => {
     write_file("out/Ann/.portfolio", "")
