@@ -11,7 +11,7 @@ const searched: List<Text> = ["Ann", "Ben", "unsorted"]
 const known_prefixes: List<Text> = ["", "Ann - ", "Ben - "]
 
 // Few names and times are used, so that files often match, or nearly do.
-const picture_names: List<Text> = ["1.jpg", "2.jpg", "Sky - 1.jpg"]
+const picture_names: List<Text> = ["1.jpg", "1.cr3", "1.png", "2.jpg", "Sky - 1.jpg"]
 
 const prefixes: List<Text> = [
   "", "", "", "Ann - ", "Anne - ", "Sky - ", "Ann - x - - ", " - ", "Ann-",
@@ -31,26 +31,28 @@ pub fn Sample.bytes(self) -> List<u8> {
 }
 
 pub fn drawn_roll() -> List<Sample> {
-  picture_names.map(name => Sample { folder: "roll", name, ms: sim.one_of(times), scan: "" })
+  names = picture_names.filter(name => name == "1.jpg" or Sim.below(3) > 0)
+  names.map(name => Sample { folder: "roll", name, ms: sim.one_of(times), scan: "" })
 }
 
-// Returns up to `count` files, in order of path. Each is made from one of the roll's pictures.
+// Returns files in order of path. Each of the `count` lots is made from some of the roll's
+// pictures, and is named in one way, so that many have namesakes.
 pub fn drawn_leftovers(roll: [Sample], count: Int) -> List<Sample> {
   var files = Map<Text, Sample>()
   for _ in 0..count {
-    picture = sim.one_of(roll)
-    name = sim.one_of([picture.name, picture.name, numbered(picture.name)])
-    var file = Sample {
-      ..picture,
-      folder: sim.one_of(searched + ["Ann", "Exhibition"]),
-      name: sim.one_of(prefixes) + name,
-    }
+    folder = sim.one_of(searched + ["Ann", "Exhibition"])
+    prefix = sim.one_of(prefixes)
+    is_numbered = Sim.below(3) == 0
+    for picture in roll + [Sample { ..roll[0], name: "1.txt" }] {
+      if Sim.below(3) == 0 { continue }
+      name = prefix + if is_numbered { numbered(picture.name) } else { picture.name }
+      var file = Sample { ..picture, folder, name }
+      if Sim.below(2) == 0 {
+        file = Sample { ..file, ms: sim.one_of(times), scan: "edited" }
+      }
 
-    if Sim.below(2) == 0 {
-      file = Sample { ..file, ms: sim.one_of(times), scan: "edited" }
+      files[file.path()] = file
     }
-
-    files[file.path()] = file
   }
 
   files.values().sorted_by(file => file.path())
@@ -69,8 +71,18 @@ fn is_renamed_copy(file: Sample, picture: Sample) -> Bool {
     and [picture.name, numbered(picture.name)].any(name => file.name.ends_with(" - {name}"))
 }
 
-fn have_other_times(file: Sample, picture: Sample) -> Bool {
-  file.ms is some(one) and picture.ms is some(other) and one / 1000 != other / 1000
+// Its own time, or else the one that all the dated pictures of its name in its folder have.
+fn time_among(files: [Sample], file: Sample) -> Int? {
+  namesakes = files.filter(other => {
+    other.path().cut_last('.').0 == file.path().cut_last('.').0 and not other.name.ends_with(".txt")
+  })
+
+  lent = Set.of(namesakes.filter_map(other => other.ms)).keys()
+  file.ms else if lent is [only] { only } else { none }
+}
+
+fn are_other_times(file: Int?, picture: Int?) -> Bool {
+  file is some(one) and picture is some(other) and one / 1000 != other / 1000
 }
 
 // `folders` has each picture's folder, in lower case.
@@ -84,7 +96,7 @@ pub fn warnings(roll: [Sample], files: [Sample], folders: Map<Text, Text>) -> Li
   edited = unknown.filter(file => roll.any(picture => {
     has_known_name(file, picture)
       and folders[picture.name] != file.folder.lower_ascii()
-      and not have_other_times(file, picture)
+      and not are_other_times(time_among(files, file), time_among(roll, picture))
   }))
 
   renamed = unknown.filter(file => {

@@ -718,6 +718,27 @@ test "a renamed file that can't be read doesn't stop the filing" with scenarios 
   })
 }
 
+type Weeks = List<Steps> where 2 <= it.size <= 5
+
+// It goes by what the teacher did, with no word of the rule.
+test "with no edits, nothing is said not to belong, however names are reused" (weeks: Weeks)
+    with scenarios {
+  with_lesson("", [], () => {
+    for week, first in weeks {
+      write_file("sheet.csv", List.filled_by(3, at => "Pupil{(first + at) % 3},1\n").join(""))
+      for at in 0..3 {
+        write_tiff("roll/{at}.tif", "2027:02:{10 + week} 09:0{at}:00")
+        write_file("roll/{at}.cr3", "raw {at} of week {week}")
+      }
+
+      options = sim.one_of(["--copy", "--copy --named"])
+      for run in [run_tool(options), run_tool(options)] {
+        expect run.exit_code == 0 and warnings_in(run.stdout) == ""
+      }
+    }
+  })
+}
+
 fn warnings_in(report: Str) -> Text {
   report.lines().filter(line => line.starts_with("Left in ")).join("\n")
 }
@@ -726,9 +747,9 @@ fn without_warnings(report: Str) -> Text {
   report.lines().filter(line => not line.starts_with("Left in ")).join("\n")
 }
 
-type FileCount = Int where 4 <= it <= 24
+type Lots = Int where 4 <= it <= 12
 
-test "the warnings are a plain model's, and change nothing else" (count: FileCount) with scenarios {
+test "the warnings are a plain model's, and change nothing else" (count: Lots) with scenarios {
   with_lesson("Ann,1\nBen,1\n", [], () => {
     pictures = leftovers.drawn_roll()
     files = leftovers.drawn_leftovers(pictures, count)
