@@ -58,4 +58,5 @@ None.
 - Old copies are looked for in unsorted, in the folders of the sheet's pupils (in any case, so in both `Ann` and `ann`), and in folders that an earlier run marked with a hidden `.portfolio` file. A copy that was edited or renamed is left alone, and no folder is removed.
 - A run that's killed may leave a hidden draft of a copy. The next run with `--copy` removes it, without a word.
 - The report names a file that may be an edited copy in the wrong folder: it has a name that a picture's copy could have and other bytes. Times only excuse it if both it and the picture have one, and they differ once fractions of a second are dropped.
-- After those lines, it names each renamed copy in the wrong folder: a file that isn't known as a copy, has a picture's exact bytes, and whose name ends with ` - ` and that picture's name, perhaps numbered. A left-out picture belongs in no folder. A file that's such a copy of two pictures is only named if neither belongs there, and one that can't be read isn't named. In the right folder it doesn't count as the picture's copy, so another is made.
+- For that comparison, a file with no capture time borrows one from the pictures in its own folder, by the roll's rule, before the run changes anything. So `Ann - 1~2.cr3` borrows only from `Ann - 1~2.jpg` and the like. The roll's picture borrows too, and file times are never compared, even with `--file-times`. If a namesake can't be read, nothing is borrowed.
+- After the lines on edited copies, the report names each renamed copy in the wrong folder: a file that isn't known as a copy, has a picture's exact bytes, and whose name ends with ` - ` and that picture's name, perhaps numbered. A left-out picture belongs in no folder. A file that's such a copy of two pictures is only named if neither belongs there, and one that can't be read isn't named. In the right folder it doesn't count as the picture's copy, so another is made.

@@ -7,7 +7,7 @@ import file_changes
 import file_details
 import io
 import unicode
-import ./roll { capture_time }
+import ./roll { Times, is_picture }
 import ./sheet { unsorted }
 
 // An empty file that marks a folder as a portfolio. It's how copies are found again after a
@@ -70,7 +70,7 @@ pub fn Filing.preview(self) -> Changes {
   pictures = Set.of(folders.keys())
   portfolios = @portfolios(present)
   pupil_keys = Set.of(portfolios.map(name => unicode.name_key(name)).filter(key => key != unsorted))
-  var changes = Changes {}
+  var changes = Changes {}, roll_times = Times(@roll, folders.keys())
   for portfolio in portfolios {
     entries = if has_name(present, portfolio) {
       io.Folder.open_to_read(@out).list(portfolio)
@@ -79,6 +79,7 @@ pub fn Filing.preview(self) -> Changes {
     }
 
     var filed = Set<Text>()
+    var times = Times("{@out}/{portfolio}", entries.filter(is_picture).map(entry => entry.name))
     for entry in entries {
       // A pupil's name in front needn't be the folder's, since a copy can be moved by hand. If a
       // named copy was put back in the roll, one file is a copy of both those pictures.
@@ -92,9 +93,9 @@ pub fn Filing.preview(self) -> Changes {
         changes.removals.push(stray)
       } else {
         misplaced = readings.join([]).filter(file => folders[file.picture] != portfolio)
-        if misplaced.first_where(file => @may_be_edited_copy(file)) is some(edited) {
-          changes.edited.push(edited)
-        }
+        suspect =
+          misplaced.first_where(file => may_be_edited_copy(file, edit times, edit roll_times))
+        if suspect is some(edited) { changes.edited.push(edited) }
 
         others = without_prefix(entry.name, key => not pupil_keys.has(key))
           .flat_map(bare => namesakes(portfolio, entry, bare, pictures))
@@ -286,9 +287,10 @@ fn Filing.misplaced_copy(self, readings: [PictureCopy], folders: Map<Text, Text?
 
 // An edit to either file may drop its capture time, or the fraction of a second. So it takes two
 // times in different seconds to show that a file is another lesson's.
-fn Filing.may_be_edited_copy(self, file: PictureCopy) -> Bool {
-  taken = capture_time(io.open(@copy_path(file))) else return true
-  original = capture_time(io.open(@original_path(file))) else return true
+fn may_be_edited_copy(file: PictureCopy, edit folder_times: Times, edit roll_times: Times) -> Bool {
+  // This is only for a warning, so a namesake that can't be read mustn't stop the filing.
+  taken = (folder_times.of(file.name) catch _ { none }) else return true
+  original = (roll_times.of(file.picture) catch _ { none }) else return true
   taken.seconds() == original.seconds()
 }
 

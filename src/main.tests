@@ -739,6 +739,27 @@ test "with no edits, nothing is said not to belong, however names are reused" (w
   })
 }
 
+test "a namesake that can't be read excuses nothing, and doesn't stop the filing" with scenarios {
+  with_last_weeks_raw(() => {
+    write_tiff("out/Ann/1.dng", "2027:01:06 09:00:00")
+    make_unreadable("out/Ann/1.dng")
+    report = run_tool("--copy").stdout
+    expect report.contains("that don't belong there: 1.cr3\nCopied 4 pictures.\n")
+  })
+}
+
+test "a namesake counts even if the same run removes it" with scenarios {
+  with_last_weeks_raw(() => {
+    write_tiff("out/Ann/1.dng", "2027:01:13 09:00:00")
+    write_tiff("roll/1.dng", "2027:01:13 09:00:00")
+
+    // While Ann's 1.dng and 1.tif disagree, her 1.cr3 has no time.
+    report = run_tool("--copy").stdout
+    expect report.contains("belong there: 1.cr3\nOld copies removed from Ann: 1.dng\n")
+    expect warnings_in(run_tool("--copy").stdout) == ""
+  })
+}
+
 fn warnings_in(report: Str) -> Text {
   report.lines().filter(line => line.starts_with("Left in ")).join("\n")
 }

@@ -25,7 +25,7 @@ pub fn read(path: Path, uses_file_times: Bool) -> Roll {
   var pictures = List<Picture>(), skipped = List<Text>()
   for entry in folder.list() {
     if entry.name.starts_with(".") { continue }
-    if entry.stat.kind is :file and has_picture_extension(entry.name) {
+    if is_picture(entry) {
       taken = if uses_file_times {
         file_time(entry.stat)
       } else {
@@ -101,11 +101,37 @@ fn with_borrowed_times(pictures: [Picture]) -> List<Picture> {
   })
 }
 
+// The capture times of the pictures in any folder. A file with none has to be read to its end, so
+// each is only read when it's needed, and then just once.
+pub type Times { folder: Path, pictures: List<Text>, own: Map<Text, Moment?> }
+
+pub fn Times.new(take folder: Path, take pictures: List<Text>) -> Times {
+  Times { folder, pictures, own: Map() }
+}
+
+// Returns a picture's own time, or else the one that it would borrow if this folder were the roll.
+pub fn Times.of(edit self, name: Str) -> Moment? {
+  if @own_time(name) is some(taken) { return taken }
+
+  var namesakes: List<Picture> = [Picture { name, taken: none }]
+  for other in @pictures.filter(each => stem_of(each) == stem_of(name)) {
+    namesakes.push(Picture { name: other, taken: @own_time(other) })
+  }
+
+  with_borrowed_times(namesakes)[0].taken
+}
+
+fn Times.own_time(edit self, name: Str) -> Moment? {
+  @own.get_or_insert_by(name, () => capture_time(io.open("{@folder}/{name}")))
+}
+
 fn stem_of(name: Str) -> Str { name.cut_last('.').0 }
 
-fn has_picture_extension(name: Str) -> Bool {
-  (_, extension) = name.cut_last('.')
-  extension is some(text) and picture_extensions.has(text.lower_ascii())
+pub fn is_picture(entry: io.Entry) -> Bool {
+  (_, extension) = entry.name.cut_last('.')
+  entry.stat.kind is :file
+    and extension is some(text)
+    and picture_extensions.has(text.lower_ascii())
 }
 
 // Returns none for a time that's outside the calendar.
@@ -114,7 +140,7 @@ fn file_time(stat: io.Stat) -> Moment? {
   if time.min_millis <= moment.ms() <= time.max_millis { moment } else { none }
 }
 
-pub fn capture_time(file: io.File) -> Moment? {
+fn capture_time(file: io.File) -> Moment? {
   if file.read_exact(0, head_bytes) is some(head) and formats.capture_time(head) is some(taken) {
     return taken
   }
