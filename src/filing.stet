@@ -278,9 +278,10 @@ fn Filing.is_exact_copy(self, file: PictureCopy) -> Bool {
 
 // Of the `readings` of one file, returns one that's an exact copy, unless any such belongs there.
 fn Filing.misplaced_copy(self, readings: [PictureCopy], folders: Map<Text, Text?>) -> PictureCopy? {
-  if readings.all(file => folders[file.picture] == file.folder) { return none }
-
   // This is only for a warning, so a file that can't be read mustn't stop the filing.
+  claim succeeds
+
+  if readings.all(file => folders[file.picture] == file.folder) { return none }
   exact = readings.filter(file => @is_exact_copy(file) catch _ { false })
   if exact.any(file => folders[file.picture] == file.folder) { none } else { exact.first() }
 }
@@ -289,6 +290,8 @@ fn Filing.misplaced_copy(self, readings: [PictureCopy], folders: Map<Text, Text?
 // times in different seconds to show that a file is another lesson's.
 fn may_be_edited_copy(file: PictureCopy, edit folder_times: Times, edit roll_times: Times) -> Bool {
   // This is only for a warning, so a namesake that can't be read mustn't stop the filing.
+  claim succeeds
+
   taken = (folder_times.of(file.name) catch _ { none }) else return true
   original = (roll_times.of(file.picture) catch _ { none }) else return true
   taken.seconds() == original.seconds()

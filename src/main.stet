@@ -76,6 +76,7 @@ fn run(options: Options) {
       and given == told
   }
 
+  claim before sorting.sort(_, _, _, _) { identify_pictures(options: options) returned _ }
   claim before Filing.apply(_) { require_apart returned _ }
   claim if succeeds and options.copy_pictures { Filing.apply returned _ }
 
@@ -178,10 +179,16 @@ fn read_sheet(file: cli.File) -> Sheet {
 }
 
 fn identify_pictures(edit pictures: [Picture], class: Sheet, options: Options) {
-  for file in options.identified {
-    text = read_text(file)
-    identify.each_row(edit pictures, class, text) catch e { fail bad_line(file, e) }
+  // Every answer is handed on, in whichever file or option it was given.
+  claim if succeeds {
+    (every file in options.identified { read_answers(file: file) returned _ })
+      and (every answer in options.identify {
+        identify.from_option(before: answer.0, after: answer.1) returned _
+      })
+      and every name in options.retake { identify.retake(picture: name) returned _ }
   }
+
+  for file in options.identified { read_answers(edit pictures, class, file) }
 
   for (picture, pupil) in options.identify {
     identify.from_option(edit pictures, class, picture, pupil) catch e {
@@ -192,6 +199,15 @@ fn identify_pictures(edit pictures: [Picture], class: Sheet, options: Options) {
   for picture in options.retake {
     identify.retake(edit pictures, picture) catch e { fail Failure.bad_input(e.message) }
   }
+}
+
+fn read_answers(edit pictures: [Picture], class: Sheet, file: cli.File) {
+  claim if succeeds {
+    last read_text(file) returned rows and identify.each_row(text: rows) returned _
+  }
+
+  text = read_text(file)
+  identify.each_row(edit pictures, class, text) catch e { fail bad_line(file, e) }
 }
 
 fn read_text(file: cli.File) -> Text {
