@@ -61,11 +61,56 @@ test "--gap sets how long a pause ends a burst" with scenarios {
   })
 }
 
+test "a pause of just the gap doesn't end a burst, and a second more does" with scenarios {
+  with_tiffs("Ann,1\nBen,1\n", [0, 10, 21], () => {
+    expect run_tool("--gap 10s") == CommandResult {
+      stdout: """
+        Burst  Taken                Picture  Goes to
+            1  2027-01-06 09:00:00  1.tif    Ann
+               2027-01-06 09:00:10  2.tif    Ann
+            2  2027-01-06 09:00:21  3.tif    Ben
+
+        The sheet has 2 pieces and the roll has 2 bursts, which fit best with 0 retakes and 0 missed pieces.
+        Pictures for portfolios: 3. Unsorted: 0.
+
+        This is a preview. Add --copy to copy 3 pictures.
+
+        Nothing is in doubt. Still, a retake can hide a missed piece, so glance over the list.
+
+        """,
+    }
+  })
+}
+
 test "with --burst turn, the sizes of the bursts show who missed a turn" with scenarios {
   with_lesson("Ann,2\nBen,1\nCara,3\n", [0, 10, 60, 70, 70, 80], () => {
     preview = run_tool("--burst turn").stdout
     expect preview.contains("2 bursts, which fit best with 0 retakes and 1 missed piece.")
     expect preview.contains("Unsorted: 0.\nNo pictures for: Ben\n")
+  })
+}
+
+test "with --burst turn, the gap is 15s" with scenarios {
+  with_tiffs("Ann,2\nBen,1\nCara,3\n", [0, 15, 31, 40, 50], () => {
+    expect run_tool("--burst turn") == CommandResult {
+      stdout: """
+        Burst  Taken                Picture  Goes to
+            1  2027-01-06 09:00:00  1.tif    Ann
+               2027-01-06 09:00:15  2.tif    Ann
+            2  2027-01-06 09:00:31  3.tif    Cara
+               2027-01-06 09:00:40  4.tif    Cara
+               2027-01-06 09:00:50  5.tif    Cara
+
+        The sheet has 6 pieces and the roll has 2 bursts, which fit best with 0 retakes and 1 missed piece.
+        Pictures for portfolios: 5. Unsorted: 0.
+        No pictures for: Ben
+
+        This is a preview. Add --copy to copy 5 pictures.
+
+        Nothing is in doubt. Still, a retake can hide a missed piece, so glance over the list.
+
+        """,
+    }
   })
 }
 
@@ -84,9 +129,55 @@ test "points out what the teacher may not expect" with scenarios {
   })
 }
 
+test "previews a spreadsheet's sheet, and passes over a hidden picture" with scenarios {
+  with_tiffs("Name;Pieces\nLee, Ann;1;clay\nBen;0\nCara;1\nlee, ann;1\n", [0, 30, 60], () => {
+    write_file("roll/clip.mov", "a film\n")
+    shoot_tiff(".hidden.tif", 90)
+    expect run_tool() == CommandResult {
+      stdout: """
+        Burst  Taken                Picture  Goes to
+            1  2027-01-06 09:00:00  1.tif    Lee, Ann
+            2  2027-01-06 09:00:30  2.tif    Cara
+            3  2027-01-06 09:01:00  3.tif    Lee, Ann
+
+        The sheet has 3 pieces and the roll has 3 bursts, which fit best with 0 retakes and 0 missed pieces.
+        Pictures for portfolios: 3. Unsorted: 0.
+        No pictures for: Ben
+        In several rows, taken as one pupil: Lee, Ann
+        Skipped, as not picture files: clip.mov
+
+        This is a preview. Add --copy to copy 3 pictures.
+
+        Nothing is in doubt. Still, a retake can hide a missed piece, so glance over the list.
+
+        """,
+    }
+  })
+}
+
 test "shortens a long list of candidates" with scenarios {
   with_lesson("A,1\nB,1\nC,1\nD,1\nE,1\n", [0], () => {
     expect run_tool().stdout.contains("unsorted (one of 5, from A to E)")
+  })
+}
+
+test "the question shortens a long list of candidates too" with scenarios {
+  with_tiffs("Ann,1\nBen,1\nCara,1\nDev,1\nEve,1\n", [0], () => {
+    expect run_tool() == CommandResult {
+      stdout: """
+        Burst  Taken                Picture  Goes to
+            1  2027-01-06 09:00:00  1.tif    unsorted (one of 5, from Ann to Eve)
+
+        The sheet has 5 pieces and the roll has 1 burst, which fit best with 0 retakes and 4 missed pieces.
+        Pictures for portfolios: 0. Unsorted: 1.
+
+        This is a preview. Add --copy to copy 1 picture.
+
+        Identify 1.tif next (one of 5, from Ann to Eve). Look at it, and add this to the command:
+          --identify 1.tif=NAME
+
+        """,
+    }
   })
 }
 
@@ -121,6 +212,14 @@ test "refuses input that it can't use" with scenarios {
       == refusal(1, "sheet.csv, line 2: expected a name and a number of pieces, as in Ann,2")
     write_file("sheet.csv", "Name,Pieces\n")
     expect run_tool() == refusal(1, "the sheet doesn't list any pieces")
+  })
+}
+
+test "a first row with a bad count is refused, even if it starts like a heading" with scenarios {
+  with_tiffs("Student A,two\nBen,1\n", [0, 30], () => {
+    expect run_tool("--copy")
+      == refusal(1, "sheet.csv, line 1: expected a name and a number of pieces, as in Ann,2")
+    expect files_in("out") == ""
   })
 }
 
@@ -239,6 +338,28 @@ test "--short changes nothing but the advice" (pairs: Pairs) with scenarios {
     run = run_tool("{options} --copy --short {sim.one_of(["0s", "6s", "1h"])}")
     expect run.stdout.starts_with("{usual}\n\nThe portfolios are up to date.\n\n")
     expect all_files() == filed
+  })
+}
+
+test "the suggested option quotes a name that has a space" with scenarios {
+  with_tiffs("Ann,1\n", [0], () => {
+    write_file("roll/my scan.png", "no capture time\n")
+    expect run_tool() == CommandResult {
+      stdout: """
+        Burst  Taken                Picture      Goes to
+            1  2027-01-06 09:00:00  1.tif        Ann
+            -  unknown              my scan.png  unsorted (no capture time)
+
+        The sheet has 1 piece and the roll has 1 burst, which fit best with 0 retakes and 0 missed pieces.
+        Pictures for portfolios: 1. Unsorted: 1.
+
+        This is a preview. Add --copy to copy 2 pictures.
+
+        Identify my scan.png next (no capture time). Look at it, and add this to the command:
+          --identify 'my scan.png'=NAME
+
+        """,
+    }
   })
 }
 
@@ -367,6 +488,18 @@ test "refuses identified pictures that it can't honor" with scenarios {
   })
 }
 
+test "answers that go against the sheet's order copy nothing" with scenarios {
+  with_tiffs("Ann,1\nBen,1\n", [0, 30], () => {
+    expect run_tool("--copy -i 1.tif=Ben -i 2.tif=Ann") == refusal(
+      1,
+      "2.tif (Ann) was taken after 1.tif (Ben), which goes against the sheet's order. "
+        + "Check those two, or if Ann came up again, add a row for that turn",
+    )
+
+    expect files_in("out") == ""
+  })
+}
+
 test "a refusal doesn't say that one of two pictures with the same time is later" with scenarios {
   with_lesson("Ann,1\nBen,1\n", [], () => {
     for name in ["9.jpg", "10.jpg"] { write_file("roll/{name}", photo(0)) }
@@ -489,6 +622,31 @@ test "a portfolio that needed no copies is still found after its name is correct
     write_file("sheet.csv", "Ann,1\n")
     _ = run_tool("--copy")
     expect files_in("out") == "Ann/1.jpg"
+  })
+}
+
+test "an old copy is taken out of a marked folder, but not out of an unmarked one" with scenarios {
+  with_tiffs("Ann,1\n", [0], () => {
+    write_file("out/Anne/.portfolio", "")
+    for folder in ["Anne", "Exhibition"] { write_tiff("out/{folder}/1.tif", "2027:01:06 09:00:00") }
+    expect run_tool("--copy") == CommandResult {
+      stdout: """
+        Burst  Taken                Picture  Goes to
+            1  2027-01-06 09:00:00  1.tif    Ann
+
+        The sheet has 1 piece and the roll has 1 burst, which fit best with 0 retakes and 0 missed pieces.
+        Pictures for portfolios: 1. Unsorted: 0.
+
+        Old copies removed from Anne: 1.tif
+        Copied 1 picture.
+
+        Nothing is in doubt. Still, a retake can hide a missed piece, so glance over the list.
+
+        """,
+    }
+
+    expect files_in("out") == "Ann/1.tif Exhibition/1.tif"
+    expect read_file_bytes("out/Exhibition/1.tif") == read_file_bytes("roll/1.tif")
   })
 }
 
