@@ -1,12 +1,12 @@
 // Copies pictures into the portfolios, which are folders directly in the output folder.
 //
 // No record of earlier runs is kept. A file counts as a copy of a picture if it has that picture's
-// name and bytes, so a run that was cut short is finished by the next. The name may be numbered,
-// and may have a pupil's in front, as in "Ann - IMG_7~2.jpg".
+// bytes and a name that its copy could have, so a run that was cut short is finished by the next.
 import file_changes
 import file_details
 import io
 import unicode
+import ./copy_names { Naming }
 import ./roll { Times, is_picture }
 import ./sheet { unsorted }
 
@@ -14,21 +14,25 @@ import ./sheet { unsorted }
 // misspelled name has been corrected on the sheet.
 const marker = ".portfolio"
 
-// What stands between a pupil's name and a picture's, in the name of a copy.
-const separator = " - "
-
 // The folder that a picture of the roll belongs in, if any. It's a pupil's name or `unsorted`.
 pub data Destination { picture: Text, folder: Text? }
 
-// A file in a portfolio, and the picture that it's a copy of.
-pub data PictureCopy { picture: Text, folder: Text, name: Text }
+// A file in one of the output folder's folders.
+pub data PortfolioFile { folder: Text, name: Text }
+
+// A file that was found to have a picture's bytes.
+pub data OldCopy { picture: Text, file: PortfolioFile }
+
+// A copy that's to be made. It's numbered if another file has the name that's wanted for it.
+pub data NewCopy { picture: Text, file: PortfolioFile, wanted_name: Text }
 
 pub data Changes {
-  removals: List<PictureCopy> = [],
-  additions: List<PictureCopy> = [],
+  removals: List<OldCopy> = [],
+  additions: List<NewCopy> = [],
   // The rest are files whose pictures belong elsewhere. They're only reported.
-  edited: List<PictureCopy> = [],   // those that may be edited copies
-  renamed: List<PictureCopy> = [],  // exact copies, with a prefix that the teacher may have chosen
+  edited: List<PortfolioFile> = [],  // those that may be edited copies
+  // exact copies, with a prefix that the teacher may have chosen
+  renamed: List<PortfolioFile> = [],
 }
 
 pub data Filing {
@@ -40,16 +44,16 @@ pub data Filing {
 }
 
 // Whether the copy can leave its folder and still say whose it is, if it's anyone's.
-spec fn says_whose(file: PictureCopy) -> Bool {
+spec fn says_whose(file: PortfolioFile) -> Bool {
   unicode.name_key(file.folder) == "unsorted" or file.name.starts_with(file.folder + " - ")
 }
 
 // Whether the copy is in its picture's folder, in whatever case that's spelled.
-spec fn is_where_bound(file: PictureCopy, destinations: [Destination]) -> Bool {
+spec fn is_where_bound(added: NewCopy, destinations: [Destination]) -> Bool {
   any bound in destinations {
-    bound.picture == file.picture
+    bound.picture == added.picture
       and bound.folder is some(folder)
-      and unicode.name_key(folder) == unicode.name_key(file.folder)
+      and unicode.name_key(folder) == unicode.name_key(added.file.folder)
   }
 }
 
@@ -57,19 +61,18 @@ spec fn is_where_bound(file: PictureCopy, destinations: [Destination]) -> Bool {
 pub fn Filing.preview(self) -> Changes {
   claim never uses files except [files.read]
   claim if succeeds and @is_named {
-    every file in result.additions { says_whose(file) }
+    every added in result.additions { says_whose(added.file) }
   }
 
   claim if succeeds {
-    every file in result.additions { is_where_bound(file, @destinations) }
+    every added in result.additions { is_where_bound(added, @destinations) }
   }
 
   present = if io.exists(@out) { io.Folder.open_to_read(@out).list() } else { [] }
   folders =
     Map.of(@destinations, each => (each.picture, each.folder.map(name => spelled(name, present))))
-  pictures = Set.of(folders.keys())
   portfolios = @portfolios(present)
-  pupil_keys = Set.of(portfolios.map(name => unicode.name_key(name)).filter(key => key != unsorted))
+  naming = Naming(folders.keys(), portfolios.keys())
   var changes = Changes {}, roll_times = Times(@roll, folders.keys())
   for portfolio in portfolios {
     entries = if has_name(present, portfolio) {
@@ -81,25 +84,28 @@ pub fn Filing.preview(self) -> Changes {
     var filed = Set<Text>()
     var times = Times("{@out}/{portfolio}", entries.filter(is_picture).map(entry => entry.name))
     for entry in entries {
-      // A pupil's name in front needn't be the folder's, since a copy can be moved by hand. If a
-      // named copy was put back in the roll, one file is a copy of both those pictures.
-      bare_names = [entry.name] + without_prefix(entry.name, key => pupil_keys.has(key))
-      readings = bare_names.map(bare => namesakes(portfolio, entry, bare, pictures))
-      exact = readings.filter_map(files => files.first_where(file => @is_exact_copy(file)))
-      kept = exact.filter(file => folders[file.picture] == portfolio)
-      if not kept.is_empty() {
-        filed.extend(kept.map(file => file.picture))
-      } else if exact.first() is some(stray) {
-        changes.removals.push(stray)
-      } else {
-        misplaced = readings.join([]).filter(file => folders[file.picture] != portfolio)
-        suspect =
-          misplaced.first_where(file => may_be_edited_copy(file, edit times, edit roll_times))
-        if suspect is some(edited) { changes.edited.push(edited) }
+      if entry.stat.kind is not :file { continue }
 
-        others = without_prefix(entry.name, key => not pupil_keys.has(key))
-          .flat_map(bare => namesakes(portfolio, entry, bare, pictures))
-        if @misplaced_copy(others, folders) is some(renamed) { changes.renamed.push(renamed) }
+      // If a named copy was put back in the roll, one file is a copy of both those pictures.
+      file = PortfolioFile { folder: portfolio, name: entry.name }
+      guesses = naming.guesses(file.name)
+      exact = guesses.filter_map(each => each.first_where(picture => @is_exact_copy(file, picture)))
+      kept = exact.filter(picture => folders[picture] == portfolio)
+      if not kept.is_empty() {
+        filed.extend(kept)
+      } else if exact.first() is some(picture) {
+        changes.removals.push(OldCopy { picture, file })
+      } else {
+        misplaced = guesses.join([]).filter(picture => folders[picture] != portfolio)
+        if misplaced.any(
+          picture => may_be_edited_copy(file, picture, edit times, edit roll_times)
+        ) {
+          changes.edited.push(file)
+        }
+
+        if @is_misplaced_copy(file, naming.guesses_if_renamed(file.name), folders) {
+          changes.renamed.push(file)
+        }
       }
     }
 
@@ -107,15 +113,16 @@ pub fn Filing.preview(self) -> Changes {
     var taken = Set.of(entries.map(entry => unicode.name_key(entry.name)))
     for picture, folder in folders {
       invariant if @is_named {
-        every file in changes.additions { says_whose(file) }
+        every added in changes.additions { says_whose(added.file) }
       }
 
-      invariant every file in changes.additions { is_where_bound(file, @destinations) }
+      invariant every added in changes.additions { is_where_bound(added, @destinations) }
 
       if folder != portfolio or filed.has(picture) { continue }
-      name = free_name(name_prefix(portfolio, @is_named), picture, taken, pictures)
-      taken.add(unicode.name_key(name))
-      changes.additions.push(PictureCopy { picture, folder: portfolio, name })
+      name = naming.new_name(picture, portfolio, @is_named, taken)
+      taken.add(unicode.name_key(name.given))
+      file = PortfolioFile { folder: portfolio, name: name.given }
+      changes.additions.push(NewCopy { picture, file, wanted_name: name.wanted })
     }
   }
 
@@ -126,25 +133,25 @@ pub fn Filing.preview(self) -> Changes {
 pub fn Filing.apply(self) -> Changes {
   // A file is only removed if the roll has just been seen to hold the same bytes.
   claim before Filing.remove_copy(_, removed) {
-    last Filing.is_exact_copy(file: removed) returned true
+    last Filing.is_exact_copy(_, removed.file, removed.picture) returned true
   }
 
   // Removals come first, so that a picture is never in two portfolios, even for a moment.
   claim before Filing.remove_copy(_, _) { Filing.add_copy never called }
   claim before Filing.add_copy(_, _) {
     last Filing.preview(_) returned planned
-      and every file in planned.removals { Filing.remove_copy(_, file) returned _ }
+      and every removed in planned.removals { Filing.remove_copy(_, removed) returned _ }
   }
 
   // Each change that it reports was made.
   claim if succeeds {
-    (every file in result.removals { Filing.remove_copy(_, file) returned _ })
-      and every file in result.additions { Filing.add_copy(_, file) returned _ }
+    (every removed in result.removals { Filing.remove_copy(_, removed) returned _ })
+      and every added in result.additions { Filing.add_copy(_, added) returned _ }
   }
 
   // A new copy goes to its picture's folder, named or not. A named one starts with that name.
-  claim before Filing.add_copy(_, file) {
-    is_where_bound(file, @destinations) and if @is_named { says_whose(file) }
+  claim before Filing.add_copy(_, added) {
+    is_where_bound(added, @destinations) and if @is_named { says_whose(added.file) }
   }
 
   // Nothing else here can replace or remove a file, but for the hidden drafts of a killed run.
@@ -172,9 +179,12 @@ pub fn Filing.apply(self) -> Changes {
     out.sync(folder)
   }
 
-  for file in changes.removals {
-    if not @is_exact_copy(file) { fail io.error(@copy_path(file), :changed) }
-    @remove_copy(file)
+  for removal in changes.removals {
+    if not @is_exact_copy(removal.file, removal.picture) {
+      fail io.error(@file_path(removal.file), :changed)
+    }
+
+    @remove_copy(removal)
   }
 
   // A folder that already has its pictures needs the marker too.
@@ -182,23 +192,23 @@ pub fn Filing.apply(self) -> Changes {
     make_portfolio(out, spelled(folder, present))
   }
 
-  for file in changes.additions { @add_copy(file) }
+  for addition in changes.additions { @add_copy(addition) }
 
   changes
 }
 
-fn Filing.remove_copy(self, file: PictureCopy) {
+fn Filing.remove_copy(self, removal: OldCopy) {
   claim never uses files except [io.remove]
   claim io.remove.calls.size == 1 and if succeeds { io.remove returned _ }
 
-  io.remove(@copy_path(file))
+  io.remove(@file_path(removal.file))
 }
 
-fn Filing.add_copy(self, file: PictureCopy) {
+fn Filing.add_copy(self, addition: NewCopy) {
   claim never uses files except [file_details.copy_new]
   claim if succeeds { file_details.copy_new returned _ }
 
-  file_details.copy_new(@original_path(file), @copy_path(file))
+  file_details.copy_new(@picture_path(addition.picture), @file_path(addition.file))
 }
 
 fn make_portfolio(out: io.Folder, name: Str) {
@@ -227,9 +237,9 @@ fn is_marked(out: io.Folder, name: Str) -> Bool {
   out.exists("{name}/{marker}") catch io.Error { reason: :denied, .. } { false }
 }
 
-fn Filing.original_path(self, file: PictureCopy) -> Path { "{@roll}/{file.picture}" }
+fn Filing.picture_path(self, picture: Str) -> Path { "{@roll}/{picture}" }
 
-fn Filing.copy_path(self, file: PictureCopy) -> Path { "{@out}/{file.folder}/{file.name}" }
+fn Filing.file_path(self, file: PortfolioFile) -> Path { "{@out}/{file.folder}/{file.name}" }
 
 // A pupil who writes "ann" this week still gets last week's folder, "Ann".
 fn spelled(name: Str, present: [io.Entry]) -> Text {
@@ -246,79 +256,39 @@ fn folders_among(entries: [io.Entry]) -> List<Text> {
   entries.filter(entry => entry.stat.kind is :folder).map(entry => entry.name)
 }
 
-// What follows the separator in a file's name, after each prefix whose `name_key` is wanted. Either
-// part may have a separator of its own.
-fn without_prefix(name: Str, is_wanted: fn(Str) -> Bool) -> List<Text> {
-  var names = List<Text>()
-  for at in 0..name.size {
-    if name.bytes[at..].starts_with(separator) and is_wanted(unicode.name_key(name[..at])) {
-      names.push(name[at + separator.size..])
-    }
-  }
-
-  names
-}
-
-// What a file could be a copy of, going by one of its bare names. IMG_7~2.jpg may be a copy of
-// IMG_7.jpg even if the roll has an IMG_7~2.jpg, which could have been added since.
-fn namesakes(folder: Str, entry: io.Entry, bare: Str, pictures: Set<Text>) -> List<PictureCopy> {
-  if entry.stat.kind is not :file { return [] }
-  var names: List<Text> = [bare]
-  names.push_unique(without_number(bare))
-  names
-    .filter(name => pictures.has(name))
-    .map(picture => PictureCopy { picture, folder, name: entry.name })
-}
-
-fn Filing.is_exact_copy(self, file: PictureCopy) -> Bool {
-  original = io.open(@original_path(file))
-  other = io.open(@copy_path(file))
+fn Filing.is_exact_copy(self, file: PortfolioFile, picture: Str) -> Bool {
+  original = io.open(@picture_path(picture))
+  other = io.open(@file_path(file))
   original.size() == other.size() and original.read_all() == other.read_all()
 }
 
-// Of the `readings` of one file, returns one that's an exact copy, unless any such belongs there.
-fn Filing.misplaced_copy(self, readings: [PictureCopy], folders: Map<Text, Text?>) -> PictureCopy? {
+// Whether the file is an exact copy of one of the `guesses`, and of none that belongs there.
+fn Filing.is_misplaced_copy(
+  self,
+  file: PortfolioFile,
+  guesses: [Text],
+  folders: Map<Text, Text?>,
+) -> Bool {
   // This is only for a warning, so a file that can't be read mustn't stop the filing.
   claim succeeds
 
-  if readings.all(file => folders[file.picture] == file.folder) { return none }
-  exact = readings.filter(file => @is_exact_copy(file) catch _ { false })
-  if exact.any(file => folders[file.picture] == file.folder) { none } else { exact.first() }
+  if guesses.all(picture => folders[picture] == file.folder) { return false }
+  exact = guesses.filter(picture => @is_exact_copy(file, picture) catch _ { false })
+  not exact.is_empty() and not exact.any(picture => folders[picture] == file.folder)
 }
 
 // An edit to either file may drop its capture time, or the fraction of a second. So it takes two
 // times in different seconds to show that a file is another lesson's.
-fn may_be_edited_copy(file: PictureCopy, edit folder_times: Times, edit roll_times: Times) -> Bool {
+fn may_be_edited_copy(
+  file: PortfolioFile,
+  picture: Str,
+  edit folder_times: Times,
+  edit roll_times: Times,
+) -> Bool {
   // This is only for a warning, so a namesake that can't be read mustn't stop the filing.
   claim succeeds
 
   taken = (folder_times.of(file.name) catch _ { none }) else return true
-  original = (roll_times.of(file.picture) catch _ { none }) else return true
+  original = (roll_times.of(picture) catch _ { none }) else return true
   taken.seconds() == original.seconds()
-}
-
-// What stands before the picture's name, in that of a new copy.
-pub fn name_prefix(folder: Str, is_named: Bool) -> Text {
-  if is_named and unicode.name_key(folder) != unsorted { folder + separator } else { "" }
-}
-
-// Cameras reuse names, so a second IMG_7.jpg becomes IMG_7~2.jpg. It never takes the name of
-// another of the roll's `pictures`, or it would be mistaken for a copy of that one.
-fn free_name(prefix: Str, picture: Str, taken: Set<Text>, pictures: Set<Text>) -> Text {
-  claim result.starts_with(prefix)
-
-  (stem, some(extension)) = picture.cut_last('.') else panic("a picture has an extension")
-  var name: Text = picture, number = 1
-  while taken.has(unicode.name_key(prefix + name)) or (number > 1 and pictures.has(name)) {
-    number += 1
-    name = "{stem}~{number}.{extension}"
-  }
-
-  prefix + name
-}
-
-fn without_number(name: Str) -> Text {
-  (numbered, some(extension)) = name.cut_last('.') else return name
-  (stem, some(number)) = numbered.cut_last('~') else return name
-  if number.parse_digits(10) is none { name } else { "{stem}.{extension}" }
 }

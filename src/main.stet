@@ -120,7 +120,7 @@ fn run(options: Options) {
   next = suspects.advise(camera.pictures, sorted, limit, options.subject)
   sections = [
     report.alignment(class, camera, sorted),
-    report.changes(changes, is_done: options.copy_pictures, is_named: options.named),
+    report.changes(changes, is_done: options.copy_pictures),
     report.advice(class, camera.pictures, sorted.places, next),
   ]
 

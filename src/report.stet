@@ -6,7 +6,7 @@ import time
 import unicode
 import ./align { Pupil }
 import ./bursts { Shot }
-import ./filing { Changes, PictureCopy }
+import ./filing { Changes, NewCopy, PortfolioFile }
 import ./lesson { Pause }
 import ./roll { Roll }
 import ./sheet { Sheet, unsorted }
@@ -20,7 +20,7 @@ pub fn alignment(sheet: Sheet, roll: Roll, sorting: Sorting) -> Text {
   picture_table(sheet, roll.pictures, sorting) + "\n" + paragraph(summary(sheet, roll, sorting))
 }
 
-pub fn changes(made: Changes, is_done: Bool, is_named: Bool) -> Text {
+pub fn changes(made: Changes, is_done: Bool) -> Text {
   var lines = left_alone(made.edited, "may be edited copies that don't belong there")
     + left_alone(made.renamed, "these renamed copies don't belong there")
 
@@ -29,14 +29,13 @@ pub fn changes(made: Changes, is_done: Bool, is_named: Bool) -> Text {
   }
 
   label = if is_done { "Old copies removed" } else { "Old copies to remove" }
-  for folder, files in made.removals.group_by(file => file.folder) {
+  for folder, files in made.removals.map(removal => removal.file).group_by(file => file.folder) {
     add_list(edit lines, "{label} from {folder}", files.map(file => file.name))
   }
 
-  for file in made.additions {
-    wanted = filing.name_prefix(file.folder, is_named) + file.picture
-    if file.name != wanted {
-      lines.push("{file.folder} has another {wanted}, so this one is named {file.name}.")
+  for NewCopy { file, wanted_name, .. } in made.additions {
+    if file.name != wanted_name {
+      lines.push("{file.folder} has another {wanted_name}, so this one is named {file.name}.")
     }
   }
 
@@ -47,7 +46,7 @@ pub fn changes(made: Changes, is_done: Bool, is_named: Bool) -> Text {
   paragraph(lines)
 }
 
-fn left_alone(found: [PictureCopy], warning: Str) -> List<Text> {
+fn left_alone(found: [PortfolioFile], warning: Str) -> List<Text> {
   var lines = List<Text>()
   for folder, files in found.group_by(file => file.folder) {
     add_list(edit lines, "Left in {folder}, but {warning}", files.map(file => file.name))
