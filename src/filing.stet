@@ -2,12 +2,14 @@
 //
 // No record of earlier runs is kept. A file counts as a copy of a picture if it has that picture's
 // bytes and a name that its copy could have, so a run that was cut short is finished by the next.
+part warnings
+
 import file_changes
 import file_details
 import io
 import unicode
 import ./copy_names { Naming }
-import ./roll { Times, is_picture }
+import ./roll { Times }
 import ./sheet { unsorted }
 
 // An empty file that marks a folder as a portfolio. It's how copies are found again after a
@@ -29,9 +31,8 @@ pub data NewCopy { picture: Text, file: PortfolioFile, wanted_name: Text }
 pub data Changes {
   removals: List<OldCopy> = [],
   additions: List<NewCopy> = [],
-  // The rest are files whose pictures belong elsewhere. They're only reported.
-  edited: List<PortfolioFile> = [],  // those that may be edited copies
-  // exact copies, with a prefix that the teacher may have chosen
+  // The rest are files that are left alone and reported (see warnings.stet).
+  edited: List<PortfolioFile> = [],
   renamed: List<PortfolioFile> = [],
 }
 
@@ -43,17 +44,37 @@ pub data Filing {
   is_named: Bool,  // whether new copies get their portfolio's name
 }
 
+// A folder to look after, as it is before any change. It may be `unsorted`, or not exist yet.
+data Portfolio {
+  name: Text,  // spelled as on the disk
+  entries: List<io.Entry>,
+  due: Set<Text>,  // the pictures that belong in it
+}
+
+// What a portfolio's files turn out to be.
+data Contents {
+  filed: Set<Text> = Set(),    // the pictures that have a copy that stays
+  strays: List<OldCopy> = [],  // copies that belong elsewhere, or nowhere
+  unrecognized: List<PortfolioFile> = [],
+}
+
 // Whether the copy can leave its folder and still say whose it is, if it's anyone's.
 spec fn says_whose(file: PortfolioFile) -> Bool {
   unicode.name_key(file.folder) == "unsorted" or file.name.starts_with(file.folder + " - ")
 }
 
-// Whether the copy is in its picture's folder, in whatever case that's spelled.
+// Whether the copy is in its picture's folder.
 spec fn is_where_bound(added: NewCopy, destinations: [Destination]) -> Bool {
+  is_home_of(added.picture, added.file.folder, destinations)
+}
+
+// Whether the picture belongs in the folder, in whatever case that's spelled.
+spec fn is_home_of(picture: Str, folder: Str, destinations: [Destination]) -> Bool {
+  opaque
   any bound in destinations {
-    bound.picture == added.picture
-      and bound.folder is some(folder)
-      and unicode.name_key(folder) == unicode.name_key(added.file.folder)
+    bound.picture == picture
+      and bound.folder is some(name)
+      and unicode.name_key(name) == unicode.name_key(folder)
   }
 }
 
@@ -69,64 +90,111 @@ pub fn Filing.preview(self) -> Changes {
   }
 
   present = if io.exists(@out) { io.Folder.open_to_read(@out).list() } else { [] }
-  folders =
-    Map.of(@destinations, each => (each.picture, each.folder.map(name => spelled(name, present))))
-  portfolios = @portfolios(present)
-  naming = Naming(folders.keys(), portfolios.keys())
-  var changes = Changes {}, roll_times = Times(@roll, folders.keys())
-  for portfolio in portfolios {
-    entries = if has_name(present, portfolio) {
-      io.Folder.open_to_read(@out).list(portfolio)
-    } else {
-      []
-    }
+  homes = @homes(present)
+  folders = @folders_to_look_after(present)
+  naming = Naming(homes.keys(), folders.keys())
+  var changes = Changes {}, roll_times = Times(@roll, homes.keys())
+  for folder in folders {
+    invariant every added in changes.additions { is_where_bound(added, @destinations) }
 
-    var filed = Set<Text>()
-    var times = Times("{@out}/{portfolio}", entries.filter(is_picture).map(entry => entry.name))
-    for entry in entries {
-      if entry.stat.kind is not :file { continue }
-
-      // If a named copy was put back in the roll, one file is a copy of both those pictures.
-      file = PortfolioFile { folder: portfolio, name: entry.name }
-      guesses = naming.guesses(file.name)
-      exact = guesses.filter_map(each => each.first_where(picture => @is_exact_copy(file, picture)))
-      kept = exact.filter(picture => folders[picture] == portfolio)
-      if not kept.is_empty() {
-        filed.extend(kept)
-      } else if exact.first() is some(picture) {
-        changes.removals.push(OldCopy { picture, file })
-      } else {
-        misplaced = guesses.join([]).filter(picture => folders[picture] != portfolio)
-        if misplaced.any(
-          picture => may_be_edited_copy(file, picture, edit times, edit roll_times)
-        ) {
-          changes.edited.push(file)
-        }
-
-        if @is_misplaced_copy(file, naming.guesses_if_renamed(file.name), folders) {
-          changes.renamed.push(file)
-        }
-      }
-    }
-
-    // Many disks ignore the case of a name.
-    var taken = Set.of(entries.map(entry => unicode.name_key(entry.name)))
-    for picture, folder in folders {
-      invariant if @is_named {
-        every added in changes.additions { says_whose(added.file) }
-      }
-
-      invariant every added in changes.additions { is_where_bound(added, @destinations) }
-
-      if folder != portfolio or filed.has(picture) { continue }
-      name = naming.new_name(picture, portfolio, @is_named, taken)
-      taken.add(unicode.name_key(name.given))
-      file = PortfolioFile { folder: portfolio, name: name.given }
-      changes.additions.push(NewCopy { picture, file, wanted_name: name.wanted })
-    }
+    portfolio = @read_portfolio(folder, present, homes)
+    prove every picture in portfolio.due { is_home_of(picture, portfolio.name, @destinations) }
+    contents = @recognize(portfolio, naming)
+    changes.removals.extend(contents.strays)
+    changes.additions.append(@new_copies(portfolio, contents.filed, naming))
+    changes.edited.append(@edited_copies(portfolio, contents.unrecognized, naming, edit roll_times))
+    changes.renamed.append(
+      contents.unrecognized.filter(file => @is_stray_renamed_copy(portfolio, file, naming))
+    )
   }
 
   changes
+}
+
+// Returns the folder that each picture belongs in, if any, spelled as on the disk.
+fn Filing.homes(self, present: [io.Entry]) -> Map<Text, Text?> {
+  claim every picture, home in result {
+    if home is some(folder) { is_home_of(picture, folder, @destinations) }
+  }
+
+  Map.of(@destinations, each => (each.picture, each.folder.map(name => spelled(name, present))))
+}
+
+fn Filing.read_portfolio(
+  self,
+  name: Str,
+  present: [io.Entry],
+  homes: Map<Text, Text?>,
+) -> Portfolio {
+  claim if succeeds {
+    result.name == name
+      and every picture in result.due { homes.get(picture) is some(home) and home == name }
+  }
+
+  entries = if has_name(present, name) { io.Folder.open_to_read(@out).list(name) } else { [] }
+  var due = Set<Text>()
+  for picture, home in homes {
+    if home == name { due.add(picture) }
+  }
+
+  Portfolio { name, entries, due }
+}
+
+fn Filing.recognize(self, portfolio: Portfolio, naming: Naming) -> Contents {
+  var contents = Contents {}
+  for entry in portfolio.entries {
+    if entry.stat.kind is not :file { continue }
+    file = PortfolioFile { folder: portfolio.name, name: entry.name }
+    originals = @originals_of(file, naming)
+    if originals.is_empty() {
+      contents.unrecognized.push(file)
+    } else if portfolio.keeps_copy_of(originals) {
+      contents.filed.extend(originals)
+    } else {
+      contents.strays.push(OldCopy { picture: originals[0], file })
+    }
+  }
+
+  contents
+}
+
+// Returns the pictures that a file is a copy of, by its name and bytes. It has two if it's a named
+// copy that was also put in the roll.
+fn Filing.originals_of(self, file: PortfolioFile, naming: Naming) -> List<Text> {
+  naming.guesses(file.name)
+    .filter_map(guesses => guesses.first_where(picture => @is_exact_copy(file, picture)))
+}
+
+// A file stays if any picture that it's a copy of belongs there.
+fn Portfolio.keeps_copy_of(self, originals: [Text]) -> Bool {
+  originals.any(picture => @due.has(picture))
+}
+
+// Plans a copy of each picture that's due and isn't `filed` yet.
+fn Filing.new_copies(
+  self,
+  portfolio: Portfolio,
+  filed: Set<Text>,
+  naming: Naming,
+) -> List<NewCopy> {
+  claim every added in result {
+    portfolio.due.has(added.picture)
+      and added.file.folder == portfolio.name
+      and if @is_named { says_whose(added.file) }
+  }
+
+  // Many disks ignore the case of a name.
+  var taken = Set.of(portfolio.entries.map(entry => unicode.name_key(entry.name)))
+  var copies = List<NewCopy>()
+  for picture in portfolio.due {
+    if filed.has(picture) { continue }
+    name = naming.new_name(picture, portfolio.name, @is_named, taken)
+    taken.add(unicode.name_key(name.given))
+    file = PortfolioFile { folder: portfolio.name, name: name.given }
+    copies.push(NewCopy { picture, file, wanted_name: name.wanted })
+  }
+
+  copies
 }
 
 // Makes the changes that a preview shows, and returns them.
@@ -173,7 +241,7 @@ pub fn Filing.apply(self) -> Changes {
   // A run that was cut short may have left a hidden draft of a copy, and changes that a power cut
   // would still undo.
   present = out.list()
-  for folder in @portfolios(present) {
+  for folder in @folders_to_look_after(present) {
     if not has_name(present, folder) { continue }
     _ = file_changes.remove_temps("{@out}/{folder}")
     out.sync(folder)
@@ -218,8 +286,8 @@ fn make_portfolio(out: io.Folder, name: Str) {
   if not out.exists("{name}/{marker}") { out.save_new("{name}/{marker}", "") }
 }
 
-// The folders to look after. Any others in `out` are the teacher's own business.
-fn Filing.portfolios(self, present: [io.Entry]) -> Set<Text> {
+// Any other folders in `out` are the teacher's own business.
+fn Filing.folders_to_look_after(self, present: [io.Entry]) -> Set<Text> {
   var names = Set.of((@pupils + [unsorted]).map(name => spelled(name, present)))
 
   // Some disks can hold both "Ann" and "ann", and an old copy may be in either.
@@ -260,35 +328,4 @@ fn Filing.is_exact_copy(self, file: PortfolioFile, picture: Str) -> Bool {
   original = io.open(@picture_path(picture))
   other = io.open(@file_path(file))
   original.size() == other.size() and original.read_all() == other.read_all()
-}
-
-// Whether the file is an exact copy of one of the `guesses`, and of none that belongs there.
-fn Filing.is_misplaced_copy(
-  self,
-  file: PortfolioFile,
-  guesses: [Text],
-  folders: Map<Text, Text?>,
-) -> Bool {
-  // This is only for a warning, so a file that can't be read mustn't stop the filing.
-  claim succeeds
-
-  if guesses.all(picture => folders[picture] == file.folder) { return false }
-  exact = guesses.filter(picture => @is_exact_copy(file, picture) catch _ { false })
-  not exact.is_empty() and not exact.any(picture => folders[picture] == file.folder)
-}
-
-// An edit to either file may drop its capture time, or the fraction of a second. So it takes two
-// times in different seconds to show that a file is another lesson's.
-fn may_be_edited_copy(
-  file: PortfolioFile,
-  picture: Str,
-  edit folder_times: Times,
-  edit roll_times: Times,
-) -> Bool {
-  // This is only for a warning, so a namesake that can't be read mustn't stop the filing.
-  claim succeeds
-
-  taken = (folder_times.of(file.name) catch _ { none }) else return true
-  original = (roll_times.of(picture) catch _ { none }) else return true
-  taken.seconds() == original.seconds()
 }

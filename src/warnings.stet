@@ -1,0 +1,53 @@
+// Finds the files that a run leaves alone, though they may be copies in the wrong folder. They're
+// only reported, so a file that can't be read here mustn't stop the filing.
+part of filing
+
+// Returns those of the `files` that may be edited copies of pictures that belong elsewhere.
+fn Filing.edited_copies(
+  self,
+  portfolio: Portfolio,
+  files: [PortfolioFile],
+  naming: Naming,
+  edit roll_times: Times,
+) -> List<PortfolioFile> {
+  claim succeeds
+
+  pictures = portfolio.entries.filter(roll.is_picture).map(entry => entry.name)
+  var folder_times = Times("{@out}/{portfolio.name}", pictures)
+  files.filter(file => naming.guesses(file.name).join([]).any(picture => {
+    not portfolio.due.has(picture)
+      and may_be_edited_copy(file, picture, edit folder_times, edit roll_times)
+  }))
+}
+
+// An edit to either file may drop its capture time, or the fraction of a second. So it takes two
+// times in different seconds to show that a file is another lesson's.
+fn may_be_edited_copy(
+  file: PortfolioFile,
+  picture: Str,
+  edit folder_times: Times,
+  edit roll_times: Times,
+) -> Bool {
+  claim succeeds
+
+  taken = (folder_times.of(file.name) catch _ { none }) else return true
+  original = (roll_times.of(picture) catch _ { none }) else return true
+  taken.seconds() == original.seconds()
+}
+
+// Whether the file is an exact copy that the teacher has renamed, and is in the wrong folder.
+fn Filing.is_stray_renamed_copy(
+  self,
+  portfolio: Portfolio,
+  file: PortfolioFile,
+  naming: Naming,
+) -> Bool {
+  claim succeeds
+
+  // Nothing needs to be read if the file would stay, whichever picture it's a copy of.
+  guesses = naming.guesses_if_renamed(file.name)
+  if guesses.all(picture => portfolio.due.has(picture)) { return false }
+
+  originals = guesses.filter(picture => @is_exact_copy(file, picture) catch _ { false })
+  not originals.is_empty() and not portfolio.keeps_copy_of(originals)
+}
