@@ -9,8 +9,9 @@ import file_details
 import io
 import unicode
 import ./copy_names { Naming }
-import ./roll { Times }
+import ./roll
 import ./sheet { unsorted }
+import ./sorting { Picture }
 
 // An empty file that marks a folder as a portfolio. It's how copies are found again after a
 // misspelled name has been corrected on the sheet.

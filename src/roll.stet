@@ -62,7 +62,7 @@ spec fn disagree(pictures: [Picture], stem: Str) -> Bool {
 }
 
 // A raw file whose time can't be read was taken when the JPEG of the same name was.
-fn with_borrowed_times(pictures: [Picture]) -> List<Picture> {
+pub fn with_borrowed_times(pictures: [Picture]) -> List<Picture> {
   claim result.size == pictures.size
 
   // Only a missing time is filled in, and a picture's own is never replaced.
@@ -101,31 +101,7 @@ fn with_borrowed_times(pictures: [Picture]) -> List<Picture> {
   })
 }
 
-// The capture times of the pictures in any folder. A file with none has to be read to its end, so
-// each is only read when it's needed, and then just once.
-pub type Times { folder: Path, pictures: List<Text>, own: Map<Text, Moment?> }
-
-pub fn Times.new(take folder: Path, take pictures: List<Text>) -> Times {
-  Times { folder, pictures, own: Map() }
-}
-
-// Returns a picture's own time, or else the one that it would borrow if this folder were the roll.
-pub fn Times.of(edit self, name: Str) -> Moment? {
-  if @own_time(name) is some(taken) { return taken }
-
-  var namesakes: List<Picture> = [Picture { name, taken: none }]
-  for other in @pictures.filter(each => stem_of(each) == stem_of(name)) {
-    namesakes.push(Picture { name: other, taken: @own_time(other) })
-  }
-
-  with_borrowed_times(namesakes)[0].taken
-}
-
-fn Times.own_time(edit self, name: Str) -> Moment? {
-  @own.get_or_insert_by(name, () => capture_time(io.open("{@folder}/{name}")))
-}
-
-fn stem_of(name: Str) -> Str { name.cut_last('.').0 }
+pub fn stem_of(name: Str) -> Str { name.cut_last('.').0 }
 
 pub fn is_picture(entry: io.Entry) -> Bool {
   (_, extension) = entry.name.cut_last('.')
@@ -140,7 +116,7 @@ fn file_time(stat: io.Stat) -> Moment? {
   if time.min_millis <= moment.ms() <= time.max_millis { moment } else { none }
 }
 
-fn capture_time(file: io.File) -> Moment? {
+pub fn capture_time(file: io.File) -> Moment? {
   if file.read_exact(0, head_bytes) is some(head) and formats.capture_time(head) is some(taken) {
     return taken
   }

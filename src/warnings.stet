@@ -51,3 +51,27 @@ fn Filing.is_stray_renamed_copy(
   originals = guesses.filter(picture => @is_exact_copy(file, picture) catch _ { false })
   not originals.is_empty() and not portfolio.keeps_copy_of(originals)
 }
+
+// The capture times of the pictures in any folder. A file with none has to be read to its end, so
+// each is only read when it's needed, and then just once.
+type Times { folder: Path, pictures: List<Text>, own: Map<Text, Moment?> }
+
+fn Times.new(take folder: Path, take pictures: List<Text>) -> Times {
+  Times { folder, pictures, own: Map() }
+}
+
+// Returns a picture's own time, or else the one that it would borrow if this folder were the roll.
+fn Times.of(edit self, name: Str) -> Moment? {
+  if @own_time(name) is some(taken) { return taken }
+
+  var namesakes: List<Picture> = [Picture { name, taken: none }]
+  for other in @pictures.filter(each => roll.stem_of(each) == roll.stem_of(name)) {
+    namesakes.push(Picture { name: other, taken: @own_time(other) })
+  }
+
+  roll.with_borrowed_times(namesakes)[0].taken
+}
+
+fn Times.own_time(edit self, name: Str) -> Moment? {
+  @own.get_or_insert_by(name, () => roll.capture_time(io.open("{@folder}/{name}")))
+}
