@@ -2,14 +2,14 @@
 import cli
 import io
 import system
-import ./bursts { Shot, Subject }
+import ./bursts { Subject }
 import ./filing { Destination, Filing }
 import ./identify
 import ./lesson
 import ./report
 import ./roll
 import ./sheet { BadLine, Sheet }
-import ./sorting { Impossible, Picture, Place }
+import ./sorting { Picture, Place }
 import ./suspects
 
 // Lines up the pictures in the folder ROLL with SHEET, a CSV file that has a row such as "Ann,2"
@@ -97,7 +97,7 @@ fn run(options: Options) {
   identify_pictures(edit camera.pictures, class, options)
   gap = options.gap else options.subject.usual_gap
   sorted = sorting.sort(class.turns, camera.pictures, gap, options.subject) catch e {
-    fail Failure.bad_input(explain(e, class, camera.pictures))
+    fail Failure.bad_input(report.refusal(class, camera.pictures, e))
   }
 
   job = Filing {
@@ -216,35 +216,6 @@ fn read_text(file: cli.File) -> Text {
 
 fn bad_line(file: cli.File, mistake: BadLine) -> Failure {
   :bad_input("{file.text()}, line {mistake.line}: {mistake.message}")
-}
-
-fn explain(reason: Impossible, class: Sheet, pictures: [Picture]) -> Text {
-  match reason {
-    :no_pieces => "the sheet doesn't list any pieces"
-    :mixed_chain(earlier, later) => {
-      one = "{pictures[earlier.picture].name} ({owner_of(earlier, class)})"
-      other = "{pictures[later.picture].name} ({owner_of(later, class)})"
-      "{one} and {other} are tied as one piece, but identified as different pupils'. Check those "
-        + "two, and the retakes that tie them"
-    }
-    :out_of_order(earlier, later) => {
-      first = owner_of(earlier, class)
-      second = owner_of(later, class)
-      one = "{pictures[later.picture].name} ({second})"
-      other = "{pictures[earlier.picture].name} ({first})"
-      if later.taken == earlier.taken {
-        "{one} has the same time as {other} and is after it by name, which goes against the "
-          + "sheet's order. Check those two, or rename one so that their names are in order"
-      } else {
-        "{one} was taken after {other}, which goes against the sheet's order. Check those two, or "
-          + "if {second} came up again, add a row for that turn"
-      }
-    }
-  }
-}
-
-fn owner_of(shot: Shot, class: Sheet) -> Text {
-  class.names[shot.identified else panic("only identified shots conflict")]
 }
 
 fn print(text: Str) {

@@ -1,4 +1,4 @@
-// Words what the command prints.
+// Words the report, and the refusals of a roll that can't be sorted.
 import printf
 import shlex
 import system
@@ -10,7 +10,7 @@ import ./filing { Changes, NewCopy, PortfolioFile }
 import ./lesson { Pause }
 import ./roll { Roll }
 import ./sheet { Sheet, unsorted }
-import ./sorting { Picture, Place, Sorting }
+import ./sorting { Impossible, Picture, Place, Sorting }
 import ./suspects { Advice, Suspect }
 
 // A longer list of candidates is shown by its first and last.
@@ -61,6 +61,36 @@ pub fn long_pause(pause: Pause) -> Text {
   later = "{pause.later.name} ({clock_text(pause.later.taken)})"
   "the roll has a pause of more than {minutes} minutes, between {earlier} and {later}. Move the "
     + "other lesson's pictures out of the roll, or add --one-lesson if this sheet covers them all"
+}
+
+// Says why the pictures can't be sorted.
+pub fn refusal(sheet: Sheet, pictures: [Picture], reason: Impossible) -> Text {
+  match reason {
+    :no_pieces => "the sheet doesn't list any pieces"
+    :mixed_chain(earlier, later) => {
+      one = "{pictures[earlier.picture].name} ({owner_of(earlier, sheet)})"
+      other = "{pictures[later.picture].name} ({owner_of(later, sheet)})"
+      "{one} and {other} are tied as one piece, but identified as different pupils'. Check those "
+        + "two, and the retakes that tie them"
+    }
+    :out_of_order(earlier, later) => {
+      first = owner_of(earlier, sheet)
+      second = owner_of(later, sheet)
+      one = "{pictures[later.picture].name} ({second})"
+      other = "{pictures[earlier.picture].name} ({first})"
+      if later.taken == earlier.taken {
+        "{one} has the same time as {other} and is after it by name, which goes against the "
+          + "sheet's order. Check those two, or rename one so that their names are in order"
+      } else {
+        "{one} was taken after {other}, which goes against the sheet's order. Check those two, or "
+          + "if {second} came up again, add a row for that turn"
+      }
+    }
+  }
+}
+
+fn owner_of(shot: Shot, sheet: Sheet) -> Text {
+  sheet.names[shot.identified else panic("only identified shots conflict")]
 }
 
 fn paragraph(lines: [Text]) -> Text {
