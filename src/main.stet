@@ -6,6 +6,7 @@ import ./bursts { Subject }
 import ./filing { Destination, Filing }
 import ./identify
 import ./lesson
+import ./loose_retakes
 import ./report
 import ./roll
 import ./sheet { BadLine, Sheet }
@@ -118,8 +119,9 @@ fn run(options: Options) {
 
   limit = options.short else suspects.usual_limit(class.turns, camera.pictures, gap)
   next = suspects.advise(camera.pictures, sorted, limit, options.subject)
+  loose = loose_retakes.find(camera.pictures, sorted.bursts)
   sections = [
-    report.alignment(class, camera, sorted),
+    report.alignment(class, camera, sorted, loose),
     report.changes(changes, is_done: options.copy_pictures),
     report.advice(class, camera.pictures, sorted.places, next),
   ]

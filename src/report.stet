@@ -8,6 +8,7 @@ import ./align { Pupil }
 import ./bursts { Shot }
 import ./filing { Changes, NewCopy, PortfolioFile }
 import ./lesson { Pause }
+import ./loose_retakes { LooseRetake }
 import ./roll { Roll }
 import ./sheet { Sheet, unsorted }
 import ./sorting { Impossible, Picture, Place, Sorting }
@@ -16,8 +17,9 @@ import ./suspects { Advice, Suspect }
 // A longer list of candidates is shown by its first and last.
 const max_names_listed = 4
 
-pub fn alignment(sheet: Sheet, roll: Roll, sorting: Sorting) -> Text {
-  picture_table(sheet, roll.pictures, sorting) + "\n" + paragraph(summary(sheet, roll, sorting))
+pub fn alignment(sheet: Sheet, roll: Roll, sorting: Sorting, loose: [LooseRetake]) -> Text {
+  lines = summary(sheet, roll, sorting) + loose.map(retake => loose_retake(roll.pictures, retake))
+  picture_table(sheet, roll.pictures, sorting) + "\n" + paragraph(lines)
 }
 
 pub fn changes(made: Changes, is_done: Bool) -> Text {
@@ -166,26 +168,13 @@ fn summary(sheet: Sheet, roll: Roll, sorting: Sorting) -> List<Text> {
     names_where(sheet, pupil => sheet.turns.count(turn => turn.pupil == pupil) > 1),
   )
   add_list(edit lines, "Skipped, as not picture files", roll.skipped)
-  lines + loose_retakes(roll.pictures, sorting.bursts)
+  lines
 }
 
-// No burst ends within a chain, so one only starts with a retake if the chain's earlier shots are
-// all left out. Those may have shown another pupil's piece, so only the teacher can tie it further.
-fn loose_retakes(pictures: [Picture], groups: [List<Shot>]) -> List<Text> {
-  var lines = List<Text>()
-  for at in 1..groups.size {
-    ([.., last], [first, ..]) = (groups[at - 1], groups[at]) else panic("no burst is empty")
-    if first.piece == first.taken { continue }
-    start = pictures.first_where(picture => picture.taken == first.piece)
-      else panic("a chain starts with one of the roll's pictures")
-
-    lines.push(
-      "{pictures[first.picture].name} is a retake only of pictures that are left out. If it shows "
-        + "the piece in {pictures[last.picture].name}, add --retake {as_argument(start.name)} too."
-    )
-  }
-
-  lines
+fn loose_retake(pictures: [Picture], retake: LooseRetake) -> Text {
+  start = as_argument(pictures[retake.chain_start].name)
+  "{pictures[retake.picture].name} is a retake only of pictures that are left out. If it shows "
+    + "the piece in {pictures[retake.previous].name}, add --retake {start} too."
 }
 
 pub fn advice(sheet: Sheet, pictures: [Picture], places: [Place], next: Advice) -> Text {
