@@ -39,15 +39,6 @@ pub spec fn mishaps_of(turns: [Turn], bursts: [Burst], cuts: [Int]) -> Int {
     + run_mishaps(turns[last], bursts, cuts[last], cuts[last + 1])
 }
 
-// Whether each burst's candidates include the pupil that `cuts` gives it to.
-pub spec fn allows(candidates: [List<Pupil>], turns: [Turn], cuts: [Int]) -> Bool {
-  cuts.size == turns.size + 1 and every at in 0..turns.size {
-    every burst in 0..candidates.size {
-      if cuts[at] <= burst < cuts[at + 1] { candidates[burst].has(turns[at].pupil) }
-    }
-  }
-}
-
 pub spec fn is_best(turns: [Turn], bursts: [Burst], cuts: [Int]) -> Bool {
   is_alignment(turns, bursts, cuts) and every other: [Int] {
     if is_alignment(turns, bursts, other) {
@@ -125,15 +116,6 @@ pub fn align(turns: [Turn], bursts: [Burst]) -> Alignments? {
     }
   }
 
-  // No equally good alignment is overlooked.
-  claim if result is some(best) {
-    best.candidates.size == bursts.size and every cuts: [Int] {
-      if is_alignment(turns, bursts, cuts) and mishaps_of(turns, bursts, cuts) == best.mishaps {
-        allows(best.candidates, turns, cuts)
-      }
-    }
-  }
-
   fewest = fewest_mishaps(turns, bursts)
   proof none_is_better(turns, bursts, fewest)
   mishaps = try fewest[turns.size][bursts.size]
@@ -142,18 +124,13 @@ pub fn align(turns: [Turn], bursts: [Burst]) -> Alignments? {
   proof one_is_as_good(turns, bursts, fewest, mishaps)
 
   // The candidates leave nobody out, and have nobody extra.
-  proof none_is_overlooked(turns, bursts, fewest, marks, candidates, mishaps)
   proof candidates_are_exact(turns, bursts, fewest, marks, candidates, mishaps)
   Alignments { turns, bursts, mishaps, candidates, fewest, marks }
 }
 
 // Returns the pupil that all of the best alignments give this burst to, if they agree.
 pub fn Alignments.agreed(self, burst: Size) -> Pupil? {
-  claim if result is some(pupil) {
-    every other in @candidates[burst] { other == pupil }
-  }
-
-  // There's an answer whenever only one pupil could get the burst.
+  // There's an answer just if only one pupil could get the burst.
   claim every pupil: Pupil { (result == pupil) == (@candidates[burst] == [pupil]) }
 
   if @candidates[burst] is [only] { only } else { none }

@@ -209,6 +209,17 @@ proof fn stays_on_marks(
   }
 }
 
+// Whether each burst's candidates include the pupil that `cuts` gives it to.
+spec fn allows(candidates: [List<Pupil>], turns: [Turn], cuts: [Int]) -> Bool {
+  cuts.size == turns.size + 1 and every at in 0..turns.size {
+    every burst in 0..candidates.size {
+      if cuts[at] <= burst < cuts[at + 1] { candidates[burst].has(turns[at].pupil) }
+    }
+  }
+}
+
+// No equally good alignment is overlooked. `align` needn't claim this, since `Alignments` claims
+// that its candidates are exact, but `candidates_are_exact` needs it to prove that.
 proof fn none_is_overlooked(
   turns: [Turn],
   bursts: [Burst],
