@@ -42,8 +42,8 @@ test "identified bursts that go against the sheet have no alignment" {
 
 test "an empty roll has missed every piece" { expect align(turns_of([2, 1]), [])?.mishaps == 3 }
 
-test "matches a list of every alignment" (sheet: SmallTurns, roll: SmallBursts) {
-  turns = sheet.map(small => small.turn())
+test "matches a list of every alignment" (rows: SmallTurns, roll: SmallBursts) {
+  turns = rows.map(small => small.turn())
   bursts = roll.map(small => small.burst())
   listed = model.best_alignments(turns, bursts)
   best = align(turns, bursts) else {

@@ -3,7 +3,7 @@
 // A copy has its picture's name. That may be numbered, and may have a pupil's in front, as in
 // "Ann - IMG_7~2.jpg".
 import unicode
-import ./sheet { unsorted }
+import ./sheets { unsorted }
 
 // What stands between a pupil's name and a picture's.
 const separator = " - "

@@ -10,7 +10,7 @@ import io
 import unicode
 import ./copy_names { Naming }
 import ./roll
-import ./sheet { unsorted }
+import ./sheets { unsorted }
 import ./sorting { Picture }
 
 // An empty file that marks a folder as a portfolio. It's how copies are found again after a

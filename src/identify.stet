@@ -1,6 +1,6 @@
 // Records whose pictures the teacher says they are, and which are retakes.
 import unicode
-import ./sheet { BadLine, Sheet }
+import ./sheets { BadLine, Sheet }
 import ./sorting { Identity, Picture }
 
 // What a file of answers has in place of a name, for a retake. No pupil's name starts with a dot.
@@ -10,14 +10,14 @@ pub data Mistake { message: Text }
 
 // The option was cut at its first "=", which may have been part of the picture's name. One name can
 // start with another, so the longest that's in the roll is meant.
-pub fn from_option(edit pictures: [Picture], class: Sheet, before: Str, after: Str) {
+pub fn from_option(edit pictures: [Picture], sheet: Sheet, before: Str, after: Str) {
   option = "{before}={after}"
   var cut = before.size
   for at, byte in option.bytes {
     if byte == '=' and is_in_roll(pictures, option[..at]) { cut = at }
   }
 
-  one(edit pictures, class, option[..cut], option[cut + 1..])
+  record_answer(edit pictures, sheet, option[..cut], option[cut + 1..])
 }
 
 fn is_in_roll(pictures: [Picture], picture: Str) -> Bool {
@@ -30,20 +30,21 @@ fn file_name(picture: Str) -> Str {
   after_slash else whole
 }
 
-spec fn is_named(class: Sheet, identity: Identity, name: Str) -> Bool {
+// Whether an identity is what the teacher meant by `name`.
+spec fn matches_answer(sheet: Sheet, identity: Identity, name: Str) -> Bool {
   match identity {
     :unknown => false
     :nobody => name == "-"
     :pupil(pupil) =>
-      pupil < class.names.size and unicode.name_key(class.names[pupil]) == unicode.name_key(name)
+      pupil < sheet.names.size and unicode.name_key(sheet.names[pupil]) == unicode.name_key(name)
   }
 }
 
-fn one(edit pictures: [Picture], class: Sheet, picture: Str, pupil: Str) {
+fn record_answer(edit pictures: [Picture], sheet: Sheet, picture: Str, pupil: Str) {
   // An answer that's accepted is recorded, on the picture that it names.
   claim if succeeds {
     any each in pictures {
-      each.name == file_name(picture) and is_named(class, each.identity, pupil)
+      each.name == file_name(picture) and matches_answer(sheet, each.identity, pupil)
     }
   }
 
@@ -57,7 +58,7 @@ fn one(edit pictures: [Picture], class: Sheet, picture: Str, pupil: Str) {
 
   name = file_name(picture)
   at = position_of(pictures, name)
-  identity = identity_of(class, pupil)
+  identity = identity_of(sheet, pupil)
   if pictures[at].identity is not :unknown and pictures[at].identity != identity {
     fail Mistake { message: "{name} is identified twice, with different names" }
   }
@@ -102,14 +103,14 @@ fn position_of(pictures: [Picture], name: Str) -> Size {
 }
 
 // `text` has a row such as `IMG_0007.jpg,Ann` or `IMG_0008.jpg,.retake` for each answer.
-pub fn each_row(edit pictures: [Picture], class: Sheet, text: Str) {
-  rows = sheet.rows(text, ["picture", "photo", "file"], row => is_in_roll(pictures, row.first))
+pub fn each_row(edit pictures: [Picture], sheet: Sheet, text: Str) {
+  rows = sheets.rows(text, ["picture", "photo", "file"], row => is_in_roll(pictures, row.first))
   for row in rows {
     {
       if row.second == retake_mark {
         retake(edit pictures, row.first)
       } else {
-        one(edit pictures, class, row.first, row.second)
+        record_answer(edit pictures, sheet, row.first, row.second)
       }
     } catch Mistake { message } {
       fail BadLine { line: row.line, message }
@@ -117,8 +118,8 @@ pub fn each_row(edit pictures: [Picture], class: Sheet, text: Str) {
   }
 }
 
-fn identity_of(class: Sheet, name: Str) -> Identity {
-  if name == sheet.nobody { return :nobody }
-  pupil = class.find(name) else fail Mistake { message: "the sheet has no pupil named \"{name}\"" }
+fn identity_of(sheet: Sheet, name: Str) -> Identity {
+  if name == sheets.nobody { return :nobody }
+  pupil = sheet.find(name) else fail Mistake { message: "the sheet has no pupil named \"{name}\"" }
   :pupil(pupil)
 }

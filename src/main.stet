@@ -9,7 +9,7 @@ import ./lesson
 import ./loose_retakes
 import ./report
 import ./roll
-import ./sheet { BadLine, Sheet }
+import ./sheets { BadLine, Sheet }
 import ./sorting { Picture, Place }
 import ./suspects
 
@@ -52,11 +52,11 @@ fn run(options: Options) {
 
   // What's filed is what was sorted: each picture is bound for the folder of its place.
   claim before Filing.apply(filed) {
-    last read_sheet(_) returned class
+    last read_sheet(_) returned sheet
       and last sorting.sort(turns, pictures, _, _) returned answer
-      and turns == class.turns
-      and filed.pupils == class.names
-      and matches_places(filed.destinations, class.names, pictures, answer.places)
+      and turns == sheet.turns
+      and filed.pupils == sheet.names
+      and matches_places(filed.destinations, sheet.names, pictures, answer.places)
   }
 
   // The copies are named just if that was asked for.
@@ -82,7 +82,7 @@ fn run(options: Options) {
   claim if succeeds and options.copy_pictures { Filing.apply returned _ }
 
   require_apart(options.roll.path(), options.out.path())
-  class = read_sheet(options.sheet)
+  sheet = read_sheet(options.sheet)
   var camera = roll.read(options.roll.path(), options.file_times) catch e {
     fail Failure.read_failed("{e}")
   }
@@ -95,17 +95,17 @@ fn run(options: Options) {
     fail Failure.bad_input(report.long_pause(pause))
   }
 
-  identify_pictures(edit camera.pictures, class, options)
+  identify_pictures(edit camera.pictures, sheet, options)
   gap = options.gap else options.subject.usual_gap
-  sorted = sorting.sort(class.turns, camera.pictures, gap, options.subject) catch e {
-    fail Failure.bad_input(report.refusal(class, camera.pictures, e))
+  sorted = sorting.sort(sheet.turns, camera.pictures, gap, options.subject) catch e {
+    fail Failure.bad_input(report.refusal(sheet, camera.pictures, e))
   }
 
   job = Filing {
     roll: options.roll.path(),
     out: options.out.path(),
-    pupils: class.names,
-    destinations: destinations(class, camera.pictures, sorted.places),
+    pupils: sheet.names,
+    destinations: destinations(sheet, camera.pictures, sorted.places),
     is_named: options.named,
   }
 
@@ -117,13 +117,13 @@ fn run(options: Options) {
     job.preview() catch e { fail Failure.read_failed("{e}") }
   }
 
-  limit = options.short else suspects.usual_limit(class.turns, camera.pictures, gap)
+  limit = options.short else suspects.usual_limit(sheet.turns, camera.pictures, gap)
   next = suspects.advise(camera.pictures, sorted, limit, options.subject)
   loose = loose_retakes.find(camera.pictures, sorted.bursts)
   sections = [
-    report.alignment(class, camera, sorted, loose),
+    report.alignment(sheet, camera, sorted, loose),
     report.changes(changes, is_done: options.copy_pictures),
-    report.advice(class, camera.pictures, sorted.places, next),
+    report.advice(sheet, camera.pictures, sorted.places, next),
   ]
 
   print(sections.join("\n"))
@@ -157,30 +157,30 @@ spec fn matches_places(
   }
 }
 
-fn destinations(class: Sheet, pictures: [Picture], places: [Place]) -> List<Destination> {
+fn destinations(sheet: Sheet, pictures: [Picture], places: [Place]) -> List<Destination> {
   require places.size == pictures.size
-  claim matches_places(result, class.names, pictures, places)
+  claim matches_places(result, sheet.names, pictures, places)
 
   List.filled_by(pictures.size, at => Destination {
     picture: pictures[at].name,
-    folder: folder_for(class, places[at]),
+    folder: folder_for(sheet, places[at]),
   })
 }
 
-fn folder_for(class: Sheet, place: Place) -> Text? {
+fn folder_for(sheet: Sheet, place: Place) -> Text? {
   match place {
-    :portfolio(pupil) => class.names[pupil]
-    :doubtful(_) | :undated => sheet.unsorted
+    :portfolio(pupil) => sheet.names[pupil]
+    :doubtful(_) | :undated => sheets.unsorted
     :left_out => none
   }
 }
 
 fn read_sheet(file: cli.File) -> Sheet {
   text = read_text(file)
-  sheet.parse(text) catch e { fail bad_line(file, e) }
+  sheets.parse(text) catch e { fail bad_line(file, e) }
 }
 
-fn identify_pictures(edit pictures: [Picture], class: Sheet, options: Options) {
+fn identify_pictures(edit pictures: [Picture], sheet: Sheet, options: Options) {
   // Every answer is handed on, in whichever file or option it was given.
   claim if succeeds {
     (every file in options.identified { read_answers(file: file) returned _ })
@@ -190,10 +190,10 @@ fn identify_pictures(edit pictures: [Picture], class: Sheet, options: Options) {
       and every name in options.retake { identify.retake(picture: name) returned _ }
   }
 
-  for file in options.identified { read_answers(edit pictures, class, file) }
+  for file in options.identified { read_answers(edit pictures, sheet, file) }
 
   for (picture, pupil) in options.identify {
-    identify.from_option(edit pictures, class, picture, pupil) catch e {
+    identify.from_option(edit pictures, sheet, picture, pupil) catch e {
       fail Failure.bad_input(e.message)
     }
   }
@@ -203,13 +203,13 @@ fn identify_pictures(edit pictures: [Picture], class: Sheet, options: Options) {
   }
 }
 
-fn read_answers(edit pictures: [Picture], class: Sheet, file: cli.File) {
+fn read_answers(edit pictures: [Picture], sheet: Sheet, file: cli.File) {
   claim if succeeds {
     last read_text(file) returned rows and identify.each_row(text: rows) returned _
   }
 
   text = read_text(file)
-  identify.each_row(edit pictures, class, text) catch e { fail bad_line(file, e) }
+  identify.each_row(edit pictures, sheet, text) catch e { fail bad_line(file, e) }
 }
 
 fn read_text(file: cli.File) -> Text {

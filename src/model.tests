@@ -132,9 +132,9 @@ fn is_cut(pictures: [Picture], stretch: [Picture], at: Size) -> Bool {
 }
 
 // A row of 0 pieces only counts if a picture in one of the `bursts` is identified as its pupil's.
-pub fn turns_in(sheet: [Turn], pictures: [Picture], bursts: [List<Size>]) -> List<Turn> {
+pub fn turns_in(all_turns: [Turn], pictures: [Picture], bursts: [List<Size>]) -> List<Turn> {
   owners = bursts.join([]).filter_map(at => owner_of(pictures[at]))
-  sheet.filter(turn => turn.pieces > 0 or owners.has(turn.pupil))
+  all_turns.filter(turn => turn.pieces > 0 or owners.has(turn.pupil))
 }
 
 pub fn burst_of(pictures: [Picture], members: [Size], subject: Subject) -> Burst {
@@ -167,11 +167,13 @@ pub fn loose_retakes(pictures: [Picture], gap: Duration) -> List<(Size, Size, Si
   found
 }
 
-pub fn short_limit(sheet: [Turn], pictures: [Picture], gap: Duration) -> Duration {
+pub fn short_limit(all_turns: [Turn], pictures: [Picture], gap: Duration) -> Duration {
   times = Set.of(pictures.filter_map(picture => picture.taken)).keys()
   pauses = times.filter_map(time => (try times.filter(other => other > time).min()) - time)
   var kept = pauses.filter(pause => pause > gap).sorted().reversed()
-  while not kept.is_empty() and kept.size >= sheet.count(turn => turn.pieces > 0) { _ = kept.pop() }
+  while not kept.is_empty() and kept.size >= all_turns.count(turn => turn.pieces > 0) {
+    _ = kept.pop()
+  }
 
   // The longest and the shortest are dropped, until just the middle one or two are left.
   while kept.size > 2 { kept = copy kept[1..kept.size - 1] }

@@ -10,7 +10,7 @@ import ./filing { Changes, NewCopy, PortfolioFile }
 import ./lesson { Pause }
 import ./loose_retakes { LooseRetake }
 import ./roll { Roll }
-import ./sheet { Sheet, unsorted }
+import ./sheets { Sheet, unsorted }
 import ./sorting { Impossible, Picture, Place, Sorting }
 import ./suspects { Advice, Suspect }
 

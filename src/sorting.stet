@@ -123,7 +123,7 @@ spec fn follows_alignments(
 
 // Whether of any two filed pictures, the earlier one's pupil has a row no lower than the other's.
 // It's rule 1 as a teacher would check it, with no mention of bursts or alignments.
-spec fn keeps_sheet_order(sheet: [Turn], pictures: [Picture], places: [Place]) -> Bool {
+spec fn keeps_sheet_order(all_turns: [Turn], pictures: [Picture], places: [Place]) -> Bool {
   places.size == pictures.size and every one in 0..pictures.size {
     every other in 0..pictures.size {
       if pictures[one].taken is some(first)
@@ -131,7 +131,7 @@ spec fn keeps_sheet_order(sheet: [Turn], pictures: [Picture], places: [Place]) -
           and (first < second or (first == second and one <= other))
           and places[one] is :portfolio(earlier)
           and places[other] is :portfolio(later) {
-        align.are_in_order(sheet, earlier, later)
+        align.are_in_order(all_turns, earlier, later)
       }
     }
   }
@@ -197,9 +197,10 @@ spec fn asks_about_waiting(places: [Place], question: Size?) -> Bool {
   }
 }
 
-// Pictures with the same capture time are taken to be in the order that they're given.
+// `all_turns` has one for each of the sheet's rows, even those of 0 pieces. Pictures with the same
+// capture time are taken to be in the order that they're given.
 pub fn sort(
-  sheet: [Turn],
+  all_turns: [Turn],
   pictures: [Picture],
   gap: Duration,
   subject: Subject = :piece,
@@ -222,7 +223,7 @@ pub fn sort(
   // A burst's pictures are filed where the best alignments agree, and wait where they don't.
   claim if succeeds {
     follows_alignments(
-      turns_to_align(sheet, pictures),
+      turns_to_align(all_turns, pictures),
       summarize(result.bursts, subject),
       result.bursts,
       result.places,
@@ -230,7 +231,7 @@ pub fn sort(
   }
 
   // Whatever makes an alignment best, no filed picture jumps the sheet's order.
-  claim if succeeds { keeps_sheet_order(sheet, pictures, result.places) }
+  claim if succeeds { keeps_sheet_order(all_turns, pictures, result.places) }
 
   // Pictures that are tied as one piece go to the same place, unless they're left out.
   claim if succeeds { keeps_ties(pictures, result.places) }
@@ -246,14 +247,14 @@ pub fn sort(
 
   // It only refuses if a chain is two pupils', or there's no way to line the two up.
   claim fails == {
-    turns = turns_to_align(sheet, pictures)
+    turns = turns_to_align(all_turns, pictures)
     summaries = summarize(find_bursts(pictures, gap), subject)
     turns.is_empty()
       or ties_two_pupils(pictures)
       or every cuts: [Int] { not align.is_alignment(turns, summaries, cuts) }
   }
 
-  turns = turns_to_align(sheet, pictures)
+  turns = turns_to_align(all_turns, pictures)
   if turns.is_empty() { fail Impossible.no_pieces }
 
   shots = shots_in_order(pictures)
@@ -267,7 +268,7 @@ pub fn sort(
   best = align.align(turns, summaries) else fail first_conflict(turns, shots)
 
   places = place_pictures(pictures, groups, best)
-  proof filed_pictures_are_in_order(sheet, turns, pictures, groups, summaries, places)
+  proof filed_pictures_are_in_order(all_turns, turns, pictures, groups, summaries, places)
   proof tied_pictures_stay_together(pictures, shots, gap, bursts.group(shots, gap), groups, places)
   to_identify = next_question(groups, best, places)
 
@@ -405,11 +406,12 @@ spec fn has_identified_shot(pictures: [Picture], pupil: Pupil) -> Bool {
 
 // A pupil who brought nothing has nothing to retake, unless the teacher says otherwise of a picture
 // that takes part in the alignment.
-fn turns_to_align(sheet: [Turn], pictures: [Picture]) -> List<Turn> {
-  claim result == sheet.filter(turn => turn.pieces > 0 or has_identified_shot(pictures, turn.pupil))
-  claim keeps_rows_in_order(sheet, result)
+fn turns_to_align(all_turns: [Turn], pictures: [Picture]) -> List<Turn> {
+  claim result
+    == all_turns.filter(turn => turn.pieces > 0 or has_identified_shot(pictures, turn.pupil))
+  claim keeps_rows_in_order(all_turns, result)
 
-  sheet.filter(
+  all_turns.filter(
     turn => turn.pieces > 0
       or pictures.any(
         picture => picture.taken is not none and picture.identity == :pupil(turn.pupil)

@@ -106,10 +106,10 @@ type Label = unknown | also_unknown | of_turn(SmallPupil) | nobody
 type SmallRoll = List<(Pause, Label)> where it.size <= 10
 
 test "filed pictures follow the sheet, and identified ones are honored" (
-  sheet: SmallTurns,
+  rows: SmallTurns,
   roll: SmallRoll,
 ) {
-  turns = sheet.map(small => small.turn()) + [Turn { pupil: 4, pieces: 1 }]
+  turns = rows.map(small => small.turn()) + [Turn { pupil: 4, pieces: 1 }]
   var pictures = List<Picture>(), seconds = 0
   for (pause, label) in roll {
     seconds += pause
@@ -159,7 +159,7 @@ type Tick = Int where 0 <= it <= 16
 type When = undated | at(Tick) | also_at(Tick) | early(Pause)
 type MixedRoll = List<(When, Label)> where it.size <= 9
 
-fn drawn_picture(when: When, label: Label, sheet: [Turn]) -> Picture {
+fn drawn_picture(when: When, label: Label, turns: [Turn]) -> Picture {
   taken: Moment? = match when {
     :undated => none
     :at(tick) | :also_at(tick) => Moment.from_ms(1500 * tick)
@@ -167,7 +167,7 @@ fn drawn_picture(when: When, label: Label, sheet: [Turn]) -> Picture {
   }
 
   identity: Identity = match label {
-    :of_turn(turn) if not sheet.is_empty() => :pupil(sheet[turn % sheet.size].pupil)
+    :of_turn(turn) if not turns.is_empty() => :pupil(turns[turn % turns.size].pupil)
     :of_turn(_) | :unknown | :also_unknown => :unknown
     :nobody => :nobody
   }
@@ -178,8 +178,8 @@ fn drawn_picture(when: When, label: Label, sheet: [Turn]) -> Picture {
 type Retakes = List<Tick> where it.size <= 4
 
 // Each of the `retakes` picks one of the pictures.
-fn drawn_roll(roll: MixedRoll, retakes: Retakes, sheet: [Turn]) -> List<Picture> {
-  var pictures = roll.map(((when, label)) => drawn_picture(when, label, sheet))
+fn drawn_roll(roll: MixedRoll, retakes: Retakes, turns: [Turn]) -> List<Picture> {
+  var pictures = roll.map(((when, label)) => drawn_picture(when, label, turns))
   for index, edit picture in pictures {
     picture.is_retake = retakes.any(pick => pick % roll.size == index)
   }
@@ -193,13 +193,13 @@ test "every picture goes where a list of all alignments puts it" (
   retakes: Retakes,
   subject: Subject,
 ) {
-  sheet = rows.map(small => small.turn())
-  pictures = drawn_roll(roll, retakes, sheet)
+  all_turns = rows.map(small => small.turn())
+  pictures = drawn_roll(roll, retakes, all_turns)
   groups = model.bursts_in(pictures, 3s)
-  turns = model.turns_in(sheet, pictures, groups)
+  turns = model.turns_in(all_turns, pictures, groups)
   summaries = groups.map(members => model.burst_of(pictures, members, subject))
   listed = model.best_alignments(turns, summaries)
-  sorting = sort(sheet, pictures, 3s, subject) catch e {
+  sorting = sort(all_turns, pictures, 3s, subject) catch e {
     match e {
       :no_pieces => expect turns.is_empty()
       :mixed_chain(earlier, later) =>
@@ -257,15 +257,15 @@ test "leaving out a picture takes it from its burst, and changes no burst otherw
   roll: MixedRoll,
   retakes: Retakes,
 ) {
-  sheet = rows.map(small => small.turn())
-  pictures = drawn_roll(roll, retakes, sheet)
-  whole = sort(sheet, pictures, 3s) catch _ { return }
+  turns = rows.map(small => small.turn())
+  pictures = drawn_roll(roll, retakes, turns)
+  whole = sort(turns, pictures, 3s) catch _ { return }
   for index, picture in pictures {
     if picture.identity is not :unknown { continue }
     var fewer = copy pictures
     fewer[index].identity = :nobody
     others = pictures_by_burst(whole).map(burst => burst.filter(other => other != index))
-    expect pictures_by_burst(sort(sheet, fewer, 3s)) == others.filter(burst => not burst.is_empty())
+    expect pictures_by_burst(sort(turns, fewer, 3s)) == others.filter(burst => not burst.is_empty())
   }
 }
 
@@ -277,11 +277,11 @@ test "saving raw files as well moves no picture, and each goes with its JPEG" (
   roll: TwinRoll,
   subject: Subject,
 ) {
-  sheet = rows.map(small => small.turn())
+  turns = rows.map(small => small.turn())
   var jpegs = List<Picture>(), files = List<Picture>(), jpeg_of = List<Size>(), tick = 0
   for (pause, label, twin) in roll {
     tick += 1 + pause / 3
-    jpeg = Picture { ..drawn_picture(:undated, label, sheet), taken: Moment.from_ms(1500 * tick) }
+    jpeg = Picture { ..drawn_picture(:undated, label, turns), taken: Moment.from_ms(1500 * tick) }
     raw = Picture { ..jpeg, identity: if label is :nobody { :nobody } else { :unknown } }
     files.append(match twin {
       :no_raw => [jpeg]
@@ -293,12 +293,12 @@ test "saving raw files as well moves no picture, and each goes with its JPEG" (
     jpegs.push(jpeg)
   }
 
-  alone = sort(sheet, jpegs, 3s, subject) catch _ {
-    expect sort(sheet, files, 3s, subject) fails _
+  alone = sort(turns, jpegs, 3s, subject) catch _ {
+    expect sort(turns, files, 3s, subject) fails _
     return
   }
 
-  both = sort(sheet, files, 3s, subject)
+  both = sort(turns, files, 3s, subject)
   expect both.places == jpeg_of.map(jpeg => alone.places[jpeg])
   expect (both.retakes, both.missed_pieces) == (alone.retakes, alone.missed_pieces)
 }

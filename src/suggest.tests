@@ -1,8 +1,8 @@
 import ./align { Burst, Turn }
 import ./model { SmallBursts, SmallTurns }
 
-test "no other question has a better worst case" (sheet: SmallTurns, roll: SmallBursts) {
-  turns = sheet.map(small => small.turn())
+test "no other question has a better worst case" (rows: SmallTurns, roll: SmallBursts) {
+  turns = rows.map(small => small.turn())
   bursts = roll.map(small => small.burst())
   best = align.align(turns, bursts) else return
   listed = model.best_alignments(turns, bursts)

@@ -92,14 +92,14 @@ pub fn advise(pictures: [Picture], sorted: Sorting, limit: Duration, subject: Su
 }
 
 // Returns half of the usual pause between two pupils, which the longest pauses are taken to be.
-pub fn usual_limit(sheet: [Turn], pictures: [Picture], gap: Duration) -> Duration {
+pub fn usual_limit(turns: [Turn], pictures: [Picture], gap: Duration) -> Duration {
   times = pictures.filter_map(picture => picture.taken).sorted()
   var pauses = List<Duration>()
   for at in 1..times.size {
     if times[at] - times[at - 1] > gap { pauses.push(times[at] - times[at - 1]) }
   }
 
-  kept = min(sheet.count(turn => turn.pieces > 0) - 1, pauses.size)
+  kept = min(turns.count(turn => turn.pieces > 0) - 1, pauses.size)
   if kept <= 0 { return 0s }
   longest = pauses.sorted().last_items(kept)
   longest[kept / 2] / 2

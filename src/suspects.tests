@@ -62,13 +62,13 @@ type Label = unknown | also_unknown | pupil(SmallPupil) | nobody | retake | unda
 type SmallRoll = List<(Steps, Label)> where it.size <= 10
 
 // The names are in the opposite order to the times.
-fn drawn_roll(roll: SmallRoll, sheet: [Turn]) -> List<Picture> {
+fn drawn_roll(roll: SmallRoll, turns: [Turn]) -> List<Picture> {
   var pictures = List<Picture>(), time = 0s
   for (steps, label) in roll {
     time += 1.5s * steps
     pictures.insert(0, match label {
       :unknown | :also_unknown => at(time)
-      :pupil(row) => at(time, :pupil(sheet[row % sheet.size].pupil))
+      :pupil(row) => at(time, :pupil(turns[row % turns.size].pupil))
       :nobody => at(time, :nobody)
       :retake => Picture { ..at(time), is_retake: true }
       :undated => Picture { ..at(time), taken: none }
@@ -83,12 +83,12 @@ test "the limit and the suspects are those of a plain model" (
   roll: SmallRoll,
   short: Steps,
 ) {
-  sheet = rows.map(small => small.turn()) + [Turn { pupil: 4, pieces: 1 }]
-  pictures = drawn_roll(roll, sheet)
-  usual = usual_limit(sheet, pictures, 3s)
-  expect usual == model.short_limit(sheet, pictures, 3s)
+  turns = rows.map(small => small.turn()) + [Turn { pupil: 4, pieces: 1 }]
+  pictures = drawn_roll(roll, turns)
+  usual = usual_limit(turns, pictures, 3s)
+  expect usual == model.short_limit(turns, pictures, 3s)
 
-  sorted = sorting.sort(sheet, pictures, 3s) catch _ { return }
+  sorted = sorting.sort(turns, pictures, 3s) catch _ { return }
   for limit in [usual, 1.5s * short] {
     expect sides_of(find(pictures, sorted.bursts, limit, :piece))
       == model.suspects_in(pictures, 3s, limit)
@@ -101,10 +101,10 @@ test "with nobody identified, two pupils' pictures are never close while nothing
   roll: SmallRoll,
   short: Steps,
 ) {
-  sheet = rows_of([1, 2, 1])
-  var pictures = drawn_roll(roll, sheet).filter(picture => picture.taken is not none)
+  turns = rows_of([1, 2, 1])
+  var pictures = drawn_roll(roll, turns).filter(picture => picture.taken is not none)
   for edit picture in pictures { picture.identity = :unknown }
-  sorted = sorting.sort(sheet, pictures, 3s)
+  sorted = sorting.sort(turns, pictures, 3s)
   limit = 1.5s * short
   if advise(pictures, sorted, limit, :piece) is not :nothing_in_doubt { return }
   for one, first in pictures {

@@ -125,27 +125,27 @@ proof fn identified_ones_are_settled(
   }
 }
 
-spec fn keeps_rows_in_order(sheet: [Turn], turns: [Turn]) -> Bool {
+spec fn keeps_rows_in_order(all_turns: [Turn], turns: [Turn]) -> Bool {
   every second in 0..turns.size {
     every first in 0..second + 1 {
-      align.are_in_order(sheet, turns[first].pupil, turns[second].pupil)
+      align.are_in_order(all_turns, turns[first].pupil, turns[second].pupil)
     }
   }
 }
 
 proof fn filed_pictures_are_in_order(
-  sheet: [Turn],
+  all_turns: [Turn],
   turns: [Turn],
   pictures: [Picture],
   groups: [List<Shot>],
   summaries: [Burst],
   places: [Place],
 ) {
-  require keeps_rows_in_order(sheet, turns),
+  require keeps_rows_in_order(all_turns, turns),
     covers_roll(pictures, groups),
     summaries.size == groups.size
   require follows_alignments(turns, summaries, groups, places), keeps_others(pictures, places)
-  claim keeps_sheet_order(sheet, pictures, places)
+  claim keeps_sheet_order(all_turns, pictures, places)
 
   prove every first in 0..groups.size {
     every second in 0..groups.size {
@@ -154,7 +154,7 @@ proof fn filed_pictures_are_in_order(
           if not comes_before(other, one)
               and places[one.picture] is :portfolio(earlier)
               and places[other.picture] is :portfolio(later) {
-            align.are_in_order(sheet, earlier, later)
+            align.are_in_order(all_turns, earlier, later)
           }
         }
       }
