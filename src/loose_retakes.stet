@@ -3,7 +3,7 @@
 //
 // No burst ends within a chain, so one only starts with a retake if the chain's earlier shots are
 // all left out. Those may have shown another pupil's piece, so only the teacher can tie it further.
-import ./bursts { Shot }
+import ./grouping { Shot }
 import ./sorting { Picture }
 
 // Each is a position in the roll.

@@ -2,7 +2,7 @@
 import cli
 import io
 import system
-import ./bursts { Subject }
+import ./grouping { Subject }
 import ./filing { Destination, Filing }
 import ./identify
 import ./lesson

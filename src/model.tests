@@ -1,7 +1,7 @@
 // A slow, plain model of grouping, alignment and short pauses, which lists every alignment. It
 // calls nothing of the real code.
 import ./align { Burst, Pupil, Turn }
-import ./bursts { Subject }
+import ./grouping { Subject }
 import ./sorting { Picture }
 
 // Small worlds have few pupils, so that a pupil often has two turns.

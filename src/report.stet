@@ -5,7 +5,7 @@ import system
 import time
 import unicode
 import ./align { Pupil }
-import ./bursts { Shot }
+import ./grouping { Shot }
 import ./filing { Changes, NewCopy, PortfolioFile }
 import ./lesson { Pause }
 import ./loose_retakes { LooseRetake }

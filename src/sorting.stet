@@ -2,7 +2,7 @@
 part proofs/sorting
 
 import ./align { Alignments, Burst, Pupil, Turn }
-import ./bursts { Shot, Subject }
+import ./grouping { Shot, Subject }
 import ./suggest
 
 // Whose picture the teacher has said it is.
@@ -213,9 +213,9 @@ pub fn sort(
 
   // The bursts hold the roll in order, and are cut by the pauses between all of its dated pictures.
   claim if succeeds {
-    whole = bursts.group(shots_in_order(pictures), gap)
+    whole = grouping.group(shots_in_order(pictures), gap)
     covers_roll(pictures, result.bursts)
-      and bursts.is_grouping(shots_in_order(pictures), gap, whole)
+      and grouping.is_grouping(shots_in_order(pictures), gap, whole)
       and keeps_bursts(pictures, whole, result.bursts)
       and result.bursts == find_bursts(pictures, gap)
   }
@@ -259,7 +259,7 @@ pub fn sort(
 
   shots = shots_in_order(pictures)
   proof mixed_chains_tie_two_pupils(pictures, shots)
-  if bursts.find_mixed_chain(shots) is some((earlier, later)) {
+  if grouping.find_mixed_chain(shots) is some((earlier, later)) {
     fail Impossible.mixed_chain(earlier, later)
   }
 
@@ -269,7 +269,14 @@ pub fn sort(
 
   places = place_pictures(pictures, groups, best)
   proof filed_pictures_are_in_order(all_turns, turns, pictures, groups, summaries, places)
-  proof tied_pictures_stay_together(pictures, shots, gap, bursts.group(shots, gap), groups, places)
+  proof tied_pictures_stay_together(
+    pictures,
+    shots,
+    gap,
+    grouping.group(shots, gap),
+    groups,
+    places,
+  )
   to_identify = next_question(groups, best, places)
 
   // Every best alignment has the same sum of retakes and missed pieces, and the same difference.
@@ -289,11 +296,11 @@ spec fn is_honored(identity: Identity, place: Place) -> Bool {
 // A picture that's left out is only dropped once the bursts are cut, so that it can't split its
 // own.
 fn find_bursts(pictures: [Picture], gap: Duration) -> List<List<Shot>> {
-  claim covers_roll(pictures, result) and every group in result { bursts.is_unmixed(group) }
-  claim keeps_bursts(pictures, bursts.group(shots_in_order(pictures), gap), result)
+  claim covers_roll(pictures, result) and every group in result { grouping.is_unmixed(group) }
+  claim keeps_bursts(pictures, grouping.group(shots_in_order(pictures), gap), result)
 
   shots = shots_in_order(pictures)
-  whole = bursts.group(shots, gap)
+  whole = grouping.group(shots, gap)
   proof groups_cover_roll(pictures, shots, gap, whole)
   thinned = whole.map(group => without_left_out(pictures, group))
   kept = thinned.filter(group => not group.is_empty())
@@ -328,10 +335,10 @@ pub proof fn leaving_out_splits_no_burst(
 
 fn summarize(groups: [List<Shot>], subject: Subject) -> List<Burst> {
   claim result.size == groups.size
-  claim every burst, group in groups { result[burst] == bursts.summary(group, subject) }
-  claim if groups.all(group => bursts.is_unmixed(group)) { keeps_identities(groups, result) }
+  claim every burst, group in groups { result[burst] == grouping.summary(group, subject) }
+  claim if groups.all(group => grouping.is_unmixed(group)) { keeps_identities(groups, result) }
 
-  groups.map(group => bursts.summary(group, subject))
+  groups.map(group => grouping.summary(group, subject))
 }
 
 fn place_pictures(pictures: [Picture], groups: [List<Shot>], best: Alignments) -> List<Place> {
@@ -422,17 +429,17 @@ fn turns_to_align(all_turns: [Turn], pictures: [Picture]) -> List<Turn> {
 // Returns a shot for each dated picture, left out or not.
 fn shots_in_order(pictures: [Picture]) -> List<Shot> {
   claim lists_roll(pictures, result) and is_in_order(result)
-  claim bursts.has_pieces(result) and has_roll_ties(pictures, result)
-  claim result == bursts.tie(untied_shots(pictures), Set.of(retake_times(pictures)))
+  claim grouping.has_pieces(result) and has_roll_ties(pictures, result)
+  claim result == grouping.tie(untied_shots(pictures), Set.of(retake_times(pictures)))
 
   retakes = Set.of(retake_times(pictures))
-  shots = bursts.tie(untied_shots(pictures), retakes)
+  shots = grouping.tie(untied_shots(pictures), retakes)
   proof tying_keeps_roll(pictures, untied_shots(pictures), retakes, shots)
   shots
 }
 
 fn untied_shots(pictures: [Picture]) -> List<Shot> {
-  claim lists_roll(pictures, result) and is_in_order(result) and bursts.is_untied(result)
+  claim lists_roll(pictures, result) and is_in_order(result) and grouping.is_untied(result)
 
   var shots = List<Shot>()
   for at, picture in pictures {

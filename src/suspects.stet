@@ -1,7 +1,7 @@
 // Finds the short pauses between bursts, which may be slow retakes. It works from the finished
 // sorting, and has no say in where a picture goes.
 import ./align { Turn }
-import ./bursts { Shot, Subject }
+import ./grouping { Shot, Subject }
 import ./sorting { Picture, Place, Sorting }
 
 const max_listed = 5

@@ -26,12 +26,12 @@ spec fn covers_dated(pictures: [Picture], groups: [List<Shot>]) -> Bool {
 }
 
 proof fn some_group_has(groups: [List<Shot>], count: Int, at: Int) {
-  require 0 <= count <= groups.size, 0 <= at < bursts.shots_before(groups, count)
+  require 0 <= count <= groups.size, 0 <= at < grouping.shots_before(groups, count)
   claim any burst in 0..count {
-    0 <= at - bursts.shots_before(groups, burst) < groups[burst].size
+    0 <= at - grouping.shots_before(groups, burst) < groups[burst].size
   }
 
-  if at < bursts.shots_before(groups, count - 1) { some_group_has(groups, count - 1, at) }
+  if at < grouping.shots_before(groups, count - 1) { some_group_has(groups, count - 1, at) }
 }
 
 proof fn groups_cover_roll(
@@ -40,7 +40,7 @@ proof fn groups_cover_roll(
   gap: Duration,
   groups: [List<Shot>],
 ) {
-  require lists_roll(pictures, shots), is_in_order(shots), bursts.is_grouping(shots, gap, groups)
+  require lists_roll(pictures, shots), is_in_order(shots), grouping.is_grouping(shots, gap, groups)
   claim covers_dated(pictures, groups)
 
   prove every at in 0..shots.size {
@@ -71,16 +71,16 @@ proof fn thinning_keeps_bursts(
   thinned: [List<Shot>],
   kept: [List<Shot>],
 ) {
-  require covers_dated(pictures, whole), every group in whole { bursts.is_unmixed(group) }
+  require covers_dated(pictures, whole), every group in whole { grouping.is_unmixed(group) }
   require thinned.size == whole.size, kept == thinned.filter(group => not group.is_empty())
   require every burst, group in whole { is_thinned(pictures, group, thinned[burst]) }
   claim covers_roll(pictures, kept)
-  claim every group in kept { bursts.is_unmixed(group) }
+  claim every group in kept { grouping.is_unmixed(group) }
   claim keeps_bursts(pictures, whole, kept)
 
   prove are_in_order(thinned)
   prove are_in_order(kept)
-  prove every group in thinned { bursts.is_unmixed(group) }
+  prove every group in thinned { grouping.is_unmixed(group) }
   prove keeps_bursts(pictures, whole, thinned)
   prove keeps_bursts(pictures, thinned, kept)
 }
@@ -203,8 +203,8 @@ proof fn tying_keeps_roll(
 ) {
   require lists_roll(pictures, untied), is_in_order(untied)
   require every time: Moment { retakes.has(time) == is_retaken(pictures, time) }
-  require bursts.is_tied_up_to(untied, retakes, shots, shots.size),
-    bursts.are_tied_by(shots, retakes)
+  require grouping.is_tied_up_to(untied, retakes, shots, shots.size),
+    grouping.are_tied_by(shots, retakes)
   claim lists_roll(pictures, shots) and is_in_order(shots) and has_roll_ties(pictures, shots)
 
   prove every at in 0..shots.size { shots[at] == Shot { ..untied[at], piece: shots[at].piece } }
@@ -213,21 +213,21 @@ proof fn tying_keeps_roll(
 
 proof fn tied_times_are_chains(pictures: [Picture], shots: [Shot], one: Int, other: Int) {
   require lists_roll(pictures, shots), is_in_order(shots)
-  require bursts.has_pieces(shots), has_roll_ties(pictures, shots)
+  require grouping.has_pieces(shots), has_roll_ties(pictures, shots)
   require 0 <= one < shots.size, 0 <= other < shots.size
   claim are_tied(pictures, shots[one].taken, shots[other].taken)
-    == (shots[one].piece == shots[other].piece and bursts.is_chain(shots, shots[one].piece))
+    == (shots[one].piece == shots[other].piece and grouping.is_chain(shots, shots[one].piece))
 }
 
 proof fn mixed_chains_tie_two_pupils(pictures: [Picture], shots: [Shot]) {
   require lists_roll(pictures, shots), is_in_order(shots)
-  require bursts.has_pieces(shots), has_roll_ties(pictures, shots)
-  claim bursts.has_mixed_chain(shots) == ties_two_pupils(pictures)
+  require grouping.has_pieces(shots), has_roll_ties(pictures, shots)
+  claim grouping.has_mixed_chain(shots) == ties_two_pupils(pictures)
 
   prove every one in 0..shots.size {
     every other in 0..shots.size {
       are_tied(pictures, shots[one].taken, shots[other].taken)
-        == (shots[one].piece == shots[other].piece and bursts.is_chain(shots, shots[one].piece))
+        == (shots[one].piece == shots[other].piece and grouping.is_chain(shots, shots[one].piece))
     }
   } by {
     tied_times_are_chains(pictures, shots, one, other)
@@ -267,16 +267,16 @@ proof fn chain_is_in_one_burst(
   from: Int,
   to: Int,
 ) {
-  require bursts.has_pieces(shots), not bursts.has_mixed_chain(shots)
-  require bursts.is_grouping(shots, gap, groups), 0 <= from <= to < shots.size
-  require shots[from].piece == shots[to].piece, bursts.is_chain(shots, shots[to].piece)
+  require grouping.has_pieces(shots), not grouping.has_mixed_chain(shots)
+  require grouping.is_grouping(shots, gap, groups), 0 <= from <= to < shots.size
+  require shots[from].piece == shots[to].piece, grouping.is_chain(shots, shots[to].piece)
   claim share_burst(groups, shots[from].picture, shots[to].picture)
 
-  prove every at in from + 1..to + 1 { not bursts.starts_burst(shots, gap, at) }
+  prove every at in from + 1..to + 1 { not grouping.starts_burst(shots, gap, at) }
 
   some_group_has(groups, groups.size, to)
   prove every burst, group in groups {
-    first = bursts.shots_before(groups, burst)
+    first = grouping.shots_before(groups, burst)
     if 0 <= to - first < group.size {
       group[0] == shots[first]
         and first <= from
@@ -295,8 +295,8 @@ proof fn tied_pictures_stay_together(
   places: [Place],
 ) {
   require lists_roll(pictures, shots), is_in_order(shots), has_roll_ties(pictures, shots)
-  require bursts.has_pieces(shots), not bursts.has_mixed_chain(shots)
-  require bursts.is_grouping(shots, gap, whole), keeps_bursts(pictures, whole, groups)
+  require grouping.has_pieces(shots), not grouping.has_mixed_chain(shots)
+  require grouping.is_grouping(shots, gap, whole), keeps_bursts(pictures, whole, groups)
   require places.size == pictures.size, places_bursts_whole(groups, places)
   claim keeps_ties(pictures, places)
 

@@ -1,5 +1,5 @@
 // Why `group` cuts the shots where it should.
-part of bursts
+part of grouping
 
 // As `starts_burst`, going by the handovers among the first `count` shots.
 spec fn starts_so_far(shots: [Shot], gap: Duration, at: Int, count: Int) -> Bool {

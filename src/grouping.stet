@@ -1,5 +1,5 @@
 // Groups pictures into bursts by the pauses between them.
-part proofs/bursts
+part proofs/grouping
 
 import ./align { Burst, Pupil }
 
