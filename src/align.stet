@@ -11,38 +11,39 @@ pub type Pupil = Size
 // One row of the sheet. A pupil may have several.
 pub data Turn { pupil: Pupil, pieces: u32 }
 
-pub data Burst { pieces: u32, identified: Pupil? = none }
+// All that the alignment knows of a burst. A burst itself is known here by its position.
+pub data BurstSummary { pieces: u32, identified: Pupil? = none }
 
 // In these definitions, turn `at` takes the bursts from `cuts[at]` up to `cuts[at + 1]`.
-pub spec fn is_alignment(turns: [Turn], bursts: [Burst], cuts: [Int]) -> Bool {
+pub spec fn is_alignment(turns: [Turn], summaries: [BurstSummary], cuts: [Int]) -> Bool {
   cuts.size == turns.size + 1
     and cuts[0] == 0
-    and cuts[turns.size] == bursts.size
-    and every at in 0..turns.size { is_run(turns[at], bursts, cuts[at], cuts[at + 1]) }
+    and cuts[turns.size] == summaries.size
+    and every at in 0..turns.size { is_run(turns[at], summaries, cuts[at], cuts[at + 1]) }
 }
 
-pub spec fn is_run(turn: Turn, bursts: [Burst], start: Int, end: Int) -> Bool {
-  0 <= start <= end <= bursts.size and every burst in start..end {
-    bursts[burst].identified is none or bursts[burst].identified == turn.pupil
+pub spec fn is_run(turn: Turn, summaries: [BurstSummary], start: Int, end: Int) -> Bool {
+  0 <= start <= end <= summaries.size and every burst in start..end {
+    summaries[burst].identified is none or summaries[burst].identified == turn.pupil
   }
 }
 
-pub spec fn run_mishaps(turn: Turn, bursts: [Burst], start: Int, end: Int) -> Int {
-  if not 0 <= start <= end <= bursts.size { return 0 }
-  (bursts[start..end].sum(burst => Int(burst.pieces)) - turn.pieces).abs()
+pub spec fn run_mishaps(turn: Turn, summaries: [BurstSummary], start: Int, end: Int) -> Int {
+  if not 0 <= start <= end <= summaries.size { return 0 }
+  (summaries[start..end].sum(summary => Int(summary.pieces)) - turn.pieces).abs()
 }
 
-pub spec fn mishaps_of(turns: [Turn], bursts: [Burst], cuts: [Int]) -> Int {
+pub spec fn mishaps_of(turns: [Turn], summaries: [BurstSummary], cuts: [Int]) -> Int {
   last = cuts.size - 2
   if not 0 <= last < turns.size { return 0 }
-  mishaps_of(turns, bursts, cuts[..last + 1])
-    + run_mishaps(turns[last], bursts, cuts[last], cuts[last + 1])
+  mishaps_of(turns, summaries, cuts[..last + 1])
+    + run_mishaps(turns[last], summaries, cuts[last], cuts[last + 1])
 }
 
-pub spec fn is_best(turns: [Turn], bursts: [Burst], cuts: [Int]) -> Bool {
-  is_alignment(turns, bursts, cuts) and every other: [Int] {
-    if is_alignment(turns, bursts, other) {
-      mishaps_of(turns, bursts, cuts) <= mishaps_of(turns, bursts, other)
+pub spec fn is_best(turns: [Turn], summaries: [BurstSummary], cuts: [Int]) -> Bool {
+  is_alignment(turns, summaries, cuts) and every other: [Int] {
+    if is_alignment(turns, summaries, other) {
+      mishaps_of(turns, summaries, cuts) <= mishaps_of(turns, summaries, other)
     }
   }
 }
@@ -54,18 +55,23 @@ pub spec fn gives(turns: [Turn], cuts: [Int], burst: Int, pupil: Int) -> Bool {
 }
 
 // Whether some best alignment gives the burst to the pupil.
-pub spec fn could_get(turns: [Turn], bursts: [Burst], burst: Int, pupil: Int) -> Bool {
+pub spec fn could_get(turns: [Turn], summaries: [BurstSummary], burst: Int, pupil: Int) -> Bool {
   opaque
   any cuts: [Int] {
-    is_best(turns, bursts, cuts) and gives(turns, cuts, burst, pupil)
+    is_best(turns, summaries, cuts) and gives(turns, cuts, burst, pupil)
   }
 }
 
 // Whether `pupils` lists everyone who could get the burst, once each, and nobody else.
-pub spec fn are_candidates(turns: [Turn], bursts: [Burst], burst: Int, pupils: [Pupil]) -> Bool {
-  pupils.size > 0
-    and pupils.all_distinct(pupil => pupil)
-    and every pupil: Pupil { pupils.has(pupil) == could_get(turns, bursts, burst, pupil) }
+pub spec fn are_candidates(
+  turns: [Turn],
+  summaries: [BurstSummary],
+  burst: Int,
+  pupils: [Pupil],
+) -> Bool {
+  pupils.size > 0 and pupils.all_distinct(pupil => pupil) and every pupil: Pupil {
+    pupils.has(pupil) == could_get(turns, summaries, burst, pupil)
+  }
 }
 
 // Whether one pupil has a turn that's no later than one of the other's.
@@ -80,16 +86,16 @@ pub spec fn are_in_order(turns: [Turn], earlier: Int, later: Int) -> Bool {
 // All of the best alignments. There can be far too many to list, so they're kept as tables.
 pub type Alignments {
   pub readonly turns: List<Turn>,
-  pub readonly bursts: List<Burst>,
+  pub readonly summaries: List<BurstSummary>,
   pub readonly mishaps: Int,
   // For each burst, the pupils that some best alignment gives it to.
   pub readonly candidates: List<List<Pupil>>,
   fewest: Fewest,
   marks: Marks,
 }
-  claim @candidates.size == @bursts.size
-  claim every burst in 0..@bursts.size {
-    are_candidates(@turns, @bursts, burst, @candidates[burst])
+  claim @candidates.size == @summaries.size
+  claim every burst in 0..@summaries.size {
+    are_candidates(@turns, @summaries, burst, @candidates[burst])
   }
 
 // `fewest[turn][cut]` is the fewest mishaps with which the turns before `turn` can take the bursts
@@ -100,32 +106,32 @@ type Fewest = List<List<Int?>>
 type Marks = List<List<Bool>>
 
 // Returns none if there's no alignment at all.
-pub fn align(turns: [Turn], bursts: [Burst]) -> Alignments? {
-  claim if result is some(best) { best.turns == turns and best.bursts == bursts }
+pub fn align(turns: [Turn], summaries: [BurstSummary]) -> Alignments? {
+  claim if result is some(best) { best.turns == turns and best.summaries == summaries }
 
   // Some alignment has this many mishaps, and none has fewer.
   claim if result is some(best) {
     any cuts: [Int] {
-      is_alignment(turns, bursts, cuts) and mishaps_of(turns, bursts, cuts) == best.mishaps
+      is_alignment(turns, summaries, cuts) and mishaps_of(turns, summaries, cuts) == best.mishaps
     }
   }
 
   claim every cuts: [Int] {
-    if is_alignment(turns, bursts, cuts) {
-      result is some(best) and best.mishaps <= mishaps_of(turns, bursts, cuts)
+    if is_alignment(turns, summaries, cuts) {
+      result is some(best) and best.mishaps <= mishaps_of(turns, summaries, cuts)
     }
   }
 
-  fewest = fewest_mishaps(turns, bursts)
-  proof none_is_better(turns, bursts, fewest)
-  mishaps = try fewest[turns.size][bursts.size]
-  marks = mark_best_cuts(turns, bursts, fewest)
-  candidates = find_candidates(turns, bursts, fewest, marks)
-  proof one_is_as_good(turns, bursts, fewest, mishaps)
+  fewest = fewest_mishaps(turns, summaries)
+  proof none_is_better(turns, summaries, fewest)
+  mishaps = try fewest[turns.size][summaries.size]
+  marks = mark_best_cuts(turns, summaries, fewest)
+  candidates = find_candidates(turns, summaries, fewest, marks)
+  proof one_is_as_good(turns, summaries, fewest, mishaps)
 
   // The candidates leave nobody out, and have nobody extra.
-  proof candidates_are_exact(turns, bursts, fewest, marks, candidates, mishaps)
-  Alignments { turns, bursts, mishaps, candidates, fewest, marks }
+  proof candidates_are_exact(turns, summaries, fewest, marks, candidates, mishaps)
+  Alignments { turns, summaries, mishaps, candidates, fewest, marks }
 }
 
 // Returns the pupil that all of the best alignments give this burst to, if they agree.
@@ -138,55 +144,55 @@ pub fn Alignments.agreed(self, burst: Size) -> Pupil? {
 
 // Returns where a turn's run starts, in the best alignments that stop it at `end`.
 pub fn Alignments.starts(self, turn: Size, end: Size) -> List<Size> {
-  if @marks[turn + 1][end] { best_starts(@fewest[turn], @turns[turn], @bursts, end) } else { [] }
+  if @marks[turn + 1][end] { best_starts(@fewest[turn], @turns[turn], @summaries, end) } else { [] }
 }
 
-fn fewest_mishaps(turns: [Turn], bursts: [Burst]) -> Fewest {
-  claim is_fewest(turns, bursts, result)
+fn fewest_mishaps(turns: [Turn], summaries: [BurstSummary]) -> Fewest {
+  claim is_fewest(turns, summaries, result)
 
-  var fewest: Fewest = [List.filled_by(bursts.size + 1, cut => if cut == 0 { 0 } else { none })]
+  var fewest: Fewest = [List.filled_by(summaries.size + 1, cut => if cut == 0 { 0 } else { none })]
   for at, turn in turns {
-    invariant is_fewest(turns[..at], bursts, fewest)
+    invariant is_fewest(turns[..at], summaries, fewest)
 
-    fewest.push(fewest_after(fewest[at], turn, bursts))
+    fewest.push(fewest_after(fewest[at], turn, summaries))
   }
 
   fewest
 }
 
-fn fewest_after(before: [Int?], turn: Turn, bursts: [Burst]) -> List<Int?> {
-  require before.size == bursts.size + 1
-  claim is_next_row(before, turn, bursts, result)
+fn fewest_after(before: [Int?], turn: Turn, summaries: [BurstSummary]) -> List<Int?> {
+  require before.size == summaries.size + 1
+  claim is_next_row(before, turn, summaries, result)
 
   var row = List<Int?>()
-  for end in 0..bursts.size + 1 { row.push(least(totals(before, turn, bursts, end))) }
+  for end in 0..summaries.size + 1 { row.push(least(totals(before, turn, summaries, end))) }
 
   row
 }
 
-fn mark_best_cuts(turns: [Turn], bursts: [Burst], fewest: Fewest) -> Marks {
-  proved require is_fewest(turns, bursts, fewest)
-  claim is_marked(turns, bursts, fewest, result, 0)
-  claim marks_lead_on(turns, bursts, fewest, result, 0)
+fn mark_best_cuts(turns: [Turn], summaries: [BurstSummary], fewest: Fewest) -> Marks {
+  proved require is_fewest(turns, summaries, fewest)
+  claim is_marked(turns, summaries, fewest, result, 0)
+  claim marks_lead_on(turns, summaries, fewest, result, 0)
 
-  var marks = List.filled(turns.size + 1, List.filled(bursts.size + 1, false))
-  marks[turns.size][bursts.size] = true
+  var marks = List.filled(turns.size + 1, List.filled(summaries.size + 1, false))
+  marks[turns.size][summaries.size] = true
   for at, turn in reverse turns {
-    marks[at] = mark_starts(fewest[at], turn, bursts, marks[at + 1])
+    marks[at] = mark_starts(fewest[at], turn, summaries, marks[at + 1])
   }
 
   marks
 }
 
-fn mark_starts(before: [Int?], turn: Turn, bursts: [Burst], ends: [Bool]) -> List<Bool> {
-  require before.size == bursts.size + 1, ends.size == bursts.size + 1
-  claim result.size == ends.size and has_starts(before, turn, bursts, ends, ends.size, result)
-  claim has_only_starts(before, turn, bursts, ends, result)
+fn mark_starts(before: [Int?], turn: Turn, summaries: [BurstSummary], ends: [Bool]) -> List<Bool> {
+  require before.size == summaries.size + 1, ends.size == summaries.size + 1
+  claim result.size == ends.size and has_starts(before, turn, summaries, ends, ends.size, result)
+  claim has_only_starts(before, turn, summaries, ends, result)
 
   var starts = List.filled(ends.size, false)
   for end, is_end in ends {
     if not is_end { continue }
-    found = best_starts(before, turn, bursts, end)
+    found = best_starts(before, turn, summaries, end)
     spec earlier = starts
     for at, start in found {
       invariant every cut in 0..ends.size {
@@ -204,38 +210,38 @@ fn mark_starts(before: [Int?], turn: Turn, bursts: [Burst], ends: [Bool]) -> Lis
 
 fn find_candidates(
   turns: [Turn],
-  bursts: [Burst],
+  summaries: [BurstSummary],
   fewest: Fewest,
   marks: Marks,
 ) -> List<List<Pupil>> {
-  proved require is_fewest(turns, bursts, fewest), is_marked(turns, bursts, fewest, marks, 0)
-  claim has_candidates(turns, bursts, fewest, marks, result)
-  claim has_only_candidates(turns, bursts, fewest, marks, result)
+  proved require is_fewest(turns, summaries, fewest), is_marked(turns, summaries, fewest, marks, 0)
+  claim has_candidates(turns, summaries, fewest, marks, result)
+  claim has_only_candidates(turns, summaries, fewest, marks, result)
 
   var reaches = List<List<Bool>>()
   for at, turn in turns {
     invariant reaches.size == at
     invariant every done in 0..at {
-      reaches[done].size == bursts.size
+      reaches[done].size == summaries.size
         and has_runs(
           fewest[done],
           turns[done],
-          bursts,
+          summaries,
           marks[done + 1],
-          bursts.size + 1,
+          summaries.size + 1,
           reaches[done],
         )
     }
 
     invariant every done in 0..at {
-      has_only_runs(fewest[done], turns[done], bursts, marks[done + 1], reaches[done])
+      has_only_runs(fewest[done], turns[done], summaries, marks[done + 1], reaches[done])
     }
 
-    reaches.push(reach(fewest[at], turn, bursts, marks[at + 1]))
+    reaches.push(reach(fewest[at], turn, summaries, marks[at + 1]))
   }
 
   var candidates = List<List<Pupil>>()
-  for burst in 0..bursts.size {
+  for burst in 0..summaries.size {
     invariant candidates.size == burst
 
     candidates.push(pupils_reaching(turns, reaches, burst))
@@ -264,15 +270,15 @@ fn pupils_reaching(turns: [Turn], reaches: [List<Bool>], burst: Size) -> List<Pu
 }
 
 // For each burst, says whether one of a turn's best runs to any of the `ends` holds it.
-fn reach(before: [Int?], turn: Turn, bursts: [Burst], ends: [Bool]) -> List<Bool> {
-  require before.size == bursts.size + 1, ends.size == bursts.size + 1
-  claim result.size == bursts.size and has_runs(before, turn, bursts, ends, ends.size, result)
-  claim has_only_runs(before, turn, bursts, ends, result)
+fn reach(before: [Int?], turn: Turn, summaries: [BurstSummary], ends: [Bool]) -> List<Bool> {
+  require before.size == summaries.size + 1, ends.size == summaries.size + 1
+  claim result.size == summaries.size and has_runs(before, turn, summaries, ends, ends.size, result)
+  claim has_only_runs(before, turn, summaries, ends, result)
 
-  var is_held = List.filled(bursts.size, false)
+  var is_held = List.filled(summaries.size, false)
   for end, is_end in ends {
     if not is_end { continue }
-    first = best_starts(before, turn, bursts, end).min() else continue
+    first = best_starts(before, turn, summaries, end).min() else continue
     for burst in first..end { is_held[burst] = true }
   }
 
@@ -280,17 +286,17 @@ fn reach(before: [Int?], turn: Turn, bursts: [Burst], ends: [Bool]) -> List<Bool
 }
 
 // Returns the best places to start a turn's run that stops at `end`.
-fn best_starts(before: [Int?], turn: Turn, bursts: [Burst], end: Size) -> List<Size> {
-  require before.size == bursts.size + 1, end <= bursts.size
+fn best_starts(before: [Int?], turn: Turn, summaries: [BurstSummary], end: Size) -> List<Size> {
+  require before.size == summaries.size + 1, end <= summaries.size
   claim every start in result {
-    start <= end and is_best_start(before, turn, bursts, start, end)
+    start <= end and is_best_start(before, turn, summaries, start, end)
   }
 
   claim every start in 0..end + 1 {
-    if is_best_start(before, turn, bursts, start, end) { result.has(start) }
+    if is_best_start(before, turn, summaries, start, end) { result.has(start) }
   }
 
-  by_start = totals(before, turn, bursts, end)
+  by_start = totals(before, turn, summaries, end)
   best = least(by_start) else return []
   var starts = List<Size>()
   for start, total in by_start {
@@ -302,20 +308,20 @@ fn best_starts(before: [Int?], turn: Turn, bursts: [Burst], end: Size) -> List<S
 
 // For each place to start a turn's run that stops at `end`, returns the mishaps of that run and of
 // the turns before it, or none if the run isn't possible.
-fn totals(before: [Int?], turn: Turn, bursts: [Burst], end: Size) -> List<Int?> {
-  require before.size == bursts.size + 1, end <= bursts.size
+fn totals(before: [Int?], turn: Turn, summaries: [BurstSummary], end: Size) -> List<Int?> {
+  require before.size == summaries.size + 1, end <= summaries.size
   claim result.size == end + 1
-  claim every start in 0..end + 1 { is_total(before, turn, bursts, start, end, result[start]) }
+  claim every start in 0..end + 1 { is_total(before, turn, summaries, start, end, result[start]) }
 
   var by_start = List<Int?>(), pieces = 0
   by_start.grow_to(end + 1, none)
   for start in reverse 0..end + 1 {
-    invariant is_run(turn, bursts, min(start, end), end)
-    invariant pieces == bursts[min(start, end)..end].sum(burst => Int(burst.pieces))
+    invariant is_run(turn, summaries, min(start, end), end)
+    invariant pieces == summaries[min(start, end)..end].sum(summary => Int(summary.pieces))
 
     if start < end {
-      if bursts[start].identified is some(pupil) and pupil != turn.pupil { break }
-      pieces += bursts[start].pieces
+      if summaries[start].identified is some(pupil) and pupil != turn.pupil { break }
+      pieces += summaries[start].pieces
     }
 
     if before[start] is some(earlier) { by_start[start] = earlier + (pieces - turn.pieces).abs() }

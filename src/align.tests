@@ -5,8 +5,8 @@ fn turns_of(counts: [u32]) -> List<Turn> {
 }
 
 // Each character is a burst of one piece: a dot if it's unknown, or the digit of its pupil.
-fn bursts_of(roll: Str) -> List<Burst> {
-  roll.bytes.map(c => Burst {
+fn summaries_of(roll: Str) -> List<BurstSummary> {
+  roll.bytes.map(c => BurstSummary {
     pieces: 1,
     identified: if c == '.' { none } else { Size(Int(c) - '0') },
   })
@@ -14,7 +14,7 @@ fn bursts_of(roll: Str) -> List<Burst> {
 
 // Shows each burst's candidates, as in "0 01 1".
 fn shown(counts: [u32], roll: Str) -> Text {
-  best = align(turns_of(counts), bursts_of(roll)) else return "impossible"
+  best = align(turns_of(counts), summaries_of(roll)) else return "impossible"
   best.candidates.map(pupils => pupils.map(pupil => "{pupil}").join("")).join(" ")
 }
 
@@ -44,15 +44,15 @@ test "an empty roll has missed every piece" { expect align(turns_of([2, 1]), [])
 
 test "matches a list of every alignment" (rows: SmallTurns, roll: SmallBursts) {
   turns = rows.map(small => small.turn())
-  bursts = roll.map(small => small.burst())
-  listed = model.best_alignments(turns, bursts)
-  best = align(turns, bursts) else {
+  summaries = roll.map(small => small.summary())
+  listed = model.best_alignments(turns, summaries)
+  best = align(turns, summaries) else {
     expect listed.is_empty()
     return
   }
 
   expect best.mishaps == listed[0].mishaps
-  for burst in 0..bursts.size {
+  for burst in 0..summaries.size {
     pupils = Set.of(listed.map(each => each.pupils[burst]))
     expect best.candidates[burst].sorted() == pupils.keys().sorted()
     expect best.agreed(burst) == if pupils.size == 1 { listed[0].pupils[burst] } else { none }

@@ -1,7 +1,7 @@
 // Groups pictures into bursts by the pauses between them.
 part proofs/grouping
 
-import ./align { Burst, Pupil }
+import ./align { BurstSummary, Pupil }
 
 // A dated picture. `picture` is its position in the roll.
 pub data Shot {
@@ -219,7 +219,7 @@ pub fn find_mixed_chain(shots: [Shot]) -> (Shot, Shot)? {
 }
 
 // Returns what the alignment needs to know of a group.
-pub fn summary(shots: [Shot], subject: Subject) -> Burst {
+pub fn summary(shots: [Shot], subject: Subject) -> BurstSummary {
   claim every shot in shots {
     if is_unmixed(shots) and shot.identified is not none { result.identified == shot.identified }
   }
@@ -233,5 +233,8 @@ pub fn summary(shots: [Shot], subject: Subject) -> Burst {
     :turn => Set.of(shots.map(shot => shot.piece)).size
   }
 
-  Burst { pieces: u32(pieces), identified: shots.filter_map(shot => shot.identified).first() }
+  BurstSummary {
+    pieces: u32(pieces),
+    identified: shots.filter_map(shot => shot.identified).first(),
+  }
 }

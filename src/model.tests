@@ -1,6 +1,6 @@
 // A slow, plain model of grouping, alignment and short pauses, which lists every alignment. It
 // calls nothing of the real code.
-import ./align { Burst, Pupil, Turn }
+import ./align { BurstSummary, Pupil, Turn }
 import ./grouping { Subject }
 import ./sorting { Picture }
 
@@ -14,26 +14,26 @@ pub type SmallBursts = List<SmallBurst> where it.size <= 7
 
 pub fn SmallTurn.turn(self) -> Turn { Turn { pupil: @pupil, pieces: u32(@pieces) } }
 
-pub fn SmallBurst.burst(self) -> Burst {
+pub fn SmallBurst.summary(self) -> BurstSummary {
   match self {
-    :plain => Burst { pieces: 1 }
-    :double => Burst { pieces: 2 }
-    :unknown(pieces) => Burst { pieces: u32(pieces) }
-    :known(pupil) => Burst { pieces: 1, identified: pupil }
+    :plain => BurstSummary { pieces: 1 }
+    :double => BurstSummary { pieces: 2 }
+    :unknown(pieces) => BurstSummary { pieces: u32(pieces) }
+    :known(pupil) => BurstSummary { pieces: 1, identified: pupil }
   }
 }
 
 // `pupils` has the pupil that each burst goes to.
 pub data Listed { pupils: List<Pupil>, mishaps: Int, retakes: Int }
 
-pub fn best_alignments(turns: [Turn], bursts: [Burst]) -> List<Listed> {
+pub fn best_alignments(turns: [Turn], summaries: [BurstSummary]) -> List<Listed> {
   // Each way names a turn for every burst, and never goes back up the sheet.
   var ways: List<List<Int>> = [[]]
-  for burst in bursts {
+  for summary in summaries {
     var longer = List<List<Int>>()
     for way in ways {
       for turn in (way.last() else 0)..turns.size {
-        is_honored = burst.identified is none or burst.identified == turns[turn].pupil
+        is_honored = summary.identified is none or summary.identified == turns[turn].pupil
         if is_honored { longer.push(way + [turn]) }
       }
     }
@@ -43,7 +43,7 @@ pub fn best_alignments(turns: [Turn], bursts: [Burst]) -> List<Listed> {
 
   listed = ways.map(way => {
     var left = turns.map(turn => Int(turn.pieces))
-    for burst, turn in way { left[turn] -= bursts[burst].pieces }
+    for burst, turn in way { left[turn] -= summaries[burst].pieces }
     Listed {
       pupils: way.map(turn => turns[turn].pupil),
       mishaps: left.sum(n => n.abs()),
@@ -137,14 +137,14 @@ pub fn turns_in(all_turns: [Turn], pictures: [Picture], bursts: [List<Size>]) ->
   all_turns.filter(turn => turn.pieces > 0 or owners.has(turn.pupil))
 }
 
-pub fn burst_of(pictures: [Picture], members: [Size], subject: Subject) -> Burst {
+pub fn summary_of(pictures: [Picture], members: [Size], subject: Subject) -> BurstSummary {
   var times = members.map(at => time_of(pictures[at]))
   times.dedup()
   chains = chains_in(pictures)
   pieces = times.count(time => not chains.any(chain => chain.has(time)))
     + chains.count(chain => chain.any(time => times.has(time)))
 
-  Burst {
+  BurstSummary {
     pieces: if subject is :piece { 1 } else { u32(pieces) },
     identified: members.filter_map(at => owner_of(pictures[at])).last(),
   }
@@ -191,7 +191,7 @@ pub fn suspects_in(pictures: [Picture], gap: Duration, limit: Duration) -> List<
     if end == start or end - start >= limit { continue }
     if pictures.any(picture => picture.taken is some(time) and start < time < end) { continue }
     if bursts[at - 1..at + 1].all(
-      burst => burst_of(pictures, burst, :piece).identified is not none
+      burst => summary_of(pictures, burst, :piece).identified is not none
     ) {
       continue
     }

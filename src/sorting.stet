@@ -1,7 +1,7 @@
 // Decides where each picture goes.
 part proofs/sorting
 
-import ./align { Alignments, Burst, Pupil, Turn }
+import ./align { Alignments, BurstSummary, Pupil, Turn }
 import ./grouping { Shot, Subject }
 import ./suggest
 
@@ -100,7 +100,7 @@ spec fn keeps_bursts(pictures: [Picture], whole: [List<Shot>], kept: [List<Shot>
 }
 
 // Whether a burst's picture is filed if only one pupil could get it, and waits if several could.
-spec fn is_right_place(turns: [Turn], summaries: [Burst], burst: Int, place: Place) -> Bool {
+spec fn is_right_place(turns: [Turn], summaries: [BurstSummary], burst: Int, place: Place) -> Bool {
   match place {
     :portfolio(pupil) => align.are_candidates(turns, summaries, burst, [pupil])
     :doubtful(pupils) => pupils.size > 1 and align.are_candidates(turns, summaries, burst, pupils)
@@ -110,7 +110,7 @@ spec fn is_right_place(turns: [Turn], summaries: [Burst], burst: Int, place: Pla
 
 spec fn follows_alignments(
   turns: [Turn],
-  summaries: [Burst],
+  summaries: [BurstSummary],
   groups: [List<Shot>],
   places: [Place],
 ) -> Bool {
@@ -280,7 +280,7 @@ pub fn sort(
   to_identify = next_question(groups, best, places)
 
   // Every best alignment has the same sum of retakes and missed pieces, and the same difference.
-  surplus = summaries.sum(burst => Int(burst.pieces)) - turns.sum(turn => Int(turn.pieces))
+  surplus = summaries.sum(summary => Int(summary.pieces)) - turns.sum(turn => Int(turn.pieces))
   retakes = (best.mishaps + surplus) / 2
   Sorting { places, bursts: groups, retakes, missed_pieces: best.mishaps - retakes, to_identify }
 }
@@ -333,7 +333,7 @@ pub proof fn leaving_out_splits_no_burst(
   }
 }
 
-fn summarize(groups: [List<Shot>], subject: Subject) -> List<Burst> {
+fn summarize(groups: [List<Shot>], subject: Subject) -> List<BurstSummary> {
   claim result.size == groups.size
   claim every burst, group in groups { result[burst] == grouping.summary(group, subject) }
   claim if groups.all(group => grouping.is_unmixed(group)) { keeps_identities(groups, result) }
@@ -342,8 +342,9 @@ fn summarize(groups: [List<Shot>], subject: Subject) -> List<Burst> {
 }
 
 fn place_pictures(pictures: [Picture], groups: [List<Shot>], best: Alignments) -> List<Place> {
-  proved require covers_roll(pictures, groups), keeps_identities(groups, best.bursts)
-  claim result.size == pictures.size and follows_alignments(best.turns, best.bursts, groups, result)
+  proved require covers_roll(pictures, groups), keeps_identities(groups, best.summaries)
+  claim result.size == pictures.size
+    and follows_alignments(best.turns, best.summaries, groups, result)
   claim places_bursts_whole(groups, result)
   claim every at, picture in pictures {
     if not takes_part(picture) or picture.identity is not :unknown {
@@ -354,7 +355,7 @@ fn place_pictures(pictures: [Picture], groups: [List<Shot>], best: Alignments) -
   var places = pictures.map(picture => place_without_alignment(picture.identity))
   for burst, group in groups {
     // No picture is in two bursts, so placing this one leaves the earlier ones right.
-    invariant follows_alignments(best.turns, best.bursts, groups[..burst], places)
+    invariant follows_alignments(best.turns, best.summaries, groups[..burst], places)
 
     place = place_of(best, burst)
     proof identified_ones_are_settled(pictures, groups, best, burst, place)
@@ -374,8 +375,8 @@ fn place_pictures(pictures: [Picture], groups: [List<Shot>], best: Alignments) -
 }
 
 fn place_of(best: Alignments, burst: Size) -> Place {
-  require burst < best.bursts.size
-  claim is_right_place(best.turns, best.bursts, burst, result)
+  require burst < best.summaries.size
+  claim is_right_place(best.turns, best.summaries, burst, result)
 
   if best.agreed(burst) is some(pupil) {
     :portfolio(pupil)
@@ -385,8 +386,8 @@ fn place_of(best: Alignments, burst: Size) -> Place {
 }
 
 fn next_question(groups: [List<Shot>], best: Alignments, places: [Place]) -> Size? {
-  proved require groups.size == best.bursts.size, every group in groups { group.size > 0 }
-  proved require follows_alignments(best.turns, best.bursts, groups, places)
+  proved require groups.size == best.summaries.size, every group in groups { group.size > 0 }
+  proved require follows_alignments(best.turns, best.summaries, groups, places)
   proved require every at, place in places {
     if place is :doubtful(_) {
       any group in groups {

@@ -197,7 +197,7 @@ test "every picture goes where a list of all alignments puts it" (
   pictures = drawn_roll(roll, retakes, all_turns)
   groups = model.bursts_in(pictures, 3s)
   turns = model.turns_in(all_turns, pictures, groups)
-  summaries = groups.map(members => model.burst_of(pictures, members, subject))
+  summaries = groups.map(members => model.summary_of(pictures, members, subject))
   listed = model.best_alignments(turns, summaries)
   sorting = sort(all_turns, pictures, 3s, subject) catch e {
     match e {

@@ -10,7 +10,10 @@ const rounding = 1e-9
 
 // Returns none if no burst is in doubt.
 pub fn next_burst(best: Alignments) -> Size? {
-  claim if result is some(burst) { burst < best.bursts.size and best.candidates[burst].size > 1 }
+  claim if result is some(burst) {
+    burst < best.summaries.size and best.candidates[burst].size > 1
+  }
+
   claim if result is none {
     every pupils in best.candidates { pupils.size == 1 }
   }
@@ -30,14 +33,14 @@ pub fn next_burst(best: Alignments) -> Size? {
 
 // For each burst and pupil, returns the fraction of the best alignments that pair the two.
 fn shares(best: Alignments) -> List<Map<align.Pupil, F64>> {
-  claim result.size == best.bursts.size
+  claim result.size == best.summaries.size
 
-  cuts = best.bursts.size + 1
+  cuts = best.summaries.size + 1
   ways = log_ways(best)
-  var shares = List.filled(best.bursts.size, Map<align.Pupil, F64>())
+  var shares = List.filled(best.summaries.size, Map<align.Pupil, F64>())
 
   // The fraction of the best alignments that end the current turn at each cut.
-  var ending = List.filled_by(cuts, cut => if cut == best.bursts.size { 1.0 } else { 0.0 })
+  var ending = List.filled_by(cuts, cut => if cut == best.summaries.size { 1.0 } else { 0.0 })
   for at, turn in reverse best.turns {
     var starting = List.filled(cuts, 0.0)
     for end in 0..cuts {
@@ -62,7 +65,7 @@ fn shares(best: Alignments) -> List<Map<align.Pupil, F64>> {
 // `result[turn][cut]` counts the ways in which the best alignments reach that cut before that turn.
 // It's a logarithm, since the count can outgrow a float.
 fn log_ways(best: Alignments) -> List<List<F64>> {
-  cuts = best.bursts.size + 1
+  cuts = best.summaries.size + 1
   var ways: List<List<F64>> = [List.filled(cuts, 0.0)]
   for at in 0..best.turns.size {
     row = List.filled_by(cuts, end => log_sum(best.starts(at, end).map(start => ways[at][start])))

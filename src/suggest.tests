@@ -1,14 +1,14 @@
-import ./align { Burst, Turn }
+import ./align { BurstSummary, Turn }
 import ./model { SmallBursts, SmallTurns }
 
 test "no other question has a better worst case" (rows: SmallTurns, roll: SmallBursts) {
   turns = rows.map(small => small.turn())
-  bursts = roll.map(small => small.burst())
-  best = align.align(turns, bursts) else return
-  listed = model.best_alignments(turns, bursts)
+  summaries = roll.map(small => small.summary())
+  best = align.align(turns, summaries) else return
+  listed = model.best_alignments(turns, summaries)
 
   // How many alignments are left by the least helpful answer about each burst.
-  left = List.filled_by(bursts.size, burst => {
+  left = List.filled_by(summaries.size, burst => {
     listed.map(answer => listed.count(each => each.pupils[burst] == answer.pupils[burst])).max()
       else 0
   })
@@ -21,13 +21,13 @@ test "no other question has a better worst case" (rows: SmallTurns, roll: SmallB
 // piece, and `owners` says whose each burst really is.
 fn questions_to_settle(pupils: Size, owners: [Size]) -> Int {
   turns = List.filled_by(pupils, pupil => Turn { pupil, pieces: 1 })
-  var bursts = owners.map(_ => Burst { pieces: 1 }), asked = 0
+  var summaries = owners.map(_ => BurstSummary { pieces: 1 }), asked = 0
   loop {
-    best = align.align(turns, bursts) else panic("true answers follow the sheet")
+    best = align.align(turns, summaries) else panic("true answers follow the sheet")
     for burst, owner in owners { expect (best.agreed(burst) else owner) == owner }
     question = next_burst(best) else return asked
-    expect bursts[question].identified is none
-    bursts[question].identified = owners[question]
+    expect summaries[question].identified is none
+    summaries[question].identified = owners[question]
     asked += 1
   }
 }

@@ -86,7 +86,7 @@ proof fn thinning_keeps_bursts(
 }
 
 // Whether the alignment is told of every identified shot.
-spec fn keeps_identities(groups: [List<Shot>], summaries: [Burst]) -> Bool {
+spec fn keeps_identities(groups: [List<Shot>], summaries: [BurstSummary]) -> Bool {
   summaries.size == groups.size and every burst, group in groups {
     every shot in group {
       shot.identified is none or summaries[burst].identified == shot.identified
@@ -112,14 +112,14 @@ proof fn identified_ones_are_settled(
   place: Place,
 ) {
   require covers_roll(pictures, groups),
-    keeps_identities(groups, best.bursts),
+    keeps_identities(groups, best.summaries),
     0 <= burst < groups.size
-  require is_right_place(best.turns, best.bursts, burst, place)
+  require is_right_place(best.turns, best.summaries, burst, place)
   claim every shot in groups[burst] {
     if shot.identified is some(pupil) { place == :portfolio(pupil) }
   }
 
-  align.only_its_owner_could_get(best.turns, best.bursts, burst)
+  align.only_its_owner_could_get(best.turns, best.summaries, burst)
   if place is :doubtful(pupils) {
     prove pupils.has(pupils[0]) and pupils.has(pupils[1]) and pupils[0] != pupils[1]
   }
@@ -138,7 +138,7 @@ proof fn filed_pictures_are_in_order(
   turns: [Turn],
   pictures: [Picture],
   groups: [List<Shot>],
-  summaries: [Burst],
+  summaries: [BurstSummary],
   places: [Place],
 ) {
   require keeps_rows_in_order(all_turns, turns),
@@ -167,8 +167,8 @@ proof fn filed_pictures_are_in_order(
 }
 
 proof fn waits_unless_agreed(groups: [List<Shot>], best: Alignments, places: [Place]) {
-  require groups.size == best.bursts.size,
-    follows_alignments(best.turns, best.bursts, groups, places)
+  require groups.size == best.summaries.size,
+    follows_alignments(best.turns, best.summaries, groups, places)
   claim every burst in 0..groups.size {
     every shot in groups[burst] {
       (places[shot.picture] is :doubtful(_)) == (best.candidates[burst].size > 1)
