@@ -12,6 +12,9 @@ pub data Shot {
   piece: Moment,
 }
 
+// Pictures that go to the same place, in the order that they were taken.
+pub type Burst = List<Shot>
+
 // What one burst shows: a piece and its retakes, or all of a pupil's pieces.
 pub table Subject | usual_gap: Duration {
   piece           | 3s
@@ -46,17 +49,17 @@ pub spec fn starts_burst(shots: [Shot], gap: Duration, at: Int) -> Bool {
   }
 }
 
-// How many shots the first `count` groups have.
-pub spec fn shots_before(groups: [List<Shot>], count: Int) -> Int {
-  if not 0 <= count <= groups.size { return 0 }
-  groups[..count].sum(group => group.size)
+// How many shots the first `count` bursts have.
+pub spec fn shots_before(bursts: [Burst], count: Int) -> Int {
+  if not 0 <= count <= bursts.size { return 0 }
+  bursts[..count].sum(burst => burst.size)
 }
 
-// Whether `groups` are the `shots`, in order, cut before each that starts a burst and nowhere else.
-pub spec fn is_grouping(shots: [Shot], gap: Duration, groups: [List<Shot>]) -> Bool {
-  shots_before(groups, groups.size) == shots.size and every burst, group in groups {
-    group.size > 0 and every index, shot in group {
-      at = shots_before(groups, burst) + index
+// Whether `bursts` are the `shots`, in order, cut before each that starts a burst and nowhere else.
+pub spec fn is_grouping(shots: [Shot], gap: Duration, bursts: [Burst]) -> Bool {
+  shots_before(bursts, bursts.size) == shots.size and every position, burst in bursts {
+    burst.size > 0 and every index, shot in burst {
+      at = shots_before(bursts, position) + index
       0 <= at < shots.size and shot == shots[at] and starts_burst(shots, gap, at) == (index == 0)
     }
   }
@@ -135,25 +138,25 @@ pub fn tie(take shots: List<Shot>, retakes: Set<Moment>) -> List<Shot> {
 // where the pupil changed. So each shot between the two becomes a burst, for the alignment to
 // place. The shots of one piece, such as a raw file and its JPEG, stay together unless the two
 // identified shots are both among them.
-pub fn group(shots: [Shot], gap: Duration) -> List<List<Shot>> {
+pub fn group(shots: [Shot], gap: Duration) -> List<Burst> {
   claim is_grouping(shots, gap, result)
 
   // A burst goes to one pupil, so it must never hold work that's known to be two pupils'.
   claim every each in result { is_unmixed(each) }
 
   is_first = find_starts(shots, gap)
-  var groups = List<List<Shot>>()
+  var bursts = List<Burst>()
   for at, shot in shots {
-    // The groups so far are the shots so far, cut wherever `is_first` says.
-    invariant is_cut_by(shots, is_first, at, groups)
+    // The bursts so far are the shots so far, cut wherever `is_first` says.
+    invariant is_cut_by(shots, is_first, at, bursts)
 
-    spec earlier = groups
-    if is_first[at] { groups.push([shot]) } else { groups[groups.size - 1].push(shot) }
-    proof one_more_shot(shots, is_first, at, earlier, groups)
+    spec earlier = bursts
+    if is_first[at] { bursts.push([shot]) } else { bursts[bursts.size - 1].push(shot) }
+    proof one_more_shot(shots, is_first, at, earlier, bursts)
   }
 
-  proof groups_are_unmixed(shots, gap, groups)
-  groups
+  proof bursts_are_unmixed(shots, gap, bursts)
+  bursts
 }
 
 fn find_starts(shots: [Shot], gap: Duration) -> List<Bool> {
@@ -218,7 +221,7 @@ pub fn find_mixed_chain(shots: [Shot]) -> (Shot, Shot)? {
   none
 }
 
-// Returns what the alignment needs to know of a group.
+// Returns what the alignment needs to know of a burst.
 pub fn summary(shots: [Shot], subject: Subject) -> BurstSummary {
   claim every shot in shots {
     if is_unmixed(shots) and shot.identified is not none { result.identified == shot.identified }

@@ -3,7 +3,7 @@
 //
 // No burst ends within a chain, so one only starts with a retake if the chain's earlier shots are
 // all left out. Those may have shown another pupil's piece, so only the teacher can tie it further.
-import ./grouping { Shot }
+import ./grouping { Burst, Shot }
 import ./sorting { Picture }
 
 // Each is a position in the roll.
@@ -14,10 +14,10 @@ pub data LooseRetake {
 }
 
 // Returns them in order of time.
-pub fn find(pictures: [Picture], groups: [List<Shot>]) -> List<LooseRetake> {
+pub fn find(pictures: [Picture], bursts: [Burst]) -> List<LooseRetake> {
   var found = List<LooseRetake>()
-  for at in 1..groups.size {
-    ([.., last], [first, ..]) = (groups[at - 1], groups[at]) else panic("no burst is empty")
+  for at in 1..bursts.size {
+    ([.., last], [first, ..]) = (bursts[at - 1], bursts[at]) else panic("no burst is empty")
     if first.piece == first.taken { continue }
     chain_start = pictures.find_where(picture => picture.taken == first.piece)
       else panic("a chain starts with one of the roll's pictures")

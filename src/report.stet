@@ -101,9 +101,9 @@ fn paragraph(lines: [Text]) -> Text {
 
 fn picture_table(sheet: Sheet, pictures: [Picture], sorting: Sorting) -> Text {
   var rows: List<List<Text>> = [["Burst", "Taken", "Picture", "Goes to"]]
-  for burst, shots in sorting.bursts {
-    for at, shot in shots {
-      number = if at == 0 { "{burst + 1}" } else { "" }
+  for position, burst in sorting.bursts {
+    for at, shot in burst {
+      number = if at == 0 { "{position + 1}" } else { "" }
       rows.push(row(sheet, number, pictures[shot.picture], sorting.places[shot.picture]))
     }
   }
@@ -117,7 +117,7 @@ fn picture_table(sheet: Sheet, pictures: [Picture], sorting: Sorting) -> Text {
   unicode.format_table(rows, [:right])
 }
 
-fn row(sheet: Sheet, burst: Str, picture: Picture, place: Place) -> List<Text> {
+fn row(sheet: Sheet, number: Str, picture: Picture, place: Place) -> List<Text> {
   taken = if picture.taken is some(moment) { clock_text(moment) } else { "unknown" }
   goes_to = match place {
     :portfolio(pupil) if picture.identity is :pupil(_) => "{sheet.names[pupil]} (identified)"
@@ -127,7 +127,7 @@ fn row(sheet: Sheet, burst: Str, picture: Picture, place: Place) -> List<Text> {
     :left_out => "nobody (identified)"
   }
 
-  [burst, taken, picture.name, goes_to]
+  [number, taken, picture.name, goes_to]
 }
 
 fn clock_text(moment: Moment) -> Text {

@@ -2,7 +2,7 @@
 part proofs/sorting
 
 import ./align { Alignments, BurstSummary, Pupil, Turn }
-import ./grouping { Shot, Subject }
+import ./grouping { Burst, Shot, Subject }
 import ./suggest
 
 // Whose picture the teacher has said it is.
@@ -19,7 +19,7 @@ pub type Place = portfolio(Pupil) | doubtful(candidates: List<Pupil>) | undated 
 
 pub data Sorting {
   places: List<Place>,  // one for each picture
-  bursts: List<List<Shot>>,
+  bursts: List<Burst>,
   retakes: Int,
   missed_pieces: Int,
   to_identify: Size?,  // the picture to ask about next, if any is waiting
@@ -49,28 +49,28 @@ spec fn comes_before(one: Shot, other: Shot) -> Bool {
   one.taken < other.taken or (one.taken == other.taken and one.picture < other.picture)
 }
 
-// Whether each picture that takes part is in exactly one of the groups, in order of time.
-spec fn covers_roll(pictures: [Picture], groups: [List<Shot>]) -> Bool {
-  (every group in groups {
-    group.size > 0 and every shot in group {
+// Whether each picture that takes part is in exactly one of the bursts, in order of time.
+spec fn covers_roll(pictures: [Picture], bursts: [Burst]) -> Bool {
+  (every burst in bursts {
+    burst.size > 0 and every shot in burst {
       is_shot_of(pictures, shot) and takes_part(pictures[shot.picture])
     }
   })
     and (every at, picture in pictures {
       if takes_part(picture) {
-        any group in groups {
-          any shot in group { shot.picture == at }
+        any burst in bursts {
+          any shot in burst { shot.picture == at }
         }
       }
     })
-    and are_in_order(groups)
+    and are_in_order(bursts)
 }
 
-spec fn are_in_order(groups: [List<Shot>]) -> Bool {
-  (every group in groups { is_in_order(group) }) and every later in 0..groups.size {
+spec fn are_in_order(bursts: [Burst]) -> Bool {
+  (every burst in bursts { is_in_order(burst) }) and every later in 0..bursts.size {
     every earlier in 0..later {
-      every one in groups[earlier] {
-        every other in groups[later] { comes_before(one, other) }
+      every one in bursts[earlier] {
+        every other in bursts[later] { comes_before(one, other) }
       }
     }
   }
@@ -82,14 +82,14 @@ spec fn is_in_order(shots: [Shot]) -> Bool {
   }
 }
 
-spec fn share_burst(groups: [List<Shot>], one: Int, other: Int) -> Bool {
-  any group in groups {
-    (any shot in group { shot.picture == one }) and any shot in group { shot.picture == other }
+spec fn share_burst(bursts: [Burst], one: Int, other: Int) -> Bool {
+  any burst in bursts {
+    (any shot in burst { shot.picture == one }) and any shot in burst { shot.picture == other }
   }
 }
 
 // Whether the pictures that take part are together in `kept` just if they are in `whole`.
-spec fn keeps_bursts(pictures: [Picture], whole: [List<Shot>], kept: [List<Shot>]) -> Bool {
+spec fn keeps_bursts(pictures: [Picture], whole: [Burst], kept: [Burst]) -> Bool {
   every one in 0..pictures.size {
     every other in 0..pictures.size {
       if takes_part(pictures[one]) and takes_part(pictures[other]) {
@@ -100,10 +100,16 @@ spec fn keeps_bursts(pictures: [Picture], whole: [List<Shot>], kept: [List<Shot>
 }
 
 // Whether a burst's picture is filed if only one pupil could get it, and waits if several could.
-spec fn is_right_place(turns: [Turn], summaries: [BurstSummary], burst: Int, place: Place) -> Bool {
+spec fn is_right_place(
+  turns: [Turn],
+  summaries: [BurstSummary],
+  position: Int,
+  place: Place,
+) -> Bool {
   match place {
-    :portfolio(pupil) => align.are_candidates(turns, summaries, burst, [pupil])
-    :doubtful(pupils) => pupils.size > 1 and align.are_candidates(turns, summaries, burst, pupils)
+    :portfolio(pupil) => align.are_candidates(turns, summaries, position, [pupil])
+    :doubtful(pupils) =>
+      pupils.size > 1 and align.are_candidates(turns, summaries, position, pupils)
     :undated | :left_out => false
   }
 }
@@ -111,12 +117,13 @@ spec fn is_right_place(turns: [Turn], summaries: [BurstSummary], burst: Int, pla
 spec fn follows_alignments(
   turns: [Turn],
   summaries: [BurstSummary],
-  groups: [List<Shot>],
+  bursts: [Burst],
   places: [Place],
 ) -> Bool {
-  every burst, group in groups {
-    every shot in group {
-      shot.picture < places.size and is_right_place(turns, summaries, burst, places[shot.picture])
+  every position, burst in bursts {
+    every shot in burst {
+      shot.picture < places.size
+        and is_right_place(turns, summaries, position, places[shot.picture])
     }
   }
 }
@@ -263,26 +270,26 @@ pub fn sort(
     fail Impossible.mixed_chain(earlier, later)
   }
 
-  groups = find_bursts(pictures, gap)
-  summaries = summarize(groups, subject)
+  bursts = find_bursts(pictures, gap)
+  summaries = summarize(bursts, subject)
   best = align.align(turns, summaries) else fail first_conflict(turns, shots)
 
-  places = place_pictures(pictures, groups, best)
-  proof filed_pictures_are_in_order(all_turns, turns, pictures, groups, summaries, places)
+  places = place_pictures(pictures, bursts, best)
+  proof filed_pictures_are_in_order(all_turns, turns, pictures, bursts, summaries, places)
   proof tied_pictures_stay_together(
     pictures,
     shots,
     gap,
     grouping.group(shots, gap),
-    groups,
+    bursts,
     places,
   )
-  to_identify = next_question(groups, best, places)
+  to_identify = next_question(bursts, best, places)
 
   // Every best alignment has the same sum of retakes and missed pieces, and the same difference.
   surplus = summaries.sum(summary => Int(summary.pieces)) - turns.sum(turn => Int(turn.pieces))
   retakes = (best.mishaps + surplus) / 2
-  Sorting { places, bursts: groups, retakes, missed_pieces: best.mishaps - retakes, to_identify }
+  Sorting { places, bursts, retakes, missed_pieces: best.mishaps - retakes, to_identify }
 }
 
 spec fn is_honored(identity: Identity, place: Place) -> Bool {
@@ -295,15 +302,15 @@ spec fn is_honored(identity: Identity, place: Place) -> Bool {
 
 // A picture that's left out is only dropped once the bursts are cut, so that it can't split its
 // own.
-fn find_bursts(pictures: [Picture], gap: Duration) -> List<List<Shot>> {
-  claim covers_roll(pictures, result) and every group in result { grouping.is_unmixed(group) }
+fn find_bursts(pictures: [Picture], gap: Duration) -> List<Burst> {
+  claim covers_roll(pictures, result) and every burst in result { grouping.is_unmixed(burst) }
   claim keeps_bursts(pictures, grouping.group(shots_in_order(pictures), gap), result)
 
   shots = shots_in_order(pictures)
   whole = grouping.group(shots, gap)
-  proof groups_cover_roll(pictures, shots, gap, whole)
-  thinned = whole.map(group => without_left_out(pictures, group))
-  kept = thinned.filter(group => not group.is_empty())
+  proof bursts_cover_roll(pictures, shots, gap, whole)
+  thinned = whole.map(burst => without_left_out(pictures, burst))
+  kept = thinned.filter(burst => not burst.is_empty())
   proof thinning_keeps_bursts(pictures, whole, thinned, kept)
   kept
 }
@@ -333,19 +340,19 @@ pub proof fn leaving_out_splits_no_burst(
   }
 }
 
-fn summarize(groups: [List<Shot>], subject: Subject) -> List<BurstSummary> {
-  claim result.size == groups.size
-  claim every burst, group in groups { result[burst] == grouping.summary(group, subject) }
-  claim if groups.all(group => grouping.is_unmixed(group)) { keeps_identities(groups, result) }
+fn summarize(bursts: [Burst], subject: Subject) -> List<BurstSummary> {
+  claim result.size == bursts.size
+  claim every position, burst in bursts { result[position] == grouping.summary(burst, subject) }
+  claim if bursts.all(burst => grouping.is_unmixed(burst)) { keeps_identities(bursts, result) }
 
-  groups.map(group => grouping.summary(group, subject))
+  bursts.map(burst => grouping.summary(burst, subject))
 }
 
-fn place_pictures(pictures: [Picture], groups: [List<Shot>], best: Alignments) -> List<Place> {
-  proved require covers_roll(pictures, groups), keeps_identities(groups, best.summaries)
+fn place_pictures(pictures: [Picture], bursts: [Burst], best: Alignments) -> List<Place> {
+  proved require covers_roll(pictures, bursts), keeps_identities(bursts, best.summaries)
   claim result.size == pictures.size
-    and follows_alignments(best.turns, best.summaries, groups, result)
-  claim places_bursts_whole(groups, result)
+    and follows_alignments(best.turns, best.summaries, bursts, result)
+  claim places_bursts_whole(bursts, result)
   claim every at, picture in pictures {
     if not takes_part(picture) or picture.identity is not :unknown {
       result[at] == place_without_alignment(picture.identity)
@@ -353,18 +360,18 @@ fn place_pictures(pictures: [Picture], groups: [List<Shot>], best: Alignments) -
   }
 
   var places = pictures.map(picture => place_without_alignment(picture.identity))
-  for burst, group in groups {
+  for position, burst in bursts {
     // No picture is in two bursts, so placing this one leaves the earlier ones right.
-    invariant follows_alignments(best.turns, best.summaries, groups[..burst], places)
+    invariant follows_alignments(best.turns, best.summaries, bursts[..position], places)
 
-    place = place_of(best, burst)
-    proof identified_ones_are_settled(pictures, groups, best, burst, place)
+    place = place_of(best, position)
+    proof identified_ones_are_settled(pictures, bursts, best, position, place)
     spec earlier = places
-    for at, shot in group {
+    for at, shot in burst {
       invariant keeps_others(pictures, places)
-      invariant every done in 0..at { places[group[done].picture] == place }
+      invariant every done in 0..at { places[burst[done].picture] == place }
       invariant every each in 0..places.size {
-        places[each] == earlier[each] or any other in group { other.picture == each }
+        places[each] == earlier[each] or any other in burst { other.picture == each }
       }
 
       if pictures[shot.picture].identity is :unknown { places[shot.picture] = place }
@@ -374,32 +381,32 @@ fn place_pictures(pictures: [Picture], groups: [List<Shot>], best: Alignments) -
   places
 }
 
-fn place_of(best: Alignments, burst: Size) -> Place {
-  require burst < best.summaries.size
-  claim is_right_place(best.turns, best.summaries, burst, result)
+fn place_of(best: Alignments, position: Size) -> Place {
+  require position < best.summaries.size
+  claim is_right_place(best.turns, best.summaries, position, result)
 
-  if best.agreed(burst) is some(pupil) {
+  if best.agreed(position) is some(pupil) {
     :portfolio(pupil)
   } else {
-    :doubtful(best.candidates[burst])
+    :doubtful(best.candidates[position])
   }
 }
 
-fn next_question(groups: [List<Shot>], best: Alignments, places: [Place]) -> Size? {
-  proved require groups.size == best.summaries.size, every group in groups { group.size > 0 }
-  proved require follows_alignments(best.turns, best.summaries, groups, places)
+fn next_question(bursts: [Burst], best: Alignments, places: [Place]) -> Size? {
+  proved require bursts.size == best.summaries.size, every burst in bursts { burst.size > 0 }
+  proved require follows_alignments(best.turns, best.summaries, bursts, places)
   proved require every at, place in places {
     if place is :doubtful(_) {
-      any group in groups {
-        any shot in group { shot.picture == at }
+      any burst in bursts {
+        any shot in burst { shot.picture == at }
       }
     }
   }
 
   claim asks_about_waiting(places, result)
 
-  proof waits_unless_agreed(groups, best, places)
-  suggest.next_burst(best).map(burst => groups[burst][0].picture) else places.find(:undated)
+  proof waits_unless_agreed(bursts, best, places)
+  suggest.next_burst(best).map(position => bursts[position][0].picture) else places.find(:undated)
 }
 
 table place_without_alignment(identity: Identity) -> Place {

@@ -195,9 +195,9 @@ test "every picture goes where a list of all alignments puts it" (
 ) {
   all_turns = rows.map(small => small.turn())
   pictures = drawn_roll(roll, retakes, all_turns)
-  groups = model.bursts_in(pictures, 3s)
-  turns = model.turns_in(all_turns, pictures, groups)
-  summaries = groups.map(members => model.summary_of(pictures, members, subject))
+  bursts = model.bursts_in(pictures, 3s)
+  turns = model.turns_in(all_turns, pictures, bursts)
+  summaries = bursts.map(members => model.summary_of(pictures, members, subject))
   listed = model.best_alignments(turns, summaries)
   sorting = sort(all_turns, pictures, 3s, subject) catch e {
     match e {
@@ -206,7 +206,7 @@ test "every picture goes where a list of all alignments puts it" (
         expect model.mixes_chain(pictures, pictures[earlier.picture], pictures[later.picture])
       :out_of_order(earlier, later) => {
         expect listed.is_empty() and not turns.is_empty()
-        expect_first_conflict(groups.join([]), pictures, turns, earlier.picture, later.picture)
+        expect_first_conflict(bursts.join([]), pictures, turns, earlier.picture, later.picture)
       }
     }
 
@@ -214,11 +214,11 @@ test "every picture goes where a list of all alignments puts it" (
   }
 
   expect not listed.is_empty() and not turns.is_empty()
-  expect pictures_by_burst(sorting) == groups
+  expect pictures_by_burst(sorting) == bursts
   expect not pictures.any(one => pictures.any(other => model.mixes_chain(pictures, one, other)))
   for index, picture in pictures {
     place = sorting.places[index]
-    burst = groups.find_where(members => members.has(index)) else {
+    position = bursts.find_where(members => members.has(index)) else {
       expect place == match picture.identity {
         :unknown => Place.undated
         :pupil(pupil) => :portfolio(pupil)
@@ -228,7 +228,7 @@ test "every picture goes where a list of all alignments puts it" (
       continue
     }
 
-    pupils = Set.of(listed.map(each => each.pupils[burst])).keys().sorted()
+    pupils = Set.of(listed.map(each => each.pupils[position])).keys().sorted()
     if pupils is [only] {
       expect place == :portfolio(only)
     } else {
@@ -249,7 +249,7 @@ test "every picture goes where a list of all alignments puts it" (
 }
 
 fn pictures_by_burst(sorting: Sorting) -> List<List<Size>> {
-  sorting.bursts.map(group => group.map(shot => shot.picture))
+  sorting.bursts.map(burst => burst.map(shot => shot.picture))
 }
 
 test "leaving out a picture takes it from its burst, and changes no burst otherwise" (

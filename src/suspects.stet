@@ -1,7 +1,7 @@
 // Finds the short pauses between bursts, which may be slow retakes. It works from the finished
 // sorting, and has no say in where a picture goes.
 import ./align { Turn }
-import ./grouping { Shot, Subject }
+import ./grouping { Burst, Shot, Subject }
 import ./sorting { Picture, Place, Sorting }
 
 const max_listed = 5
@@ -20,33 +20,33 @@ pub type Advice =
 // Whether `suspect` is the pause before burst `at`, and is one to ask about.
 spec fn is_suspect_at(
   pictures: [Picture],
-  groups: [List<Shot>],
+  bursts: [Burst],
   limit: Duration,
   at: Int,
   suspect: Suspect,
 ) -> Bool {
-  0 < at < groups.size
-    and groups[at - 1].last() == suspect.earlier
-    and groups[at].first() == suspect.later
+  0 < at < bursts.size
+    and bursts[at - 1].last() == suspect.earlier
+    and bursts[at].first() == suspect.later
     and 0s < suspect.later.taken - suspect.earlier.taken < limit
     and (every picture in pictures {
       if picture.identity is :nobody and picture.taken is some(taken) {
         taken <= suspect.earlier.taken or taken >= suspect.later.taken
       }
     })
-    and ((every shot in groups[at - 1] { shot.identified is none })
-      or every shot in groups[at] { shot.identified is none })
+    and ((every shot in bursts[at - 1] { shot.identified is none })
+      or every shot in bursts[at] { shot.identified is none })
 }
 
 spec fn is_suspect(
   pictures: [Picture],
-  groups: [List<Shot>],
+  bursts: [Burst],
   limit: Duration,
   subject: Subject,
   suspect: Suspect,
 ) -> Bool {
   subject is :piece
-    and any at in 1..groups.size { is_suspect_at(pictures, groups, limit, at, suspect) }
+    and any at in 1..bursts.size { is_suspect_at(pictures, bursts, limit, at, suspect) }
 }
 
 spec fn ranks_no_lower(one: Suspect, other: Suspect) -> Bool {
@@ -106,15 +106,10 @@ pub fn usual_limit(turns: [Turn], pictures: [Picture], gap: Duration) -> Duratio
 }
 
 // Returns the suspects, shortest first and then earliest.
-fn find(
-  pictures: [Picture],
-  groups: [List<Shot>],
-  limit: Duration,
-  subject: Subject,
-) -> List<Suspect> {
-  require every group in groups { group.size > 0 }
+fn find(pictures: [Picture], bursts: [Burst], limit: Duration, subject: Subject) -> List<Suspect> {
+  require every burst in bursts { burst.size > 0 }
   claim every suspect: Suspect {
-    result.has(suspect) == is_suspect(pictures, groups, limit, subject, suspect)
+    result.has(suspect) == is_suspect(pictures, bursts, limit, subject, suspect)
   }
 
   claim every later in 0..result.size {
@@ -125,16 +120,16 @@ fn find(
 
   left_out = pictures.filter(picture => picture.identity is :nobody)
   var found = List<Suspect>()
-  for at in 1..groups.size {
+  for at in 1..bursts.size {
     invariant every each: Suspect {
-      found.has(each) == any done in 1..at { is_suspect_at(pictures, groups, limit, done, each) }
+      found.has(each) == any done in 1..at { is_suspect_at(pictures, bursts, limit, done, each) }
     }
 
-    before = groups[at - 1]
-    suspect = Suspect { earlier: before[before.size - 1], later: groups[at][0] }
+    before = bursts[at - 1]
+    suspect = Suspect { earlier: before[before.size - 1], later: bursts[at][0] }
     if 0s < suspect.pause() < limit
         and not left_out.any(picture => suspect.surrounds(picture))
-        and not (is_identified(before) and is_identified(groups[at])) {
+        and not (is_identified(before) and is_identified(bursts[at])) {
       found.push(suspect)
     }
   }
@@ -146,4 +141,4 @@ fn Suspect.surrounds(self, picture: Picture) -> Bool {
   picture.taken is some(taken) and @earlier.taken < taken < @later.taken
 }
 
-fn is_identified(group: [Shot]) -> Bool { group.any(shot => shot.identified is not none) }
+fn is_identified(burst: Burst) -> Bool { burst.any(shot => shot.identified is not none) }

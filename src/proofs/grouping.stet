@@ -18,12 +18,12 @@ spec fn is_open(shots: [Shot], gap: Duration, from: Int, count: Int) -> Bool {
 }
 
 // As `is_grouping`, for the first `count` shots and a list of where bursts start.
-spec fn is_cut_by(shots: [Shot], is_first: [Bool], count: Int, groups: [List<Shot>]) -> Bool {
+spec fn is_cut_by(shots: [Shot], is_first: [Bool], count: Int, bursts: [Burst]) -> Bool {
   count <= shots.size == is_first.size
-    and shots_before(groups, groups.size) == count
-    and every burst, group in groups {
-      group.size > 0 and every index, shot in group {
-        at = shots_before(groups, burst) + index
+    and shots_before(bursts, bursts.size) == count
+    and every position, burst in bursts {
+      burst.size > 0 and every index, shot in burst {
+        at = shots_before(bursts, position) + index
         0 <= at < count and shot == shots[at] and is_first[at] == (index == 0)
       }
     }
@@ -33,18 +33,18 @@ proof fn one_more_shot(
   shots: [Shot],
   is_first: [Bool],
   at: Int,
-  earlier: [List<Shot>],
-  groups: [List<Shot>],
+  earlier: [Burst],
+  bursts: [Burst],
 ) {
   require 0 <= at < shots.size, is_cut_by(shots, is_first, at, earlier)
 
-  spec last = groups.size - 1
+  spec last = bursts.size - 1
 
-  require last >= 0, groups.size == earlier.size + if is_first[at] { 1 } else { 0 }
-  require groups[..last] == earlier[..last]
-  require groups[last] == if is_first[at] { [shots[at]] } else { earlier[last] + [shots[at]] }
+  require last >= 0, bursts.size == earlier.size + if is_first[at] { 1 } else { 0 }
+  require bursts[..last] == earlier[..last]
+  require bursts[last] == if is_first[at] { [shots[at]] } else { earlier[last] + [shots[at]] }
 
-  claim is_cut_by(shots, is_first, at + 1, groups)
+  claim is_cut_by(shots, is_first, at + 1, bursts)
 }
 
 proof fn piece_changes(shots: [Shot], from: Int, to: Int) {
@@ -73,16 +73,16 @@ proof fn pupils_are_parted(shots: [Shot], gap: Duration, from: Int, to: Int) {
   if shots[from].piece != shots[to].piece { piece_changes(shots, from, to) }
 }
 
-proof fn groups_are_unmixed(shots: [Shot], gap: Duration, groups: [List<Shot>]) {
-  require is_grouping(shots, gap, groups)
-  claim every burst in 0..groups.size { is_unmixed(groups[burst]) } by {
-    group = groups[burst]
-    first = shots_before(groups, burst)
+proof fn bursts_are_unmixed(shots: [Shot], gap: Duration, bursts: [Burst]) {
+  require is_grouping(shots, gap, bursts)
+  claim every position in 0..bursts.size { is_unmixed(bursts[position]) } by {
+    burst = bursts[position]
+    first = shots_before(bursts, position)
 
-    prove every to in 0..group.size {
+    prove every to in 0..burst.size {
       every from in 0..to {
-        if group[from].identified is not none and group[to].identified is not none {
-          group[from].identified == group[to].identified
+        if burst[from].identified is not none and burst[to].identified is not none {
+          burst[from].identified == burst[to].identified
         }
       }
     } by {

@@ -10,45 +10,40 @@ spec fn lists_roll(pictures: [Picture], shots: [Shot]) -> Bool {
   }
 }
 
-// As `covers_roll`, while the left-out pictures are still in the groups.
-spec fn covers_dated(pictures: [Picture], groups: [List<Shot>]) -> Bool {
-  (every group in groups {
-    every shot in group { is_shot_of(pictures, shot) }
+// As `covers_roll`, while the left-out pictures are still in the bursts.
+spec fn covers_dated(pictures: [Picture], bursts: [Burst]) -> Bool {
+  (every burst in bursts {
+    every shot in burst { is_shot_of(pictures, shot) }
   })
     and (every at, picture in pictures {
       if picture.taken is not none {
-        any group in groups {
-          any shot in group { shot.picture == at }
+        any burst in bursts {
+          any shot in burst { shot.picture == at }
         }
       }
     })
-    and are_in_order(groups)
+    and are_in_order(bursts)
 }
 
-proof fn some_group_has(groups: [List<Shot>], count: Int, at: Int) {
-  require 0 <= count <= groups.size, 0 <= at < grouping.shots_before(groups, count)
-  claim any burst in 0..count {
-    0 <= at - grouping.shots_before(groups, burst) < groups[burst].size
+proof fn some_burst_has(bursts: [Burst], count: Int, at: Int) {
+  require 0 <= count <= bursts.size, 0 <= at < grouping.shots_before(bursts, count)
+  claim any position in 0..count {
+    0 <= at - grouping.shots_before(bursts, position) < bursts[position].size
   }
 
-  if at < grouping.shots_before(groups, count - 1) { some_group_has(groups, count - 1, at) }
+  if at < grouping.shots_before(bursts, count - 1) { some_burst_has(bursts, count - 1, at) }
 }
 
-proof fn groups_cover_roll(
-  pictures: [Picture],
-  shots: [Shot],
-  gap: Duration,
-  groups: [List<Shot>],
-) {
-  require lists_roll(pictures, shots), is_in_order(shots), grouping.is_grouping(shots, gap, groups)
-  claim covers_dated(pictures, groups)
+proof fn bursts_cover_roll(pictures: [Picture], shots: [Shot], gap: Duration, bursts: [Burst]) {
+  require lists_roll(pictures, shots), is_in_order(shots), grouping.is_grouping(shots, gap, bursts)
+  claim covers_dated(pictures, bursts)
 
   prove every at in 0..shots.size {
-    any group in groups {
-      any shot in group { shot == shots[at] }
+    any burst in bursts {
+      any shot in burst { shot == shots[at] }
     }
   } by {
-    some_group_has(groups, groups.size, at)
+    some_burst_has(bursts, bursts.size, at)
   }
 }
 
@@ -67,29 +62,29 @@ spec fn is_kept(pictures: [Picture], shot: Shot) -> Bool {
 
 proof fn thinning_keeps_bursts(
   pictures: [Picture],
-  whole: [List<Shot>],
-  thinned: [List<Shot>],
-  kept: [List<Shot>],
+  whole: [Burst],
+  thinned: [Burst],
+  kept: [Burst],
 ) {
-  require covers_dated(pictures, whole), every group in whole { grouping.is_unmixed(group) }
-  require thinned.size == whole.size, kept == thinned.filter(group => not group.is_empty())
-  require every burst, group in whole { is_thinned(pictures, group, thinned[burst]) }
+  require covers_dated(pictures, whole), every burst in whole { grouping.is_unmixed(burst) }
+  require thinned.size == whole.size, kept == thinned.filter(burst => not burst.is_empty())
+  require every position, burst in whole { is_thinned(pictures, burst, thinned[position]) }
   claim covers_roll(pictures, kept)
-  claim every group in kept { grouping.is_unmixed(group) }
+  claim every burst in kept { grouping.is_unmixed(burst) }
   claim keeps_bursts(pictures, whole, kept)
 
   prove are_in_order(thinned)
   prove are_in_order(kept)
-  prove every group in thinned { grouping.is_unmixed(group) }
+  prove every burst in thinned { grouping.is_unmixed(burst) }
   prove keeps_bursts(pictures, whole, thinned)
   prove keeps_bursts(pictures, thinned, kept)
 }
 
 // Whether the alignment is told of every identified shot.
-spec fn keeps_identities(groups: [List<Shot>], summaries: [BurstSummary]) -> Bool {
-  summaries.size == groups.size and every burst, group in groups {
-    every shot in group {
-      shot.identified is none or summaries[burst].identified == shot.identified
+spec fn keeps_identities(bursts: [Burst], summaries: [BurstSummary]) -> Bool {
+  summaries.size == bursts.size and every position, burst in bursts {
+    every shot in burst {
+      shot.identified is none or summaries[position].identified == shot.identified
     }
   }
 }
@@ -106,20 +101,20 @@ spec fn keeps_others(pictures: [Picture], places: [Place]) -> Bool {
 // An identified picture has the same place as the rest of its burst.
 proof fn identified_ones_are_settled(
   pictures: [Picture],
-  groups: [List<Shot>],
+  bursts: [Burst],
   best: Alignments,
-  burst: Int,
+  position: Int,
   place: Place,
 ) {
-  require covers_roll(pictures, groups),
-    keeps_identities(groups, best.summaries),
-    0 <= burst < groups.size
-  require is_right_place(best.turns, best.summaries, burst, place)
-  claim every shot in groups[burst] {
+  require covers_roll(pictures, bursts),
+    keeps_identities(bursts, best.summaries),
+    0 <= position < bursts.size
+  require is_right_place(best.turns, best.summaries, position, place)
+  claim every shot in bursts[position] {
     if shot.identified is some(pupil) { place == :portfolio(pupil) }
   }
 
-  align.only_its_owner_could_get(best.turns, best.summaries, burst)
+  align.only_its_owner_could_get(best.turns, best.summaries, position)
   if place is :doubtful(pupils) {
     prove pupils.has(pupils[0]) and pupils.has(pupils[1]) and pupils[0] != pupils[1]
   }
@@ -137,20 +132,20 @@ proof fn filed_pictures_are_in_order(
   all_turns: [Turn],
   turns: [Turn],
   pictures: [Picture],
-  groups: [List<Shot>],
+  bursts: [Burst],
   summaries: [BurstSummary],
   places: [Place],
 ) {
   require keeps_rows_in_order(all_turns, turns),
-    covers_roll(pictures, groups),
-    summaries.size == groups.size
-  require follows_alignments(turns, summaries, groups, places), keeps_others(pictures, places)
+    covers_roll(pictures, bursts),
+    summaries.size == bursts.size
+  require follows_alignments(turns, summaries, bursts, places), keeps_others(pictures, places)
   claim keeps_sheet_order(all_turns, pictures, places)
 
-  prove every first in 0..groups.size {
-    every second in 0..groups.size {
-      every one in groups[first] {
-        every other in groups[second] {
+  prove every first in 0..bursts.size {
+    every second in 0..bursts.size {
+      every one in bursts[first] {
+        every other in bursts[second] {
           if not comes_before(other, one)
               and places[one.picture] is :portfolio(earlier)
               and places[other.picture] is :portfolio(later) {
@@ -166,15 +161,15 @@ proof fn filed_pictures_are_in_order(
   }
 }
 
-proof fn waits_unless_agreed(groups: [List<Shot>], best: Alignments, places: [Place]) {
-  require groups.size == best.summaries.size,
-    follows_alignments(best.turns, best.summaries, groups, places)
-  claim every burst in 0..groups.size {
-    every shot in groups[burst] {
-      (places[shot.picture] is :doubtful(_)) == (best.candidates[burst].size > 1)
+proof fn waits_unless_agreed(bursts: [Burst], best: Alignments, places: [Place]) {
+  require bursts.size == best.summaries.size,
+    follows_alignments(best.turns, best.summaries, bursts, places)
+  claim every position in 0..bursts.size {
+    every shot in bursts[position] {
+      (places[shot.picture] is :doubtful(_)) == (best.candidates[position].size > 1)
     }
   } by {
-    pupils = best.candidates[burst]
+    pupils = best.candidates[position]
     if pupils.size > 1 {
       prove pupils.has(pupils[0]) and pupils.has(pupils[1]) and pupils[0] != pupils[1]
     }
@@ -248,10 +243,10 @@ proof fn retake_times_ignore_identities(one: [Picture], other: [Picture]) {
   }
 }
 
-spec fn places_bursts_whole(groups: [List<Shot>], places: [Place]) -> Bool {
-  every group in groups {
-    every one in group {
-      every other in group {
+spec fn places_bursts_whole(bursts: [Burst], places: [Place]) -> Bool {
+  every burst in bursts {
+    every one in burst {
+      every other in burst {
         one.picture < places.size
           and other.picture < places.size
           and places[one.picture] == places[other.picture]
@@ -260,28 +255,22 @@ spec fn places_bursts_whole(groups: [List<Shot>], places: [Place]) -> Bool {
   }
 }
 
-proof fn chain_is_in_one_burst(
-  shots: [Shot],
-  gap: Duration,
-  groups: [List<Shot>],
-  from: Int,
-  to: Int,
-) {
+proof fn chain_is_in_one_burst(shots: [Shot], gap: Duration, bursts: [Burst], from: Int, to: Int) {
   require grouping.has_pieces(shots), not grouping.has_mixed_chain(shots)
-  require grouping.is_grouping(shots, gap, groups), 0 <= from <= to < shots.size
+  require grouping.is_grouping(shots, gap, bursts), 0 <= from <= to < shots.size
   require shots[from].piece == shots[to].piece, grouping.is_chain(shots, shots[to].piece)
-  claim share_burst(groups, shots[from].picture, shots[to].picture)
+  claim share_burst(bursts, shots[from].picture, shots[to].picture)
 
   prove every at in from + 1..to + 1 { not grouping.starts_burst(shots, gap, at) }
 
-  some_group_has(groups, groups.size, to)
-  prove every burst, group in groups {
-    first = grouping.shots_before(groups, burst)
-    if 0 <= to - first < group.size {
-      group[0] == shots[first]
+  some_burst_has(bursts, bursts.size, to)
+  prove every position, burst in bursts {
+    first = grouping.shots_before(bursts, position)
+    if 0 <= to - first < burst.size {
+      burst[0] == shots[first]
         and first <= from
-        and group[from - first] == shots[from]
-        and group[to - first] == shots[to]
+        and burst[from - first] == shots[from]
+        and burst[to - first] == shots[to]
     }
   }
 }
@@ -290,14 +279,14 @@ proof fn tied_pictures_stay_together(
   pictures: [Picture],
   shots: [Shot],
   gap: Duration,
-  whole: [List<Shot>],
-  groups: [List<Shot>],
+  whole: [Burst],
+  bursts: [Burst],
   places: [Place],
 ) {
   require lists_roll(pictures, shots), is_in_order(shots), has_roll_ties(pictures, shots)
   require grouping.has_pieces(shots), not grouping.has_mixed_chain(shots)
-  require grouping.is_grouping(shots, gap, whole), keeps_bursts(pictures, whole, groups)
-  require places.size == pictures.size, places_bursts_whole(groups, places)
+  require grouping.is_grouping(shots, gap, whole), keeps_bursts(pictures, whole, bursts)
+  require places.size == pictures.size, places_bursts_whole(bursts, places)
   claim keeps_ties(pictures, places)
 
   prove every one in 0..shots.size {
