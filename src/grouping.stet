@@ -3,17 +3,17 @@ part proofs/grouping
 
 import ./align { BurstSummary, Pupil }
 
-// A dated picture. `picture` is its position in the roll.
-pub data Shot {
+// One dated picture, whose position in the roll is `picture`. A shot is all the frames of one time.
+pub data Frame {
   picture: Size,
   taken: Moment,
   identified: Pupil?,
   // When its piece was first shot, which is earlier than `taken` just if it's tied as a retake.
-  piece: Moment,
+  piece_time: Moment,
 }
 
 // Pictures that go to the same place, in the order that they were taken.
-pub type Burst = List<Shot>
+pub type Burst = List<Frame>
 
 // What one burst shows: a piece and its retakes, or all of a pupil's pieces.
 pub table Subject | usual_gap: Duration {
@@ -21,167 +21,178 @@ pub table Subject | usual_gap: Duration {
   turn            | 15s
 }
 
-pub spec fn follows_pause(shots: [Shot], gap: Duration, at: Int) -> Bool {
-  not 0 < at < shots.size
-    or (shots[at].taken - shots[at - 1].taken > gap and shots[at].piece != shots[at - 1].piece)
+pub spec fn follows_pause(frames: [Frame], gap: Duration, at: Int) -> Bool {
+  not 0 < at < frames.size
+    or (frames[at].taken - frames[at - 1].taken > gap
+      and frames[at].piece_time != frames[at - 1].piece_time)
 }
 
-// Whether two shots are different pupils', with no pause and no identified shot between them.
-pub spec fn is_handover(shots: [Shot], gap: Duration, from: Int, to: Int) -> Bool {
-  0 <= from < to < shots.size
-    and shots[from].identified is not none
-    and shots[to].identified is not none
-    and shots[from].identified != shots[to].identified
-    and (every at in from + 1..to { shots[at].identified is none })
-    and every at in from + 1..to + 1 { not follows_pause(shots, gap, at) }
+// Whether two frames are different pupils', with no pause and no identified frame between them.
+pub spec fn is_handover(frames: [Frame], gap: Duration, from: Int, to: Int) -> Bool {
+  0 <= from < to < frames.size
+    and frames[from].identified is not none
+    and frames[to].identified is not none
+    and frames[from].identified != frames[to].identified
+    and (every at in from + 1..to { frames[at].identified is none })
+    and every at in from + 1..to + 1 { not follows_pause(frames, gap, at) }
 }
 
-// Whether a handover cuts before `at`. Shots of one piece are only parted if it has to be.
-pub spec fn cuts_at(shots: [Shot], gap: Duration, from: Int, to: Int, at: Int) -> Bool {
-  is_handover(shots, gap, from, to)
+// Whether a handover cuts before `at`. Frames of one piece are only parted if it has to be.
+pub spec fn cuts_at(frames: [Frame], gap: Duration, from: Int, to: Int, at: Int) -> Bool {
+  is_handover(frames, gap, from, to)
     and from < at <= to
-    and (shots[at].piece != shots[at - 1].piece or shots[from].piece == shots[to].piece)
+    and (frames[at].piece_time != frames[at - 1].piece_time
+      or frames[from].piece_time == frames[to].piece_time)
 }
 
-pub spec fn starts_burst(shots: [Shot], gap: Duration, at: Int) -> Bool {
-  follows_pause(shots, gap, at) or any to in at..shots.size {
-    any from in 0..at { cuts_at(shots, gap, from, to, at) }
+pub spec fn starts_burst(frames: [Frame], gap: Duration, at: Int) -> Bool {
+  follows_pause(frames, gap, at) or any to in at..frames.size {
+    any from in 0..at { cuts_at(frames, gap, from, to, at) }
   }
 }
 
-// How many shots the first `count` bursts have.
-pub spec fn shots_before(bursts: [Burst], count: Int) -> Int {
+// How many frames the first `count` bursts have.
+pub spec fn frames_before(bursts: [Burst], count: Int) -> Int {
   if not 0 <= count <= bursts.size { return 0 }
   bursts[..count].sum(burst => burst.size)
 }
 
-// Whether `bursts` are the `shots`, in order, cut before each that starts a burst and nowhere else.
-pub spec fn is_grouping(shots: [Shot], gap: Duration, bursts: [Burst]) -> Bool {
-  shots_before(bursts, bursts.size) == shots.size and every position, burst in bursts {
-    burst.size > 0 and every index, shot in burst {
-      at = shots_before(bursts, position) + index
-      0 <= at < shots.size and shot == shots[at] and starts_burst(shots, gap, at) == (index == 0)
+// Whether `bursts` are the `frames`, in order, cut before each that starts a burst and nowhere
+// else.
+pub spec fn is_grouping(frames: [Frame], gap: Duration, bursts: [Burst]) -> Bool {
+  frames_before(bursts, bursts.size) == frames.size and every position, burst in bursts {
+    burst.size > 0 and every index, frame in burst {
+      at = frames_before(bursts, position) + index
+      0 <= at < frames.size
+        and frame == frames[at]
+        and starts_burst(frames, gap, at) == (index == 0)
     }
   }
 }
 
-pub spec fn is_unmixed(shots: [Shot]) -> Bool {
-  every one in shots {
-    every other in shots {
+pub spec fn is_unmixed(frames: [Frame]) -> Bool {
+  every one in frames {
+    every other in frames {
       one.identified is none or other.identified is none or one.identified == other.identified
     }
   }
 }
 
-// Whether two shots have one piece just if each time after the first, up to the second, is a
+// Whether two frames have one piece just if each time after the first, up to the second, is a
 // retake's.
-pub spec fn are_tied_by(shots: [Shot], retakes: Set<Moment>) -> Bool {
-  every to in 0..shots.size {
+pub spec fn are_tied_by(frames: [Frame], retakes: Set<Moment>) -> Bool {
+  every to in 0..frames.size {
     every from in 0..to + 1 {
-      (shots[from].piece == shots[to].piece) == every at in from + 1..to + 1 {
-        shots[at].taken == shots[from].taken or retakes.has(shots[at].taken)
+      (frames[from].piece_time == frames[to].piece_time) == every at in from + 1..to + 1 {
+        frames[at].taken == frames[from].taken or retakes.has(frames[at].taken)
       }
     }
   }
 }
 
-// Whether the pieces are in order, and each is known by the time of one of its own shots.
-pub spec fn has_pieces(shots: [Shot]) -> Bool {
-  every to in 0..shots.size {
-    (every from in 0..to { shots[from].piece <= shots[to].piece })
-      and any first in 0..to + 1 { shots[first].taken == shots[first].piece == shots[to].piece }
+// Whether the pieces are in order, and each is known by the time of one of its own frames.
+pub spec fn has_pieces(frames: [Frame]) -> Bool {
+  every to in 0..frames.size {
+    (every from in 0..to { frames[from].piece_time <= frames[to].piece_time })
+      and any first in 0..to + 1 {
+        frames[first].taken == frames[first].piece_time == frames[to].piece_time
+      }
   }
 }
 
 // Whether a piece was shot again at another time.
-pub spec fn is_chain(shots: [Shot], piece: Moment) -> Bool {
-  any shot in shots { shot.piece == piece and shot.taken != piece }
+pub spec fn is_chain(frames: [Frame], piece_time: Moment) -> Bool {
+  any frame in frames { frame.piece_time == piece_time and frame.taken != piece_time }
 }
 
-pub spec fn mixes_chain(shots: [Shot], one: Shot, other: Shot) -> Bool {
-  one.piece == other.piece
-    and is_chain(shots, one.piece)
+pub spec fn mixes_chain(frames: [Frame], one: Frame, other: Frame) -> Bool {
+  one.piece_time == other.piece_time
+    and is_chain(frames, one.piece_time)
     and one.identified is not none
     and other.identified is not none
     and one.identified != other.identified
 }
 
-pub spec fn has_mixed_chain(shots: [Shot]) -> Bool {
-  any one in shots {
-    any other in shots { mixes_chain(shots, one, other) }
+pub spec fn has_mixed_chain(frames: [Frame]) -> Bool {
+  any one in frames {
+    any other in frames { mixes_chain(frames, one, other) }
   }
 }
 
-// `shots` are in the order that they were taken. Those at the times of `retakes` join the piece
+// `frames` are in the order that they were taken. Those at the times of `retakes` join the piece
 // before them.
-pub fn tie(take shots: List<Shot>, retakes: Set<Moment>) -> List<Shot> {
-  proved require is_untied(shots)
-  claim is_tied_up_to(old shots, retakes, result, result.size)
+pub fn tie(take frames: List<Frame>, retakes: Set<Moment>) -> List<Frame> {
+  proved require is_untied(frames)
+  claim is_tied_up_to(old frames, retakes, result, result.size)
   claim has_pieces(result) and are_tied_by(result, retakes)
 
-  spec untied = shots
-  for at in 1..shots.size {
-    // The shot before has its final piece, so a whole chain gets the time of its first shot.
-    invariant is_tied_up_to(untied, retakes, shots, at)
+  spec untied = frames
+  for at in 1..frames.size {
+    // The frame before has its final piece time, so a whole chain gets the time of its first shot.
+    invariant is_tied_up_to(untied, retakes, frames, at)
 
-    if retakes.has(shots[at].taken) { shots[at].piece = shots[at - 1].piece }
+    if retakes.has(frames[at].taken) { frames[at].piece_time = frames[at - 1].piece_time }
   }
 
-  proof ties_make_pieces(untied, retakes, shots)
-  shots
+  proof ties_make_pieces(untied, retakes, frames)
+  frames
 }
 
-// `shots` are in the order that they were taken, and a pause longer than `gap` ends a burst, unless
-// a retake follows it.
+// `frames` are in the order that they were taken, and a pause longer than `gap` ends a burst,
+// unless a retake follows it.
 //
-// If two shots in a burst were identified as different pupils', the pauses have failed to show
-// where the pupil changed. So each shot between the two becomes a burst, for the alignment to
-// place. The shots of one piece, such as a raw file and its JPEG, stay together unless the two
-// identified shots are both among them.
-pub fn group(shots: [Shot], gap: Duration) -> List<Burst> {
-  claim is_grouping(shots, gap, result)
+// If two frames in a burst were identified as different pupils', the pauses have failed to show
+// where the pupil changed. So each frame between the two becomes a burst, for the alignment to
+// place. The frames of one piece, such as a raw file and its JPEG, stay together unless the two
+// identified frames are both among them.
+pub fn group(frames: [Frame], gap: Duration) -> List<Burst> {
+  claim is_grouping(frames, gap, result)
 
   // A burst goes to one pupil, so it must never hold work that's known to be two pupils'.
   claim every each in result { is_unmixed(each) }
 
-  is_first = find_starts(shots, gap)
+  is_first = find_starts(frames, gap)
   var bursts = List<Burst>()
-  for at, shot in shots {
-    // The bursts so far are the shots so far, cut wherever `is_first` says.
-    invariant is_cut_by(shots, is_first, at, bursts)
+  for at, frame in frames {
+    // The bursts so far are the frames so far, cut wherever `is_first` says.
+    invariant is_cut_by(frames, is_first, at, bursts)
 
     spec earlier = bursts
-    if is_first[at] { bursts.push([shot]) } else { bursts[bursts.size - 1].push(shot) }
-    proof one_more_shot(shots, is_first, at, earlier, bursts)
+    if is_first[at] { bursts.push([frame]) } else { bursts[bursts.size - 1].push(frame) }
+    proof one_more_frame(frames, is_first, at, earlier, bursts)
   }
 
-  proof bursts_are_unmixed(shots, gap, bursts)
+  proof bursts_are_unmixed(frames, gap, bursts)
   bursts
 }
 
-fn find_starts(shots: [Shot], gap: Duration) -> List<Bool> {
-  claim result.size == shots.size
-  claim every at in 0..shots.size { result[at] == starts_burst(shots, gap, at) }
+fn find_starts(frames: [Frame], gap: Duration) -> List<Bool> {
+  claim result.size == frames.size
+  claim every at in 0..frames.size { result[at] == starts_burst(frames, gap, at) }
 
-  var is_first = List.filled_by(shots.size, at => {
+  var is_first = List.filled_by(frames.size, at => {
     at == 0
-      or (shots[at].taken - shots[at - 1].taken > gap and shots[at].piece != shots[at - 1].piece)
+      or (frames[at].taken - frames[at - 1].taken > gap
+        and frames[at].piece_time != frames[at - 1].piece_time)
   })
 
   var last_identified: Size? = none
-  for at, shot in shots {
-    invariant every each in 0..shots.size { is_first[each] == starts_so_far(shots, gap, each, at) }
-    invariant if last_identified is some(last) { is_open(shots, gap, last, at) }
+  for at, frame in frames {
+    invariant every each in 0..frames.size {
+      is_first[each] == starts_so_far(frames, gap, each, at)
+    }
+
+    invariant if last_identified is some(last) { is_open(frames, gap, last, at) }
     invariant every from in 0..at {
-      if is_open(shots, gap, from, at) { last_identified == from }
+      if is_open(frames, gap, from, at) { last_identified == from }
     }
 
     if is_first[at] { last_identified = none }
-    if shot.identified is none { continue }
-    if last_identified is some(last) and shots[last].identified != shot.identified {
-      is_one_piece = shots[last].piece == shot.piece
+    if frame.identified is none { continue }
+    if last_identified is some(last) and frames[last].identified != frame.identified {
+      is_one_piece = frames[last].piece_time == frame.piece_time
       for between in last + 1..at + 1 {
-        if is_one_piece or shots[between].piece != shots[between - 1].piece {
+        if is_one_piece or frames[between].piece_time != frames[between - 1].piece_time {
           is_first[between] = true
         }
       }
@@ -193,27 +204,34 @@ fn find_starts(shots: [Shot], gap: Duration) -> List<Bool> {
   is_first
 }
 
-// Returns two shots in a chain of retakes that were identified as different pupils'.
-pub fn find_mixed_chain(shots: [Shot]) -> (Shot, Shot)? {
-  proved require has_pieces(shots)
-  claim (result is not none) == has_mixed_chain(shots)
-  claim if result is some((one, other)) { mixes_chain(shots, one, other) }
+// Returns two frames in a chain of retakes that were identified as different pupils'.
+pub fn find_mixed_chain(frames: [Frame]) -> (Frame, Frame)? {
+  proved require has_pieces(frames)
+  claim (result is not none) == has_mixed_chain(frames)
+  claim if result is some((one, other)) { mixes_chain(frames, one, other) }
 
-  chains = Set.of(shots.filter(shot => shot.piece != shot.taken).map(shot => shot.piece))
-  known = shots.filter(shot => shot.identified is not none and chains.has(shot.piece))
+  chains =
+    Set.of(frames.filter(frame => frame.piece_time != frame.taken).map(frame => frame.piece_time))
+  known = frames.filter(frame => frame.identified is not none and chains.has(frame.piece_time))
   prove every to in 0..known.size {
-    every from in 0..to { known[from].piece <= known[to].piece }
+    every from in 0..to { known[from].piece_time <= known[to].piece_time }
   }
 
-  prove every shot in shots { chains.has(shot.piece) == is_chain(shots, shot.piece) }
+  prove every frame in frames {
+    chains.has(frame.piece_time) == is_chain(frames, frame.piece_time)
+  }
+
   for at in 1..known.size {
     invariant every to in 0..min(at, known.size) {
       every from in 0..to {
-        if known[from].piece == known[to].piece { known[from].identified == known[to].identified }
+        if known[from].piece_time == known[to].piece_time {
+          known[from].identified == known[to].identified
+        }
       }
     }
 
-    if known[at - 1].piece == known[at].piece and known[at - 1].identified != known[at].identified {
+    if known[at - 1].piece_time == known[at].piece_time
+        and known[at - 1].identified != known[at].identified {
       return (known[at - 1], known[at])
     }
   }
@@ -222,22 +240,22 @@ pub fn find_mixed_chain(shots: [Shot]) -> (Shot, Shot)? {
 }
 
 // Returns what the alignment needs to know of a burst.
-pub fn summary(shots: [Shot], subject: Subject) -> BurstSummary {
-  claim every shot in shots {
-    if is_unmixed(shots) and shot.identified is not none { result.identified == shot.identified }
+pub fn summary(frames: [Frame], subject: Subject) -> BurstSummary {
+  claim every frame in frames {
+    if is_unmixed(frames) and frame.identified is not none { result.identified == frame.identified }
   }
 
-  claim result.identified is none or any shot in shots { shot.identified == result.identified }
+  claim result.identified is none or any frame in frames { frame.identified == result.identified }
   claim if subject is :piece { result.pieces == 1 }
 
   pieces = match subject {
     :piece => 1
     // A raw file and its JPEG show one piece, and so does a chain of retakes.
-    :turn => Set.of(shots.map(shot => shot.piece)).size
+    :turn => Set.of(frames.map(frame => frame.piece_time)).size
   }
 
   BurstSummary {
     pieces: u32(pieces),
-    identified: shots.filter_map(shot => shot.identified).first(),
+    identified: frames.filter_map(frame => frame.identified).first(),
   }
 }

@@ -3,7 +3,7 @@
 //
 // No burst ends within a chain, so one only starts with a retake if the chain's earlier shots are
 // all left out. Those may have shown another pupil's piece, so only the teacher can tie it further.
-import ./grouping { Burst, Shot }
+import ./grouping { Burst, Frame }
 import ./sorting { Picture }
 
 // Each is a position in the roll.
@@ -18,8 +18,8 @@ pub fn find(pictures: [Picture], bursts: [Burst]) -> List<LooseRetake> {
   var found = List<LooseRetake>()
   for at in 1..bursts.size {
     ([.., last], [first, ..]) = (bursts[at - 1], bursts[at]) else panic("no burst is empty")
-    if first.piece == first.taken { continue }
-    chain_start = pictures.find_where(picture => picture.taken == first.piece)
+    if first.piece_time == first.taken { continue }
+    chain_start = pictures.find_where(picture => picture.taken == first.piece_time)
       else panic("a chain starts with one of the roll's pictures")
 
     found.push(LooseRetake { picture: first.picture, previous: last.picture, chain_start })

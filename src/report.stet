@@ -5,7 +5,7 @@ import system
 import time
 import unicode
 import ./align { Pupil }
-import ./grouping { Shot }
+import ./grouping { Frame }
 import ./filing { Changes, NewCopy, PortfolioFile }
 import ./lesson { Pause }
 import ./loose_retakes { LooseRetake }
@@ -91,8 +91,8 @@ pub fn refusal(sheet: Sheet, pictures: [Picture], reason: Impossible) -> Text {
   }
 }
 
-fn owner_of(shot: Shot, sheet: Sheet) -> Text {
-  sheet.names[shot.identified else panic("only identified shots conflict")]
+fn owner_of(frame: Frame, sheet: Sheet) -> Text {
+  sheet.names[frame.identified else panic("only identified frames conflict")]
 }
 
 fn paragraph(lines: [Text]) -> Text {
@@ -102,9 +102,9 @@ fn paragraph(lines: [Text]) -> Text {
 fn picture_table(sheet: Sheet, pictures: [Picture], sorting: Sorting) -> Text {
   var rows: List<List<Text>> = [["Burst", "Taken", "Picture", "Goes to"]]
   for position, burst in sorting.bursts {
-    for at, shot in burst {
+    for at, frame in burst {
       number = if at == 0 { "{position + 1}" } else { "" }
-      rows.push(row(sheet, number, pictures[shot.picture], sorting.places[shot.picture]))
+      rows.push(row(sheet, number, pictures[frame.picture], sorting.places[frame.picture]))
     }
   }
 

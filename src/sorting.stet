@@ -2,7 +2,7 @@
 part proofs/sorting
 
 import ./align { Alignments, BurstSummary, Pupil, Turn }
-import ./grouping { Burst, Shot, Subject }
+import ./grouping { Burst, Frame, Subject }
 import ./suggest
 
 // Whose picture the teacher has said it is.
@@ -27,39 +27,39 @@ pub data Sorting {
 
 pub type Impossible =
   | no_pieces
-  | mixed_chain(earlier: Shot, later: Shot)
-  | out_of_order(earlier: Shot, later: Shot)
+  | mixed_chain(earlier: Frame, later: Frame)
+  | out_of_order(earlier: Frame, later: Frame)
 
 spec fn takes_part(picture: Picture) -> Bool {
   picture.taken is not none and picture.identity is not :nobody
 }
 
-// Whether a shot says what the roll does of its picture.
-spec fn is_shot_of(pictures: [Picture], shot: Shot) -> Bool {
-  shot.picture < pictures.size
-    and pictures[shot.picture].taken == shot.taken
-    and match pictures[shot.picture].identity {
-      :unknown | :nobody => shot.identified is none
-      :pupil(pupil) => shot.identified == pupil
+// Whether a frame says what the roll does of its picture.
+spec fn is_frame_of(pictures: [Picture], frame: Frame) -> Bool {
+  frame.picture < pictures.size
+    and pictures[frame.picture].taken == frame.taken
+    and match pictures[frame.picture].identity {
+      :unknown | :nobody => frame.identified is none
+      :pupil(pupil) => frame.identified == pupil
     }
 }
 
-// No picture comes before itself, so shots that are in this order have no picture twice.
-spec fn comes_before(one: Shot, other: Shot) -> Bool {
+// No picture comes before itself, so frames that are in this order have no picture twice.
+spec fn comes_before(one: Frame, other: Frame) -> Bool {
   one.taken < other.taken or (one.taken == other.taken and one.picture < other.picture)
 }
 
 // Whether each picture that takes part is in exactly one of the bursts, in order of time.
 spec fn covers_roll(pictures: [Picture], bursts: [Burst]) -> Bool {
   (every burst in bursts {
-    burst.size > 0 and every shot in burst {
-      is_shot_of(pictures, shot) and takes_part(pictures[shot.picture])
+    burst.size > 0 and every frame in burst {
+      is_frame_of(pictures, frame) and takes_part(pictures[frame.picture])
     }
   })
     and (every at, picture in pictures {
       if takes_part(picture) {
         any burst in bursts {
-          any shot in burst { shot.picture == at }
+          any frame in burst { frame.picture == at }
         }
       }
     })
@@ -76,15 +76,15 @@ spec fn are_in_order(bursts: [Burst]) -> Bool {
   }
 }
 
-spec fn is_in_order(shots: [Shot]) -> Bool {
-  every later in 0..shots.size {
-    every earlier in 0..later { comes_before(shots[earlier], shots[later]) }
+spec fn is_in_order(frames: [Frame]) -> Bool {
+  every later in 0..frames.size {
+    every earlier in 0..later { comes_before(frames[earlier], frames[later]) }
   }
 }
 
 spec fn share_burst(bursts: [Burst], one: Int, other: Int) -> Bool {
   any burst in bursts {
-    (any shot in burst { shot.picture == one }) and any shot in burst { shot.picture == other }
+    (any frame in burst { frame.picture == one }) and any frame in burst { frame.picture == other }
   }
 }
 
@@ -121,9 +121,9 @@ spec fn follows_alignments(
   places: [Place],
 ) -> Bool {
   every position, burst in bursts {
-    every shot in burst {
-      shot.picture < places.size
-        and is_right_place(turns, summaries, position, places[shot.picture])
+    every frame in burst {
+      frame.picture < places.size
+        and is_right_place(turns, summaries, position, places[frame.picture])
     }
   }
 }
@@ -220,9 +220,9 @@ pub fn sort(
 
   // The bursts hold the roll in order, and are cut by the pauses between all of its dated pictures.
   claim if succeeds {
-    whole = grouping.group(shots_in_order(pictures), gap)
+    whole = grouping.group(frames_in_order(pictures), gap)
     covers_roll(pictures, result.bursts)
-      and grouping.is_grouping(shots_in_order(pictures), gap, whole)
+      and grouping.is_grouping(frames_in_order(pictures), gap, whole)
       and keeps_bursts(pictures, whole, result.bursts)
       and result.bursts == find_bursts(pictures, gap)
   }
@@ -264,23 +264,23 @@ pub fn sort(
   turns = turns_to_align(all_turns, pictures)
   if turns.is_empty() { fail Impossible.no_pieces }
 
-  shots = shots_in_order(pictures)
-  proof mixed_chains_tie_two_pupils(pictures, shots)
-  if grouping.find_mixed_chain(shots) is some((earlier, later)) {
+  frames = frames_in_order(pictures)
+  proof mixed_chains_tie_two_pupils(pictures, frames)
+  if grouping.find_mixed_chain(frames) is some((earlier, later)) {
     fail Impossible.mixed_chain(earlier, later)
   }
 
   bursts = find_bursts(pictures, gap)
   summaries = summarize(bursts, subject)
-  best = align.align(turns, summaries) else fail first_conflict(turns, shots)
+  best = align.align(turns, summaries) else fail first_conflict(turns, frames)
 
   places = place_pictures(pictures, bursts, best)
   proof filed_pictures_are_in_order(all_turns, turns, pictures, bursts, summaries, places)
   proof tied_pictures_stay_together(
     pictures,
-    shots,
+    frames,
     gap,
-    grouping.group(shots, gap),
+    grouping.group(frames, gap),
     bursts,
     places,
   )
@@ -304,22 +304,22 @@ spec fn is_honored(identity: Identity, place: Place) -> Bool {
 // own.
 fn find_bursts(pictures: [Picture], gap: Duration) -> List<Burst> {
   claim covers_roll(pictures, result) and every burst in result { grouping.is_unmixed(burst) }
-  claim keeps_bursts(pictures, grouping.group(shots_in_order(pictures), gap), result)
+  claim keeps_bursts(pictures, grouping.group(frames_in_order(pictures), gap), result)
 
-  shots = shots_in_order(pictures)
-  whole = grouping.group(shots, gap)
-  proof bursts_cover_roll(pictures, shots, gap, whole)
+  frames = frames_in_order(pictures)
+  whole = grouping.group(frames, gap)
+  proof bursts_cover_roll(pictures, frames, gap, whole)
   thinned = whole.map(burst => without_left_out(pictures, burst))
   kept = thinned.filter(burst => not burst.is_empty())
   proof thinning_keeps_bursts(pictures, whole, thinned, kept)
   kept
 }
 
-fn without_left_out(pictures: [Picture], shots: [Shot]) -> List<Shot> {
-  proved require every shot in shots { is_shot_of(pictures, shot) }
-  claim is_thinned(pictures, shots, result)
+fn without_left_out(pictures: [Picture], frames: [Frame]) -> List<Frame> {
+  proved require every frame in frames { is_frame_of(pictures, frame) }
+  claim is_thinned(pictures, frames, result)
 
-  shots.filter(shot => pictures[shot.picture].identity is not :nobody)
+  frames.filter(frame => pictures[frame.picture].identity is not :nobody)
 }
 
 // Leaving out a picture that had no answer neither parts two others nor joins them.
@@ -335,7 +335,7 @@ pub proof fn leaving_out_splits_no_burst(
   }
 
   claim keeps_bursts(fewer, find_bursts(pictures, gap), find_bursts(fewer, gap)) by {
-    prove untied_shots(fewer) == untied_shots(pictures)
+    prove untied_frames(fewer) == untied_frames(pictures)
     retake_times_ignore_identities(fewer, pictures)
   }
 }
@@ -367,14 +367,14 @@ fn place_pictures(pictures: [Picture], bursts: [Burst], best: Alignments) -> Lis
     place = place_of(best, position)
     proof identified_ones_are_settled(pictures, bursts, best, position, place)
     spec earlier = places
-    for at, shot in burst {
+    for at, frame in burst {
       invariant keeps_others(pictures, places)
       invariant every done in 0..at { places[burst[done].picture] == place }
       invariant every each in 0..places.size {
         places[each] == earlier[each] or any other in burst { other.picture == each }
       }
 
-      if pictures[shot.picture].identity is :unknown { places[shot.picture] = place }
+      if pictures[frame.picture].identity is :unknown { places[frame.picture] = place }
     }
   }
 
@@ -398,7 +398,7 @@ fn next_question(bursts: [Burst], best: Alignments, places: [Place]) -> Size? {
   proved require every at, place in places {
     if place is :doubtful(_) {
       any burst in bursts {
-        any shot in burst { shot.picture == at }
+        any frame in burst { frame.picture == at }
       }
     }
   }
@@ -415,7 +415,7 @@ table place_without_alignment(identity: Identity) -> Place {
   :nobody       => :left_out
 }
 
-spec fn has_identified_shot(pictures: [Picture], pupil: Pupil) -> Bool {
+spec fn has_identified_frame(pictures: [Picture], pupil: Pupil) -> Bool {
   any picture in pictures { takes_part(picture) and picture.identity == :pupil(pupil) }
 }
 
@@ -423,7 +423,7 @@ spec fn has_identified_shot(pictures: [Picture], pupil: Pupil) -> Bool {
 // that takes part in the alignment.
 fn turns_to_align(all_turns: [Turn], pictures: [Picture]) -> List<Turn> {
   claim result
-    == all_turns.filter(turn => turn.pieces > 0 or has_identified_shot(pictures, turn.pupil))
+    == all_turns.filter(turn => turn.pieces > 0 or has_identified_frame(pictures, turn.pupil))
   claim keeps_rows_in_order(all_turns, result)
 
   all_turns.filter(
@@ -434,53 +434,55 @@ fn turns_to_align(all_turns: [Turn], pictures: [Picture]) -> List<Turn> {
   )
 }
 
-// Returns a shot for each dated picture, left out or not.
-fn shots_in_order(pictures: [Picture]) -> List<Shot> {
+// Returns a frame for each dated picture, left out or not.
+fn frames_in_order(pictures: [Picture]) -> List<Frame> {
   claim lists_roll(pictures, result) and is_in_order(result)
   claim grouping.has_pieces(result) and has_roll_ties(pictures, result)
-  claim result == grouping.tie(untied_shots(pictures), Set.of(retake_times(pictures)))
+  claim result == grouping.tie(untied_frames(pictures), Set.of(retake_times(pictures)))
 
   retakes = Set.of(retake_times(pictures))
-  shots = grouping.tie(untied_shots(pictures), retakes)
-  proof tying_keeps_roll(pictures, untied_shots(pictures), retakes, shots)
-  shots
+  frames = grouping.tie(untied_frames(pictures), retakes)
+  proof tying_keeps_roll(pictures, untied_frames(pictures), retakes, frames)
+  frames
 }
 
-fn untied_shots(pictures: [Picture]) -> List<Shot> {
+fn untied_frames(pictures: [Picture]) -> List<Frame> {
   claim lists_roll(pictures, result) and is_in_order(result) and grouping.is_untied(result)
 
-  var shots = List<Shot>()
+  var frames = List<Frame>()
   for at, picture in pictures {
-    invariant every later in 0..shots.size {
-      every earlier in 0..later { shots[earlier].picture < shots[later].picture }
+    invariant every later in 0..frames.size {
+      every earlier in 0..later { frames[earlier].picture < frames[later].picture }
     }
 
     taken = picture.taken else continue
     match picture.identity {
-      :unknown | :nobody => shots.push(Shot { picture: at, taken, identified: none, piece: taken })
-      :pupil(pupil) => shots.push(Shot { picture: at, taken, identified: pupil, piece: taken })
+      :unknown | :nobody =>
+        frames.push(Frame { picture: at, taken, identified: none, piece_time: taken })
+      :pupil(pupil) =>
+        frames.push(Frame { picture: at, taken, identified: pupil, piece_time: taken })
     }
   }
 
-  shots.sorted_by(shot => shot.taken)
+  frames.sorted_by(frame => frame.taken)
 }
 
 fn retake_times(pictures: [Picture]) -> List<Moment> {
   pictures.filter_map(picture => if picture.is_retake { picture.taken } else { none })
 }
 
-// Explains why there's no alignment. It gives each identified shot the earliest turn that it can
+// Explains why there's no alignment. It gives each identified frame the earliest turn that it can
 // have, until one has none.
-fn first_conflict(turns: [Turn], shots: [Shot]) -> Impossible {
-  var at = 0, previous: Shot? = none
-  for shot in shots {
-    pupil = shot.identified else continue
+fn first_conflict(turns: [Turn], frames: [Frame]) -> Impossible {
+  var at = 0, previous: Frame? = none
+  for frame in frames {
+    pupil = frame.identified else continue
     skipped = turns[at..].find_where(turn => turn.pupil == pupil)
-      else return :out_of_order(previous else panic("an identified pupil has a turn"), shot)
+      else return :out_of_order(previous else panic("an identified pupil has a turn"), frame)
 
     at += skipped
-    previous = shot
+    previous = frame
   }
 
-  panic("identified shots that are in the sheet's order have an alignment")
+  panic("identified frames that are in the sheet's order have an alignment")
 }

@@ -66,7 +66,7 @@ test "names the identified pictures that go against the sheet" {
   expect places(
     [1, 1, 1],
     [at(0, :pupil(0)), at(20, :pupil(2)), at(40), at(60, :pupil(1))],
-  ) fails :out_of_order(Shot { picture: 1, .. }, Shot { picture: 3, .. })
+  ) fails :out_of_order(Frame { picture: 1, .. }, Frame { picture: 3, .. })
 }
 
 fn retake_at(seconds: Int, identity: Identity = :unknown) -> Picture {
@@ -94,10 +94,10 @@ test "a chain can't hold two pupils' pictures, even if they have one time" {
   expect places(
     [1, 1],
     [at(0, :pupil(0)), retake_at(20, :nobody), retake_at(40, :pupil(1))],
-  ) fails :mixed_chain(Shot { picture: 0, .. }, Shot { picture: 2, .. })
+  ) fails :mixed_chain(Frame { picture: 0, .. }, Frame { picture: 2, .. })
   expect places([1, 1], [at(0, :pupil(0)), at(0, :pupil(1)), retake_at(20)]) fails :mixed_chain(
-    Shot { picture: 0, .. },
-    Shot { picture: 1, .. },
+    Frame { picture: 0, .. },
+    Frame { picture: 1, .. },
   )
 }
 
@@ -249,7 +249,7 @@ test "every picture goes where a list of all alignments puts it" (
 }
 
 fn pictures_by_burst(sorting: Sorting) -> List<List<Size>> {
-  sorting.bursts.map(burst => burst.map(shot => shot.picture))
+  sorting.bursts.map(burst => burst.map(frame => frame.picture))
 }
 
 test "leaving out a picture takes it from its burst, and changes no burst otherwise" (

@@ -1,13 +1,13 @@
 // Finds the short pauses between bursts, which may be slow retakes. It works from the finished
 // sorting, and has no say in where a picture goes.
 import ./align { Turn }
-import ./grouping { Burst, Shot, Subject }
+import ./grouping { Burst, Frame, Subject }
 import ./sorting { Picture, Place, Sorting }
 
 const max_listed = 5
 
-// The last shot of one burst, and the first of the next.
-pub data Suspect { earlier: Shot, later: Shot }
+// The last frame of one burst, and the first of the next.
+pub data Suspect { earlier: Frame, later: Frame }
 
 pub fn Suspect.pause(self) -> Duration { @later.taken - @earlier.taken }
 
@@ -34,8 +34,8 @@ spec fn is_suspect_at(
         taken <= suspect.earlier.taken or taken >= suspect.later.taken
       }
     })
-    and ((every shot in bursts[at - 1] { shot.identified is none })
-      or every shot in bursts[at] { shot.identified is none })
+    and ((every frame in bursts[at - 1] { frame.identified is none })
+      or every frame in bursts[at] { frame.identified is none })
 }
 
 spec fn is_suspect(
@@ -141,4 +141,4 @@ fn Suspect.surrounds(self, picture: Picture) -> Bool {
   picture.taken is some(taken) and @earlier.taken < taken < @later.taken
 }
 
-fn is_identified(burst: Burst) -> Bool { burst.any(shot => shot.identified is not none) }
+fn is_identified(burst: Burst) -> Bool { burst.any(frame => frame.identified is not none) }

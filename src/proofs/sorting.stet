@@ -1,11 +1,11 @@
 // Why `sort` keeps the rules, given what's proved of grouping and alignment.
 part of sorting
 
-// Whether `shots` are those of the dated pictures.
-spec fn lists_roll(pictures: [Picture], shots: [Shot]) -> Bool {
-  (every shot in shots { is_shot_of(pictures, shot) }) and every at, picture in pictures {
+// Whether `frames` are those of the dated pictures.
+spec fn lists_roll(pictures: [Picture], frames: [Frame]) -> Bool {
+  (every frame in frames { is_frame_of(pictures, frame) }) and every at, picture in pictures {
     if picture.taken is not none {
-      any shot in shots { shot.picture == at }
+      any frame in frames { frame.picture == at }
     }
   }
 }
@@ -13,12 +13,12 @@ spec fn lists_roll(pictures: [Picture], shots: [Shot]) -> Bool {
 // As `covers_roll`, while the left-out pictures are still in the bursts.
 spec fn covers_dated(pictures: [Picture], bursts: [Burst]) -> Bool {
   (every burst in bursts {
-    every shot in burst { is_shot_of(pictures, shot) }
+    every frame in burst { is_frame_of(pictures, frame) }
   })
     and (every at, picture in pictures {
       if picture.taken is not none {
         any burst in bursts {
-          any shot in burst { shot.picture == at }
+          any frame in burst { frame.picture == at }
         }
       }
     })
@@ -26,38 +26,40 @@ spec fn covers_dated(pictures: [Picture], bursts: [Burst]) -> Bool {
 }
 
 proof fn some_burst_has(bursts: [Burst], count: Int, at: Int) {
-  require 0 <= count <= bursts.size, 0 <= at < grouping.shots_before(bursts, count)
+  require 0 <= count <= bursts.size, 0 <= at < grouping.frames_before(bursts, count)
   claim any position in 0..count {
-    0 <= at - grouping.shots_before(bursts, position) < bursts[position].size
+    0 <= at - grouping.frames_before(bursts, position) < bursts[position].size
   }
 
-  if at < grouping.shots_before(bursts, count - 1) { some_burst_has(bursts, count - 1, at) }
+  if at < grouping.frames_before(bursts, count - 1) { some_burst_has(bursts, count - 1, at) }
 }
 
-proof fn bursts_cover_roll(pictures: [Picture], shots: [Shot], gap: Duration, bursts: [Burst]) {
-  require lists_roll(pictures, shots), is_in_order(shots), grouping.is_grouping(shots, gap, bursts)
+proof fn bursts_cover_roll(pictures: [Picture], frames: [Frame], gap: Duration, bursts: [Burst]) {
+  require lists_roll(pictures, frames),
+    is_in_order(frames),
+    grouping.is_grouping(frames, gap, bursts)
   claim covers_dated(pictures, bursts)
 
-  prove every at in 0..shots.size {
+  prove every at in 0..frames.size {
     any burst in bursts {
-      any shot in burst { shot == shots[at] }
+      any frame in burst { frame == frames[at] }
     }
   } by {
     some_burst_has(bursts, bursts.size, at)
   }
 }
 
-// Whether `kept` has just those of the `shots` that take part, still in order.
-spec fn is_thinned(pictures: [Picture], shots: [Shot], kept: [Shot]) -> Bool {
-  (every shot in kept { shots.has(shot) and is_kept(pictures, shot) })
-    and (every shot in shots {
-      if is_kept(pictures, shot) { kept.has(shot) }
+// Whether `kept` has just those of the `frames` that take part, still in order.
+spec fn is_thinned(pictures: [Picture], frames: [Frame], kept: [Frame]) -> Bool {
+  (every frame in kept { frames.has(frame) and is_kept(pictures, frame) })
+    and (every frame in frames {
+      if is_kept(pictures, frame) { kept.has(frame) }
     })
-    and if is_in_order(shots) { is_in_order(kept) }
+    and if is_in_order(frames) { is_in_order(kept) }
 }
 
-spec fn is_kept(pictures: [Picture], shot: Shot) -> Bool {
-  shot.picture < pictures.size and takes_part(pictures[shot.picture])
+spec fn is_kept(pictures: [Picture], frame: Frame) -> Bool {
+  frame.picture < pictures.size and takes_part(pictures[frame.picture])
 }
 
 proof fn thinning_keeps_bursts(
@@ -80,11 +82,11 @@ proof fn thinning_keeps_bursts(
   prove keeps_bursts(pictures, thinned, kept)
 }
 
-// Whether the alignment is told of every identified shot.
+// Whether the alignment is told of every identified frame.
 spec fn keeps_identities(bursts: [Burst], summaries: [BurstSummary]) -> Bool {
   summaries.size == bursts.size and every position, burst in bursts {
-    every shot in burst {
-      shot.identified is none or summaries[position].identified == shot.identified
+    every frame in burst {
+      frame.identified is none or summaries[position].identified == frame.identified
     }
   }
 }
@@ -110,8 +112,8 @@ proof fn identified_ones_are_settled(
     keeps_identities(bursts, best.summaries),
     0 <= position < bursts.size
   require is_right_place(best.turns, best.summaries, position, place)
-  claim every shot in bursts[position] {
-    if shot.identified is some(pupil) { place == :portfolio(pupil) }
+  claim every frame in bursts[position] {
+    if frame.identified is some(pupil) { place == :portfolio(pupil) }
   }
 
   align.only_its_owner_could_get(best.turns, best.summaries, position)
@@ -165,8 +167,8 @@ proof fn waits_unless_agreed(bursts: [Burst], best: Alignments, places: [Place])
   require bursts.size == best.summaries.size,
     follows_alignments(best.turns, best.summaries, bursts, places)
   claim every position in 0..bursts.size {
-    every shot in bursts[position] {
-      (places[shot.picture] is :doubtful(_)) == (best.candidates[position].size > 1)
+    every frame in bursts[position] {
+      (places[frame.picture] is :doubtful(_)) == (best.candidates[position].size > 1)
     }
   } by {
     pupils = best.candidates[position]
@@ -174,58 +176,63 @@ proof fn waits_unless_agreed(bursts: [Burst], best: Alignments, places: [Place])
       prove pupils.has(pupils[0]) and pupils.has(pupils[1]) and pupils[0] != pupils[1]
     }
 
-    if places[shot.picture] is :doubtful(others) {
+    if places[frame.picture] is :doubtful(others) {
       prove others.has(others[0]) and others.has(others[1]) and others[0] != others[1]
     }
   }
 }
 
-// Whether shots have one piece just if the teacher has tied all the times between them.
-spec fn has_roll_ties(pictures: [Picture], shots: [Shot]) -> Bool {
-  every to in 0..shots.size {
+// Whether frames have one piece just if the teacher has tied all the times between them.
+spec fn has_roll_ties(pictures: [Picture], frames: [Frame]) -> Bool {
+  every to in 0..frames.size {
     every from in 0..to + 1 {
-      (shots[from].piece == shots[to].piece)
-        == is_one_piece(pictures, shots[from].taken, shots[to].taken)
+      (frames[from].piece_time == frames[to].piece_time)
+        == is_one_piece(pictures, frames[from].taken, frames[to].taken)
     }
   }
 }
 
 proof fn tying_keeps_roll(
   pictures: [Picture],
-  untied: [Shot],
+  untied: [Frame],
   retakes: Set<Moment>,
-  shots: [Shot],
+  frames: [Frame],
 ) {
   require lists_roll(pictures, untied), is_in_order(untied)
   require every time: Moment { retakes.has(time) == is_retaken(pictures, time) }
-  require grouping.is_tied_up_to(untied, retakes, shots, shots.size),
-    grouping.are_tied_by(shots, retakes)
-  claim lists_roll(pictures, shots) and is_in_order(shots) and has_roll_ties(pictures, shots)
+  require grouping.is_tied_up_to(untied, retakes, frames, frames.size),
+    grouping.are_tied_by(frames, retakes)
+  claim lists_roll(pictures, frames) and is_in_order(frames) and has_roll_ties(pictures, frames)
 
-  prove every at in 0..shots.size { shots[at] == Shot { ..untied[at], piece: shots[at].piece } }
-  prove lists_roll(pictures, shots) and is_in_order(shots)
+  prove every at in 0..frames.size {
+    frames[at] == Frame { ..untied[at], piece_time: frames[at].piece_time }
+  }
+
+  prove lists_roll(pictures, frames) and is_in_order(frames)
 }
 
-proof fn tied_times_are_chains(pictures: [Picture], shots: [Shot], one: Int, other: Int) {
-  require lists_roll(pictures, shots), is_in_order(shots)
-  require grouping.has_pieces(shots), has_roll_ties(pictures, shots)
-  require 0 <= one < shots.size, 0 <= other < shots.size
-  claim are_tied(pictures, shots[one].taken, shots[other].taken)
-    == (shots[one].piece == shots[other].piece and grouping.is_chain(shots, shots[one].piece))
+proof fn tied_times_are_chains(pictures: [Picture], frames: [Frame], one: Int, other: Int) {
+  require lists_roll(pictures, frames), is_in_order(frames)
+  require grouping.has_pieces(frames), has_roll_ties(pictures, frames)
+  require 0 <= one < frames.size, 0 <= other < frames.size
+  claim are_tied(pictures, frames[one].taken, frames[other].taken)
+    == (frames[one].piece_time == frames[other].piece_time
+      and grouping.is_chain(frames, frames[one].piece_time))
 }
 
-proof fn mixed_chains_tie_two_pupils(pictures: [Picture], shots: [Shot]) {
-  require lists_roll(pictures, shots), is_in_order(shots)
-  require grouping.has_pieces(shots), has_roll_ties(pictures, shots)
-  claim grouping.has_mixed_chain(shots) == ties_two_pupils(pictures)
+proof fn mixed_chains_tie_two_pupils(pictures: [Picture], frames: [Frame]) {
+  require lists_roll(pictures, frames), is_in_order(frames)
+  require grouping.has_pieces(frames), has_roll_ties(pictures, frames)
+  claim grouping.has_mixed_chain(frames) == ties_two_pupils(pictures)
 
-  prove every one in 0..shots.size {
-    every other in 0..shots.size {
-      are_tied(pictures, shots[one].taken, shots[other].taken)
-        == (shots[one].piece == shots[other].piece and grouping.is_chain(shots, shots[one].piece))
+  prove every one in 0..frames.size {
+    every other in 0..frames.size {
+      are_tied(pictures, frames[one].taken, frames[other].taken)
+        == (frames[one].piece_time == frames[other].piece_time
+          and grouping.is_chain(frames, frames[one].piece_time))
     }
   } by {
-    tied_times_are_chains(pictures, shots, one, other)
+    tied_times_are_chains(pictures, frames, one, other)
   }
 }
 
@@ -255,49 +262,56 @@ spec fn places_bursts_whole(bursts: [Burst], places: [Place]) -> Bool {
   }
 }
 
-proof fn chain_is_in_one_burst(shots: [Shot], gap: Duration, bursts: [Burst], from: Int, to: Int) {
-  require grouping.has_pieces(shots), not grouping.has_mixed_chain(shots)
-  require grouping.is_grouping(shots, gap, bursts), 0 <= from <= to < shots.size
-  require shots[from].piece == shots[to].piece, grouping.is_chain(shots, shots[to].piece)
-  claim share_burst(bursts, shots[from].picture, shots[to].picture)
+proof fn chain_is_in_one_burst(
+  frames: [Frame],
+  gap: Duration,
+  bursts: [Burst],
+  from: Int,
+  to: Int,
+) {
+  require grouping.has_pieces(frames), not grouping.has_mixed_chain(frames)
+  require grouping.is_grouping(frames, gap, bursts), 0 <= from <= to < frames.size
+  require frames[from].piece_time == frames[to].piece_time,
+    grouping.is_chain(frames, frames[to].piece_time)
+  claim share_burst(bursts, frames[from].picture, frames[to].picture)
 
-  prove every at in from + 1..to + 1 { not grouping.starts_burst(shots, gap, at) }
+  prove every at in from + 1..to + 1 { not grouping.starts_burst(frames, gap, at) }
 
   some_burst_has(bursts, bursts.size, to)
   prove every position, burst in bursts {
-    first = grouping.shots_before(bursts, position)
+    first = grouping.frames_before(bursts, position)
     if 0 <= to - first < burst.size {
-      burst[0] == shots[first]
+      burst[0] == frames[first]
         and first <= from
-        and burst[from - first] == shots[from]
-        and burst[to - first] == shots[to]
+        and burst[from - first] == frames[from]
+        and burst[to - first] == frames[to]
     }
   }
 }
 
 proof fn tied_pictures_stay_together(
   pictures: [Picture],
-  shots: [Shot],
+  frames: [Frame],
   gap: Duration,
   whole: [Burst],
   bursts: [Burst],
   places: [Place],
 ) {
-  require lists_roll(pictures, shots), is_in_order(shots), has_roll_ties(pictures, shots)
-  require grouping.has_pieces(shots), not grouping.has_mixed_chain(shots)
-  require grouping.is_grouping(shots, gap, whole), keeps_bursts(pictures, whole, bursts)
+  require lists_roll(pictures, frames), is_in_order(frames), has_roll_ties(pictures, frames)
+  require grouping.has_pieces(frames), not grouping.has_mixed_chain(frames)
+  require grouping.is_grouping(frames, gap, whole), keeps_bursts(pictures, whole, bursts)
   require places.size == pictures.size, places_bursts_whole(bursts, places)
   claim keeps_ties(pictures, places)
 
-  prove every one in 0..shots.size {
-    every other in 0..shots.size {
-      if are_tied(pictures, shots[one].taken, shots[other].taken) {
-        share_burst(whole, shots[one].picture, shots[other].picture)
+  prove every one in 0..frames.size {
+    every other in 0..frames.size {
+      if are_tied(pictures, frames[one].taken, frames[other].taken) {
+        share_burst(whole, frames[one].picture, frames[other].picture)
       }
     }
   } by {
     // Tied times have one piece, and no burst starts within it.
-    tied_times_are_chains(pictures, shots, one, other)
-    chain_is_in_one_burst(shots, gap, whole, min(one, other), max(one, other))
+    tied_times_are_chains(pictures, frames, one, other)
+    chain_is_in_one_burst(frames, gap, whole, min(one, other), max(one, other))
   }
 }
