@@ -1,4 +1,4 @@
-import ./samples { Tag, taken, tiff }
+import ./samples { Tag, fraction, taken, tiff }
 
 fn time_in(tags: [Tag]) -> Moment? { capture_time(tiff(tags, each(true, false))) }
 
@@ -8,8 +8,7 @@ test "reads the time in either byte order" {
 
 test "adds the fraction of a second" {
   (digits, ms) = each(("5", 500), ("05", 50), ("123456", 123), ("7  ", 700), ("", 0))
-  expect time_in([taken("1970:01:01 00:00:00"), Tag { id: 0x9291, text: digits }])
-    == Moment.from_ms(ms)
+  expect time_in([taken("1970:01:01 00:00:00"), fraction(digits)]) == Moment.from_ms(ms)
 }
 
 test "a clock that wasn't set gives no time" {
@@ -31,8 +30,8 @@ test "reads a raw file that has the time in its first directory" {
 type Field = original | original_fraction | digitized | digitized_fraction
 
 table tag_for(field: Field) -> Tag {
-  :original           => Tag { id: 0x9003, text: "1970:01:01 00:00:01" }
-  :original_fraction  => Tag { id: 0x9291, text: "250000" }
+  :original           => taken("1970:01:01 00:00:01")
+  :original_fraction  => fraction("250000")
   :digitized          => Tag { id: 0x9004, text: "1970:01:01 00:00:02" }
   :digitized_fraction => Tag { id: 0x9292, text: "750000" }
 }

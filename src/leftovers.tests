@@ -26,7 +26,7 @@ pub fn Sample.path(self) -> Text {
 pub fn Sample.bytes(self) -> List<u8> {
   ms = @ms else return concat(["no capture time", @scan])
   taken = samples.taken("2027:01:06 09:00:{(ms / 1000).zero_pad(2)}")
-  fraction = samples.Tag { id: 0x9291, text: (ms % 1000).zero_pad(3) }
+  fraction = samples.fraction((ms % 1000).zero_pad(3))
   samples.jpeg(samples.tiff(if ms % 1000 == 0 { [taken] } else { [taken, fraction] }), @scan)
 }
 

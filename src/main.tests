@@ -192,10 +192,10 @@ test "finds a capture time far into a file" with scenarios {
 
 test "reads all of a capture time that's split by the end of the first read" with scenarios {
   with_lesson("Ann,1\nBen,1\n", [], () => {
-    tags = [samples.taken("2027:01:06 10:00:00"), samples.Tag { id: 0x9291, text: "900000" }]
+    tags = [samples.taken("2027:01:06 10:00:00"), samples.fraction("900000")]
     padding = 256 * 1024 + 3 - samples.tiff(tags).size
     write_file("roll/1.dng", samples.tiff(tags, padding: padding))
-    write_file("roll/2.dng", samples.tiff([tags[0], samples.Tag { id: 0x9291, text: "1" }]))
+    write_file("roll/2.dng", samples.tiff([tags[0], samples.fraction("1")]))
     expect run_tool("--gap 0s").stdout.contains("1.dng    Ben\n")
   })
 }
@@ -771,7 +771,7 @@ test "an old copy is pointed out after an edit in the roll drops the time" with 
 test "an old copy is pointed out after an edit drops the fraction of a second" with scenarios {
   with_tiffs("Ann,1\nBen,1\n", [], () => {
     (whole, edited) = each(("roll", "out/Ann"), ("out/Ann", "roll"))
-    fraction = samples.Tag { id: 0x9291, text: "75" }
+    fraction = samples.fraction("75")
     write_file("{whole}/1.tif", samples.tiff([samples.taken("2027:01:06 09:00:00"), fraction]))
     write_tiff("{edited}/1.tif", "2027:01:06 09:00:00")
 
@@ -1032,7 +1032,7 @@ test "a slow retake within one pupil's work isn't asked about, but can be said" 
 
 test "a pause is printed in whole seconds, rounded down" with scenarios {
   with_tiffs("Ann,1\nBen,1\n", [0], () => {
-    tags = [samples.taken("2027:01:06 09:00:05"), samples.Tag { id: 0x9291, text: "999" }]
+    tags = [samples.taken("2027:01:06 09:00:05"), samples.fraction("999")]
     write_file("roll/2.tif", samples.tiff(tags))
     expect run_tool("--short 6s").stdout.contains("taken only 5s after")
     expect run_tool("--short 5999ms").stdout.contains("Nothing is in doubt.")

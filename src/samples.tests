@@ -4,6 +4,9 @@ pub data Tag { id: u16, text: Text }
 
 pub fn taken(text: Str) -> Tag { Tag { id: 0x9003, text } }
 
+// The digits after the decimal point, in the second that a picture was taken.
+pub fn fraction(digits: Str) -> Tag { Tag { id: 0x9291, text: digits } }
+
 // A TIFF block whose first directory has an orientation, and points to one that has `tags`. Their
 // longer values come last, after some `padding`.
 pub fn tiff(tags: [Tag], is_big_endian: Bool = true, padding: Int = 0) -> List<u8> {
