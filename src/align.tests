@@ -1,8 +1,5 @@
 import ./model { SmallBursts, SmallTurns }
-
-fn turns_of(counts: [u32]) -> List<Turn> {
-  List.filled_by(counts.size, pupil => Turn { pupil, pieces: counts[pupil] })
-}
+import ./rolls { turns_of }
 
 // Each character is a burst of one piece: a dot if it's unknown, or the digit of its pupil.
 fn summaries_of(roll: Str) -> List<BurstSummary> {

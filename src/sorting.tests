@@ -1,11 +1,6 @@
-import ./model { SmallPupil, SmallTurns }
-
-fn turns_of(counts: [u32]) -> List<Turn> {
-  List.filled_by(counts.size, pupil => Turn { pupil, pieces: counts[pupil] })
-}
-
-fn at(seconds: Int, identity: Identity = :unknown) -> Picture {
-  Picture { name: "{seconds}.jpg", taken: Moment.from_seconds(seconds), identity }
+import ./model { SmallTurns }
+import ./rolls {
+  Label, RetakePicks, ScatteredRoll, at, retake_at, scattered_roll, turns_of, undated,
 }
 
 fn places(counts: [u32], pictures: [Picture]) -> List<Place> {
@@ -13,79 +8,79 @@ fn places(counts: [u32], pictures: [Picture]) -> List<Place> {
 }
 
 test "pictures are ordered by time, and a quick retake goes with its piece" {
-  expect places([1, 1], [at(20), at(0), at(2)]) == [:portfolio(1), :portfolio(0), :portfolio(0)]
+  expect places([1, 1], [at(20s), at(0s), at(2s)]) == [:portfolio(1), :portfolio(0), :portfolio(0)]
 }
 
 test "a whole burst waits, until one of its pictures is identified" {
-  expect places([1, 1], [at(0), at(20), at(21), at(40)])
+  expect places([1, 1], [at(0s), at(20s), at(21s), at(40s)])
     == [:portfolio(0), :doubtful([0, 1]), :doubtful([0, 1]), :portfolio(1)]
-  expect places([1, 1], [at(0), at(20), at(21, :pupil(1)), at(40)])
+  expect places([1, 1], [at(0s), at(20s), at(21s, :pupil(1)), at(40s)])
     == [:portfolio(0), :portfolio(1), :portfolio(1), :portfolio(1)]
 }
 
 test "a picture that's nobody's doesn't shift the rest" {
-  expect places([1, 1], [at(0, :nobody), at(20), at(40)])
+  expect places([1, 1], [at(0s, :nobody), at(20s), at(40s)])
     == [:left_out, :portfolio(0), :portfolio(1)]
 }
 
 test "left-out pictures hold a burst together, but aren't among its pieces" {
-  pictures = [at(0), at(3, :nobody), at(6, :nobody), at(9), at(30, :nobody)]
+  pictures = [at(0s), at(3s, :nobody), at(6s, :nobody), at(9s), at(30s, :nobody)]
   sorting = sort(turns_of([2]), pictures, 3s, :turn)
   expect pictures_by_burst(sorting) == [[0, 3]]
   expect (sorting.retakes, sorting.missed_pieces) == (0, 0)
 }
 
 test "different pupils' pictures are parted across one that's left out" {
-  expect places([1, 1, 1], [at(0, :pupil(0)), at(2, :nobody), at(4, :pupil(2)), at(5)])
+  expect places([1, 1, 1], [at(0s, :pupil(0)), at(2s, :nobody), at(4s, :pupil(2)), at(5s)])
     == [:portfolio(0), :left_out, :portfolio(2), :portfolio(2)]
 }
 
 test "a picture with no time waits unless it's identified" {
-  undated = Picture { name: "scan.png", taken: none }
-  expect places([1], [undated, Picture { ..undated, identity: :pupil(0) }])
-    == [:undated, :portfolio(0)]
+  expect places([1], [undated(), undated(:pupil(0))]) == [:undated, :portfolio(0)]
 }
 
 test "a pupil with no pieces only gets what's identified as theirs" {
-  expect places([0, 1], [at(0), at(20)]) == [:portfolio(1), :portfolio(1)]
-  expect places([0, 1], [at(0, :pupil(0)), at(20)]) == [:portfolio(0), :portfolio(1)]
-  expect places([0], [at(0)]) fails :no_pieces
+  expect places([0, 1], [at(0s), at(20s)]) == [:portfolio(1), :portfolio(1)]
+  expect places([0, 1], [at(0s, :pupil(0)), at(20s)]) == [:portfolio(0), :portfolio(1)]
+  expect places([0], [at(0s)]) fails :no_pieces
 }
 
 test "identifying a picture with no time puts no other in doubt" {
-  scan = Picture { name: "scan.png", taken: none, identity: :pupil(0) }
-  expect places([0, 1], [scan, at(0), at(20)]) == [:portfolio(0), :portfolio(1), :portfolio(1)]
+  scan = undated(:pupil(0))
+  expect places([0, 1], [scan, at(0s), at(20s)]) == [:portfolio(0), :portfolio(1), :portfolio(1)]
 }
 
 test "counts retakes and missed pieces" {
-  sorting = sort(turns_of([1, 2, 1]), [at(0), at(20, :pupil(0)), at(40, :pupil(2))], 3s)
+  sorting = sort(turns_of([1, 2, 1]), [at(0s), at(20s, :pupil(0)), at(40s, :pupil(2))], 3s)
   expect (sorting.retakes, sorting.missed_pieces) == (1, 2)
 }
 
 test "names the identified pictures that go against the sheet" {
   expect places(
     [1, 1, 1],
-    [at(0, :pupil(0)), at(20, :pupil(2)), at(40), at(60, :pupil(1))],
+    [at(0s, :pupil(0)), at(20s, :pupil(2)), at(40s), at(60s, :pupil(1))],
   ) fails :out_of_order(Frame { picture: 1, .. }, Frame { picture: 3, .. })
 }
 
-fn retake_at(seconds: Int, identity: Identity = :unknown) -> Picture {
-  Picture { ..at(seconds, identity), is_retake: true }
-}
-
 test "a retake joins the shot before it, whatever the pause" {
-  expect places([1, 1], [at(0), retake_at(20), at(20), retake_at(900), at(920)])
+  expect places([1, 1], [at(0s), retake_at(20s), at(20s), retake_at(900s), at(920s)])
     == [:portfolio(0), :portfolio(0), :portfolio(0), :portfolio(0), :portfolio(1)]
 }
 
 test "answers on either side of a chain don't break it up" {
-  pictures = [at(0, :pupil(0)), at(1), retake_at(2), at(3, :pupil(2))]
+  pictures = [at(0s, :pupil(0)), at(1s), retake_at(2s), at(3s, :pupil(2))]
   expect pictures_by_burst(sort(turns_of([1, 1, 1]), pictures, 3s)) == [[0], [1, 2], [3]]
 }
 
 test "in a turn, a chain is one piece, or none if it's all left out" {
-  pictures = [at(0), retake_at(20, :nobody), retake_at(40), at(41, :nobody), retake_at(60, :nobody)]
-  sorting = sort(turns_of([2]), pictures + [at(61)], 3s, :turn)
+  pictures = [
+    at(0s),
+    retake_at(20s, :nobody),
+    retake_at(40s),
+    at(41s, :nobody),
+    retake_at(60s, :nobody),
+  ]
+  sorting = sort(turns_of([2]), pictures + [at(61s)], 3s, :turn)
   expect pictures_by_burst(sorting) == [[0, 2, 5]]
   expect (sorting.retakes, sorting.missed_pieces) == (0, 0)
 }
@@ -93,16 +88,15 @@ test "in a turn, a chain is one piece, or none if it's all left out" {
 test "a chain can't hold two pupils' pictures, even if they have one time" {
   expect places(
     [1, 1],
-    [at(0, :pupil(0)), retake_at(20, :nobody), retake_at(40, :pupil(1))],
+    [at(0s, :pupil(0)), retake_at(20s, :nobody), retake_at(40s, :pupil(1))],
   ) fails :mixed_chain(Frame { picture: 0, .. }, Frame { picture: 2, .. })
-  expect places([1, 1], [at(0, :pupil(0)), at(0, :pupil(1)), retake_at(20)]) fails :mixed_chain(
+  expect places([1, 1], [at(0s, :pupil(0)), at(0s, :pupil(1)), retake_at(20s)]) fails :mixed_chain(
     Frame { picture: 0, .. },
     Frame { picture: 1, .. },
   )
 }
 
 type Pause = Int where 0 <= it <= 7
-type Label = unknown | also_unknown | of_turn(SmallPupil) | nobody
 type SmallRoll = List<(Pause, Label)> where it.size <= 10
 
 test "filed pictures follow the sheet, and identified ones are honored" (
@@ -113,11 +107,7 @@ test "filed pictures follow the sheet, and identified ones are honored" (
   var pictures = List<Picture>(), seconds = 0
   for (pause, label) in roll {
     seconds += pause
-    pictures.push(at(seconds, match label {
-      :unknown | :also_unknown => :unknown
-      :of_turn(turn) => :pupil(turns[turn % turns.size].pupil)
-      :nobody => :nobody
-    }))
+    pictures.push(at(1s * seconds, label.identity(turns)))
   }
 
   identified =
@@ -154,47 +144,14 @@ fn follows_sheet(pupils: [Pupil], turns: [Turn]) -> Bool {
   }
 }
 
-// In steps of 1.5s, so that times often tie, and a pause is often exactly the gap.
-type Tick = Int where 0 <= it <= 16
-type When = undated | at(Tick) | also_at(Tick) | early(Pause)
-type MixedRoll = List<(When, Label)> where it.size <= 9
-
-fn drawn_picture(when: When, label: Label, turns: [Turn]) -> Picture {
-  taken: Moment? = match when {
-    :undated => none
-    :at(tick) | :also_at(tick) => Moment.from_ms(1500 * tick)
-    :early(tick) => Moment.from_ms(1500 * tick)
-  }
-
-  identity: Identity = match label {
-    :of_turn(turn) if not turns.is_empty() => :pupil(turns[turn % turns.size].pupil)
-    :of_turn(_) | :unknown | :also_unknown => :unknown
-    :nobody => :nobody
-  }
-
-  Picture { name: "a.jpg", taken, identity }
-}
-
-type Retakes = List<Tick> where it.size <= 4
-
-// Each of the `retakes` picks one of the pictures.
-fn drawn_roll(roll: MixedRoll, retakes: Retakes, turns: [Turn]) -> List<Picture> {
-  var pictures = roll.map(((when, label)) => drawn_picture(when, label, turns))
-  for index, edit picture in pictures {
-    picture.is_retake = retakes.any(pick => pick % roll.size == index)
-  }
-
-  pictures
-}
-
 test "every picture goes where a list of all alignments puts it" (
   rows: SmallTurns,
-  roll: MixedRoll,
-  retakes: Retakes,
+  roll: ScatteredRoll,
+  retakes: RetakePicks,
   subject: Subject,
 ) {
   all_turns = rows.map(small => small.turn())
-  pictures = drawn_roll(roll, retakes, all_turns)
+  pictures = scattered_roll(roll, retakes, all_turns)
   bursts = model.bursts_in(pictures, 3s)
   turns = model.turns_in(all_turns, pictures, bursts)
   summaries = bursts.map(members => model.summary_of(pictures, members, subject))
@@ -254,11 +211,11 @@ fn pictures_by_burst(sorting: Sorting) -> List<List<Size>> {
 
 test "leaving out a picture takes it from its burst, and changes no burst otherwise" (
   rows: SmallTurns,
-  roll: MixedRoll,
-  retakes: Retakes,
+  roll: ScatteredRoll,
+  retakes: RetakePicks,
 ) {
   turns = rows.map(small => small.turn())
-  pictures = drawn_roll(roll, retakes, turns)
+  pictures = scattered_roll(roll, retakes, turns)
   whole = sort(turns, pictures, 3s) catch _ { return }
   for index, picture in pictures {
     if picture.identity is not :unknown { continue }
@@ -278,10 +235,10 @@ test "saving raw files as well moves no picture, and each goes with its JPEG" (
   subject: Subject,
 ) {
   turns = rows.map(small => small.turn())
-  var jpegs = List<Picture>(), files = List<Picture>(), jpeg_of = List<Size>(), tick = 0
+  var jpegs = List<Picture>(), files = List<Picture>(), jpeg_of = List<Size>(), ticks = 0
   for (pause, label, twin) in roll {
-    tick += 1 + pause / 3
-    jpeg = Picture { ..drawn_picture(:undated, label, turns), taken: Moment.from_ms(1500 * tick) }
+    ticks += 1 + pause / 3
+    jpeg = at(rolls.tick * ticks, label.identity(turns))
     raw = Picture { ..jpeg, identity: if label is :nobody { :nobody } else { :unknown } }
     files.append(match twin {
       :no_raw => [jpeg]

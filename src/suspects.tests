@@ -1,16 +1,8 @@
-import ./model { SmallPupil, SmallTurns }
-import ./sorting { Identity }
-
-fn rows_of(counts: [u32]) -> List<Turn> {
-  List.filled_by(counts.size, pupil => Turn { pupil, pieces: counts[pupil] })
-}
-
-fn at(time: Duration, identity: Identity = :unknown) -> Picture {
-  Picture { name: "a.jpg", taken: Moment.epoch() + time, identity }
-}
+import ./model { SmallTurns }
+import ./rolls { PacedRoll, PauseTicks, at, paced_roll, tick, turns_of }
 
 fn limit_for(counts: [u32], times: [Duration]) -> Duration {
-  usual_limit(rows_of(counts), times.map(time => at(time)), 3s)
+  usual_limit(turns_of(counts), times.map(time => at(time)), 3s)
 }
 
 test "the limit is half of the middle one of the longest pauses" {
@@ -29,7 +21,7 @@ test "with no pause to go by, the limit is 0" {
 
 // Returns the pictures on each side of each suspect pause, under a limit of 10s.
 fn suspects_in(pictures: [Picture]) -> List<(Size, Size)> {
-  sorted = sorting.sort(rows_of([1, 1]), pictures, 3s)
+  sorted = sorting.sort(turns_of([1, 1]), pictures, 3s)
   sides_of(find(pictures, sorted.bursts, 10s, :piece))
 }
 
@@ -56,40 +48,18 @@ test "suspects rank shortest first, then earliest, to the millisecond" {
   expect suspects_in([at(0s), at(5.002s), at(10.0039s), at(15.005s)]) == [(1, 2), (2, 3), (0, 1)]
 }
 
-// In steps of 1.5s, so that pauses often tie, or are exactly the gap or the limit.
-type Steps = Int where 0 <= it <= 9
-type Label = unknown | also_unknown | pupil(SmallPupil) | nobody | retake | undated
-type SmallRoll = List<(Steps, Label)> where it.size <= 10
-
-// The names are in the opposite order to the times.
-fn drawn_roll(roll: SmallRoll, turns: [Turn]) -> List<Picture> {
-  var pictures = List<Picture>(), time = 0s
-  for (steps, label) in roll {
-    time += 1.5s * steps
-    pictures.insert(0, match label {
-      :unknown | :also_unknown => at(time)
-      :pupil(row) => at(time, :pupil(turns[row % turns.size].pupil))
-      :nobody => at(time, :nobody)
-      :retake => Picture { ..at(time), is_retake: true }
-      :undated => Picture { ..at(time), taken: none }
-    })
-  }
-
-  pictures
-}
-
 test "the limit and the suspects are those of a plain model" (
   rows: SmallTurns,
-  roll: SmallRoll,
-  short: Steps,
+  roll: PacedRoll,
+  short: PauseTicks,
 ) {
   turns = rows.map(small => small.turn()) + [Turn { pupil: 4, pieces: 1 }]
-  pictures = drawn_roll(roll, turns)
+  pictures = paced_roll(roll, turns)
   usual = usual_limit(turns, pictures, 3s)
   expect usual == model.short_limit(turns, pictures, 3s)
 
   sorted = sorting.sort(turns, pictures, 3s) catch _ { return }
-  for limit in [usual, 1.5s * short] {
+  for limit in [usual, tick * short] {
     expect sides_of(find(pictures, sorted.bursts, limit, :piece))
       == model.suspects_in(pictures, 3s, limit)
     expect find(pictures, sorted.bursts, limit, :turn).is_empty()
@@ -98,14 +68,14 @@ test "the limit and the suspects are those of a plain model" (
 
 // It goes by the pictures alone, with no word of bursts.
 test "with nobody identified, two pupils' pictures are never close while nothing is in doubt" (
-  roll: SmallRoll,
-  short: Steps,
+  roll: PacedRoll,
+  short: PauseTicks,
 ) {
-  turns = rows_of([1, 2, 1])
-  var pictures = drawn_roll(roll, turns).filter(picture => picture.taken is not none)
+  turns = turns_of([1, 2, 1])
+  var pictures = paced_roll(roll, turns).filter(picture => picture.taken is not none)
   for edit picture in pictures { picture.identity = :unknown }
   sorted = sorting.sort(turns, pictures, 3s)
-  limit = 1.5s * short
+  limit = tick * short
   if advise(pictures, sorted, limit, :piece) is not :nothing_in_doubt { return }
   for one, first in pictures {
     for other, second in pictures {
