@@ -23,26 +23,38 @@ def picture_of(copy, folder, is_named):
     return copy.removeprefix(prefix)
 
 
-def lesson(name, pupils, late_retakes, size, is_named=False):
-    rng = random.Random(name)
-    counts = [rng.randint(1, 3) for _ in range(pupils)]
-    pieces = [f"Pupil {pupil}" for pupil, count in enumerate(counts) for _ in range(count)]
-    retaken = rng.sample(range(len(pieces)), late_retakes)
+# Writes a sheet with a row for each of the `counts`, and a roll with a picture for each (pupil,
+# pause before it) of the `pictures`. Returns the command to preview them, and whose each picture is.
+def write_lesson(name, counts, pictures, size):
     os.makedirs(f"{name}/roll")
     with open(f"{name}/sheet.csv", "w") as sheet:
         sheet.writelines(f"Pupil {pupil},{count}\n" for pupil, count in enumerate(counts))
 
     owners, seconds = {}, 0
-    for at, pupil in enumerate(pieces):
-        for pause in [20] + [2] * rng.randint(0, 1) + [9] * (at in retaken):
-            seconds += pause
-            picture = f"IMG_{len(owners):04}.jpg"
-            owners[picture] = pupil
-            with open(f"{name}/roll/{picture}", "wb") as file:
-                file.write(photo(seconds, size))
+    for at, (pupil, pause) in enumerate(pictures):
+        seconds += pause
+        picture = f"IMG_{at:04}.jpg"
+        owners[picture] = f"Pupil {pupil}"
+        with open(f"{name}/roll/{picture}", "wb") as file:
+            file.write(photo(seconds, size))
 
-    command = [os.environ["PROGRAM"], f"{name}/roll", f"{name}/sheet.csv", f"{name}/out", "--copy"]
-    command += ["--named"] * is_named
+    return [os.environ["PROGRAM"], f"{name}/roll", f"{name}/sheet.csv", f"{name}/out"], owners
+
+
+# The teacher copies on every run, and only ever answers with --identify.
+def settle_by_identifying(name, pupils, late_retakes, size, is_named=False):
+    rng = random.Random(name)
+    counts = [rng.randint(1, 3) for _ in range(pupils)]
+    pieces = [pupil for pupil, count in enumerate(counts) for _ in range(count)]
+    retaken = rng.sample(range(len(pieces)), late_retakes)
+    pictures = [
+        (pupil, pause)
+        for at, pupil in enumerate(pieces)
+        for pause in [20] + [2] * rng.randint(0, 1) + [9] * (at in retaken)
+    ]
+
+    command, owners = write_lesson(name, counts, pictures, size)
+    command += ["--copy"] + ["--named"] * is_named
     questions = 0
     while True:
         printed = subprocess.run(command, check=True, capture_output=True, text=True).stdout
@@ -65,23 +77,17 @@ def lesson(name, pupils, late_retakes, size, is_named=False):
     print(f"{name}: {len(owners)} pictures, {questions} questions")
 
 
-def lesson_with_hints(name, pupils, late_retakes, missed):
+# The teacher ties each suggested retake, identifies only when none is suggested, and copies last.
+def settle_by_tying_retakes(name, pupils, late_retakes, missed):
     rng = random.Random(name)
     unlucky = rng.sample(range(pupils), late_retakes + missed)
-    os.makedirs(f"{name}/roll")
-    with open(f"{name}/sheet.csv", "w") as sheet:
-        sheet.writelines(f"Pupil {pupil},1\n" for pupil in range(pupils))
+    pictures = [
+        (pupil, pause)
+        for pupil in sorted(set(range(pupils)) - set(unlucky[late_retakes:]))
+        for pause in [rng.randint(20, 40)] + [rng.randint(4, 9)] * (pupil in unlucky)
+    ]
 
-    owners, seconds = {}, 0
-    for pupil in sorted(set(range(pupils)) - set(unlucky[late_retakes:])):
-        for pause in [rng.randint(20, 40)] + [rng.randint(4, 9)] * (pupil in unlucky):
-            seconds += pause
-            picture = f"IMG_{len(owners):04}.jpg"
-            owners[picture] = f"Pupil {pupil}"
-            with open(f"{name}/roll/{picture}", "wb") as file:
-                file.write(photo(seconds, 100))
-
-    command = [os.environ["PROGRAM"], f"{name}/roll", f"{name}/sheet.csv", f"{name}/out"]
+    command, owners = write_lesson(name, [1] * pupils, pictures, size=100)
     tied = questions = 0
     while True:
         printed = subprocess.run(command, check=True, capture_output=True, text=True).stdout
@@ -103,9 +109,9 @@ def lesson_with_hints(name, pupils, late_retakes, missed):
     print(f"{name}: {len(owners)} pictures, {tied} retakes tied, {questions} questions")
 
 
-lesson("class", pupils=15, late_retakes=2, size=4_000_000)
-lesson("school", pupils=300, late_retakes=2, size=100)
-lesson("named school", pupils=300, late_retakes=2, size=100, is_named=True)
-lesson_with_hints("retakes", pupils=30, late_retakes=3, missed=0)
-lesson_with_hints("canceled", pupils=30, late_retakes=1, missed=1)
-lesson_with_hints("school retakes", pupils=300, late_retakes=12, missed=1)
+settle_by_identifying("class", pupils=15, late_retakes=2, size=4_000_000)
+settle_by_identifying("school", pupils=300, late_retakes=2, size=100)
+settle_by_identifying("named school", pupils=300, late_retakes=2, size=100, is_named=True)
+settle_by_tying_retakes("retakes", pupils=30, late_retakes=3, missed=0)
+settle_by_tying_retakes("canceled", pupils=30, late_retakes=1, missed=1)
+settle_by_tying_retakes("school retakes", pupils=300, late_retakes=12, missed=1)
