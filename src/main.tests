@@ -8,12 +8,15 @@ import ./align { Turn }
 import ./ledger { Files }
 import ./leftovers
 import ./model
-import ./samples { photo }
+import ./samples { Format, photo }
 
-// The pictures are roll/1.jpg and so on, taken at these `times` in seconds.
-fn with_lesson(sheet_text: Str, times: [Int], scene: fn()) {
+// The pictures are roll/1.jpg or roll/1.tif and so on, taken at these `times` in seconds.
+fn with_lesson(sheet_text: Str, times: [Int], format: Format = :jpeg, scene: fn()) {
   scenarios.run(main, autostart: false, files: [("sheet.csv", sheet_text)], () => {
-    for at, seconds in times { write_file("roll/{at + 1}.jpg", photo(seconds)) }
+    for at, seconds in times {
+      write_file("roll/{at + 1}.{format.extension}", photo(seconds, format: format))
+    }
+
     scene()
   })
 }
@@ -62,7 +65,7 @@ test "--gap sets how long a pause ends a burst" with scenarios {
 }
 
 test "a pause of just the gap doesn't end a burst, and a second more does" with scenarios {
-  with_tiffs("Ann,1\nBen,1\n", [0, 10, 21], () => {
+  with_lesson("Ann,1\nBen,1\n", [0, 10, 21], format: :tiff, () => {
     expect run_tool("--gap 10s") == CommandResult {
       stdout: """
         Burst  Taken                Picture  Goes to
@@ -91,7 +94,7 @@ test "with --burst turn, the sizes of the bursts show who missed a turn" with sc
 }
 
 test "with --burst turn, the gap is 15s" with scenarios {
-  with_tiffs("Ann,2\nBen,1\nCara,3\n", [0, 15, 31, 40, 50], () => {
+  with_lesson("Ann,2\nBen,1\nCara,3\n", [0, 15, 31, 40, 50], format: :tiff, () => {
     expect run_tool("--burst turn") == CommandResult {
       stdout: """
         Burst  Taken                Picture  Goes to
@@ -130,29 +133,34 @@ test "points out what the teacher may not expect" with scenarios {
 }
 
 test "previews a spreadsheet's sheet, and passes over a hidden picture" with scenarios {
-  with_tiffs("Name;Pieces\nLee, Ann;1;clay\nBen;0\nCara;1\nlee, ann;1\n", [0, 30, 60], () => {
-    write_file("roll/clip.mov", "a film\n")
-    shoot_tiff(".hidden.tif", 90)
-    expect run_tool() == CommandResult {
-      stdout: """
-        Burst  Taken                Picture  Goes to
-            1  2027-01-06 09:00:00  1.tif    Lee, Ann
-            2  2027-01-06 09:00:30  2.tif    Cara
-            3  2027-01-06 09:01:00  3.tif    Lee, Ann
+  with_lesson(
+    "Name;Pieces\nLee, Ann;1;clay\nBen;0\nCara;1\nlee, ann;1\n",
+    [0, 30, 60],
+    format: :tiff,
+    () => {
+      write_file("roll/clip.mov", "a film\n")
+      write_file("roll/.hidden.tif", photo(90, format: :tiff))
+      expect run_tool() == CommandResult {
+        stdout: """
+          Burst  Taken                Picture  Goes to
+              1  2027-01-06 09:00:00  1.tif    Lee, Ann
+              2  2027-01-06 09:00:30  2.tif    Cara
+              3  2027-01-06 09:01:00  3.tif    Lee, Ann
 
-        The sheet has 3 pieces and the roll has 3 bursts, which fit best with 0 retakes and 0 missed pieces.
-        Pictures for portfolios: 3. Unsorted: 0.
-        No pictures for: Ben
-        In several rows, taken as one pupil: Lee, Ann
-        Skipped, as not picture files: clip.mov
+          The sheet has 3 pieces and the roll has 3 bursts, which fit best with 0 retakes and 0 missed pieces.
+          Pictures for portfolios: 3. Unsorted: 0.
+          No pictures for: Ben
+          In several rows, taken as one pupil: Lee, Ann
+          Skipped, as not picture files: clip.mov
 
-        This is a preview. Add --copy to copy 3 pictures.
+          This is a preview. Add --copy to copy 3 pictures.
 
-        Nothing is in doubt. Still, a retake can hide a missed piece, so glance over the list.
+          Nothing is in doubt. Still, a retake can hide a missed piece, so glance over the list.
 
-        """,
-    }
-  })
+          """,
+      }
+    },
+  )
 }
 
 test "shortens a long list of candidates" with scenarios {
@@ -162,7 +170,7 @@ test "shortens a long list of candidates" with scenarios {
 }
 
 test "the question shortens a long list of candidates too" with scenarios {
-  with_tiffs("Ann,1\nBen,1\nCara,1\nDev,1\nEve,1\n", [0], () => {
+  with_lesson("Ann,1\nBen,1\nCara,1\nDev,1\nEve,1\n", [0], format: :tiff, () => {
     expect run_tool() == CommandResult {
       stdout: """
         Burst  Taken                Picture  Goes to
@@ -216,7 +224,7 @@ test "refuses input that it can't use" with scenarios {
 }
 
 test "a first row with a bad count is refused, even if it starts like a heading" with scenarios {
-  with_tiffs("Student A,two\nBen,1\n", [0, 30], () => {
+  with_lesson("Student A,two\nBen,1\n", [0, 30], format: :tiff, () => {
     expect run_tool("--copy")
       == refusal(1, "sheet.csv, line 1: expected a name and a number of pieces, as in Ann,2")
     expect files_in("out") == ""
@@ -342,7 +350,7 @@ test "--short changes nothing but the advice" (pairs: Pairs) with scenarios {
 }
 
 test "the suggested option quotes a name that has a space" with scenarios {
-  with_tiffs("Ann,1\n", [0], () => {
+  with_lesson("Ann,1\n", [0], format: :tiff, () => {
     write_file("roll/my scan.png", "no capture time\n")
     expect run_tool() == CommandResult {
       stdout: """
@@ -386,7 +394,7 @@ test "a file of identified pictures works as the option does" with scenarios {
 }
 
 fn with_two_files_of_answers(scene: fn()) {
-  with_tiffs("Ann,1\nBen,1\nCara,1\n", [0, 30, 60], () => {
+  with_lesson("Ann,1\nBen,1\nCara,1\n", [0, 30, 60], format: :tiff, () => {
     write_file("a.csv", "2.tif,Ann\n")
     write_file("b.csv", "Picture,Pupil\n3.tif,Cara\n")
     scene()
@@ -489,7 +497,7 @@ test "refuses identified pictures that it can't honor" with scenarios {
 }
 
 test "answers that go against the sheet's order copy nothing" with scenarios {
-  with_tiffs("Ann,1\nBen,1\n", [0, 30], () => {
+  with_lesson("Ann,1\nBen,1\n", [0, 30], format: :tiff, () => {
     expect run_tool("--copy -i 1.tif=Ben -i 2.tif=Ann") == refusal(
       1,
       "2.tif (Ann) was taken after 1.tif (Ben), which goes against the sheet's order. "
@@ -626,7 +634,7 @@ test "a portfolio that needed no copies is still found after its name is correct
 }
 
 test "an old copy is taken out of a marked folder, but not out of an unmarked one" with scenarios {
-  with_tiffs("Ann,1\n", [0], () => {
+  with_lesson("Ann,1\n", [0], format: :tiff, () => {
     write_file("out/Anne/.portfolio", "")
     for folder in ["Anne", "Exhibition"] { write_tiff("out/{folder}/1.tif", "2027:01:06 09:00:00") }
     expect run_tool("--copy") == CommandResult {
@@ -712,19 +720,6 @@ test "an edited copy with a pupil's name in front is pointed out" with scenarios
 
 fn write_tiff(path: Str, taken: Str) { write_file(path, samples.flat_tiff([samples.taken(taken)])) }
 
-fn shoot_tiff(name: Str, seconds: Int) {
-  clock = "09:{(seconds / 60).zero_pad(2)}:{(seconds % 60).zero_pad(2)}"
-  write_tiff("roll/{name}", "2027:01:06 {clock}")
-}
-
-// The pictures are roll/1.tif and so on, taken at these `times` in seconds.
-fn with_tiffs(sheet_text: Str, times: [Int], scene: fn()) {
-  with_lesson(sheet_text, [], () => {
-    for at, seconds in times { shoot_tiff("{at + 1}.tif", seconds) }
-    scene()
-  })
-}
-
 fn both_for_ben(rows: Str, counts: Str, changes: Str) -> CommandResult {
   CommandResult {
     stdout: """
@@ -754,7 +749,7 @@ fn first_is_bens(changes: Str) -> CommandResult {
 }
 
 test "an old copy is pointed out after an edit in the roll drops the time" with scenarios {
-  with_tiffs("Ann,1\nBen,1\n", [0, 30], () => {
+  with_lesson("Ann,1\nBen,1\n", [0, 30], format: :tiff, () => {
     expect run_tool("--copy").exit_code == 0
     write_file("roll/1.tif", "edited, with no time")
     expect run_tool("--copy -i 1.tif=Ben -i 2.tif=Ben") == both_for_ben(
@@ -769,7 +764,7 @@ test "an old copy is pointed out after an edit in the roll drops the time" with 
 }
 
 test "an old copy is pointed out after an edit drops the fraction of a second" with scenarios {
-  with_tiffs("Ann,1\nBen,1\n", [], () => {
+  with_lesson("Ann,1\nBen,1\n", [], format: :tiff, () => {
     (whole, edited) = each(("roll", "out/Ann"), ("out/Ann", "roll"))
     fraction = samples.fraction("75")
     write_file("{whole}/1.tif", samples.tiff([samples.taken("2027:01:06 09:00:00"), fraction]))
@@ -826,7 +821,7 @@ test "last week's raw file isn't called an edited copy, unless it has no namesak
 }
 
 test "a named copy is pointed out, and left alone, after its folder is renamed" with scenarios {
-  with_tiffs("Ann,1\nBen,1\n", [0, 30], () => {
+  with_lesson("Ann,1\nBen,1\n", [0, 30], format: :tiff, () => {
     write_file("out/Ann/.portfolio", "")
     for path in ["Ann/Anne - 1.tif", "Ann/Sunset - 1~2.tif", "unsorted/1.tif"] {
       write_tiff("out/{path}", "2027:01:06 09:00:00")
@@ -869,7 +864,7 @@ fn make_unreadable(path: Path) {
 }
 
 test "a renamed file that can't be read doesn't stop the filing" with scenarios {
-  with_tiffs("Ann,1\nBen,1\n", [0, 30], () => {
+  with_lesson("Ann,1\nBen,1\n", [0, 30], format: :tiff, () => {
     write_tiff("out/Ann/Sunset - 1.tif", "2027:01:06 09:00:00")
     make_unreadable("out/Ann/Sunset - 1.tif")
     expect run_tool("-i 1.tif=Ben --copy") == first_is_bens("Copied 2 pictures.")
@@ -959,7 +954,7 @@ test "the warnings are a plain model's, and change nothing else" (count: Lots) w
 
 // 2.tif is a slow retake of Ann's piece, and Cara or Dev missed a turn.
 fn with_slow_retake(scene: fn()) {
-  with_tiffs("Ann,1\nBen,1\nCara,1\nDev,1\n", [0, 6, 36, 66], scene)
+  with_lesson("Ann,1\nBen,1\nCara,1\nDev,1\n", [0, 6, 36, 66], format: :tiff, scene)
 }
 
 test "asks about a short pause between two pupils, and files as usual" with scenarios {
@@ -1013,7 +1008,7 @@ test "identifying both pictures, or a lower limit, settles a short pause" with s
 }
 
 test "a shorter pause within one pupil's work doesn't hide one between two" with scenarios {
-  with_tiffs("Ann,7\nBen,1\nCara,1\n", [0, 4, 8, 12, 16, 20, 24, 114, 184], () => {
+  with_lesson("Ann,7\nBen,1\nCara,1\n", [0, 4, 8, 12, 16, 20, 24, 114, 184], format: :tiff, () => {
     expect run_tool().stdout.contains("Nothing is in doubt.")
     expect run_tool("--short 2m").stdout.contains("Check 9.tif (Cara), taken only 70s after 8.tif")
     expect run_tool("--short 2m -i 8.tif=Ben -i 9.tif=Cara").stdout
@@ -1023,7 +1018,7 @@ test "a shorter pause within one pupil's work doesn't hide one between two" with
 }
 
 test "a slow retake within one pupil's work isn't asked about, but can be said" with scenarios {
-  with_tiffs("Ann,2\nBen,1\nCara,1\n", [0, 6, 36, 66], () => {
+  with_lesson("Ann,2\nBen,1\nCara,1\n", [0, 6, 36, 66], format: :tiff, () => {
     preview = run_tool().stdout
     expect preview.contains("3.tif    Ben\n") and preview.contains("Nothing is in doubt.")
     expect run_tool("--retake 2.tif").stdout.contains("3.tif    unsorted (Ann or Ben)\n")
@@ -1031,7 +1026,7 @@ test "a slow retake within one pupil's work isn't asked about, but can be said" 
 }
 
 test "a pause is printed in whole seconds, rounded down" with scenarios {
-  with_tiffs("Ann,1\nBen,1\n", [0], () => {
+  with_lesson("Ann,1\nBen,1\n", [0], format: :tiff, () => {
     tags = [samples.taken("2027:01:06 09:00:05"), samples.fraction("999")]
     write_file("roll/2.tif", samples.tiff(tags))
     expect run_tool("--short 6s").stdout.contains("taken only 5s after")
@@ -1040,7 +1035,7 @@ test "a pause is printed in whole seconds, rounded down" with scenarios {
 }
 
 test "lists possible retakes while pictures wait" with scenarios {
-  with_tiffs("Ann,2\nBen,1\nCara,1\n", [0, 8, 28, 33, 63], () => {
+  with_lesson("Ann,2\nBen,1\nCara,1\n", [0, 8, 28, 33, 63], format: :tiff, () => {
     expect run_tool() == CommandResult {
       stdout: """
         Burst  Taken                Picture  Goes to
@@ -1068,7 +1063,7 @@ test "lists possible retakes while pictures wait" with scenarios {
 }
 
 test "five possible retakes are listed at most, and only if a retake is counted" with scenarios {
-  with_tiffs("Ann,2\n", [0, 9, 13, 21, 25, 32, 38, 68], () => {
+  with_lesson("Ann,2\n", [0, 9, 13, 21, 25, 32, 38, 68], format: :tiff, () => {
     write_file("roll/scan.png", "no capture time")
     expect run_tool("--short 10s").stdout.contains(
       "\n\nPossible retakes: 3.tif (4s after 2.tif), 5.tif (4s after 4.tif), 7.tif (6s after 6.tif), "
@@ -1116,7 +1111,7 @@ test "--retake takes the pictures back from the neighbors" with scenarios {
 }
 
 test "a raw file ties its whole shot, even to one that's left out" with scenarios {
-  with_tiffs("Ann,1\nBen,1\n", [0, 30, 50, 70], () => {
+  with_lesson("Ann,1\nBen,1\n", [0, 30, 50, 70], format: :tiff, () => {
     write_file("roll/3.cr3", "raw 3.cr3")
     write_file("answers.csv", "2.tif,-\n3.cr3,.retake\n")
     expect run_tool("--identified answers.csv --retake roll/4.tif") == CommandResult {
@@ -1142,8 +1137,8 @@ test "a raw file ties its whole shot, even to one that's left out" with scenario
 }
 
 test "says when a retake is tied only to a blur that's left out" with scenarios {
-  with_tiffs("Ann,1\nBen,1\nCara,1\n", [0, 10, 40], () => {
-    shoot_tiff("x.tif", 5)
+  with_lesson("Ann,1\nBen,1\nCara,1\n", [0, 10, 40], format: :tiff, () => {
+    write_file("roll/x.tif", photo(5, format: :tiff))
     expect run_tool("-i x.tif=- --retake 2.tif") == CommandResult {
       stdout: """
         Burst  Taken                Picture  Goes to
@@ -1169,9 +1164,9 @@ test "says when a retake is tied only to a blur that's left out" with scenarios 
 }
 
 test "that line names the start of the chain, and isn't given for the first burst" with scenarios {
-  with_tiffs("Ann,1\nBen,1\n", [5, 7, 45], () => {
+  with_lesson("Ann,1\nBen,1\n", [5, 7, 45], format: :tiff, () => {
     for (name, seconds) in [("w.tif", 0), ("x.tif", 35), ("y.tif", 40)] {
-      shoot_tiff(name, seconds)
+      write_file("roll/{name}", photo(seconds, format: :tiff))
     }
 
     write_file("roll/notes.txt", "clay\n")
@@ -1213,7 +1208,7 @@ fn shoot_marked(marks: MarkedRoll) -> List<Picture> {
   for at, (steps, mark) in marks {
     if at > 0 { seconds += 2 * steps }
     name = "{9 - at}.tif"
-    shoot_tiff(name, seconds)
+    write_file("roll/{name}", photo(seconds, format: :tiff))
     pictures.insert(0, Picture {
       name,
       taken: Moment.from_seconds(seconds),
@@ -1265,7 +1260,7 @@ test "a retake joins the picture before it, or I'm told how to join them" (marks
 }
 
 test "with --burst turn, a retake is no further piece" with scenarios {
-  with_tiffs("Ann,2\nBen,1\n", [0, 5, 25, 85], () => {
+  with_lesson("Ann,2\nBen,1\n", [0, 5, 25, 85], format: :tiff, () => {
     expect run_tool("--burst turn --retake 3.tif") == CommandResult {
       stdout: """
         Burst  Taken                Picture  Goes to
@@ -1358,7 +1353,9 @@ test "only --one-lesson lets a longer pause through" with scenarios {
   })
 }
 
-fn with_ann_and_mary_jo(scene: fn()) { with_tiffs("Ann,2\nMary Jo,1\n", [0, 30, 60], scene) }
+fn with_ann_and_mary_jo(scene: fn()) {
+  with_lesson("Ann,2\nMary Jo,1\n", [0, 30, 60], format: :tiff, scene)
+}
 
 fn ann_and_mary_jo_report(changes: Str, ann: Str = "Ann") -> CommandResult {
   CommandResult {
@@ -1424,7 +1421,7 @@ test "--named leaves a picture that's already in its portfolio as it is" with sc
 }
 
 test "a picture only gets a pupil's name once it leaves unsorted" with scenarios {
-  with_tiffs("Ann,1\nBen,1\n", [0, 30, 60], () => {
+  with_lesson("Ann,1\nBen,1\n", [0, 30, 60], format: :tiff, () => {
     folder = each("unsorted", "Unsorted")
     write_tiff("out/{folder}/2.tif", "2026:12:30 09:00:00")
     expect run_tool("--named --copy") == CommandResult {

@@ -110,8 +110,17 @@ fn big(fields: [(Int, Int)]) -> List<u8> {
   out
 }
 
-// A JPEG that was taken some seconds after 09:00 on 2027-01-06.
-pub fn photo(seconds: Int, scan: Str = "") -> List<u8> {
+pub table Format | extension: Str {
+  jpeg           | "jpg"
+  tiff           | "tif"
+}
+
+// A picture that was taken some seconds after 09:00 on 2027-01-06.
+pub fn photo(seconds: Int, scan: Str = "", format: Format = :jpeg) -> List<u8> {
   clock = "09:{(seconds / 60).zero_pad(2)}:{(seconds % 60).zero_pad(2)}"
-  jpeg(tiff([taken("2027:01:06 {clock}")]), scan)
+  tags = [taken("2027:01:06 {clock}")]
+  match format {
+    :jpeg => jpeg(tiff(tags), scan)
+    :tiff => concat([flat_tiff(tags), scan])
+  }
 }
