@@ -32,6 +32,12 @@ fn refusal(exit_code: Int, message: Str) -> CommandResult {
   CommandResult { exit_code, stderr: "portfolios: {message}\n" }
 }
 
+// The whole report of a run that leaves nothing in doubt. `alignment` is its table and summary.
+fn settled_report(alignment: Str, changes: Str) -> CommandResult {
+  advice = "Nothing is in doubt. Still, a retake can hide a missed piece, so glance over the list."
+  CommandResult { stdout: "{alignment}\n\n{changes}\n\n{advice}\n" }
+}
+
 test "previews where each picture goes" with scenarios {
   with_retake(() => {
     expect run_tool() == CommandResult {
@@ -720,42 +726,34 @@ test "an edited copy with a pupil's name in front is pointed out" with scenarios
 
 fn write_tiff(path: Str, taken: Str) { write_file(path, samples.flat_tiff([samples.taken(taken)])) }
 
-fn both_for_ben(rows: Str, counts: Str, changes: Str) -> CommandResult {
-  CommandResult {
-    stdout: """
-      Burst  Taken                Picture  Goes to
-      {rows}
+// How Ann's and Ben's sheet lines up when 1.tif, at 0s, is identified as Ben's, and 2.tif is at
+// 30s.
+const both_for_ben = """
+  Burst  Taken                Picture  Goes to
+      1  2027-01-06 09:00:00  1.tif    Ben (identified)
+      2  2027-01-06 09:00:30  2.tif    Ben
 
-      The sheet has 2 pieces and the roll has {counts} and 1 missed piece.
-      Pictures for portfolios: 2. Unsorted: 0.
-      No pictures for: Ann
-
-      {changes}
-
-      Nothing is in doubt. Still, a retake can hide a missed piece, so glance over the list.
-
-      """,
-  }
-}
-
-// The report when 1.tif, at 0s, is identified as Ben's, and so 2.tif, at 30s, is his too.
-fn first_is_bens(changes: Str) -> CommandResult {
-  both_for_ben(
-    "    1  2027-01-06 09:00:00  1.tif    Ben (identified)\n"
-      + "    2  2027-01-06 09:00:30  2.tif    Ben",
-    "2 bursts, which fit best with 1 retake",
-    changes,
-  )
-}
+  The sheet has 2 pieces and the roll has 2 bursts, which fit best with 1 retake and 1 missed piece.
+  Pictures for portfolios: 2. Unsorted: 0.
+  No pictures for: Ann
+  """
 
 test "an old copy is pointed out after an edit in the roll drops the time" with scenarios {
   with_lesson("Ann,1\nBen,1\n", [0, 30], format: :tiff, () => {
     expect run_tool("--copy").exit_code == 0
     write_file("roll/1.tif", "edited, with no time")
-    expect run_tool("--copy -i 1.tif=Ben -i 2.tif=Ben") == both_for_ben(
-      "    1  2027-01-06 09:00:30  2.tif    Ben (identified)\n"
-        + "    -  unknown              1.tif    Ben (identified)",
-      "1 burst, which fit best with 0 retakes",
+    alignment = """
+      Burst  Taken                Picture  Goes to
+          1  2027-01-06 09:00:30  2.tif    Ben (identified)
+          -  unknown              1.tif    Ben (identified)
+
+      The sheet has 2 pieces and the roll has 1 burst, which fit best with 0 retakes and 1 missed piece.
+      Pictures for portfolios: 2. Unsorted: 0.
+      No pictures for: Ann
+      """
+
+    expect run_tool("--copy -i 1.tif=Ben -i 2.tif=Ben") == settled_report(
+      alignment,
       "Left in Ann, but may be edited copies that don't belong there: 1.tif\nCopied 1 picture.",
     )
 
@@ -773,9 +771,10 @@ test "an old copy is pointed out after an edit drops the fraction of a second" w
     // These two are less than a second apart, but not in the same one.
     write_file("roll/2.tif", samples.tiff([samples.taken("2027:01:06 09:00:30"), fraction]))
     write_tiff("out/Ann/2.tif", "2027:01:06 09:00:31")
-    expect run_tool("-i 1.tif=Ben") == first_is_bens(
+    expect run_tool("-i 1.tif=Ben") == settled_report(
+      both_for_ben,
       "Left in Ann, but may be edited copies that don't belong there: 1.tif\n"
-        + "This is a preview. Add --copy to copy 2 pictures."
+        + "This is a preview. Add --copy to copy 2 pictures.",
     )
   })
 }
@@ -833,7 +832,7 @@ test "a named copy is pointed out, and left alone, after its folder is renamed" 
 
     write_tiff("out/Ann/Anne - 2.tif", "2026:12:30 09:00:30")
     write_file("out/unsorted/2.tif", "edited, with no time")
-    expect run_tool("--named --copy -i 1.tif=Ben") == first_is_bens("""
+    expect run_tool("--named --copy -i 1.tif=Ben") == settled_report(both_for_ben, """
       Left in unsorted, but may be edited copies that don't belong there: 2.tif
       Left in Ann, but these renamed copies don't belong there: Anne - 1.tif, Sunset - 1~2.tif
       Old copies removed from unsorted: 1.tif
@@ -867,7 +866,7 @@ test "a renamed file that can't be read doesn't stop the filing" with scenarios 
   with_lesson("Ann,1\nBen,1\n", [0, 30], format: :tiff, () => {
     write_tiff("out/Ann/Sunset - 1.tif", "2027:01:06 09:00:00")
     make_unreadable("out/Ann/Sunset - 1.tif")
-    expect run_tool("-i 1.tif=Ben --copy") == first_is_bens("Copied 2 pictures.")
+    expect run_tool("-i 1.tif=Ben --copy") == settled_report(both_for_ben, "Copied 2 pictures.")
   })
 }
 
@@ -1357,32 +1356,23 @@ fn with_ann_and_mary_jo(scene: fn()) {
   with_lesson("Ann,2\nMary Jo,1\n", [0, 30, 60], format: :tiff, scene)
 }
 
-fn ann_and_mary_jo_report(changes: Str, ann: Str = "Ann") -> CommandResult {
-  CommandResult {
-    stdout: """
-      Burst  Taken                Picture  Goes to
-          1  2027-01-06 09:00:00  1.tif    {ann}
-          2  2027-01-06 09:00:30  2.tif    {ann}
-          3  2027-01-06 09:01:00  3.tif    Mary Jo
+const ann_and_mary_jo = """
+  Burst  Taken                Picture  Goes to
+      1  2027-01-06 09:00:00  1.tif    Ann
+      2  2027-01-06 09:00:30  2.tif    Ann
+      3  2027-01-06 09:01:00  3.tif    Mary Jo
 
-      The sheet has 3 pieces and the roll has 3 bursts, which fit best with 0 retakes and 0 missed pieces.
-      Pictures for portfolios: 3. Unsorted: 0.
-
-      {changes}
-
-      Nothing is in doubt. Still, a retake can hide a missed piece, so glance over the list.
-
-      """,
-  }
-}
+  The sheet has 3 pieces and the roll has 3 bursts, which fit best with 0 retakes and 0 missed pieces.
+  Pictures for portfolios: 3. Unsorted: 0.
+  """
 
 test "--named puts the pupil's name on each copy, and copies only once" with scenarios {
   with_ann_and_mary_jo(() => {
     expect run_tool("--named")
-      == ann_and_mary_jo_report("This is a preview. Add --copy to copy 3 pictures.")
-    expect run_tool("--named --copy") == ann_and_mary_jo_report("Copied 3 pictures.")
+      == settled_report(ann_and_mary_jo, "This is a preview. Add --copy to copy 3 pictures.")
+    expect run_tool("--named --copy") == settled_report(ann_and_mary_jo, "Copied 3 pictures.")
     expect run_tool("{each("--named", "")} --copy")
-      == ann_and_mary_jo_report("The portfolios are up to date.")
+      == settled_report(ann_and_mary_jo, "The portfolios are up to date.")
     expect files_in("out") == "Ann/Ann - 1.tif Ann/Ann - 2.tif Mary Jo/Mary Jo - 3.tif"
   })
 }
@@ -1391,8 +1381,9 @@ test "a named copy is numbered just if another file has its new name" with scena
   with_ann_and_mary_jo(() => {
     write_tiff("out/Ann/Ann - 1.tif", "2026:12:30 09:00:00")
     write_tiff("out/Mary Jo/3.tif", "2026:12:30 09:00:00")
-    expect run_tool("--named --copy") == ann_and_mary_jo_report(
-      "Ann has another Ann - 1.tif, so this one is named Ann - 1~2.tif.\nCopied 3 pictures."
+    expect run_tool("--named --copy") == settled_report(
+      ann_and_mary_jo,
+      "Ann has another Ann - 1.tif, so this one is named Ann - 1~2.tif.\nCopied 3 pictures.",
     )
 
     expect read_file_bytes("out/Ann/Ann - 1~2.tif") == read_file_bytes("roll/1.tif")
@@ -1404,10 +1395,10 @@ test "a named copy is spelled as its folder is" with scenarios {
     write_file("sheet.csv", "ann,2\nMary Jo,1\n")
     write_tiff("out/Ann/Ann - 2.tif", "2026:12:30 09:00:00")
     write_tiff("out/Ann/Ann - 2~2.tif", "2026:12:23 09:00:00")
-    expect run_tool("--named") == ann_and_mary_jo_report(
+    expect run_tool("--named") == settled_report(
+      ann_and_mary_jo.replace("Ann", "ann"),
       "Ann has another Ann - 2.tif, so this one is named Ann - 2~3.tif.\n"
         + "This is a preview. Add --copy to copy 3 pictures.",
-      ann: "ann",
     )
   })
 }
@@ -1415,7 +1406,7 @@ test "a named copy is spelled as its folder is" with scenarios {
 test "--named leaves a picture that's already in its portfolio as it is" with scenarios {
   with_ann_and_mary_jo(() => {
     write_tiff("out/Ann/1.tif", "2027:01:06 09:00:00")
-    expect run_tool("--named --copy") == ann_and_mary_jo_report("Copied 2 pictures.")
+    expect run_tool("--named --copy") == settled_report(ann_and_mary_jo, "Copied 2 pictures.")
     expect files_in("out") == "Ann/1.tif Ann/Ann - 2.tif Mary Jo/Mary Jo - 3.tif"
   })
 }
