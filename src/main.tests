@@ -315,15 +315,15 @@ test "a raw file is copied with its JPEG, and stays if just the JPEG is left out
   })
 }
 
-// Pauses are in steps of 2s, so that shots often tie or share a burst.
-type Steps = Int where 0 <= it <= 3
-type Pairs = List<Steps> where 1 <= it.size <= 5
+// A pause in steps of 2s, so that shots often tie or share a burst.
+type TwoSecondSteps = Int where 0 <= it <= 3
+type PausesBetweenPairs = List<TwoSecondSteps> where 1 <= it.size <= 5
 
-test "an undated raw file is sorted just as if it had its JPEG's time" (pairs: Pairs)
+test "an undated raw file is sorted just as if it had its JPEG's time" (pauses: PausesBetweenPairs)
     with scenarios {
   with_lesson("Ann,2\nBen,{Sim.below(2)}\nCara,1\n", [], () => {
     var times = List<Int>(), options = "--burst {sim.one_of(["piece", "turn"])}"
-    for at, steps in pairs {
+    for at, steps in pauses {
       times.push((times.last() else 0) + 2 * steps)
       write_file("roll/{at}.jpg", photo(times[at]))
       write_file("roll/{at}.cr3", "raw {at}")
@@ -338,10 +338,14 @@ test "an undated raw file is sorted just as if it had its JPEG's time" (pairs: P
   })
 }
 
-test "--short changes nothing but the advice" (pairs: Pairs) with scenarios {
+// A pause is 1s and some steps of 4s, so that it may be under the gap or either side of the limit.
+type FourSecondSteps = Int where 0 <= it <= 3
+type Pauses = List<FourSecondSteps> where 1 <= it.size <= 5
+
+test "--short changes nothing but the advice" (pauses: Pauses) with scenarios {
   with_lesson("Ann,{1 + Sim.below(2)}\nBen,1\nCara,1\n", [0], () => {
     var seconds = 0, options = ""
-    for at, steps in pairs {
+    for at, steps in pauses {
       seconds += 1 + 4 * steps
       write_file("roll/{at + 2}.jpg", photo(seconds))
       options.add(sim.one_of(["", "", " --retake {at + 2}.jpg", " -i {at + 2}.jpg=Ben"]))
@@ -441,7 +445,8 @@ test "files of answers are refused if they disagree, or one can't be read" with 
 }
 
 type Said = ann | ben | nobody | retake
-type Answers = List<(Steps, Said)> where it.size <= 5
+type PictureNumber = Int where 1 <= it <= 4
+type Answers = List<(PictureNumber, Said)> where it.size <= 5
 
 test "answers count alike, however they're spread over files and options" (answers: Answers)
     with scenarios {
@@ -449,7 +454,7 @@ test "answers count alike, however they're spread over files and options" (answe
     var files: List<Text> = List.filled_by(3, _ => "Picture,Pupil\n".repeat(Sim.below(2)))
     var spread = List.filled_by(3, at => "--identified {at}.csv"), plain = List<Text>()
     for (number, said) in answers {
-      picture = "{number + 1}.jpg"
+      picture = "{number}.jpg"
       (option, cell) = match said {
         :ann | :ben => ("-i {picture}={said.name}", "{said.name}")
         :nobody => ("-i {picture}=-", "-")
@@ -870,14 +875,16 @@ test "a renamed file that can't be read doesn't stop the filing" with scenarios 
   })
 }
 
-type Weeks = List<Steps> where 2 <= it.size <= 5
+// How many places a week's sheet is rotated by, so that a reused name goes to another pupil.
+type Rotation = Int where 0 <= it <= 3
+type Weeks = List<Rotation> where 2 <= it.size <= 5
 
 // It goes by what the teacher did, with no word of the rule.
 test "with no edits, nothing is said not to belong, however names are reused" (weeks: Weeks)
     with scenarios {
   with_lesson("", [], () => {
-    for week, first in weeks {
-      write_file("sheet.csv", List.filled_by(3, at => "Pupil{(first + at) % 3},1\n").join(""))
+    for week, rotation in weeks {
+      write_file("sheet.csv", List.filled_by(3, at => "Pupil{(rotation + at) % 3},1\n").join(""))
       for at in 0..3 {
         write_tiff("roll/{at}.tif", "2027:02:{10 + week} 09:0{at}:00")
         write_file("roll/{at}.cr3", "raw {at} of week {week}")
@@ -1162,7 +1169,8 @@ test "says when a retake is tied only to a blur that's left out" with scenarios 
   })
 }
 
-test "that line names the start of the chain, and isn't given for the first burst" with scenarios {
+test "a retake that joins nothing names its chain's start, unless it's in the first burst"
+    with scenarios {
   with_lesson("Ann,1\nBen,1\n", [5, 7, 45], format: :tiff, () => {
     for (name, seconds) in [("w.tif", 0), ("x.tif", 35), ("y.tif", 40)] {
       write_file("roll/{name}", photo(seconds, format: :tiff))
@@ -1199,7 +1207,7 @@ test "that line names the start of the chain, and isn't given for the first burs
 }
 
 type Mark = plain | retake | left_out | left_out_retake | retake_of_bens
-type MarkedRoll = List<(Steps, Mark)> where 2 <= it.size <= 7
+type MarkedRoll = List<(TwoSecondSteps, Mark)> where 2 <= it.size <= 7
 
 // The names are in the opposite order to the times.
 fn shoot_marked(marks: MarkedRoll) -> List<Picture> {
