@@ -1,4 +1,4 @@
-// These tests run the real main on a simulated machine.
+// These tests run the real main on a simulated machine. Their shared helpers come first.
 import file_details
 import sim
 import server/scenarios {
@@ -11,7 +11,7 @@ import ./model
 import ./samples { Format, photo }
 
 // The pictures are roll/1.jpg or roll/1.tif and so on, taken at these `times` in seconds.
-fn with_lesson(sheet_text: Str, times: [Int], format: Format = :jpeg, scene: fn()) {
+pub fn with_lesson(sheet_text: Str, times: [Int], format: Format = :jpeg, scene: fn()) {
   scenarios.run(main, autostart: false, files: [("sheet.csv", sheet_text)], () => {
     for at, seconds in times {
       write_file("roll/{at + 1}.{format.extension}", photo(seconds, format: format))
@@ -22,21 +22,50 @@ fn with_lesson(sheet_text: Str, times: [Int], format: Format = :jpeg, scene: fn(
 }
 
 // One of the five bursts is a retake, which puts 3.jpg, 4.jpg and 5.jpg in doubt.
-fn with_retake(scene: fn()) {
+pub fn with_retake(scene: fn()) {
   with_lesson("Ann,2\nBen,1\nCara,1\n", [0, 20, 40, 42, 60, 80], scene)
 }
 
-fn run_tool(options: Str = "") -> CommandResult { run_command("roll sheet.csv out {options}") }
+// 2.tif is a slow retake of Ann's piece, and Cara or Dev missed a turn.
+pub fn with_slow_retake(scene: fn()) {
+  with_lesson("Ann,1\nBen,1\nCara,1\nDev,1\n", [0, 6, 36, 66], format: :tiff, scene)
+}
 
-fn refusal(exit_code: Int, message: Str) -> CommandResult {
+pub fn write_tiff(path: Str, taken: Str) {
+  write_file(path, samples.flat_tiff([samples.taken(taken)]))
+}
+
+pub fn run_tool(options: Str = "") -> CommandResult { run_command("roll sheet.csv out {options}") }
+
+pub fn refusal(exit_code: Int, message: Str) -> CommandResult {
   CommandResult { exit_code, stderr: "portfolios: {message}\n" }
 }
 
 // The whole report of a run that leaves nothing in doubt. `alignment` is its table and summary.
-fn settled_report(alignment: Str, changes: Str) -> CommandResult {
+pub fn settled_report(alignment: Str, changes: Str) -> CommandResult {
   advice = "Nothing is in doubt. Still, a retake can hide a missed piece, so glance over the list."
   CommandResult { stdout: "{alignment}\n\n{changes}\n\n{advice}\n" }
 }
+
+// Lists the files below a folder, apart from hidden ones.
+pub fn files_in(folder: Str) -> Text {
+  var paths = List<Text>()
+  main_host().edit_disk(disk => { paths = disk.files.keys() })
+  below = paths.filter_map(path => path.strip_prefix("{folder}/").map(rest => "{rest}"))
+  below.filter(path => not path.starts_with(".") and not path.contains("/.")).sorted().join(" ")
+}
+
+pub fn all_files() -> Files {
+  var files = Files()
+  main_host().edit_disk(disk => { files = disk.files })
+
+  // The fake disk holds a removed file for a while, under a key that no path can have.
+  files.retain((path, _) => not path.starts_with("\0"))
+  files
+}
+
+// A pause in steps of 2s, so that shots often tie or share a burst.
+pub type TwoSecondSteps = Int where 0 <= it <= 3
 
 test "previews where each picture goes" with scenarios {
   with_retake(() => {
@@ -315,8 +344,6 @@ test "a raw file is copied with its JPEG, and stays if just the JPEG is left out
   })
 }
 
-// A pause in steps of 2s, so that shots often tie or share a burst.
-type TwoSecondSteps = Int where 0 <= it <= 3
 type PausesBetweenPairs = List<TwoSecondSteps> where 1 <= it.size <= 5
 
 test "an undated raw file is sorted just as if it had its JPEG's time" (pauses: PausesBetweenPairs)
@@ -530,14 +557,6 @@ test "a refusal doesn't say that one of two pictures with the same time is later
   })
 }
 
-// Lists the files below a folder, apart from hidden ones.
-fn files_in(folder: Str) -> Text {
-  var paths = List<Text>()
-  main_host().edit_disk(disk => { paths = disk.files.keys() })
-  below = paths.filter_map(path => path.strip_prefix("{folder}/").map(rest => "{rest}"))
-  below.filter(path => not path.starts_with(".") and not path.contains("/.")).sorted().join(" ")
-}
-
 test "copies only when asked, and only once" with scenarios {
   with_retake(() => {
     expect run_tool().exit_code == 0 and files_in("out") == ""
@@ -728,8 +747,6 @@ test "an edited copy with a pupil's name in front is pointed out" with scenarios
     expect files_in("out") == "Ann/Ann - 1.jpg Ben/1.jpg"
   })
 }
-
-fn write_tiff(path: Str, taken: Str) { write_file(path, samples.flat_tiff([samples.taken(taken)])) }
 
 // How Ann's and Ben's sheet lines up when 1.tif, at 0s, is identified as Ben's, and 2.tif is at
 // 30s.
@@ -956,11 +973,6 @@ test "the warnings are a plain model's, and change nothing else" (count: Lots) w
     ledger.expect_changes_reported(preview, report, before, all_files())
     for file in listed { expect read_file_bytes(file.path()) == file.bytes() }
   })
-}
-
-// 2.tif is a slow retake of Ann's piece, and Cara or Dev missed a turn.
-fn with_slow_retake(scene: fn()) {
-  with_lesson("Ann,1\nBen,1\nCara,1\nDev,1\n", [0, 6, 36, 66], format: :tiff, scene)
 }
 
 test "asks about a short pause between two pupils, and files as usual" with scenarios {
@@ -1560,15 +1572,6 @@ type Teacher {
   pupils: List<Text> = [],
   answers: Map<Text, Text> = Map(),
   filled: Set<Text> = Set(),  // the folders that a run has filed a picture in
-}
-
-fn all_files() -> Files {
-  var files = Files()
-  main_host().edit_disk(disk => { files = disk.files })
-
-  // The fake disk holds a removed file for a while, under a key that no path can have.
-  files.retain((path, _) => not path.starts_with("\0"))
-  files
 }
 
 // Every picture is different, and about a third join the burst before them.
