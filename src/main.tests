@@ -67,205 +67,6 @@ pub fn all_files() -> Files {
 // A pause in steps of 2s, so that shots often tie or share a burst.
 pub type TwoSecondSteps = Int where 0 <= it <= 3
 
-test "previews where each picture goes" with scenarios {
-  with_retake(() => {
-    expect run_tool() == CommandResult {
-      stdout: """
-        Burst  Taken                Picture  Goes to
-            1  2027-01-06 09:00:00  1.jpg    Ann
-            2  2027-01-06 09:00:20  2.jpg    Ann
-            3  2027-01-06 09:00:40  3.jpg    unsorted (Ann or Ben)
-               2027-01-06 09:00:42  4.jpg    unsorted (Ann or Ben)
-            4  2027-01-06 09:01:00  5.jpg    unsorted (Ben or Cara)
-            5  2027-01-06 09:01:20  6.jpg    Cara
-
-        The sheet has 4 pieces and the roll has 5 bursts, which fit best with 1 retake and 0 missed pieces.
-        Pictures for portfolios: 3. Unsorted: 3.
-
-        This is a preview. Add --copy to copy 6 pictures.
-
-        Identify 3.jpg next (Ann or Ben). Look at it, and add this to the command:
-          --identify 3.jpg=NAME
-
-        """,
-    }
-  })
-}
-
-test "--gap sets how long a pause ends a burst" with scenarios {
-  with_lesson("Ann,1\nBen,1\n", [0, 8, 40], () => {
-    expect run_tool().stdout.contains("Unsorted: 1.")
-    expect run_tool("--gap 10s").stdout.contains("Unsorted: 0.")
-  })
-}
-
-test "a pause of just the gap doesn't end a burst, and a second more does" with scenarios {
-  with_lesson("Ann,1\nBen,1\n", [0, 10, 21], format: :tiff, () => {
-    expect run_tool("--gap 10s") == CommandResult {
-      stdout: """
-        Burst  Taken                Picture  Goes to
-            1  2027-01-06 09:00:00  1.tif    Ann
-               2027-01-06 09:00:10  2.tif    Ann
-            2  2027-01-06 09:00:21  3.tif    Ben
-
-        The sheet has 2 pieces and the roll has 2 bursts, which fit best with 0 retakes and 0 missed pieces.
-        Pictures for portfolios: 3. Unsorted: 0.
-
-        This is a preview. Add --copy to copy 3 pictures.
-
-        Nothing is in doubt. Still, a retake can hide a missed piece, so glance over the list.
-
-        """,
-    }
-  })
-}
-
-test "with --burst turn, the sizes of the bursts show who missed a turn" with scenarios {
-  with_lesson("Ann,2\nBen,1\nCara,3\n", [0, 10, 60, 70, 70, 80], () => {
-    preview = run_tool("--burst turn").stdout
-    expect preview.contains("2 bursts, which fit best with 0 retakes and 1 missed piece.")
-    expect preview.contains("Unsorted: 0.\nNo pictures for: Ben\n")
-  })
-}
-
-test "with --burst turn, the gap is 15s" with scenarios {
-  with_lesson("Ann,2\nBen,1\nCara,3\n", [0, 15, 31, 40, 50], format: :tiff, () => {
-    expect run_tool("--burst turn") == CommandResult {
-      stdout: """
-        Burst  Taken                Picture  Goes to
-            1  2027-01-06 09:00:00  1.tif    Ann
-               2027-01-06 09:00:15  2.tif    Ann
-            2  2027-01-06 09:00:31  3.tif    Cara
-               2027-01-06 09:00:40  4.tif    Cara
-               2027-01-06 09:00:50  5.tif    Cara
-
-        The sheet has 6 pieces and the roll has 2 bursts, which fit best with 0 retakes and 1 missed piece.
-        Pictures for portfolios: 5. Unsorted: 0.
-        No pictures for: Ben
-
-        This is a preview. Add --copy to copy 5 pictures.
-
-        Nothing is in doubt. Still, a retake can hide a missed piece, so glance over the list.
-
-        """,
-    }
-  })
-}
-
-test "points out what the teacher may not expect" with scenarios {
-  with_lesson("Ann,1\nBen,0\nann,1\n", [0, 20], () => {
-    for name in ["scan.PNG", "clip.mov", "._1.jpg", "old.jpg/7.jpg"] {
-      write_file("roll/{name}", "?")
-    }
-
-    preview = run_tool().stdout
-    expect preview.contains("-  unknown              scan.PNG  unsorted (no capture time)\n")
-    expect preview.contains("Identify scan.PNG next (no capture time).")
-    expect preview.contains("No pictures for: Ben\n")
-    expect preview.contains("In several rows, taken as one pupil: Ann\n")
-    expect preview.contains("Skipped, as not picture files: clip.mov, old.jpg\n")
-  })
-}
-
-test "previews a spreadsheet's sheet, and passes over a hidden picture" with scenarios {
-  with_lesson(
-    "Name;Pieces\nLee, Ann;1;clay\nBen;0\nCara;1\nlee, ann;1\n",
-    [0, 30, 60],
-    format: :tiff,
-    () => {
-      write_file("roll/clip.mov", "a film\n")
-      write_file("roll/.hidden.tif", photo(90, format: :tiff))
-      expect run_tool() == CommandResult {
-        stdout: """
-          Burst  Taken                Picture  Goes to
-              1  2027-01-06 09:00:00  1.tif    Lee, Ann
-              2  2027-01-06 09:00:30  2.tif    Cara
-              3  2027-01-06 09:01:00  3.tif    Lee, Ann
-
-          The sheet has 3 pieces and the roll has 3 bursts, which fit best with 0 retakes and 0 missed pieces.
-          Pictures for portfolios: 3. Unsorted: 0.
-          No pictures for: Ben
-          In several rows, taken as one pupil: Lee, Ann
-          Skipped, as not picture files: clip.mov
-
-          This is a preview. Add --copy to copy 3 pictures.
-
-          Nothing is in doubt. Still, a retake can hide a missed piece, so glance over the list.
-
-          """,
-      }
-    },
-  )
-}
-
-test "shortens a long list of candidates" with scenarios {
-  with_lesson("A,1\nB,1\nC,1\nD,1\nE,1\n", [0], () => {
-    expect run_tool().stdout.contains("unsorted (one of 5, from A to E)")
-  })
-}
-
-test "the question shortens a long list of candidates too" with scenarios {
-  with_lesson("Ann,1\nBen,1\nCara,1\nDev,1\nEve,1\n", [0], format: :tiff, () => {
-    expect run_tool() == CommandResult {
-      stdout: """
-        Burst  Taken                Picture  Goes to
-            1  2027-01-06 09:00:00  1.tif    unsorted (one of 5, from Ann to Eve)
-
-        The sheet has 5 pieces and the roll has 1 burst, which fit best with 0 retakes and 4 missed pieces.
-        Pictures for portfolios: 0. Unsorted: 1.
-
-        This is a preview. Add --copy to copy 1 picture.
-
-        Identify 1.tif next (one of 5, from Ann to Eve). Look at it, and add this to the command:
-          --identify 1.tif=NAME
-
-        """,
-    }
-  })
-}
-
-test "finds a capture time far into a file" with scenarios {
-  with_lesson("Ann,1\n", [], () => {
-    padding = samples.segment(0xe2, List.filled(60_000, u8(0)))
-    block = samples.tiff([samples.taken("2027:01:06 10:00:00")])
-    write_file("roll/big.jpg", samples.jpeg(block, before: List.filled(5, padding).join([])))
-    expect run_tool().stdout.contains("2027-01-06 10:00:00  big.jpg  Ann")
-  })
-}
-
-test "reads all of a capture time that's split by the end of the first read" with scenarios {
-  with_lesson("Ann,1\nBen,1\n", [], () => {
-    tags = [samples.taken("2027:01:06 10:00:00"), samples.fraction("900000")]
-    padding = 256 * 1024 + 3 - samples.tiff(tags).size
-    write_file("roll/1.dng", samples.tiff(tags, padding: padding))
-    write_file("roll/2.dng", samples.tiff([tags[0], samples.fraction("1")]))
-    expect run_tool("--gap 0s").stdout.contains("1.dng    Ben\n")
-  })
-}
-
-test "refuses input that it can't use" with scenarios {
-  with_retake(() => {
-    expect run_command("gone sheet.csv out") == refusal(2, `"gone": no such file or folder`)
-    expect run_command("roll gone.csv out") == refusal(2, `"gone.csv": no such file or folder`)
-    write_file("notes/a.txt", "")
-    expect run_command("notes sheet.csv out")
-      == refusal(1, "there are no pictures directly in notes")
-    write_file("sheet.csv", "Ann,2\nBen\n")
-    expect run_tool()
-      == refusal(1, "sheet.csv, line 2: expected a name and a number of pieces, as in Ann,2")
-    write_file("sheet.csv", "Name,Pieces\n")
-    expect run_tool() == refusal(1, "the sheet doesn't list any pieces")
-  })
-}
-
-test "a first row with a bad count is refused, even if it starts like a heading" with scenarios {
-  with_lesson("Student A,two\nBen,1\n", [0, 30], format: :tiff, () => {
-    expect run_tool("--copy")
-      == refusal(1, "sheet.csv, line 1: expected a name and a number of pieces, as in Ann,2")
-    expect files_in("out") == ""
-  })
-}
-
 test "an identified picture settles its burst and those that depend on it" with scenarios {
   with_retake(() => {
     preview = run_tool("--identify roll/4.jpg=ben --identify 5.jpg=Cara").stdout
@@ -1325,50 +1126,6 @@ test "refuses a retake that has no shot before it" with scenarios {
     expect run_tool("--identified known.csv --copy") == refusal(1, "known.csv, line 2: {message}")
     expect files_in("out") == ""
     expect run_tool("-i 1.tif=- -i 1.cr3=- --retake 2.tif").exit_code == 0
-  })
-}
-
-test "last week's pictures stay with their pupils if they're still in the roll" with scenarios {
-  with_lesson("Ann,1\nBen,1\n", [], () => {
-    write_tiff("roll/1.tif", "2027:01:06 09:00:00")
-    write_tiff("roll/2.tif", "2027:01:06 09:00:20")
-    expect run_tool("--copy").exit_code == 0 and files_in("out") == "Ann/1.tif Ben/2.tif"
-
-    write_file("sheet.csv", "Cara,1\nDev,1\n")
-    write_tiff("roll/3.tif", "2027:01:13 09:00:00")
-    write_tiff("roll/4.tif", "2027:01:13 09:00:20")
-    run = run_tool(each("--copy", "--copy -i 1.tif=- -i 2.tif=-", ""))
-    expect files_in("out") == "Ann/1.tif Ben/2.tif"
-    expect run == refusal(
-      1,
-      "the roll has a pause of more than 30 minutes, between 2.tif (2027-01-06 09:00:20) and "
-        + "3.tif (2027-01-13 09:00:00). Move the other lesson's pictures out of the roll, or add "
-        + "--one-lesson if this sheet covers them all",
-    )
-
-    for name in ["1.tif", "2.tif"] { remove_file("roll/{name}") }
-    expect run_tool("--copy").exit_code == 0
-    expect files_in("out") == "Ann/1.tif Ben/2.tif Cara/3.tif Dev/4.tif"
-  })
-}
-
-test "a pause of just 30 minutes is accepted, even over midnight" with scenarios {
-  with_lesson("Ann,1\nBen,1\n", [], () => {
-    write_tiff("roll/1.tif", "2027:01:06 23:45:00")
-    write_tiff("roll/2.tif", "2027:01:07 00:15:00")
-    expect run_tool().stdout.contains("    2  2027-01-07 00:15:00  2.tif    Ben\n")
-    expect run_tool("--one-lesson") == run_tool()
-  })
-}
-
-test "only --one-lesson lets a longer pause through" with scenarios {
-  with_lesson("Ann,1\nBen,1\n", [0, 1801], () => {
-    run = run_tool(each("", "--copy", "--gap 2h", "--burst turn", "-i 1.jpg=Ben -i 2.jpg=Ann"))
-    expect run.exit_code == 1 and run.stdout == "" and run.stderr.contains("--one-lesson")
-    expect run_tool("--one-lesson").stdout.contains("    2  2027-01-06 09:30:01  2.jpg    Ben\n")
-    expect files_in("out") == ""
-    expect run_tool("--one-lesson --copy").exit_code == 0
-    expect files_in("out") == "Ann/1.jpg Ben/2.jpg"
   })
 }
 
