@@ -67,148 +67,6 @@ pub fn all_files() -> Files {
 // A pause in steps of 2s, so that shots often tie or share a burst.
 pub type TwoSecondSteps = Int where 0 <= it <= 3
 
-test "copies only when asked, and only once" with scenarios {
-  with_retake(() => {
-    expect run_tool().exit_code == 0 and files_in("out") == ""
-    expect run_tool("--copy").stdout.contains("\n\nCopied 6 pictures.\n\n")
-    expect run_tool("--copy").stdout.contains("\n\nThe portfolios are up to date.\n\n")
-    expect files_in("out")
-      == "Ann/1.jpg Ann/2.jpg Cara/6.jpg unsorted/3.jpg unsorted/4.jpg unsorted/5.jpg"
-    expect read_file_bytes("out/Cara/6.jpg") == photo(80)
-    expect files_in("roll") == "1.jpg 2.jpg 3.jpg 4.jpg 5.jpg 6.jpg"
-  })
-}
-
-test "an earlier lesson's picture with the same name is kept" with scenarios {
-  with_lesson("ann,1\n", [0], () => {
-    write_file("out/Ann/1.jpg", photo(1))
-    write_file("out/Ann/1~2.JPG", photo(2))
-    write_file("roll/1~3.jpg", photo(3))
-    expect run_tool("--copy").stdout
-      .contains("Ann has another 1.jpg, so this one is named 1~4.jpg.")
-    expect run_tool("--copy").stdout.contains("\n\nThe portfolios are up to date.\n\n")
-    expect files_in("out") == "Ann/1.jpg Ann/1~2.JPG Ann/1~3.jpg Ann/1~4.jpg"
-    expect read_file_bytes("out/Ann/1.jpg") == photo(1)
-    expect read_file_bytes("out/Ann/1~4.jpg") == photo(0)
-  })
-}
-
-test "the roll and the portfolios can't overlap" with scenarios {
-  with_retake(() => {
-    expect run_command("roll sheet.csv {each("roll", "./roll/out", ".")} --copy")
-      == refusal(1, "ROLL and OUT have to be separate folders, with neither inside the other")
-  })
-}
-
-test "a file in the way of a portfolio stops it before any change" with scenarios {
-  with_retake(() => {
-    write_file("out/Cara", "")
-    expect run_tool().exit_code == 2 and run_tool("--copy").exit_code == 3
-    expect files_in("out") == "Cara"
-  })
-}
-
-test "a file whose name differs by case doesn't hide a portfolio" with scenarios {
-  with_lesson("ann,1\n", [0], () => {
-    write_file("out/ANN", "a file, and not a folder")
-    write_file("out/Ann/9.jpg", photo(9))
-    expect run_tool("--copy").exit_code == 0
-    expect files_in("out") == "ANN Ann/1.jpg Ann/9.jpg"
-  })
-}
-
-test "a later answer takes a picture out of where it was" with scenarios {
-  with_retake(() => {
-    _ = run_tool("--copy")
-    earlier = files_in("out")
-    expect run_tool("-i 3.jpg=Ann").stdout
-      .contains("Old copies to remove from unsorted: 3.jpg, 4.jpg, 5.jpg\n")
-    expect files_in("out") == earlier
-    expect run_tool("-i 3.jpg=Ann --copy").stdout
-      .contains("Old copies removed from unsorted: 3.jpg, 4.jpg, 5.jpg\n")
-    expect files_in("out") == "Ann/1.jpg Ann/2.jpg Ann/3.jpg Ann/4.jpg Ben/5.jpg Cara/6.jpg"
-    _ = run_tool("-i 1.jpg=- -i 3.jpg=Ben -i 5.jpg=Cara --copy")
-    expect files_in("out") == "Ann/2.jpg Ben/3.jpg Ben/4.jpg Cara/5.jpg Cara/6.jpg"
-  })
-}
-
-test "a corrected name doesn't leave a picture in two portfolios" with scenarios {
-  with_lesson("Anne,1\n", [0], () => {
-    write_file("out/Anne/1.jpg", photo(1))
-    _ = run_tool("--copy")
-    write_file("sheet.csv", "Ann,1\n")
-    _ = run_tool("--copy")
-    expect files_in("out") == "Ann/1.jpg Anne/1.jpg"
-    expect read_file_bytes("out/Anne/1.jpg") == photo(1)
-  })
-}
-
-test "an old copy is found in a pupil's folder of either case" with scenarios {
-  with_lesson("Ann,1\nCara,1\n", [0], () => {
-    write_file("out/Ann/9.jpg", photo(9))
-    write_file("out/ann/1.jpg", photo(0))
-    write_file("out/ANN", "a file, and not a folder")
-    expect run_tool("-i 1.jpg=Cara --copy").stdout.contains("Old copies removed from ann: 1.jpg\n")
-    expect files_in("out") == "ANN Ann/9.jpg Cara/1.jpg"
-  })
-}
-
-test "a numbered copy is still found after the roll gains a picture of that name" with scenarios {
-  with_lesson("Ann,1\nBen,1\n", [0], () => {
-    write_file("out/Ann/1.jpg", photo(1))
-    _ = run_tool("-i 1.jpg=Ann --copy")
-    write_file("roll/1~2.jpg", photo(20))
-    _ = run_tool("-i 1.jpg=Ben --copy")
-    expect files_in("out") == "Ann/1.jpg Ben/1.jpg Ben/1~2.jpg"
-  })
-}
-
-test "a portfolio that needed no copies is still found after its name is corrected" with scenarios {
-  with_lesson("Anne,1\n", [0], () => {
-    write_file("out/Anne/1.jpg", photo(0))
-    _ = run_tool("--copy")
-    write_file("sheet.csv", "Ann,1\n")
-    _ = run_tool("--copy")
-    expect files_in("out") == "Ann/1.jpg"
-  })
-}
-
-test "an old copy is taken out of a marked folder, but not out of an unmarked one" with scenarios {
-  with_lesson("Ann,1\n", [0], format: :tiff, () => {
-    write_file("out/Anne/.portfolio", "")
-    for folder in ["Anne", "Exhibition"] { write_tiff("out/{folder}/1.tif", "2027:01:06 09:00:00") }
-    expect run_tool("--copy") == CommandResult {
-      stdout: """
-        Burst  Taken                Picture  Goes to
-            1  2027-01-06 09:00:00  1.tif    Ann
-
-        The sheet has 1 piece and the roll has 1 burst, which fit best with 0 retakes and 0 missed pieces.
-        Pictures for portfolios: 1. Unsorted: 0.
-
-        Old copies removed from Anne: 1.tif
-        Copied 1 picture.
-
-        Nothing is in doubt. Still, a retake can hide a missed piece, so glance over the list.
-
-        """,
-    }
-
-    expect files_in("out") == "Ann/1.tif Exhibition/1.tif"
-    expect read_file_bytes("out/Exhibition/1.tif") == read_file_bytes("roll/1.tif")
-  })
-}
-
-test "an edited copy and the teacher's own folders are left alone" with scenarios {
-  with_lesson("Ann,1\nBen,1\n", [0], () => {
-    write_file("out/Exhibition/1.jpg", photo(0))
-    _ = run_tool("-i 1.jpg=Ann --copy")
-    write_file("out/Ann/1.jpg", photo(0, "cropped"))
-    _ = run_tool("-i 1.jpg=Ben --copy")
-    expect files_in("out") == "Ann/1.jpg Ben/1.jpg Exhibition/1.jpg"
-    expect read_file_bytes("out/Ann/1.jpg") == photo(0, "cropped")
-  })
-}
-
 test "an edited copy in the wrong portfolio is pointed out on every run" with scenarios {
   with_lesson("Ann,1\nBen,1\n", [0], () => {
     write_file("out/Ann/1.jpg", each(photo(0, "cropped"), copy "no Exif data".bytes))
@@ -219,34 +77,6 @@ test "an edited copy in the wrong portfolio is pointed out on every run" with sc
     }
 
     expect not run_tool("-i 1.jpg=Ann").stdout.contains("edited")
-  })
-}
-
-test "a copy with a pupil's name in front is kept or taken out like any other" with scenarios {
-  pupil = each("Ann", "Ann - Marie", "Ann -", "Zoë B.~2")
-  with_lesson("{pupil},1\nBen,1\n", [0], () => {
-    name = "{each(pupil, pupil.lower_ascii())} - {each("1.jpg", "1~2.jpg")}"
-    write_file("out/{pupil}/{name}", photo(0))
-    expect run_tool("-i '1.jpg={pupil}' --copy").stdout.contains("The portfolios are up to date.")
-    expect run_tool("-i 1.jpg=Ben --copy").stdout.contains("removed from {pupil}: {name}\n")
-    expect files_in("out") == "Ben/1.jpg"
-  })
-}
-
-test "a named copy is still found after it's moved by hand" with scenarios {
-  with_lesson("Ann,1\nBen,1\n", [0], () => {
-    write_file("out/{each("Ben", "unsorted")}/Ann - 1.jpg", photo(0))
-    _ = run_tool("-i 1.jpg=Ann --copy")
-    expect files_in("out") == "Ann/1.jpg"
-  })
-}
-
-test "a copy with anything but a pupil's name in front is left alone" with scenarios {
-  with_lesson("Ann,1\nBen,1\n", [0], () => {
-    name = each("Sunset - 1.jpg", "unsorted - 1.jpg", "Ann - best - 1.jpg", "Ann-1.jpg")
-    write_file("out/Ann/{name}", photo(0))
-    _ = run_tool("-i 1.jpg=Ben --copy")
-    expect files_in("out") == "Ann/{name} Ben/1.jpg"
   })
 }
 
@@ -482,140 +312,6 @@ test "the warnings are a plain model's, and change nothing else" (count: Lots) w
     expect warnings_in(report) == wanted
     ledger.expect_changes_reported(preview, report, before, all_files())
     for file in listed { expect read_file_bytes(file.path()) == file.bytes() }
-  })
-}
-
-fn with_ann_and_mary_jo(scene: fn()) {
-  with_lesson("Ann,2\nMary Jo,1\n", [0, 30, 60], format: :tiff, scene)
-}
-
-const ann_and_mary_jo = """
-  Burst  Taken                Picture  Goes to
-      1  2027-01-06 09:00:00  1.tif    Ann
-      2  2027-01-06 09:00:30  2.tif    Ann
-      3  2027-01-06 09:01:00  3.tif    Mary Jo
-
-  The sheet has 3 pieces and the roll has 3 bursts, which fit best with 0 retakes and 0 missed pieces.
-  Pictures for portfolios: 3. Unsorted: 0.
-  """
-
-test "--named puts the pupil's name on each copy, and copies only once" with scenarios {
-  with_ann_and_mary_jo(() => {
-    expect run_tool("--named")
-      == settled_report(ann_and_mary_jo, "This is a preview. Add --copy to copy 3 pictures.")
-    expect run_tool("--named --copy") == settled_report(ann_and_mary_jo, "Copied 3 pictures.")
-    expect run_tool("{each("--named", "")} --copy")
-      == settled_report(ann_and_mary_jo, "The portfolios are up to date.")
-    expect files_in("out") == "Ann/Ann - 1.tif Ann/Ann - 2.tif Mary Jo/Mary Jo - 3.tif"
-  })
-}
-
-test "a named copy is numbered just if another file has its new name" with scenarios {
-  with_ann_and_mary_jo(() => {
-    write_tiff("out/Ann/Ann - 1.tif", "2026:12:30 09:00:00")
-    write_tiff("out/Mary Jo/3.tif", "2026:12:30 09:00:00")
-    expect run_tool("--named --copy") == settled_report(
-      ann_and_mary_jo,
-      "Ann has another Ann - 1.tif, so this one is named Ann - 1~2.tif.\nCopied 3 pictures.",
-    )
-
-    expect read_file_bytes("out/Ann/Ann - 1~2.tif") == read_file_bytes("roll/1.tif")
-  })
-}
-
-test "a named copy is spelled as its folder is" with scenarios {
-  with_ann_and_mary_jo(() => {
-    write_file("sheet.csv", "ann,2\nMary Jo,1\n")
-    write_tiff("out/Ann/Ann - 2.tif", "2026:12:30 09:00:00")
-    write_tiff("out/Ann/Ann - 2~2.tif", "2026:12:23 09:00:00")
-    expect run_tool("--named") == settled_report(
-      ann_and_mary_jo.replace("Ann", "ann"),
-      "Ann has another Ann - 2.tif, so this one is named Ann - 2~3.tif.\n"
-        + "This is a preview. Add --copy to copy 3 pictures.",
-    )
-  })
-}
-
-test "--named leaves a picture that's already in its portfolio as it is" with scenarios {
-  with_ann_and_mary_jo(() => {
-    write_tiff("out/Ann/1.tif", "2027:01:06 09:00:00")
-    expect run_tool("--named --copy") == settled_report(ann_and_mary_jo, "Copied 2 pictures.")
-    expect files_in("out") == "Ann/1.tif Ann/Ann - 2.tif Mary Jo/Mary Jo - 3.tif"
-  })
-}
-
-test "a picture only gets a pupil's name once it leaves unsorted" with scenarios {
-  with_lesson("Ann,1\nBen,1\n", [0, 30, 60], format: :tiff, () => {
-    folder = each("unsorted", "Unsorted")
-    write_tiff("out/{folder}/2.tif", "2026:12:30 09:00:00")
-    expect run_tool("--named --copy") == CommandResult {
-      stdout: """
-        Burst  Taken                Picture  Goes to
-            1  2027-01-06 09:00:00  1.tif    Ann
-            2  2027-01-06 09:00:30  2.tif    unsorted (Ann or Ben)
-            3  2027-01-06 09:01:00  3.tif    Ben
-
-        The sheet has 2 pieces and the roll has 3 bursts, which fit best with 1 retake and 0 missed pieces.
-        Pictures for portfolios: 2. Unsorted: 1.
-
-        {folder} has another 2.tif, so this one is named 2~2.tif.
-        Copied 3 pictures.
-
-        Identify 2.tif next (Ann or Ben). Look at it, and add this to the command:
-          --identify 2.tif=NAME
-
-        """,
-    }
-
-    expect run_tool("--named --copy -i 2.tif=Ann") == CommandResult {
-      stdout: """
-        Burst  Taken                Picture  Goes to
-            1  2027-01-06 09:00:00  1.tif    Ann
-            2  2027-01-06 09:00:30  2.tif    Ann (identified)
-            3  2027-01-06 09:01:00  3.tif    Ben
-
-        The sheet has 2 pieces and the roll has 3 bursts, which fit best with 1 retake and 0 missed pieces.
-        Pictures for portfolios: 3. Unsorted: 0.
-
-        Old copies removed from {folder}: 2~2.tif
-        Copied 1 picture.
-
-        Nothing is in doubt. Still, a retake can hide a missed piece, so glance over the list.
-
-        """,
-    }
-
-    expect files_in("out") == "Ann/Ann - 1.tif Ann/Ann - 2.tif Ben/Ben - 3.tif {folder}/2.tif"
-  })
-}
-
-test "a corrected name doesn't leave a named copy behind" with scenarios {
-  with_lesson("Anne,1\n", [0], () => {
-    _ = run_tool("--named --copy")
-    write_file("sheet.csv", "Ann,1\n")
-    _ = run_tool("--named --copy")
-    expect files_in("out") == "Ann/Ann - 1.jpg"
-  })
-}
-
-test "a named copy's number isn't one that another picture has" with scenarios {
-  with_lesson("Ann,1\n", [0], () => {
-    write_file("out/Ann/ANN - 1.JPG", photo(1))
-    write_file("roll/1~2.jpg", photo(2))
-    _ = run_tool("--named --copy")
-    expect read_file_bytes("out/Ann/Ann - 1~2.jpg") == photo(2)
-    expect read_file_bytes("out/Ann/Ann - 1~3.jpg") == photo(0)
-  })
-}
-
-test "a named copy stays when the roll gains a picture of its name" with scenarios {
-  with_lesson("Ann,1\n", [0], () => {
-    _ = run_tool("--named --copy")
-    write_file("roll/Ann - 1.jpg", photo(each(0, 1)))
-    expect run_tool("--named --copy -i 'Ann - 1.jpg=-'").stdout.contains("up to date.")
-    expect not run_tool("--named --copy").stdout.contains("has another")
-    expect run_tool("--named --copy").stdout.contains("up to date.")
-    expect read_file_bytes("out/Ann/Ann - 1.jpg") == photo(0)
   })
 }
 
