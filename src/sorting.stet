@@ -300,8 +300,7 @@ spec fn is_honored(identity: Identity, place: Place) -> Bool {
   }
 }
 
-// A picture that's left out is only dropped once the bursts are cut, so that it can't split its
-// own.
+// A left-out picture is only dropped once the bursts are cut, so that it can't split its own.
 fn find_bursts(pictures: [Picture], gap: Duration) -> List<Burst> {
   claim covers_roll(pictures, result) and every burst in result { grouping.is_unmixed(burst) }
   claim keeps_bursts(pictures, grouping.group(frames_in_order(pictures), gap), result)

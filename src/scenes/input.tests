@@ -4,34 +4,30 @@ import ../main { files_in, refusal, run_tool, with_lesson, with_retake, write_ti
 import ../samples { photo }
 
 test "previews a spreadsheet's sheet, and passes over a hidden picture" with scenarios {
-  with_lesson(
-    "Name;Pieces\nLee, Ann;1;clay\nBen;0\nCara;1\nlee, ann;1\n",
-    [0, 30, 60],
-    format: :tiff,
-    () => {
-      write_file("roll/clip.mov", "a film\n")
-      write_file("roll/.hidden.tif", photo(90, format: :tiff))
-      expect run_tool() == CommandResult {
-        stdout: """
-          Burst  Taken                Picture  Goes to
-              1  2027-01-06 09:00:00  1.tif    Lee, Ann
-              2  2027-01-06 09:00:30  2.tif    Cara
-              3  2027-01-06 09:01:00  3.tif    Lee, Ann
+  rows = "Name;Pieces\nLee, Ann;1;clay\nBen;0\nCara;1\nlee, ann;1\n"
+  with_lesson(rows, [0, 30, 60], format: :tiff, () => {
+    write_file("roll/clip.mov", "a film\n")
+    write_file("roll/.hidden.tif", photo(90, format: :tiff))
+    expect run_tool() == CommandResult {
+      stdout: """
+        Burst  Taken                Picture  Goes to
+            1  2027-01-06 09:00:00  1.tif    Lee, Ann
+            2  2027-01-06 09:00:30  2.tif    Cara
+            3  2027-01-06 09:01:00  3.tif    Lee, Ann
 
-          The sheet has 3 pieces and the roll has 3 bursts, which fit best with 0 retakes and 0 missed pieces.
-          Pictures for portfolios: 3. Unsorted: 0.
-          No pictures for: Ben
-          In several rows, taken as one pupil: Lee, Ann
-          Skipped, as not picture files: clip.mov
+        The sheet has 3 pieces and the roll has 3 bursts, which fit best with 0 retakes and 0 missed pieces.
+        Pictures for portfolios: 3. Unsorted: 0.
+        No pictures for: Ben
+        In several rows, taken as one pupil: Lee, Ann
+        Skipped, as not picture files: clip.mov
 
-          This is a preview. Add --copy to copy 3 pictures.
+        This is a preview. Add --copy to copy 3 pictures.
 
-          Nothing is in doubt. Still, a retake can hide a missed piece, so glance over the list.
+        Nothing is in doubt. Still, a retake can hide a missed piece, so glance over the list.
 
-          """,
-      }
-    },
-  )
+        """,
+    }
+  })
 }
 
 test "finds a capture time far into a file" with scenarios {

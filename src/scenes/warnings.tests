@@ -7,8 +7,8 @@ import ../leftovers
 import ../main { all_files, files_in, run_tool, settled_report, with_lesson, write_tiff }
 import ../samples { photo }
 
-// How Ann's and Ben's sheet lines up when 1.tif, at 0s, is identified as Ben's, and 2.tif is at
-// 30s.
+// The table and summary when 1.tif, at 0s, is identified as Ben's, and so 2.tif, at 30s, is his
+// too.
 const both_for_ben = """
   Burst  Taken                Picture  Goes to
       1  2027-01-06 09:00:00  1.tif    Ben (identified)
