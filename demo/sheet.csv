@@ -1,0 +1,3 @@
+Ann,2
+Ben,1
+Cara,1
