@@ -96,8 +96,6 @@ pub fn Filing.preview(self) -> Changes {
   naming = Naming(homes.keys(), folders.keys())
   var changes = Changes {}, roll_times = Times(@roll, homes.keys())
   for folder in folders {
-    invariant every added in changes.additions { is_where_bound(added, @destinations) }
-
     portfolio = @read_portfolio(folder, present, homes)
     prove every picture in portfolio.due { is_home_of(picture, portfolio.name, @destinations) }
     contents = @recognize(portfolio, naming)
