@@ -62,9 +62,9 @@ pub fn Naming.guesses_if_renamed(self, name: Str) -> List<Text> {
 // IMG_7~2.jpg may be a copy of IMG_7.jpg even if the roll has an IMG_7~2.jpg, which could have been
 // added since. The picture with the very name comes first.
 fn Naming.pictures_called(self, bare_name: Str) -> List<Text> {
-  var names: List<Text> = [bare_name]
-  names.push_unique(without_number(bare_name))
-  names.retain(name => @pictures.has(name))
+  var names = List<Text>()
+  if @pictures.has(bare_name) { names.push(bare_name) }
+  if without_number(bare_name) is some(name) and @pictures.has(name) { names.push(name) }
   names
 }
 
@@ -81,8 +81,9 @@ fn without_prefix(name: Str, is_wanted: fn(Str) -> Bool) -> List<Str> {
   names
 }
 
-fn without_number(name: Str) -> Text {
-  (numbered, some(extension)) = name.cut_last('.') else return name
-  (stem, some(number)) = numbered.cut_last('~') else return name
-  if number.parse_digits(10) is none { name } else { "{stem}.{extension}" }
+// Returns none if the name isn't numbered.
+fn without_number(name: Str) -> Text? {
+  (numbered, some(extension)) = name.cut_last('.') else return none
+  (stem, some(number)) = numbered.cut_last('~') else return none
+  if number.parse_digits(10) is none { none } else { "{stem}.{extension}" }
 }

@@ -56,8 +56,11 @@ data Portfolio {
 data Contents {
   filed: Set<Text> = Set(),    // the pictures that have a copy that stays
   strays: List<OldCopy> = [],  // copies that belong elsewhere, or nowhere
-  unrecognized: List<PortfolioFile> = [],
+  unrecognized: List<Unrecognized> = [],
 }
+
+// A file that's no known copy. Its name would fit a copy of the `guesses`, but its bytes don't.
+data Unrecognized { file: PortfolioFile, guesses: List<Text> }
 
 // Whether the copy can leave its folder and still say whose it is, if it's anyone's.
 spec fn says_whose(file: PortfolioFile) -> Bool {
@@ -101,10 +104,8 @@ pub fn Filing.preview(self) -> Changes {
     contents = @recognize(portfolio, naming)
     changes.removals.extend(contents.strays)
     changes.additions.append(@new_copies(portfolio, contents.filed, naming))
-    changes.edited.append(@edited_copies(portfolio, contents.unrecognized, naming, edit roll_times))
-    changes.renamed.append(
-      contents.unrecognized.filter(file => @is_stray_renamed_copy(portfolio, file, naming))
-    )
+    changes.edited.append(@edited_copies(portfolio, contents.unrecognized, edit roll_times))
+    changes.renamed.append(@renamed_copies(portfolio, contents.unrecognized, naming))
   }
 
   changes
@@ -144,9 +145,10 @@ fn Filing.recognize(self, portfolio: Portfolio, naming: Naming) -> Contents {
   for entry in portfolio.entries {
     if entry.stat.kind is not :file { continue }
     file = PortfolioFile { folder: portfolio.name, name: entry.name }
-    originals = @originals_of(file, naming)
+    guesses = naming.guesses(file.name)
+    originals = @originals_among(guesses, file)
     if originals.is_empty() {
-      contents.unrecognized.push(file)
+      contents.unrecognized.push(Unrecognized { file, guesses: guesses.join([]) })
     } else if portfolio.keeps_copy_of(originals) {
       contents.filed.extend(originals)
     } else {
@@ -157,11 +159,10 @@ fn Filing.recognize(self, portfolio: Portfolio, naming: Naming) -> Contents {
   contents
 }
 
-// Returns the pictures that a file is a copy of, by its name and bytes. It has two if it's a named
-// copy that was also put in the roll.
-fn Filing.originals_of(self, file: PortfolioFile, naming: Naming) -> List<Text> {
-  naming.guesses(file.name)
-    .filter_map(guesses => guesses.first_where(picture => @is_exact_copy(file, picture)))
+// Returns the first picture in each list of `guesses` that has the file's bytes. There are two if a
+// named copy was also put in the roll.
+fn Filing.originals_among(self, guesses: [List<Text>], file: PortfolioFile) -> List<Text> {
+  guesses.filter_map(pictures => pictures.first_where(picture => @is_exact_copy(file, picture)))
 }
 
 // A file stays if any picture that it's a copy of belongs there.

@@ -6,18 +6,23 @@ part of filing
 fn Filing.edited_copies(
   self,
   portfolio: Portfolio,
-  files: [PortfolioFile],
-  naming: Naming,
+  files: [Unrecognized],
   edit roll_times: Times,
 ) -> List<PortfolioFile> {
   claim succeeds
 
   pictures = portfolio.entries.filter(roll.is_picture).map(entry => entry.name)
-  var folder_times = Times("{@out}/{portfolio.name}", pictures)
-  files.filter(file => naming.guesses(file.name).join([]).any(picture => {
-    not portfolio.due.has(picture)
-      and may_be_edited_copy(file, picture, edit folder_times, edit roll_times)
-  }))
+  var folder_times = Times("{@out}/{portfolio.name}", pictures), edited = List<PortfolioFile>()
+  for Unrecognized { file, guesses } in files {
+    is_listed = guesses.any(picture => {
+      not portfolio.due.has(picture)
+        and may_be_edited_copy(file, picture, edit folder_times, edit roll_times)
+    })
+
+    if is_listed { edited.push(file) }
+  }
+
+  edited
 }
 
 // An edit to either file may drop its capture time, or the fraction of a second. So it takes two
@@ -35,7 +40,16 @@ fn may_be_edited_copy(
   taken.seconds() == original.seconds()
 }
 
-// Whether the file is an exact copy that the teacher has renamed, and is in the wrong folder.
+// Returns those of the `files` that are exact copies in the wrong folder, renamed by the teacher.
+fn Filing.renamed_copies(
+  self,
+  portfolio: Portfolio,
+  files: [Unrecognized],
+  naming: Naming,
+) -> List<PortfolioFile> {
+  files.filter(each => @is_stray_renamed_copy(portfolio, each.file, naming)).map(each => each.file)
+}
+
 fn Filing.is_stray_renamed_copy(
   self,
   portfolio: Portfolio,
